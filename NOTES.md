@@ -1,0 +1,20 @@
+# Notes
+
+## Open questions
+SPEC.md doesn't define the machine in detail, so these are choices that the owner may want to change.
+- **Is there an instruction set to match?** None is given, so this package invents one, with 48 memory bits a cell and one cycle for every instruction.
+- **Who chooses the border value?** Here the caller does, for each run, and a program may change it as it goes.
+- **How does an inactive cell become active again?** Here its activity flag is neither memory nor carry, and the instruction that sets the flag reaches every cell.
+- **Can a cell read an inactive neighbor?** Here it can, and sees the memory that the neighbor kept.
+
+## Rules that must always hold
+1. Every cell reads its neighbors before any cell writes.
+2. An inactive cell keeps its memory and its carry.
+3. The controller sees a response exactly when an active cell responds. An inactive cell never counts.
+4. A cell on an edge reads the chosen border value, whatever the grid's width. Nothing outside the grid responds or is marked.
+5. Computing 64 cells in a word gives the same marks and cycle count as computing one cell at a time.
+6. A program that's damaged is refused before it changes anything.
+7. A run never takes more cycles than its caller allowed, and one that's cut short is never reported as finished.
+
+## Other rules
+- A grid with no pixels is refused, since a frame that was lost mustn't pass as a panel with no defects.
