@@ -1,0 +1,139 @@
+// The machine's instructions, and the 64-bit words that stand for them.
+//
+// Written in hexadecimal, a word is O_TT_LAA_LBB_XXXXXXX:
+//
+//   O        the opcode
+//   TT       a formula's truth table
+//   LAA      its operand a: a link, and then a memory bit
+//   LBB      its operand b
+//   XXXXXXX  the argument, which is an address, a count, a border value or a place to store
+//
+// The fields that an instruction doesn't use are zero.
+
+pub module
+
+must not panic
+
+import ./truth { Table }
+
+pub const memory_bits = 48
+
+// One of a cell's memory bits.
+pub type Bit = Int where 0 <= it < memory_bits
+
+// The position of a word in a program. The program's size is an address too, and ends the run.
+pub type Address = Int where 0 <= it < 1 << 28
+
+pub type Count = Int where 0 <= it < 1 << 28
+
+// North is the row above, and west is the column to the left.
+pub type Link = own | north | east | south | west
+
+// A memory bit of the cell itself, or of one of its neighbors.
+pub data Operand { link: Link, bit: Bit }
+
+pub fn own(bit: Bit) -> Operand { Operand { link: :own, bit } }
+pub fn north(bit: Bit) -> Operand { Operand { link: :north, bit } }
+pub fn east(bit: Bit) -> Operand { Operand { link: :east, bit } }
+pub fn south(bit: Bit) -> Operand { Operand { link: :south, bit } }
+pub fn west(bit: Bit) -> Operand { Operand { link: :west, bit } }
+
+// What each cell computes. An operand that the table ignores can be left out.
+pub data Formula { table: Table, a: Operand, b: Operand }
+
+pub fn Formula.new(table: Table, a: Operand = own(0), b: Operand = own(0)) -> Formula {
+  Formula { table, a, b }
+}
+
+pub type Instruction =
+  | halt
+  // Each active cell stores the formula's value in a memory bit.
+  | store(Bit, Formula)
+  // Each active cell sets its carry to the formula's value.
+  | set_carry(Formula)
+  // Does both at once. The second table gives the new carry, from the same three inputs.
+  | store_and_carry(Bit, Formula, Table)
+  // Every cell, active or not, becomes active if the formula is true, and inactive if it isn't.
+  | activate(Formula)
+  // A cell responds if it's active and the formula is true.
+  | jump_if_any(Formula, Address)
+  | jump_if_none(Formula, Address)
+  | jump(Address)
+  | set_counter(Count)
+  // Takes one from the controller's counter unless it's zero, and jumps if it's still above zero.
+  | repeat(Address)
+  // Chooses what a link reads where it leads off the grid.
+  | set_border(Bool)
+
+// Returns the program words for a list of instructions.
+pub fn assemble(instructions: [Instruction]) -> List<u64> { instructions.map(each => encode(each)) }
+
+pub fn encode(instruction: Instruction) -> u64 {
+  claim decode(result) == instruction
+
+  match instruction {
+    :halt => 0
+    :store(bit, formula) => join(0x1, formula, bit)
+    :set_carry(formula) => join(0x2, formula, 0)
+    :store_and_carry(bit, formula, table) => join(0x3, formula, Int(table) * 256 + bit)
+    :activate(formula) => join(0x4, formula, 0)
+    :jump_if_any(formula, address) => join(0x5, formula, address)
+    :jump_if_none(formula, address) => join(0x6, formula, address)
+    :jump(address) => join(0x7, no_formula, address)
+    :set_counter(count) => join(0x8, no_formula, count)
+    :repeat(address) => join(0x9, no_formula, address)
+    :set_border(border) => join(0xa, no_formula, Int(border))
+  }
+}
+
+// Returns none for a word that isn't exactly some instruction's. Stray bits in an unused field mean
+// that the word is damaged or meant for another machine, so its other fields can't be trusted.
+pub fn decode(word: u64) -> Instruction? {
+  formula = try decode_formula(word)
+  argument = Int(word & 0xfff_ffff)
+  match word >> 60 {
+    0x0 if word == 0 => :halt
+    0x1 => :store(try Bit.of(argument), formula)
+    0x2 if argument == 0 => :set_carry(formula)
+    0x3 => :store_and_carry(try Bit.of(argument % 256), formula, try u8.of(argument / 256))
+    0x4 if argument == 0 => :activate(formula)
+    0x5 => :jump_if_any(formula, argument)
+    0x6 => :jump_if_none(formula, argument)
+    0x7 if formula == no_formula => :jump(argument)
+    0x8 if formula == no_formula => :set_counter(argument)
+    0x9 if formula == no_formula => :repeat(argument)
+    0xa if formula == no_formula and argument <= 1 => :set_border(argument == 1)
+    else => none
+  }
+}
+
+// No two words stand for the same instruction, so no bit of a word is ignored.
+pub proof fn every_bit_counts(word: u64) {
+  claim if decode(word) is some(instruction) { encode(instruction) == word }
+}
+
+const no_formula = Formula(truth.zero)
+
+type Opcode = Int where 0 <= it < 16
+
+fn join(opcode: Opcode, formula: Formula, argument: Address) -> u64 {
+  (u64(opcode) << 60)
+    | (u64(formula.table) << 52)
+    | (encode_operand(formula.a) << 40)
+    | (encode_operand(formula.b) << 28)
+    | u64(argument)
+}
+
+fn encode_operand(operand: Operand) -> u64 { u64(Int(operand.link) * 256 + operand.bit) }
+
+fn decode_formula(word: u64) -> Formula? {
+  Formula {
+    table: u8.wrap(word >> 52),
+    a: try decode_operand((word >> 40) & 0xfff),
+    b: try decode_operand((word >> 28) & 0xfff),
+  }
+}
+
+fn decode_operand(field: u64) -> Operand? {
+  Operand { link: try Link.all.get(Int(field >> 8)), bit: try Bit.of(field & 0xff) }
+}
