@@ -1,8 +1,10 @@
 // The whole array of cells, kept as a stack of bands.
 
-import ../instruction { Bit }
-import ./band { Band, ByteStart, Layout }
+import ../instruction { Bit, Operand }
+import ./band { Band, ByteStart, Layout, Scratch, Surroundings }
 import ./grid { Cell, Grid }
+import ./planes
+import ./step { Step }
 
 pub type Array {
   pub readonly width: Size,
@@ -11,7 +13,8 @@ pub type Array {
   bands: List<Band>,
 }
 
-// Every cell starts with its brightness in bits 0 to 7, and zeros in the rest of its memory.
+// Every cell starts with its brightness in bits 0 to 7, and zeros in the rest of its memory and its
+// carry. All are active.
 pub fn Array.new(grid: Grid, band_words: Size) -> Array {
   layout = Layout(grid.width, grid.height, band_words)
   var bands = List<Band>()
@@ -22,6 +25,42 @@ pub fn Array.new(grid: Grid, band_words: Size) -> Array {
   var array = Array { width: grid.width, height: grid.height, layout, bands }
   array.load(grid, 0)
   array
+}
+
+// Has every cell carry out a step, and returns whether any responded.
+pub fn Array.broadcast(edit self, step: Step, border: Bool) -> Bool {
+  operands = step.vertical_operands()
+  seams = @gather_seams(operands, border)
+  var scratch = Scratch {}, responded = false
+  for number, edit band in @bands {
+    rows = seams.chunk(number, operands.size * @layout.row_words)
+    if band.run(@layout, step, Surroundings { border, operands, rows }, edit scratch) {
+      responded = true
+    }
+  }
+
+  responded
+}
+
+// For each band and each of the operands, copies the row that the band reads from outside itself.
+// This comes before any band writes, so the bands can then run in any order.
+fn Array.gather_seams(self, operands: [Operand], border: Bool) -> List<u64> {
+  row_words = @layout.row_words
+  var seams = List<u64>()
+  seams.reserve(@bands.size * operands.size * row_words)
+  for number in 0..@bands.size {
+    for operand in operands {
+      if operand.link is :north and number > 0 {
+        seams.extend(@bands[number - 1].bottom_row(@layout, operand.bit))
+      } else if operand.link is :south and number + 1 < @bands.size {
+        seams.extend(@bands[number + 1].top_row(@layout, operand.bit))
+      } else {
+        seams.grow_by(row_words, planes.spread(border))
+      }
+    }
+  }
+
+  seams
 }
 
 pub fn Array.load(edit self, grid: Grid, start: ByteStart) {
