@@ -1,0 +1,94 @@
+import ./instruction { Formula, assemble, east, own, west }
+import ./truth { a, b, carry, majority, one, zero }
+
+test "a program marks cells, and takes a cycle for each instruction" {
+  words =
+    assemble([:store(mark, Formula(a & ~b, own(7), west(7))), :halt, :store(mark, Formula(one))])
+  expect inspect(words, Grid(3, 2, [0, 200, 200, 200, 0, 200]), 100)
+    == Report { marked: [Cell { x: 1, y: 0 }, Cell { x: 0, y: 1 }, Cell { x: 2, y: 1 }], cycles: 2 }
+}
+
+test "an empty program marks nothing, in no cycles" {
+  expect inspect([], Grid(1, 1, [255]), 0) == Report { marked: [], cycles: 0 }
+}
+
+test "the caller chooses the border, and the program can change it" {
+  words =
+    assemble([:store(0, Formula(a, east(9))), :set_border(false), :store(1, Formula(a, east(9)))])
+  border = each(false, true)
+  var machine = Machine(Grid(2, 1, [0, 0]))
+  _ = machine.run(words, 3, border)
+  expect machine.read(0) == [0, u8(border)]
+}
+
+test "the controller branches on whether any cell responds" {
+  is_lit = Formula(a, own(7))
+  brightness = each(u8(0), 128)
+  grid = Grid(2, 1, [0, brightness])
+  unless_any = inspect(assemble([:jump_if_any(is_lit, 2), :store(mark, Formula(one))]), grid, 9)
+  unless_none = inspect(assemble([:jump_if_none(is_lit, 2), :store(mark, Formula(one))]), grid, 9)
+  expect (unless_any.cycles, unless_none.cycles) == if brightness == 0 { (2, 1) } else { (1, 2) }
+}
+
+test "a counted loop runs its count of times, and at least once" {
+  (count, passes) = each((0, 1), (1, 1), (3, 3))
+  words = assemble([:set_counter(count), :store(mark, Formula(a, west(mark))), :repeat(1)])
+  report = inspect(words, Grid(5, 1, [0; 5]), 100, border: true)
+  expect report.marked.size == passes and report.cycles == 1 + 2 * passes
+}
+
+test "two grids can be added, a bit at a time" (pairs: [(u8, u8); 6]) {
+  first = pairs.map(pair => pair.0)
+  second = pairs.map(pair => pair.1)
+  var machine = Machine(Grid(3, 2, first))
+  machine.load(Grid(3, 2, second), 8)
+  add = List.filled_by(
+    8,
+    i => instruction.encode(
+      :store_and_carry(i, Formula(a ^ b ^ carry, own(i), own(8 + i)), majority(a, b, carry))
+    ),
+  )
+
+  expect machine.run(add, 8) == 8
+  expect machine.read(0) == pairs.map(pair => pair.0 +% pair.1)
+}
+
+test "a grid of another shape isn't loaded" {
+  var machine = Machine(Grid(3, 2, [1; 6]))
+  expect machine.load(Grid(2, 3, [2; 6]), 0) fails WrongSize { machine: (3, 2), grid: (2, 3) }
+  expect machine.load(Grid(3, 1, [2; 3]), 0) fails WrongSize { .. }
+  expect machine.read(0) == [1; 6]
+}
+
+test "a damaged program changes nothing, even if the damage would never be reached" {
+  start = assemble([:store(0, Formula(zero)), :halt])
+  var machine = Machine(Grid(1, 1, [1]))
+  expect machine.run(start + [u64.max_value()], 9) fails BadProgram.not_an_instruction(2)
+  jump = each(
+    instruction.Instruction.jump(4),
+    :repeat(4),
+    :jump_if_any(Formula(one), 4),
+    :jump_if_none(Formula(one), 4),
+  )
+
+  expect machine.run(start + assemble([jump]), 9) fails BadProgram.jump_out_of_range(2)
+  expect machine.read(0) == [1]
+}
+
+test "a program may use all of its cycles, and no more" {
+  words = assemble([:store(0, Formula(one)), :store(1, Formula(one)), :store(2, Formula(one))])
+  var machine = Machine(Grid(1, 1, [0]))
+  expect machine.run(words, 2) fails OutOfCycles { max_cycles: 2, next: 2 }
+  expect machine.read(0) == [0b011]
+  expect machine.run(words, 3) == 3
+  expect machine.run(assemble([:jump(0)]), 1000) fails OutOfCycles { max_cycles: 1000, next: 0 }
+}
+
+test "each failure says what went wrong" {
+  expect "{BadProgram.not_an_instruction(2)}" == "word 2 of the program isn't an instruction"
+  expect "{BadProgram.jump_out_of_range(0)}" == "word 0 of the program jumps beyond its end"
+  late = OutOfCycles { max_cycles: 9, next: 4 }
+  expect "{late}" == "the program was still running after max_cycles (9), at word 4"
+  misfit = WrongSize { machine: (3, 2), grid: (2, 3) }
+  expect "{misfit}" == "a grid of 2 by 3 doesn't fit a machine of 3 by 2"
+}
