@@ -1,0 +1,45 @@
+import random
+import ../src/array { Array }
+import ../src/controller
+import ../src/grid { Cell, Grid }
+import ./plain
+import ./samples
+
+const widths = [1, 2, 7, 63, 64, 65, 127, 128, 129, 200]
+
+// Bands of a few words put a seam between almost every two rows.
+test "random programs do just what they do on the plain machine" (seed: u32) {
+  var rng = random.new(seed)
+  width = widths[rng.below(widths.size)]
+  height = 1 + rng.below(if width < 10 { 40 } else { 6 })
+  brightness = samples.frame(edit rng, width * height)
+  var cells = Array(Grid(width, height, brightness), 1 + rng.below(8))
+  var model = plain.Machine(width, height, brightness)
+  for program in [
+    samples.program(edit rng, 30),
+    samples.program(edit rng, 10),
+    samples.expose_flags,
+  ] {
+    border = rng.below(2) == 1
+    max_cycles = 3 + rng.below(60)
+    cycles = some(controller.run(program, edit cells, max_cycles, border)) catch _ { none }
+    expect cycles == model.run(program, max_cycles, border)
+    for start in 0..48 by 8 { expect cells.read(start) == model.read(start) }
+
+    // A grid is loaded into inactive cells too.
+    if rng.below(4) == 0 {
+      bytes = samples.frame(edit rng, width * height)
+      start = rng.below(41)
+      cells.load(Grid(width, height, bytes), start)
+      model.load(bytes, start)
+    }
+  }
+
+  bit = rng.below(4)
+  var marked = List<Cell>()
+  for i, cell in model.cells {
+    if cell.memory[bit] { marked.push(Cell { x: i % width, y: i / width }) }
+  }
+
+  expect cells.cells_with(bit) == marked
+}

@@ -1,0 +1,70 @@
+// Random frames and programs, shaped so that a mistake in the emulator is likely to show.
+
+import random { Rng }
+import ../instruction { Bit, Formula, Instruction, Link, Operand, own }
+import ../truth { a, b, carry, majority, one, zero }
+
+// Bit 0 is set in just a few cells, so that a response or an active cell can be a lone one.
+pub fn frame(edit rng: Rng, size: Size) -> List<u8> {
+  var bytes = List.filled_by(size, _ => u8(2 * rng.below(128)))
+  for _ in 0..rng.below(4) { bytes[rng.below(size)] |= 1 }
+  bytes
+}
+
+pub fn program(edit rng: Rng, size: Size) -> List<Instruction> {
+  List.filled_by(size, at => {
+    // Most jumps go forward, or few programs would get to their end.
+    to = if rng.below(4) == 0 { rng.below(size + 1) } else { min(at + 1 + rng.below(3), size) }
+    formula = Formula(any_table(edit rng), any_operand(edit rng), any_operand(edit rng))
+    match rng.below(60) {
+      0..=19 => :store(any_bit(edit rng), formula)
+      20..=25 => :set_carry(formula)
+      26..=35 => :store_and_carry(any_bit(edit rng), formula, any_table(edit rng))
+      36..=39 => :activate(formula)
+      40..=43 => :activate(Formula(one))
+      44..=46 => :jump_if_any(formula, to)
+      47..=49 => :jump_if_none(formula, to)
+      50 => :jump(to)
+      51..=52 => :set_counter(rng.below(5))
+      53..=54 => :repeat(rng.below(at + 1))
+      55..=58 => :set_border(rng.below(2) == 1)
+      else => :halt
+    }
+  })
+}
+
+// Brings each cell's activity and carry into its memory, where a test can see them.
+pub const expose_flags: List<Instruction> = [
+  :store(20, Formula(~a, own(20))),
+  :activate(Formula(one)),
+  :store(21, Formula(carry)),
+]
+
+const usual_tables = [
+  zero,
+  one,
+  a,
+  ~a,
+  carry,
+  a & b,
+  a & ~b,
+  a | b,
+  a ^ b,
+  a ^ b ^ carry,
+  majority(a, b, carry),
+  majority(a, ~b, carry),
+]
+
+fn any_table(edit rng: Rng) -> u8 {
+  if rng.below(2) == 0 { u8(rng.below(256)) } else { usual_tables[rng.below(usual_tables.size)] }
+}
+
+// Most instructions use the same few bits, so that they depend on each other.
+fn any_bit(edit rng: Rng) -> Bit {
+  if rng.below(5) == 0 { rng.below(48) } else { rng.below(4) }
+}
+
+fn any_operand(edit rng: Rng) -> Operand {
+  link = if rng.below(3) == 0 { Link.own } else { Link.all[rng.below(5)] }
+  Operand { link, bit: any_bit(edit rng) }
+}
