@@ -1,10 +1,11 @@
 // The whole array of cells, kept as a stack of bands.
 
+import parallel
 import ../instruction { Bit, Operand }
 import ./band { Band, ByteStart, Layout, Scratch, Surroundings }
 import ./grid { Cell, Grid }
 import ./planes
-import ./step { Step }
+import ./step { Batch }
 
 pub type Array {
   pub readonly width: Size,
@@ -27,19 +28,35 @@ pub fn Array.new(grid: Grid, band_words: Size) -> Array {
   array
 }
 
-// Has every cell carry out a step, and returns whether any responded.
-pub fn Array.broadcast(edit self, step: Step, border: Bool) -> Bool {
-  operands = step.vertical_operands()
-  seams = @gather_seams(operands, border)
-  var scratch = Scratch {}, responded = false
-  for number, edit band in @bands {
-    rows = seams.chunk(number, operands.size * @layout.row_words)
-    if band.run(@layout, step, Surroundings { border, operands, rows }, edit scratch) {
-      responded = true
+// Has every cell carry out a batch of steps, and returns whether any cell responded to one of them.
+pub fn Array.broadcast(edit self, batch: Batch) -> Bool {
+  operands = batch.vertical_operands
+  seams = @gather_seams(operands, batch.border)
+  responses = parallel.map_parts(edit @bands, @shares(), (share, edit bands) => {
+    var scratch = Scratch {}, responded = false
+    for i, edit band in bands {
+      rows = seams.chunk(share * bands_per_share + i, operands.size * @layout.row_words)
+      outside = Surroundings { border: batch.border, operands, rows }
+      for step in batch.steps {
+        if band.run(@layout, step, outside, edit scratch) { responded = true }
+      }
     }
-  }
 
-  responded
+    responded
+  })
+
+  responses.has(true)
+}
+
+// A thread takes this many bands at a time, and makes one Scratch for them all.
+const bands_per_share = 4
+
+// The bounds of each thread's share of the bands.
+fn Array.shares(self) -> List<Int> {
+  List.filled_by(
+    @bands.size.ceil_div(bands_per_share) + 1,
+    i => min(i * bands_per_share, @bands.size),
+  )
 }
 
 // For each band and each of the operands, copies the row that the band reads from outside itself.
@@ -67,9 +84,9 @@ pub fn Array.load(edit self, grid: Grid, start: ByteStart) {
   require grid.width == @width, grid.height == @height
 
   band_cells = @layout.band_rows * @width
-  for number, edit band in @bands {
+  @bands.parallel_each((number, edit band) => {
     band.load(@layout, grid.brightness.chunk_up_to(number, band_cells), start)
-  }
+  })
 }
 
 pub fn Array.read(self, start: ByteStart) -> List<u8> {

@@ -27,7 +27,9 @@ test "the cells that have a bit are listed row by row" {
 }
 
 fn Array.apply(edit self, effect: step.Effect, formula: Formula, border: Bool = false) -> Bool {
-  @broadcast(Step { formula, effect }, border)
+  var batch = Batch(border)
+  _ = batch.add(step.Step { formula, effect })
+  @broadcast(batch)
 }
 
 // The bit is overwritten in place, so a cell that read too late would see a value from two cells

@@ -1,8 +1,8 @@
 // The central controller, which reads a program, broadcasts its instructions and takes its jumps.
 
-import ../instruction { Count, Instruction, decode }
+import ../instruction { Count, Formula, Instruction, decode }
 import ./array { Array }
-import ./step { Step }
+import ./step { Batch, Effect, Step }
 
 // Each case has the position of the first word that's wrong.
 pub type BadProgram = not_an_instruction(Size) | jump_out_of_range(Size)
@@ -50,20 +50,23 @@ fn stays_within(decoded: Instruction, program_size: Size) -> Bool {
   }
 }
 
-type Controller { next: Size = 0, counter: Count = 0, border: Bool }
+// The controller runs ahead of the cells, and collects their steps in `pending`. The cells catch up
+// when it needs their response, when a step can't join the batch, and when the run ends.
+type Controller { next: Size = 0, counter: Count = 0, pending: Batch }
 
 // Runs a program until it halts or reaches its end, and returns the number of cycles that it took.
 pub fn run(program: [Instruction], edit cells: Array, max_cycles: Size, border: Bool) -> Size
     fails OutOfCycles {
   claim if succeeds { result <= max_cycles }
 
-  var controller = Controller { border }, cycles: Size = 0
-  while controller.next < program.size {
-    if cycles >= max_cycles { fail OutOfCycles { max_cycles, next: controller.next } }
+  var controller = Controller { pending: Batch(border) }, cycles: Size = 0
+  while controller.next < program.size and cycles < max_cycles {
     controller.run_cycle(program, edit cells)
     cycles += 1
   }
 
+  _ = controller.catch_up(edit cells)
+  if controller.next < program.size { fail OutOfCycles { max_cycles, next: controller.next } }
   cycles
 }
 
@@ -72,24 +75,42 @@ fn Controller.run_cycle(edit self, program: [Instruction], edit cells: Array) {
   @next += 1
   match current {
     :halt => @next = program.size
-    :store(bit, formula) => _ = cells.broadcast(Step { formula, effect: :store(bit) }, @border)
-    :set_carry(formula) => _ = cells.broadcast(Step { formula, effect: :set_carry }, @border)
-    :store_and_carry(bit, formula, table) => {
-      _ = cells.broadcast(Step { formula, effect: :store_and_carry(bit, table) }, @border)
-    }
-    :activate(formula) => _ = cells.broadcast(Step { formula, effect: :activate }, @border)
-    :jump_if_any(formula, to) => {
-      if cells.broadcast(Step { formula, effect: :respond }, @border) { @next = to }
-    }
-    :jump_if_none(formula, to) => {
-      if not cells.broadcast(Step { formula, effect: :respond }, @border) { @next = to }
-    }
+    :store(bit, formula) => @send(formula, :store(bit), edit cells)
+    :set_carry(formula) => @send(formula, :set_carry, edit cells)
+    :store_and_carry(bit, formula, table) =>
+      @send(formula, :store_and_carry(bit, table), edit cells)
+    :activate(formula) => @send(formula, :activate, edit cells)
+    :jump_if_any(formula, to) => if @any_responds(formula, edit cells) { @next = to }
+    :jump_if_none(formula, to) => if not @any_responds(formula, edit cells) { @next = to }
     :jump(to) => @next = to
     :set_counter(count) => @counter = count
     :repeat(to) => {
       if @counter > 0 { @counter -= 1 }
       if @counter > 0 { @next = to }
     }
-    :set_border(border) => @border = border
+    :set_border(border) => if border != @pending.border {
+      _ = @catch_up(edit cells)
+      @pending = Batch(border)
+    }
   }
+}
+
+fn Controller.send(edit self, formula: Formula, effect: Effect, edit cells: Array) {
+  step = Step { formula, effect }
+  if @pending.add(step) { return }
+  _ = @catch_up(edit cells)
+  if not @pending.add(step) { panic("an empty batch takes any step") }
+}
+
+fn Controller.any_responds(edit self, formula: Formula, edit cells: Array) -> Bool {
+  @send(formula, :respond, edit cells)
+  @catch_up(edit cells)
+}
+
+// Runs the pending steps, and returns whether any cell responded.
+fn Controller.catch_up(edit self, edit cells: Array) -> Bool {
+  if @pending.steps.is_empty() { return false }
+  responded = cells.broadcast(@pending)
+  @pending = Batch(@pending.border)
+  responded
 }
