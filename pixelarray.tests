@@ -1,4 +1,4 @@
-import ./instruction { Formula, assemble, east, own, west }
+import ./instruction { Formula, assemble, east, north, own, west }
 import ./truth { a, b, carry, majority, one, zero }
 
 test "a program marks cells, and takes a cycle for each instruction" {
@@ -96,4 +96,12 @@ test "each failure says what went wrong" {
 test "a loop that outgrows a batch loses none of its steps" {
   words = assemble([:set_counter(300), :store(mark, Formula(a, west(mark))), :repeat(1)])
   expect inspect(words, Grid(400, 1, [0; 400]), 601, border: true).marked.size == 300
+}
+
+test "a machine with no active cell changes nothing until it's woken" {
+  var machine = Machine(Grid(1, 2, [1, 0]))
+  _ = machine.run(assemble([:activate(Formula(zero)), :store(1, Formula(one))]), 2)
+  expect machine.read(0) == [1, 0]
+  _ = machine.run(assemble([:activate(Formula(a, north(0))), :store(1, Formula(one))]), 2)
+  expect machine.read(0) == [1, 2]
 }

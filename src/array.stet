@@ -1,7 +1,7 @@
 // The whole array of cells, kept as a stack of bands.
 
 import parallel
-import ../instruction { Bit, Operand }
+import ../instruction { Bit }
 import ./band { Band, ByteStart, Layout, Scratch, Surroundings }
 import ./grid { Cell, Grid }
 import ./planes
@@ -30,13 +30,14 @@ pub fn Array.new(grid: Grid, band_words: Size) -> Array {
 
 // Has every cell carry out a batch of steps, and returns whether any cell responded to one of them.
 pub fn Array.broadcast(edit self, batch: Batch) -> Bool {
-  operands = batch.vertical_operands
-  seams = @gather_seams(operands, batch.border)
+  // The rows that cross between bands are copied before any band writes, so that the bands can then
+  // run in any order.
+  seams = parallel.filled_by(@bands.size, number => @gather_seams(number, batch))
   responses = parallel.map_parts(edit @bands, @shares(), (share, edit bands) => {
     var scratch = Scratch {}, responded = false
     for i, edit band in bands {
-      rows = seams.chunk(share * bands_per_share + i, operands.size * @layout.row_words)
-      outside = Surroundings { border: batch.border, operands, rows }
+      rows = seams[share * bands_per_share + i]
+      outside = Surroundings { border: batch.border, operands: batch.vertical_operands, rows }
       for step in batch.steps {
         if band.run(@layout, step, outside, edit scratch) { responded = true }
       }
@@ -59,25 +60,24 @@ fn Array.shares(self) -> List<Int> {
   )
 }
 
-// For each band and each of the operands, copies the row that the band reads from outside itself.
-// This comes before any band writes, so the bands can then run in any order.
-fn Array.gather_seams(self, operands: [Operand], border: Bool) -> List<u64> {
-  row_words = @layout.row_words
-  var seams = List<u64>()
-  seams.reserve(@bands.size * operands.size * row_words)
-  for number in 0..@bands.size {
-    for operand in operands {
-      if operand.link is :north and number > 0 {
-        seams.extend(@bands[number - 1].bottom_row(@layout, operand.bit))
-      } else if operand.link is :south and number + 1 < @bands.size {
-        seams.extend(@bands[number + 1].top_row(@layout, operand.bit))
-      } else {
-        seams.grow_by(row_words, planes.spread(border))
-      }
+// For each of a batch's north and south operands, copies the row that a band reads from outside
+// itself.
+fn Array.gather_seams(self, number: Int, batch: Batch) -> List<u64> {
+  var rows = List<u64>()
+  if @bands[number].sleeps_through(batch) { return rows }
+
+  rows.reserve(batch.vertical_operands.size * @layout.row_words)
+  for operand in batch.vertical_operands {
+    if operand.link is :north and number > 0 {
+      rows.extend(@bands[number - 1].bottom_row(@layout, operand.bit))
+    } else if operand.link is :south and number + 1 < @bands.size {
+      rows.extend(@bands[number + 1].top_row(@layout, operand.bit))
+    } else {
+      rows.grow_by(@layout.row_words, planes.spread(batch.border))
     }
   }
 
-  seams
+  rows
 }
 
 pub fn Array.load(edit self, grid: Grid, start: ByteStart) {

@@ -1,5 +1,5 @@
 import random
-import ../instruction { Formula, Link, north, own }
+import ../instruction { Formula, Link, Operand, north, own }
 import ../truth { a, b, carry, one, zero }
 
 fn noise(size: Size, seed: Int) -> List<u8> {

@@ -4,7 +4,7 @@ import masks
 import ../instruction { Bit, Operand, memory_bits }
 import ./grid { Cell }
 import ./planes { lane }
-import ./step { Step }
+import ./step { Batch, Step }
 
 // The first of eight memory bits that hold a byte, lowest bit first.
 pub type ByteStart = Int where 0 <= it <= memory_bits - 8
@@ -51,6 +51,8 @@ pub type Band {
   carry: List<u64>,
   // Only bits that belong to a cell are ever set here.
   active: List<u64>,
+  // No cell is active, which is true of most bands once a routine has narrowed in on its defects.
+  is_idle: Bool,
 }
 
 // What a band's links read outside the band. For each of the north and south operands, `rows` has
@@ -68,8 +70,11 @@ pub data Scratch {
 pub fn Band.new(layout: Layout, rows: Size) -> Band {
   words = rows * layout.row_words
   memory = List.filled(memory_bits, List<u64>())
-  Band { rows, words, memory, carry: [], active: copy layout.cells[..words] }
+  Band { rows, words, memory, carry: [], active: copy layout.cells[..words], is_idle: false }
 }
+
+// Whether none of a batch's steps can have any effect here.
+pub fn Band.sleeps_through(self, batch: Batch) -> Bool { @is_idle and not batch.activates }
 
 // Carries out a step, and returns whether a cell responded to it.
 //
@@ -82,6 +87,8 @@ pub fn Band.run(
   outside: Surroundings,
   edit scratch: Scratch,
 ) -> Bool {
+  if @is_idle and step.effect is not :activate { return false }
+
   table = step.formula.table
   @fetch(layout, step.formula.a, outside, edit scratch.a)
   @fetch(layout, step.formula.b, outside, edit scratch.b)
@@ -110,6 +117,7 @@ pub fn Band.run(
     :activate => {
       planes.compute(table, a, b, carry, layout.cells[..@words], zeros, edit value)
       swap(edit value, edit @active)
+      @is_idle = not planes.has_any(@active)
     }
     :respond => {
       planes.compute(table, a, b, carry, @active, zeros, edit value)

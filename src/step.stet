@@ -29,6 +29,7 @@ pub type Batch {
   pub readonly steps: List<Step> = [],
   // The steps' north and south operands, without repeats.
   pub readonly vertical_operands: List<Operand> = [],
+  pub readonly activates: Bool = false,
 }
   claim every later in 0..@steps.size {
     every earlier in 0..later { not @steps[later].waits_for(@steps[earlier]) }
@@ -49,6 +50,7 @@ pub fn Batch.add(edit self, step: Step) -> Bool {
   }
 
   @steps.push(step)
+  if step.effect is :activate { @activates = true }
   for operand in [step.formula.a, step.formula.b] {
     if is_vertical(operand) { @vertical_operands.push_unique(operand) }
   }
