@@ -5,6 +5,7 @@
 
 must not panic
 
+import cpu/simd512
 import ../truth { Table }
 
 pub type Lane = Int where 0 <= it < 64
@@ -40,6 +41,9 @@ pub simd fn compute(
     }
   }
 
+  // AVX-512 does each `choose` in one instruction. Other processors get their own version of the
+  // loop.
+  simd512.enable()
   for i in 0..out.size {
     out[i] = choose(mask[i], apply(table, a[i], b[i], carry[i]), kept[i])
   }
