@@ -32,11 +32,11 @@ pub simd fn compute(
   require mask.size == out.size, kept.size == out.size
   claim every i in 0..out.size {
     every n in 0..64 {
-      lane(out[i], n)
-        == if lane(mask[i], n) {
-          look_up(table, lane(a[i], n), lane(b[i], n), lane(carry[i], n))
+      has_bit(out[i], n)
+        == if has_bit(mask[i], n) {
+          look_up(table, has_bit(a[i], n), has_bit(b[i], n), has_bit(carry[i], n))
         } else {
-          lane(kept[i], n)
+          has_bit(kept[i], n)
         }
     }
   }
@@ -55,8 +55,8 @@ pub simd fn read_east(plane: [u64], last_column: [u64], border: Bool, edit out: 
   require out.size > 0, plane.size == out.size, last_column.size == out.size
   claim every i in 0..out.size {
     every n in 0..64 {
-      lane(out[i], n)
-        == if lane(last_column[i], n) { border } else { bit_at(plane, 64 * i + n + 1) }
+      has_bit(out[i], n)
+        == if has_bit(last_column[i], n) { border } else { bit_at(plane, 64 * i + n + 1) }
     }
   }
 
@@ -73,8 +73,8 @@ pub simd fn read_west(plane: [u64], first_column: [u64], border: Bool, edit out:
   require out.size > 0, plane.size == out.size, first_column.size == out.size
   claim every i in 0..out.size {
     every n in 0..64 {
-      lane(out[i], n)
-        == if lane(first_column[i], n) { border } else { bit_at(plane, 64 * i + n - 1) }
+      has_bit(out[i], n)
+        == if has_bit(first_column[i], n) { border } else { bit_at(plane, 64 * i + n - 1) }
     }
   }
 
@@ -97,18 +97,18 @@ pub simd fn has_any(plane: [u64]) -> Bool {
 
 // Reads a plane as one long row of bits, with zeros beyond its ends.
 spec fn bit_at(plane: [u64], at: Int) -> Bool {
-  0 <= at < 64 * plane.size and lane(plane[at / 64], at % 64)
+  0 <= at < 64 * plane.size and has_bit(plane[at / 64], at % 64)
 }
 
 // What a truth table gives for one cell.
 spec fn look_up(table: Table, a: Bool, b: Bool, carry: Bool) -> Bool {
-  lane(u64(table), Int(a) + 2 * Int(b) + 4 * Int(carry))
+  has_bit(u64(table), Int(a) + 2 * Int(b) + 4 * Int(carry))
 }
 
 // Looks up 64 cells in a table at once, by halving it for each of the three inputs.
 inline fn apply(table: Table, a: u64, b: u64, carry: u64) -> u64 {
   claim every n in 0..64 {
-    lane(result, n) == look_up(table, lane(a, n), lane(b, n), lane(carry, n))
+    has_bit(result, n) == look_up(table, has_bit(a, n), has_bit(b, n), has_bit(carry, n))
   } by bits
 
   with_carry = choose(b, choose_entry(table, 6, a), choose_entry(table, 4, a))
@@ -125,7 +125,7 @@ inline fn choose_entry(table: Table, first: Int, a: u64) -> u64 {
 
 inline fn choose(mask: u64, if_set: u64, if_clear: u64) -> u64 {
   claim every n in 0..64 {
-    lane(result, n) == if lane(mask, n) { lane(if_set, n) } else { lane(if_clear, n) }
+    has_bit(result, n) == if has_bit(mask, n) { has_bit(if_set, n) } else { has_bit(if_clear, n) }
   } by bits
 
   if_clear ^ (mask & (if_set ^ if_clear))
@@ -133,7 +133,7 @@ inline fn choose(mask: u64, if_set: u64, if_clear: u64) -> u64 {
 
 inline fn next_lanes(word: u64, after: u64) -> u64 {
   claim every n in 0..64 {
-    lane(result, n) == if n < 63 { lane(word, n + 1) } else { lane(after, 0) }
+    has_bit(result, n) == if n < 63 { has_bit(word, n + 1) } else { has_bit(after, 0) }
   } by bits
 
   (word >> 1) | (after <<% 63)
@@ -141,7 +141,7 @@ inline fn next_lanes(word: u64, after: u64) -> u64 {
 
 inline fn previous_lanes(word: u64, before: u64) -> u64 {
   claim every n in 0..64 {
-    lane(result, n) == if n > 0 { lane(word, n - 1) } else { lane(before, 63) }
+    has_bit(result, n) == if n > 0 { has_bit(word, n - 1) } else { has_bit(before, 63) }
   } by bits
 
   (word <<% 1) | (before >> 63)
