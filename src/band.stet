@@ -14,7 +14,7 @@ pub type Layout {
   pub readonly width: Size,
   pub readonly row_words: Size,
   pub readonly band_rows: Size,
-  // The bits that belong to a cell. The others hold rubbish, so results are masked by this.
+  // The bits that belong to a cell. The spare ones are never active, so they stay zero in memory.
   cells: List<u64>,
   first_column: List<u64>,
   last_column: List<u64>,
@@ -201,7 +201,7 @@ pub fn Band.read(self, layout: Layout, start: ByteStart, edit bytes: List<u8>) {
 // Appends the cells in which a bit is set. `top` is the band's first row in the grid.
 pub fn Band.find_cells(self, layout: Layout, bit: Bit, top: Int, edit found: List<Cell>) {
   for i, word in @memory[bit] {
-    var left = word & layout.cells[i]
+    var left = word
     while left != 0 {
       x = i % layout.row_words * 64 + masks.first_set_bit(left)
       found.push(Cell { x, y: top + i / layout.row_words })
