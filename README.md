@@ -58,7 +58,7 @@ Every instruction takes one cycle, whatever the grid's size. Loading grids and r
 ## Speed
 The grid is cut into bands of rows that fit in a core's cache. A band runs as many instructions as it can before it needs another band's results, the bands are shared among the cores, and one with no active cell is skipped. A memory bit takes no space until it's written. Each row starts a new word, so a very narrow grid wastes most of each word.
 
-These times are from bench/main.stet, on four cores with AVX-512, and include loading the frame. Without AVX-512 they're up to two and a half times as long.
+These are the best times from bench/main.stet, on four cores with AVX-512, and include loading the frame. Without AVX-512 they're up to two and a half times as long.
 
 | Program | 1920 × 1080 | 3840 × 2160 | 7680 × 4320 |
 |-|-:|-:|-:|

@@ -43,6 +43,12 @@ fn main() {
     grid = Grid(width, height, frame)
     Console.print("{width} by {height}")
     time("load", () => Machine(grid).run([], 0))
+    time("read back", () => if Machine(grid).read(0) == frame {
+      0
+    } else {
+      panic("the frame changed")
+    })
+
     for (name, words) in programs { time(name, () => inspect(words, grid, 100_000).cycles) }
 
     if width <= 1920 {

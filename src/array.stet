@@ -90,8 +90,12 @@ pub fn Array.load(edit self, grid: Grid, start: ByteStart) {
 }
 
 pub fn Array.read(self, start: ByteStart) -> List<u8> {
-  var bytes = List<u8>()
-  for band in @bands { band.read(@layout, start, edit bytes) }
+  band_cells = @layout.band_rows * @width
+  var bytes = List.filled(@width * @height, u8(0))
+  bytes.parallel_chunks(band_cells, (first, edit part) => {
+    @bands[first / band_cells].read(@layout, start, edit part)
+  })
+
   bytes
 }
 

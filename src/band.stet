@@ -3,7 +3,7 @@
 import masks
 import ../instruction { Bit, Operand, memory_bits }
 import ./grid { Cell }
-import ./planes { lane }
+import ./planes
 import ./step { Batch, Step }
 
 // The first of eight memory bits that hold a byte, lowest bit first.
@@ -183,20 +183,30 @@ pub fn Band.load(edit self, layout: Layout, bytes: [u8], start: ByteStart) {
   }
 }
 
-// Appends the byte that each cell holds.
-pub fn Band.read(self, layout: Layout, start: ByteStart, edit bytes: List<u8>) {
-  first = bytes.size
-  bytes.grow_by(@rows * layout.width, 0)
-  for place in 0..8 {
-    plane = @plane(layout, start + place)
-    for row in 0..@rows {
-      words = plane.chunk(row, layout.row_words)
-      for x, edit byte in bytes[first..].chunk(row, layout.width) {
-        byte |= u8(lane(words[x / 64], x % 64)) << place
+// Sets `bytes` to the byte that each cell holds.
+pub fn Band.read(self, layout: Layout, start: ByteStart, edit bytes: [u8]) {
+  require bytes.size == @rows * layout.width
+
+  for i in 0..@words {
+    var block = [u8(0); 64]
+    for place in 0..8 {
+      for group, bits in @plane(layout, start + place)[i].le_bytes() {
+        block.store_le64(8 * group, block.load_le64(8 * group) | (bits_as_bytes[bits] <<% place))
       }
     }
+
+    edit cells =
+      bytes.chunk(i / layout.row_words, layout.width).chunk_up_to(i % layout.row_words, 64)
+    cells.copy_from(block[..cells.size])
   }
 }
+
+// For each value of eight bits, the word whose eight bytes are those bits.
+const bits_as_bytes = List.filled_by(256, bits => {
+  var word = u64(0)
+  for place in 0..8 { word |= u64((bits >> place) & 1) << (8 * place) }
+  word
+})
 
 // Appends the cells in which a bit is set. `top` is the band's first row in the grid.
 pub fn Band.find_cells(self, layout: Layout, bit: Bit, top: Int, edit found: List<Cell>) {

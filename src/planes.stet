@@ -8,10 +8,10 @@ must not panic
 import cpu/simd512
 import ../truth { Table }
 
-pub type Lane = Int where 0 <= it < 64
+type Lane = Int where 0 <= it < 64
 
 // The bit that a word holds for one of its 64 cells.
-pub inline fn lane(word: u64, number: Lane) -> Bool { (word >> number) & 1 == 1 }
+inline fn lane(word: u64, number: Lane) -> Bool { (word >> number) & 1 == 1 }
 
 // A word with the same value for all of its cells.
 pub inline fn spread(value: Bool) -> u64 {
