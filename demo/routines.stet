@@ -70,6 +70,6 @@ fn set_carry_if_darker(edit program: List<Instruction>, level: u8) {
 }
 
 // A number that every cell needs is broadcast inside the truth tables, a bit at a time.
-fn digit(number: u8, place: Int) -> Table {
+pub fn digit(number: Int, place: Int) -> Table {
   if (number >> place) & 1 == 1 { one } else { zero }
 }

@@ -1,0 +1,77 @@
+// Times a production lot, as an ordinary caller would run it.
+//
+//   lot [FRAMES [REPEATS [whole | split]]]
+//
+// With `split`, each routine is a run of its own. What was found goes to standard output, so that
+// two builds can be compared, and the time goes to the log.
+
+import parallel
+import ../instruction { assemble }
+import ../pixelarray { Grid, Machine, Report, inspect, mark }
+import ./frames { Frame }
+import ./inspection
+
+const sizes = [(3840, 2160), (1170, 2532), (7680, 4320)]
+
+// Of every 50 frames, 8 are from phones and one is 8K.
+fn size_of(number: Int) -> Int {
+  if number % 50 == 24 + number / 50 % 2 { 2 } else if number % 50 >= 42 { 1 } else { 0 }
+}
+
+fn main() {
+  args = Env.args()
+  count = args.get(0)?.to_int() else 200
+  repeats = args.get(1)?.to_int() else 5
+  is_split = args.get(2) is some(style) and style == "split"
+
+  references = sizes.map(((width, height)) => frames.clean(width, height, 0))
+  lot = parallel.filled_by(count, number => {
+    (width, height) = sizes[size_of(number)]
+    frames.faulty(width, height, has_line: number % 20 is 3 | 14, seed: number + 1)
+  })
+
+  alone = programs(false, is_split)
+  beside = programs(true, is_split)
+  var cycles = 0, marks = 0, checksum = 0
+  start = Clock.monotonic()
+  for _ in 0..repeats {
+    for number, frame in lot {
+      report = if number % 2 == 0 {
+        run(alone, frame, none)
+      } else {
+        run(beside, frame, references[size_of(number)])
+      }
+
+      cycles += report.cycles
+      marks += report.marked.size
+      for cell in report.marked { checksum = checksum *% 3 +% (cell.x + 8192 * cell.y) }
+    }
+  }
+
+  micros = (Clock.monotonic() - start).micros()
+  Console.print("{cycles} cycles, {marks} marks, checksum {checksum}")
+  Log.line("{micros / max(count * repeats, 1)} microseconds a frame")
+}
+
+fn programs(has_reference: Bool, is_split: Bool) -> List<List<u64>> {
+  if is_split {
+    return inspection.each_routine(has_reference).map(routine => assemble(routine))
+  }
+
+  [assemble(inspection.whole_program(has_reference))]
+}
+
+const max_cycles = 100_000
+
+fn run(routines: [List<u64>], frame: Frame, reference: read Frame?) -> Report {
+  grid = Grid(frame.width, frame.height, frame.brightness)
+  if reference is none and routines is [words] { return inspect(words, grid, max_cycles) }
+
+  var machine = Machine(grid), cycles = 0
+  if reference is some(good) {
+    machine.load(Grid(good.width, good.height, good.brightness), inspection.reference)
+  }
+
+  for words in routines { cycles += machine.run(words, max_cycles) }
+  Report { marked: machine.cells_with(mark), cycles }
+}
