@@ -1,0 +1,136 @@
+// A window holds one bit for each cell in a patch of the grid, 64 columns wide and 128 rows high.
+//
+// It's kept as 16 stripes of 64 bytes. A stripe has a byte for each column, and bit r of that byte
+// belongs to the row 16r + stripe. So a host word computes 64 cells, eight in each of eight
+// columns. In this order a cell's eastern neighbor is one byte further on, and its southern
+// neighbor is one stripe further on, so a link costs little more than a different address.
+
+import hint
+import cpu/simd512
+
+pub const columns = 64
+pub const rows = 128
+pub const stripes = 16
+pub const window_bytes = stripes * columns
+
+pub type Window = [u8; window_bytes]
+
+// One stripe, as it's held in vector registers.
+pub type Stripe = [u64; 8]
+
+// The lowest bit of each byte of a word.
+pub const low_bits: u64 = 0x0101_0101_0101_0101
+
+pub inline fn stripe_at(bytes: [u8], at: Int) -> Stripe {
+  source = bytes[at..at + columns]
+  var stripe = [u64(0); 8]
+  for k in 0..8 { stripe[k] = source.load_le64(8 * k) }
+  stripe
+}
+
+pub inline fn put_stripe(edit bytes: [u8], at: Int, stripe: Stripe) {
+  edit target = bytes[at..at + columns]
+  for k in 0..8 { target.store_le64(8 * k, stripe[k]) }
+}
+
+// A word with the same value for all of its cells.
+pub inline fn spread(value: Bool) -> u64 {
+  if value { u64.max_value() } else { 0 }
+}
+
+pub fn has_cell(window: [u8], column: Int, row: Int) -> Bool {
+  (window[row % stripes * columns + column] >> (row / stripes)) & 1 == 1
+}
+
+// Some of a window's cells. The right column and the bottom row are just outside it.
+pub data Rectangle { left: Int, top: Int, right: Int, bottom: Int }
+
+// Returns the window in which just this rectangle's cells are set.
+pub fn Rectangle.mask(self) -> Window {
+  var bits = [u8(0); stripes], window = [u8(0); window_bytes]
+  for row in @top..@bottom { bits[row % stripes] |= u8(1) << (row / stripes) }
+  for number, byte in bits { window.chunk(number, columns)[@left..@right].fill(byte) }
+  window
+}
+
+// Whether any cell of the mask has the given value in the window.
+pub simd fn has_any(window: [u8], value: Bool, mask: Window) -> Bool {
+  require window.size == window_bytes
+
+  simd512.enable()
+  var found = u64(0)
+  for i in 0..window_bytes / 8 {
+    found |= (window.load_le64(8 * i) ^ spread(not value)) & mask.load_le64(8 * i)
+  }
+
+  found != 0
+}
+
+// Sets `out` to the cells of the mask that have the given value in the window.
+pub simd fn select(window: [u8], value: Bool, mask: Window, edit out: Window) {
+  require window.size == window_bytes
+
+  simd512.enable()
+  for i in 0..window_bytes / 8 {
+    out.store_le64(8 * i, (window.load_le64(8 * i) ^ spread(not value)) & mask.load_le64(8 * i))
+  }
+}
+
+// Spreads a patch of a frame over eight windows, one for each bit of brightness, which are `pitch`
+// bytes apart in `out`. The patch's top left corner is at `corner` in `pixels`. It may hang over
+// the frame's edges, and the cells out there get arbitrary values.
+pub simd fn split_bits(pixels: [u8], corner: Int, width: Size, edit out: [u8], pitch: Size) {
+  simd512.enable()
+  for number in 0..stripes {
+    var lines = [[u64(0); 8]; 8]
+    for r in 0..8 {
+      at = corner + (stripes * r + number) * width
+      if 0 <= at <= pixels.size - columns {
+        lines[r] = stripe_at(pixels, at)
+      } else if -columns < at < pixels.size {
+        lines[r] = stripe_at(padded_line(pixels, at), 0)
+      }
+    }
+
+    transpose(edit lines)
+    for place in 0..8 {
+      put_stripe(edit out, place * pitch + number * columns, lines[place])
+    }
+  }
+}
+
+fn padded_line(pixels: [u8], at: Int) -> [u8; columns] {
+  hint.no_inline()
+  var line = [u8(0); columns]
+  (start, end) = (max(at, 0), min(at + columns, pixels.size))
+  line[start - at..end - at].copy_from(pixels[start..end])
+  line
+}
+
+// Undoes `split_bits`. `out` gets a byte for each cell, row by row.
+pub simd fn join_bits(windows: [Window; 8], edit out: [u8; columns * rows]) {
+  simd512.enable()
+  for number in 0..stripes {
+    var lines = [[u64(0); 8]; 8]
+    for place in 0..8 { lines[place] = stripe_at(windows[place], number * columns) }
+    transpose(edit lines)
+    for r in 0..8 {
+      put_stripe(edit out, (stripes * r + number) * columns, lines[r])
+    }
+  }
+}
+
+// In each column, swaps bit i of line j with bit j of line i.
+inline fn transpose(edit lines: [Stripe; 8]) {
+  for i in 0..4 { swap_bits(edit lines, i, 4, 0x0f * low_bits) }
+  for i in 0..4 { swap_bits(edit lines, i / 2 * 4 + i % 2, 2, 0x33 * low_bits) }
+  for i in 0..4 { swap_bits(edit lines, 2 * i, 1, 0x55 * low_bits) }
+}
+
+inline fn swap_bits(edit lines: [Stripe; 8], first: Int, distance: Int, lower: u64) {
+  for k in 0..8 {
+    (x, y) = (lines[first][k], lines[first + distance][k])
+    lines[first][k] = (x & lower) | ((y <<% distance) & ~lower)
+    lines[first + distance][k] = ((x >> distance) & lower) | (y & ~lower)
+  }
+}
