@@ -1,0 +1,158 @@
+// A graph says how to compute each cell's bits from the frames and planes that are stored.
+//
+// Steps only add gates to it. Those are computed when their values are needed, many at a time.
+
+import arrays
+import ../instruction { Link }
+import ../truth { Table }
+import ./logic
+
+// A node's position in the graph. A gate comes after its inputs.
+pub type NodeId = u32
+
+// One bit for each cell.
+pub data Value { node: NodeId, is_negated: Bool = false }
+
+pub const all_zeros = Value { node: 0 }
+pub const all_ones = Value { node: 0, is_negated: true }
+
+pub type Node =
+  | zeros
+  // A frame's id, and the place of a bit in its brightness.
+  | frame(Int, u8)
+  | plane(Int)
+  | gate(Gate)
+
+// The table uses the first `size` inputs and no others, and is false when they all are.
+pub data Gate { table: Table, size: u8, inputs: [Input; 3], reach: Reach }
+
+// `border` is what the link reads off the grid. It's false for a cell's own bit.
+pub data Input { node: NodeId, link: Link = :own, border: Bool = false }
+
+// For each kind of link, the most that are followed on any path from a value to what's stored.
+pub type Reach = [u8; 5]
+
+// A value as a cell sees it through a link.
+pub data Reading { value: Value, link: Link = :own, border: Bool = false }
+
+pub type Graph { pub readonly nodes: List<Node> }
+
+pub fn Graph.new() -> Graph { Graph { nodes: [:zeros] } }
+
+pub fn Graph.add(edit self, node: Node) -> Value {
+  @nodes.push(node)
+  Value { node: NodeId(@nodes.size - 1) }
+}
+
+// Records that a gate's value has been computed, and is now in a plane.
+pub fn Graph.replace_gate(edit self, id: NodeId, plane: Int) { @nodes[id] = :plane(plane) }
+
+pub fn Graph.is_gate(self, value: Value) -> Bool { @nodes[value.node] is :gate(_) }
+
+pub fn Graph.reach(self, id: NodeId) -> Reach {
+  if @nodes[id] is :gate(gate) { gate.reach } else { [0; 5] }
+}
+
+const variables = [truth.a, truth.b, truth.carry]
+
+// Returns the table for a function of three other tables' values.
+pub fn substitute(table: Table, arguments: [Table; 3]) -> Table {
+  u8.wrap(logic.apply(table, arguments[0], arguments[1], arguments[2]))
+}
+
+// Whether a table's value ever depends on one of its three inputs.
+pub fn depends_on(table: Table, position: Int) -> Bool {
+  (table ^ (table >> (1 << position))) & ~variables[position] != 0
+}
+
+// Returns a table's value for three readings. Constants, negations and copies need no gate.
+pub fn Graph.combine(edit self, table: Table, readings: [Reading; 3]) -> Value {
+  var inputs = [Input { node: 0 }; 3], size = 0, arguments = [truth.zero; 3]
+  for position, reading in readings {
+    if not depends_on(table, position) { continue }
+    Value { node, is_negated } = reading.value
+    border = reading.link is not :own and reading.border != is_negated
+    input = Input { node, link: reading.link, border }
+    if node != 0 or border {
+      at = inputs[..size].find(input) else size
+      inputs[at] = input
+      size = max(size, at + 1)
+      arguments[position] = variables[at]
+    }
+
+    if is_negated { arguments[position] = ~arguments[position] }
+  }
+
+  @simplest(substitute(table, arguments), inputs)
+}
+
+fn Graph.simplest(edit self, table: Table, candidates: [Input; 3]) -> Value {
+  var inputs = [Input { node: 0 }; 3], size = 0, arguments = [truth.zero; 3]
+  for position, input in candidates {
+    if not depends_on(table, position) { continue }
+    arguments[position] = variables[size]
+    inputs[size] = if inputs[..size].any(earlier => clash(earlier, input)) {
+      Input { ..input, node: @add_gate(truth.a, [Input { node: input.node }]) }
+    } else {
+      input
+    }
+
+    size += 1
+  }
+
+  is_negated = table & 1 == 1
+  if size == 0 or (size == 1 and inputs[0].link is :own) {
+    return Value { node: inputs[0].node, is_negated }
+  }
+
+  node = @add_gate(substitute(if is_negated { ~table } else { table }, arguments), inputs[..size])
+  Value { node, is_negated }
+}
+
+// A window has one border at a time, so one of these two has to read a copy.
+fn clash(first: Input, second: Input) -> Bool {
+  first.node == second.node
+    and first.border != second.border
+    and first.link is not :own
+    and second.link is not :own
+}
+
+fn Graph.add_gate(edit self, table: Table, used: [Input]) -> NodeId {
+  var inputs = [Input { node: 0 }; 3], reach: Reach = [0; 5]
+  for position, input in used {
+    inputs[position] = input
+    for link, links in @reach(input.node) {
+      is_followed = input.link is not :own and link == Int(input.link)
+      reach[link] = max(reach[link], links + u8(is_followed))
+    }
+  }
+
+  @add(:gate(Gate { table, size: u8(used.size), inputs, reach })).node
+}
+
+// Drops the nodes that none of the values needs, and renumbers the values to match.
+pub fn Graph.keep_only(edit self, edit values: [Value]) {
+  var is_needed = List.filled(@nodes.size, false)
+  for value in values { is_needed[value.node] = true }
+  for id, node in reverse @nodes {
+    if is_needed[id] and node is :gate(gate) {
+      for input in gate.inputs[..gate.size] { is_needed[input.node] = true }
+    }
+  }
+
+  var kept = Graph(), new_ids = List.filled(@nodes.size, NodeId(0))
+  for id, node in @nodes {
+    if not is_needed[id] { continue }
+    new_ids[id] = match node {
+      :zeros => 0
+      :frame(_, _) | :plane(_) => kept.add(node).node
+      :gate(gate) => {
+        inputs = arrays.map(gate.inputs, input => Input { ..input, node: new_ids[input.node] })
+        kept.add_gate(gate.table, inputs[..gate.size])
+      }
+    }
+  }
+
+  for edit value in values { value.node = new_ids[value.node] }
+  @nodes = take kept.nodes
+}
