@@ -7,13 +7,12 @@ pub module
 
 import ./instruction { Bit }
 import ./src/array { Array }
-import ./src/band
 import ./src/controller
 import ./src/grid as grids
 
 pub type Grid = grids.Grid
 pub type Cell = grids.Cell
-pub type ByteStart = band.ByteStart
+pub type ByteStart = array.ByteStart
 pub type BadGrid = grids.BadGrid
 pub type BadProgram = controller.BadProgram
 pub type OutOfCycles = controller.OutOfCycles
@@ -37,12 +36,9 @@ pub fn inspect(words: [u64], grid: Grid, max_cycles: Size, border: Bool = false)
 
 pub type Machine { cells: Array }
 
-// A plane of a band takes 8 KB, so that the few which an instruction uses fit in the fastest cache.
-const band_words = 1024
-
 // Makes a cell for each pixel, with its brightness in bits 0 to 7, lowest bit first. The rest of
 // its memory and its carry are zero, and it's active.
-pub fn Machine.new(grid: Grid) -> Machine { Machine { cells: Array(grid, band_words) } }
+pub fn Machine.new(grid: Grid) -> Machine { Machine { cells: Array(grid) } }
 
 // A second grid isn't the size of the machine's first.
 pub data WrongSize { machine: (Int, Int), grid: (Int, Int) }

@@ -93,7 +93,7 @@ test "each failure says what went wrong" {
   expect "{misfit}" == "a grid of 2 by 3 doesn't fit a machine of 3 by 2"
 }
 
-test "a loop that outgrows a batch loses none of its steps" {
+test "a loop that follows many links loses none of its steps" {
   words = assemble([:set_counter(300), :store(mark, Formula(a, west(mark))), :repeat(1)])
   expect inspect(words, Grid(400, 1, [0; 400]), 601, border: true).marked.size == 300
 }

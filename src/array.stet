@@ -1,109 +1,125 @@
-// The whole array of cells, kept as a stack of bands.
+// The whole array of cells.
+//
+// A step isn't computed when it's broadcast. It only adds gates to a graph, which are computed, a
+// tile at a time, when the controller needs a response or the caller needs a result.
 
-import parallel
-import ../instruction { Bit }
-import ./band { Band, ByteStart, Layout, Scratch, Surroundings }
+import ../instruction { Bit, memory_bits }
+import ./compiler { compile }
+import ./graph { Computed, Graph, Value, all_zeros }
 import ./grid { Cell, Grid }
-import ./planes
-import ./step { Batch }
+import ./registers { Registers, register_count }
+import ./step { Step }
+import ./store { Store }
+import ./tiling { Tiling }
+
+// The first of eight memory bits that hold a byte, lowest bit first.
+pub type ByteStart = Int where 0 <= it <= memory_bits - 8
 
 pub type Array {
   pub readonly width: Size,
   pub readonly height: Size,
-  layout: Layout,
-  bands: List<Band>,
+  store: Store,
+  gates: Graph,
+  registers: Registers,
 }
+
+// These bound the work and the memory that are held over. Beyond them, everything is computed. A
+// stored bit is hidden if it's no longer in a register, but is kept for a gate or with its frame.
+const max_nodes = 2048
+const max_hidden_bits = 24
 
 // Every cell starts with its brightness in bits 0 to 7, and zeros in the rest of its memory and its
 // carry. All are active.
-pub fn Array.new(grid: Grid, band_words: Size) -> Array {
-  layout = Layout(grid.width, grid.height, band_words)
-  var bands = List<Band>()
-  for top in 0..grid.height by layout.band_rows {
-    bands.push(Band(layout, min(layout.band_rows, grid.height - top)))
+pub fn Array.new(grid: Grid) -> Array {
+  var array = Array {
+    width: grid.width,
+    height: grid.height,
+    store: Store(Tiling(grid.width, grid.height)),
+    gates: Graph(),
+    registers: Registers.cleared(),
   }
 
-  var array = Array { width: grid.width, height: grid.height, layout, bands }
   array.load(grid, 0)
   array
-}
-
-// Has every cell carry out a batch of steps, and returns whether any cell responded to one of them.
-pub fn Array.broadcast(edit self, batch: Batch) -> Bool {
-  // The rows that cross between bands are copied before any band writes, so that the bands can then
-  // run in any order.
-  seams = parallel.filled_by(@bands.size, number => @gather_seams(number, batch))
-  responses = parallel.map_parts(edit @bands, @shares(), (share, edit bands) => {
-    var scratch = Scratch {}, responded = false
-    for i, edit band in bands {
-      rows = seams[share * bands_per_share + i]
-      outside = Surroundings { border: batch.border, operands: batch.vertical_operands, rows }
-      for step in batch.steps {
-        if band.run(@layout, step, outside, edit scratch) { responded = true }
-      }
-    }
-
-    responded
-  })
-
-  responses.has(true)
-}
-
-// A thread takes this many bands at a time, and makes one Scratch for them all.
-const bands_per_share = 4
-
-// The bounds of each thread's share of the bands.
-fn Array.shares(self) -> List<Int> {
-  List.filled_by(
-    @bands.size.ceil_div(bands_per_share) + 1,
-    i => min(i * bands_per_share, @bands.size),
-  )
-}
-
-// For each of a batch's north and south operands, copies the row that a band reads from outside
-// itself.
-fn Array.gather_seams(self, number: Int, batch: Batch) -> List<u64> {
-  var rows = List<u64>()
-  if @bands[number].sleeps_through(batch) { return rows }
-
-  rows.reserve(batch.vertical_operands.size * @layout.row_words)
-  for operand in batch.vertical_operands {
-    if operand.link is :north and number > 0 {
-      rows.extend(@bands[number - 1].bottom_row(@layout, operand.bit))
-    } else if operand.link is :south and number + 1 < @bands.size {
-      rows.extend(@bands[number + 1].top_row(@layout, operand.bit))
-    } else {
-      rows.grow_by(@layout.row_words, planes.spread(batch.border))
-    }
-  }
-
-  rows
 }
 
 pub fn Array.load(edit self, grid: Grid, start: ByteStart) {
   require grid.width == @width, grid.height == @height
 
-  band_cells = @layout.band_rows * @width
-  @bands.parallel_each((number, edit band) => {
-    band.load(@layout, grid.brightness.chunk_up_to(number, band_cells), start)
-  })
+  // What's overwritten is freed first.
+  for place in 0..8 { @registers.set(start + place, all_zeros) }
+  @tidy()
+  frame = @store.add_frame(grid)
+  for place in 0..8 {
+    @registers.set(start + place, @gates.add(:frame(frame, u8(place))))
+  }
+}
+
+// Has every cell carry out a step, and returns whether any cell responded to it.
+pub fn Array.broadcast(edit self, step: Step) -> Bool {
+  if @gates.nodes.size >= 2 * max_nodes - 8 { @tidy() }
+  if @registers.outreaches(@gates, step) { _ = @compute(@unfinished(), all_zeros) }
+  responders = @registers.apply(edit @gates, step)
+  if responders.node == 0 { return responders != all_zeros }
+  @compute(@unfinished(), responders)
+}
+
+// The registers' values that are still gates.
+fn Array.unfinished(self) -> List<Value> {
+  @registers.values.filter(value => @gates.is_gate(value))
+}
+
+// Drops what no register needs, and computes the rest if there's too much of it.
+fn Array.tidy(edit self) {
+  @rebuild([])
+  if @gates.nodes.size > max_nodes or @hidden_bits() > max_hidden_bits {
+    _ = @compute(
+      @registers.values.filter(value => @gates.nodes[value.node] is :gate(_) | :frame(_, _)),
+      all_zeros,
+    )
+  }
+}
+
+fn Array.hidden_bits(self) -> Int {
+  var seen = List<graph.NodeId>()
+  for value in @registers.values {
+    if @gates.nodes[value.node] is :frame(_, _) | :plane(_) { seen.push_unique(value.node) }
+  }
+
+  @store.bits() - seen.size
+}
+
+// Turns some values into planes, and returns whether `tested` is true of any cell.
+fn Array.compute(edit self, values: [Value], tested: Value) -> Bool {
+  var distinct = List<Value>()
+  for value in values {
+    if not distinct.any(earlier => earlier.node == value.node) { distinct.push(value) }
+  }
+
+  outputs = if tested == all_zeros { copy distinct } else { distinct + [tested] }
+  (planes, is_true) = @store.run_everywhere(compile(@gates, outputs), distinct.size)
+  var computed = List<Computed>()
+  for i, plane in take planes {
+    id: Int? = if plane.is_blank() { none } else { @store.add_plane(plane) }
+    computed.push(Computed { value: distinct[i], plane: id })
+  }
+
+  @rebuild(computed)
+  is_true
+}
+
+fn Array.rebuild(edit self, computed: [Computed]) {
+  var values = copy @registers.values
+  @gates.rebuild(edit values, computed)
+  @registers = Registers(values)
+  @store.keep_only(@gates)
 }
 
 pub fn Array.read(self, start: ByteStart) -> List<u8> {
-  band_cells = @layout.band_rows * @width
-  var bytes = List.filled(@width * @height, u8(0))
-  bytes.parallel_chunks(band_cells, (first, edit part) => {
-    @bands[first / band_cells].read(@layout, start, edit part)
-  })
-
-  bytes
+  @store.bytes(compile(@gates, @registers.values[start..start + 8]))
 }
 
 pub fn Array.cells_with(self, bit: Bit) -> List<Cell> {
-  var found = List<Cell>()
-  for number, band in @bands {
-    band.find_cells(@layout, bit, number * @layout.band_rows, edit found)
-  }
-
-  found
+  (planes, _) = @store.run_everywhere(compile(@gates, [@registers.values[bit]]), 1)
+  planes[0].cells(@store.tiling)
 }

@@ -7,12 +7,12 @@ fn noise(size: Size, seed: Int) -> List<u8> {
   List.filled_by(size, _ => u8(rng.below(256)))
 }
 
-test "bytes read back as they were loaded, at any width and band size" {
-  width = each(1, 63, 64, 65, 130)
-  first = noise(width * 5, 1)
-  second = noise(width * 5, 2)
-  var array = Array(Grid(width, 5, first), each(1, 4, 1000))
-  array.load(Grid(width, 5, second), 40)
+test "bytes read back as they were loaded, at any size" {
+  (width, height) = each((1, 5), (56, 5), (63, 5), (64, 5), (65, 5), (130, 5), (3, 121))
+  first = noise(width * height, 1)
+  second = noise(width * height, 2)
+  var array = Array(Grid(width, height, first))
+  array.load(Grid(width, height, second), 40)
   expect array.read(0) == first and array.read(40) == second
   expect array.read(4) == first.map(byte => byte >> 4)
 }
@@ -21,36 +21,38 @@ test "the cells that have a bit are listed row by row" {
   var brightness = List.filled(70 * 3, u8(1))
   cells = [Cell { x: 0, y: 0 }, Cell { x: 69, y: 0 }, Cell { x: 63, y: 1 }, Cell { x: 64, y: 2 }]
   for cell in cells { brightness[cell.y * 70 + cell.x] = 4 }
-  array = Array(Grid(70, 3, brightness), each(2, 4, 6))
+  array = Array(Grid(70, 3, brightness))
   expect array.cells_with(2) == cells
   expect array.cells_with(20).is_empty()
 }
 
 fn Array.apply(edit self, effect: step.Effect, formula: Formula, border: Bool = false) -> Bool {
-  var batch = Batch(border)
-  _ = batch.add(step.Step { formula, effect })
-  @broadcast(batch)
+  @broadcast(Step { formula, effect, border })
 }
+
+// These end on each side of a word's worth of cells, of a tile, and of a window.
+const sizes = [1, 2, 56, 57, 60, 63, 64, 65, 128, 130].map(width => (width, 5))
+  + [120, 121, 124, 125].map(height => (2, height))
 
 // The bit is overwritten in place, so a cell that read too late would see a value from two cells
 // away.
 test "a picture moves exactly one cell along each link, and the border fills in behind it" {
-  width = each(1, 2, 63, 64, 65, 128, 130)
+  (width, height) = each(sizes)
   (link, dx, dy) =
     each((Link.north, 0, -1), (Link.east, 1, 0), (Link.south, 0, 1), (Link.west, -1, 0))
   border = each(false, true)
-  before = noise(width * 5, 3).map(byte => byte & 1)
-  var array = Array(Grid(width, 5, before), each(1, 4, 1000))
+  before = noise(width * height, 3).map(byte => byte & 1)
+  var array = Array(Grid(width, height, before))
   _ = array.apply(:store(0), Formula(a, Operand { link, bit: 0 }), border)
-  expect array.read(0) == List.filled_by(width * 5, i => {
+  expect array.read(0) == List.filled_by(width * height, i => {
     (x, y) = (i % width + dx, i / width + dy)
-    if 0 <= x < width and 0 <= y < 5 { before[y * width + x] } else { u8(border) }
+    if 0 <= x < width and 0 <= y < height { before[y * width + x] } else { u8(border) }
   })
 }
 
 test "an inactive cell keeps its memory and its carry" {
   before = noise(70 * 3, 4)
-  var array = Array(Grid(70, 3, before), 4)
+  var array = Array(Grid(70, 3, before))
   _ = array.apply(:set_carry, Formula(a, own(1)))
   _ = array.apply(:activate, Formula(a, own(0)))
   match each(0, 1) {
@@ -67,7 +69,7 @@ test "an inactive cell keeps its memory and its carry" {
 }
 
 test "only an active cell responds, though its inactive neighbor can be read" {
-  var array = Array(Grid(1, 2, [0b01, 0b10]), 1)
+  var array = Array(Grid(1, 2, [0b01, 0b10]))
   expect array.apply(:respond, Formula(a, own(0)))
   _ = array.apply(:activate, Formula(a, own(1)))
   expect not array.apply(:respond, Formula(a, own(0)))
@@ -76,11 +78,39 @@ test "only an active cell responds, though its inactive neighbor can be read" {
   expect not array.apply(:respond, Formula(one))
 }
 
-test "the spare bits at the end of a row never respond or get marked" {
-  width = each(1, 63, 65)
-  var array = Array(Grid(width, 2, List.filled(width * 2, u8(1))), 2)
+test "the parts of a window that are off the grid never respond or get marked" {
+  width = each(1, 55, 57, 63, 65)
+  var array = Array(Grid(width, 2, List.filled(width * 2, u8(1))))
   if each(false, true) { _ = array.apply(:activate, Formula(one)) }
   expect not array.apply(:respond, Formula(~a, own(0)))
   _ = array.apply(:store(9), Formula(one))
   expect array.cells_with(9).size == width * 2
+}
+
+test "a long run is computed in parts, and loses none of its steps" {
+  var array = Array(Grid(2, 1, [3, 200]))
+  for _ in 0..301 {
+    _ = array.apply(:set_carry, Formula(zero))
+    for place in 0..8 {
+      sum = Formula(a ^ b ^ carry, own(place), own(8 + place))
+      _ = array.apply(:store_and_carry(8 + place, truth.majority(a, b, carry)), sum)
+    }
+
+    expect array.gates.nodes.size <= 2 * max_nodes
+  }
+
+  expect array.read(8) == [u8.wrap(301 * 3), u8.wrap(301 * 200)]
+}
+
+test "frames that are loaded one after another don't pile up" {
+  var array = Array(Grid(1, 1, [0])), parity = u8(0)
+  overlap = each(0, 1)
+  for i, pixel in noise(30, 5) {
+    array.load(Grid(1, 1, [pixel]), 8 + overlap * i)
+    _ = array.apply(:store(0), Formula(a ^ b, own(0), own(8 + overlap * i)))
+    parity ^= pixel & 1
+    expect array.store.bits() <= register_count + max_hidden_bits
+  }
+
+  expect array.read(0) == [parity]
 }

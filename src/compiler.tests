@@ -16,10 +16,6 @@ fn output_bytes(compiled: Kernel) -> List<u8> {
   compiled.outputs.map(out => if out.is_negated { ~slots[out.at] } else { slots[out.at] })
 }
 
-fn combine(edit gates: Graph, table: Table, values: [Value; 3]) -> Value {
-  gates.combine(table, arrays.map(values, value => Reading { value }))
-}
-
 test "a kernel computes the values of any graph" (seed: u32) {
   var rng = random.new(seed), gates = Graph(), made = List<(Value, u8)>()
   for byte in [a, b, carry] { made.push((gates.add(:plane(byte)), byte)) }
@@ -28,7 +24,7 @@ test "a kernel computes the values of any graph" (seed: u32) {
     addend = [b, ~b, zero][rng.below(3)]
     adder = [a ^ addend ^ carry, majority(a, addend, carry)]
     for table in if rng.below(2) == 0 { adder } else { [u8(rng.below(256)), u8(rng.below(256))] } {
-      value = combine(edit gates, table, arrays.map(inputs, input => input.0))
+      value = gates.combine_own(table, arrays.map(inputs, input => input.0))
       made.push((value, substitute(table, arrays.map(inputs, input => input.1))))
     }
   }
@@ -41,8 +37,8 @@ test "a carry ripples through a sum without being stored" {
   var gates = Graph(), carried = graph.all_zeros, sums = List<Value>()
   for place in 0..8 {
     inputs = [gates.add(:frame(0, u8(place))), gates.add(:frame(1, u8(place))), carried]
-    sums.push(combine(edit gates, a ^ b ^ carry, inputs))
-    carried = combine(edit gates, majority(a, b, carry), inputs)
+    sums.push(gates.combine_own(a ^ b ^ carry, inputs))
+    carried = gates.combine_own(majority(a, b, carry), inputs)
   }
 
   compiled = compile(gates, sums + [carried])
@@ -54,7 +50,7 @@ test "a carry ripples through a sum without being stored" {
 test "a plane's margin is only fetched if a link leads to it" {
   var gates = Graph()
   planes = arrays.map([0, 1, 2], id => gates.add(:plane(id)))
-  both = combine(edit gates, a & b, planes)
+  both = gates.combine_own(a & b, planes)
   own = Reading { value: planes[2] }
   linked = gates.combine(a | b, [Reading { value: both, link: :east }, own, own])
   expect compile(gates, [linked]).planes.map(fetch => fetch.needs_margin) == [true, true, false]

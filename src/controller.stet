@@ -2,7 +2,7 @@
 
 import ../instruction { Count, Formula, Instruction, decode }
 import ./array { Array }
-import ./step { Batch, Effect, Step }
+import ./step { Effect, Step }
 
 // Each case has the position of the first word that's wrong.
 pub type BadProgram = not_an_instruction(Size) | jump_out_of_range(Size)
@@ -50,22 +50,19 @@ fn stays_within(decoded: Instruction, program_size: Size) -> Bool {
   }
 }
 
-// The controller runs ahead of the cells, and collects their steps in `pending`. The cells catch up
-// when it needs their response, when a step can't join the batch, and when the run ends.
-type Controller { next: Size = 0, counter: Count = 0, pending: Batch }
+type Controller { next: Size = 0, counter: Count = 0, border: Bool }
 
 // Runs a program until it halts or reaches its end, and returns the number of cycles that it took.
 pub fn run(program: [Instruction], edit cells: Array, max_cycles: Size, border: Bool) -> Size
     fails OutOfCycles {
   claim if succeeds { result <= max_cycles }
 
-  var controller = Controller { pending: Batch(border) }, cycles: Size = 0
+  var controller = Controller { border }, cycles: Size = 0
   while controller.next < program.size and cycles < max_cycles {
     controller.run_cycle(program, edit cells)
     cycles += 1
   }
 
-  _ = controller.catch_up(edit cells)
   if controller.next < program.size { fail OutOfCycles { max_cycles, next: controller.next } }
   cycles
 }
@@ -88,29 +85,14 @@ fn Controller.run_cycle(edit self, program: [Instruction], edit cells: Array) {
       if @counter > 0 { @counter -= 1 }
       if @counter > 0 { @next = to }
     }
-    :set_border(border) => if border != @pending.border {
-      _ = @catch_up(edit cells)
-      @pending = Batch(border)
-    }
+    :set_border(border) => @border = border
   }
 }
 
-fn Controller.send(edit self, formula: Formula, effect: Effect, edit cells: Array) {
-  step = Step { formula, effect }
-  if @pending.add(step) { return }
-  _ = @catch_up(edit cells)
-  if not @pending.add(step) { panic("an empty batch takes any step") }
+fn Controller.send(self, formula: Formula, effect: Effect, edit cells: Array) {
+  _ = cells.broadcast(Step { formula, effect, border: @border })
 }
 
-fn Controller.any_responds(edit self, formula: Formula, edit cells: Array) -> Bool {
-  @send(formula, :respond, edit cells)
-  @catch_up(edit cells)
-}
-
-// Runs the pending steps, and returns whether any cell responded.
-fn Controller.catch_up(edit self, edit cells: Array) -> Bool {
-  if @pending.steps.is_empty() { return false }
-  responded = cells.broadcast(@pending)
-  @pending = Batch(@pending.border)
-  responded
+fn Controller.any_responds(self, formula: Formula, edit cells: Array) -> Bool {
+  cells.broadcast(Step { formula, effect: :respond, border: @border })
 }

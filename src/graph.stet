@@ -13,6 +13,10 @@ pub type NodeId = u32
 // One bit for each cell.
 pub data Value { node: NodeId, is_negated: Bool = false }
 
+fn Value.negated_if(self, condition: Bool) -> Value {
+  Value { node: @node, is_negated: @is_negated != condition }
+}
+
 pub const all_zeros = Value { node: 0 }
 pub const all_ones = Value { node: 0, is_negated: true }
 
@@ -43,9 +47,6 @@ pub fn Graph.add(edit self, node: Node) -> Value {
   @nodes.push(node)
   Value { node: NodeId(@nodes.size - 1) }
 }
-
-// Records that a gate's value has been computed, and is now in a plane.
-pub fn Graph.replace_gate(edit self, id: NodeId, plane: Int) { @nodes[id] = :plane(plane) }
 
 pub fn Graph.is_gate(self, value: Value) -> Bool { @nodes[value.node] is :gate(_) }
 
@@ -84,6 +85,11 @@ pub fn Graph.combine(edit self, table: Table, readings: [Reading; 3]) -> Value {
   }
 
   @simplest(substitute(table, arguments), inputs)
+}
+
+// The same, for three of a cell's own bits.
+pub fn Graph.combine_own(edit self, table: Table, values: [Value; 3]) -> Value {
+  @combine(table, arrays.map(values, value => Reading { value }))
 }
 
 fn Graph.simplest(edit self, table: Table, candidates: [Input; 3]) -> Value {
@@ -130,9 +136,18 @@ fn Graph.add_gate(edit self, table: Table, used: [Input]) -> NodeId {
   @add(:gate(Gate { table, size: u8(used.size), inputs, reach })).node
 }
 
-// Drops the nodes that none of the values needs, and renumbers the values to match.
-pub fn Graph.keep_only(edit self, edit values: [Value]) {
-  var is_needed = List.filled(@nodes.size, false)
+// A value that has been computed, and the plane that it's now in, or none if it's all zeros.
+pub data Computed { value: Value, plane: Int? }
+
+// Puts planes in place of what has been computed, drops the nodes that none of the values needs any
+// more, and renumbers the values to match.
+pub fn Graph.rebuild(edit self, edit values: [Value], computed: [Computed]) {
+  var is_flipped = List.filled(@nodes.size, false), is_needed = List.filled(@nodes.size, false)
+  for Computed { value, plane } in computed {
+    @nodes[value.node] = if plane is some(id) { :plane(id) } else { :zeros }
+    is_flipped[value.node] = value.is_negated
+  }
+
   for value in values { is_needed[value.node] = true }
   for id, node in reverse @nodes {
     if is_needed[id] and node is :gate(gate) {
@@ -140,19 +155,22 @@ pub fn Graph.keep_only(edit self, edit values: [Value]) {
     }
   }
 
-  var kept = Graph(), new_ids = List.filled(@nodes.size, NodeId(0))
+  var kept = Graph(), moved = List.filled(@nodes.size, all_zeros)
   for id, node in @nodes {
     if not is_needed[id] { continue }
-    new_ids[id] = match node {
-      :zeros => 0
-      :frame(_, _) | :plane(_) => kept.add(node).node
-      :gate(gate) => {
-        inputs = arrays.map(gate.inputs, input => Input { ..input, node: new_ids[input.node] })
-        kept.add_gate(gate.table, inputs[..gate.size])
-      }
+    value = match node {
+      :zeros => all_zeros
+      :frame(_, _) | :plane(_) => kept.add(node)
+      :gate(gate) => kept.combine(gate.table, arrays.map(gate.inputs, input => Reading {
+        value: moved[input.node],
+        link: input.link,
+        border: input.border,
+      }))
     }
+
+    moved[id] = value.negated_if(is_flipped[id])
   }
 
-  for edit value in values { value.node = new_ids[value.node] }
+  for edit value in values { value = moved[value.node].negated_if(value.is_negated) }
   @nodes = take kept.nodes
 }

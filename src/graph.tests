@@ -27,7 +27,7 @@ test "a combination has its table's value, whatever is constant, negated or repe
 ) {
   var graph = with_planes()
   values = arrays.map(choices, ((node, is_negated)) => Value { node: node % 4, is_negated })
-  combined = graph.combine(table, arrays.map(values, value => Reading { value }))
+  combined = graph.combine_own(table, values)
   expect graph.table_of(combined) == substitute(table, arrays.map(values, v => graph.table_of(v)))
   if graph.nodes[combined.node] is :gate(gate) {
     expect gate.size > 1 and gate.table & 1 == 0
@@ -63,9 +63,8 @@ test "reach counts the links in each direction, back to what's stored" {
   }
 
   expect graph.reach(value.node) == [0, 2, 1, 0, 0]
-  graph.replace_gate(passed[1].node, 7)
   var values = [value]
-  graph.keep_only(edit values)
+  graph.rebuild(edit values, [Computed { value: passed[1], plane: 7 }])
   expect graph.reach(values[0].node) == [0, 1, 0, 0, 0]
 }
 
@@ -73,7 +72,16 @@ test "only the nodes that are needed are kept" {
   var graph = with_planes()
   _ = graph.combine(majority(a, b, carry), [own(1), own(2), own(3)])
   var values = [graph.combine(~(a & b), [own(2), own(3), own(0)]), all_ones]
-  graph.keep_only(edit values)
+  graph.rebuild(edit values, [])
   expect graph.nodes.size == 4
   expect values.map(value => graph.table_of(value)) == [~(b & carry), truth.one]
+}
+
+test "a computed value is read from its plane, whichever way round it was stored" {
+  var graph = with_planes()
+  inner = graph.combine(each(a & b, ~(a & b)), [own(1), own(2), own(0)])
+  var values = [inner, graph.combine(a & ~b, [Reading { value: inner }, own(1), own(0)])]
+  (plane, table) = each<(Int?, Table)>((2, carry), (none, truth.zero))
+  graph.rebuild(edit values, [Computed { value: inner, plane }])
+  expect values.map(value => graph.table_of(value)) == [table, table & ~a]
 }

@@ -17,6 +17,8 @@ pub fn Plane.blank(tiling: Tiling) -> Plane {
   Plane { tiles: List.filled_by(tiling.count(), _ => none) }
 }
 
+pub fn Plane.is_blank(self) -> Bool { @tiles.all(stored => stored is none) }
+
 // Sets `out` to a tile's own cells, with zeros around them.
 pub fn Plane.fetch(self, number: Int, edit out: [u8]) {
   if @tiles[number] is some(stored) { out.copy_from(stored.value) } else { out.fill(0) }

@@ -46,6 +46,9 @@ pub fn Store.add_plane(edit self, take plane: Plane) -> Int {
   @next_id
 }
 
+// How many bits are stored for each cell, at most.
+pub fn Store.bits(self) -> Int { 8 * @frames.size + @planes.size }
+
 // Drops the frames and planes that aren't in the graph.
 pub fn Store.keep_only(edit self, graph: Graph) {
   var ids = List<Int>()
@@ -96,6 +99,29 @@ pub fn Store.run(self, compiled: Kernel, tiles: [Int], kept_outputs: Int) -> Lis
 
     findings
   })
+}
+
+// Runs a kernel on every tile. Returns a plane for each kept output, and whether any of the others
+// is true of any cell.
+pub fn Store.run_everywhere(self, compiled: Kernel, kept_outputs: Int) -> (List<Plane>, Bool) {
+  var planes = List.filled_by(kept_outputs, _ => Plane.blank(@tiling)), tile = 0, passed = false
+  for findings in take @run(
+    compiled,
+    List.filled_by(@tiling.count(), number => number),
+    kept_outputs,
+  ) {
+    var kept = take findings.kept
+    for i, tested in findings.tested {
+      for output, edit plane in planes {
+        plane.tiles[tile] = kept[i * kept_outputs + output].take()
+      }
+
+      if tested != 0 { passed = true }
+      tile += 1
+    }
+  }
+
+  (planes, passed)
 }
 
 // Returns a byte for each cell, row by row, whose bits are a kernel's eight outputs.

@@ -5,15 +5,15 @@ import ../src/grid { Cell, Grid }
 import ./plain
 import ./samples
 
-const widths = [1, 2, 7, 63, 64, 65, 127, 128, 129, 200]
+const widths = [1, 2, 7, 55, 56, 57, 60, 61, 63, 64, 65, 112, 127, 128, 129, 200]
 
-// Bands of a few words put a seam between almost every two rows.
+// The wide grids have seams between tiles, and the narrow ones have seams between bands.
 test "random programs do just what they do on the plain machine" (seed: u32) {
   var rng = random.new(seed)
   width = widths[rng.below(widths.size)]
-  height = 1 + rng.below(if width < 10 { 40 } else { 6 })
+  height = 1 + rng.below(if width < 10 { 260 } else { 6 })
   brightness = samples.frame(edit rng, width * height)
-  var cells = Array(Grid(width, height, brightness), 1 + rng.below(8))
+  var cells = Array(Grid(width, height, brightness))
   var model = plain.Machine(width, height, brightness)
   for program in [
     samples.program(edit rng, 30),
