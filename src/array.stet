@@ -7,8 +7,8 @@ import ../instruction { Bit, memory_bits }
 import ./compiler { compile }
 import ./graph { Computed, Graph, Value, all_zeros }
 import ./grid { Cell, Grid }
-import ./registers { Registers, register_count }
-import ./step { Step }
+import ./registers { Registers }
+import ./step { RegisterSet, Step, only, register_count }
 import ./store { Store }
 import ./tiling { Tiling }
 
@@ -21,6 +21,9 @@ pub type Array {
   store: Store,
   gates: Graph,
   registers: Registers,
+  // Those that were written and haven't been read since. They're probably results that the caller
+  // or a later run will want.
+  unread: RegisterSet = 0,
 }
 
 // These bound the work and the memory that are held over. Beyond them, everything is computed. A
@@ -55,18 +58,30 @@ pub fn Array.load(edit self, grid: Grid, start: ByteStart) {
   }
 }
 
-// Has every cell carry out a step, and returns whether any cell responded to it.
-pub fn Array.broadcast(edit self, step: Step) -> Bool {
+// Has every cell carry out a step, and returns whether any cell responded to it. `live` has the
+// registers that this step or a later one is expected to read.
+pub fn Array.broadcast(edit self, step: Step, live: RegisterSet) -> Bool {
   if @gates.nodes.size >= 2 * max_nodes - 8 { @tidy() }
-  if @registers.outreaches(@gates, step) { _ = @compute(@unfinished(), all_zeros) }
+  if @registers.outreaches(@gates, step) {
+    operands = only(step.formula.a.bit) | only(step.formula.b.bit)
+    _ = @compute(@worth_storing(live | operands), all_zeros)
+  }
+
   responders = @registers.apply(edit @gates, step)
+  @unread = (@unread & ~step.reads()) | step.writes()
   if responders.node == 0 { return responders != all_zeros }
-  @compute(@unfinished(), responders)
+  @compute(@worth_storing(live), responders)
 }
 
-// The registers' values that are still gates.
-fn Array.unfinished(self) -> List<Value> {
-  @registers.values.filter(value => @gates.is_gate(value))
+// What's about to be computed probably shares gates with these values, so it's cheaper to store
+// them now than to compute them later.
+fn Array.worth_storing(self, live: RegisterSet) -> List<Value> {
+  var values = List<Value>()
+  for register, value in @registers.values {
+    if (live | @unread) & only(register) != 0 and @gates.is_gate(value) { values.push(value) }
+  }
+
+  values
 }
 
 // Drops what no register needs, and computes the rest if there's too much of it.

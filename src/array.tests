@@ -27,7 +27,7 @@ test "the cells that have a bit are listed row by row" {
 }
 
 fn Array.apply(edit self, effect: step.Effect, formula: Formula, border: Bool = false) -> Bool {
-  @broadcast(Step { formula, effect, border })
+  @broadcast(Step { formula, effect, border }, 0)
 }
 
 // These end on each side of a word's worth of cells, of a tile, and of a window.
@@ -113,4 +113,17 @@ test "frames that are loaded one after another don't pile up" {
   }
 
   expect array.read(0) == [parity]
+}
+
+test "a response stores the live and unread registers, and the others can still be read" {
+  var array = Array(Grid(4, 1, [0, 1, 2, 3]))
+  for i, table in [a & b, a | b, a ^ b] {
+    _ = array.apply(:store(8 + i), Formula(table, own(0), own(1)))
+  }
+
+  response = Step { formula: Formula(a & b, own(8), own(9)), effect: :respond, border: false }
+  expect array.broadcast(response, only(9))
+  expect array.registers.values[8..11].map(value => array.gates.is_gate(value))
+    == [true, false, false]
+  expect array.read(8) == [0b000, 0b110, 0b110, 0b011]
 }

@@ -1,8 +1,9 @@
 // The central controller, which reads a program, broadcasts its instructions and takes its jumps.
 
-import ../instruction { Count, Formula, Instruction, decode }
+import ../instruction { Count, Instruction, decode }
 import ./array { Array }
-import ./step { Effect, Step }
+import ./liveness { live_registers }
+import ./step { RegisterSet, Step }
 
 // Each case has the position of the first word that's wrong.
 pub type BadProgram = not_an_instruction(Size) | jump_out_of_range(Size)
@@ -50,14 +51,14 @@ fn stays_within(decoded: Instruction, program_size: Size) -> Bool {
   }
 }
 
-type Controller { next: Size = 0, counter: Count = 0, border: Bool }
+type Controller { next: Size = 0, counter: Count = 0, border: Bool, live: List<RegisterSet> }
 
 // Runs a program until it halts or reaches its end, and returns the number of cycles that it took.
 pub fn run(program: [Instruction], edit cells: Array, max_cycles: Size, border: Bool) -> Size
     fails OutOfCycles {
   claim if succeeds { result <= max_cycles }
 
-  var controller = Controller { border }, cycles: Size = 0
+  var controller = Controller { border, live: live_registers(program) }, cycles: Size = 0
   while controller.next < program.size and cycles < max_cycles {
     controller.run_cycle(program, edit cells)
     cycles += 1
@@ -69,16 +70,13 @@ pub fn run(program: [Instruction], edit cells: Array, max_cycles: Size, border: 
 
 fn Controller.run_cycle(edit self, program: [Instruction], edit cells: Array) {
   current = program[@next]
+  responded = Step.of(current, @border) is some(step) and cells.broadcast(step, @live[@next])
   @next += 1
   match current {
     :halt => @next = program.size
-    :store(bit, formula) => @send(formula, :store(bit), edit cells)
-    :set_carry(formula) => @send(formula, :set_carry, edit cells)
-    :store_and_carry(bit, formula, table) =>
-      @send(formula, :store_and_carry(bit, table), edit cells)
-    :activate(formula) => @send(formula, :activate, edit cells)
-    :jump_if_any(formula, to) => if @any_responds(formula, edit cells) { @next = to }
-    :jump_if_none(formula, to) => if not @any_responds(formula, edit cells) { @next = to }
+    :store(_, _) | :set_carry(_) | :store_and_carry(_, _, _) | :activate(_) => {}
+    :jump_if_any(_, to) => if responded { @next = to }
+    :jump_if_none(_, to) => if not responded { @next = to }
     :jump(to) => @next = to
     :set_counter(count) => @counter = count
     :repeat(to) => {
@@ -87,12 +85,4 @@ fn Controller.run_cycle(edit self, program: [Instruction], edit cells: Array) {
     }
     :set_border(border) => @border = border
   }
-}
-
-fn Controller.send(self, formula: Formula, effect: Effect, edit cells: Array) {
-  _ = cells.broadcast(Step { formula, effect, border: @border })
-}
-
-fn Controller.any_responds(self, formula: Formula, edit cells: Array) -> Bool {
-  cells.broadcast(Step { formula, effect: :respond, border: @border })
 }

@@ -1,15 +1,10 @@
-// What a step means. A register is one bit of every cell's state, and holds a value of a graph.
+// What a step means. Each register holds a value of a graph.
 
-import ../instruction { Operand, memory_bits }
+import ../instruction { Operand }
 import ../truth { a, b, carry }
 import ./graph { Graph, Reading, Value, all_ones, all_zeros }
-import ./step { Step }
+import ./step { Step, activity_flag, carry_flag, register_count }
 import ./tiling { margin }
-
-// The memory bits come first.
-pub const carry_flag = memory_bits
-pub const activity_flag = memory_bits + 1
-pub const register_count = memory_bits + 2
 
 pub type Values = [Value; register_count]
 

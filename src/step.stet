@@ -1,9 +1,63 @@
 // What the controller broadcasts to the cells.
 
-import ../instruction { Bit, Formula }
+import ../instruction { Bit, Formula, Instruction, memory_bits }
 import ../truth { Table }
+import ./graph { depends_on }
+
+// A register is one bit of every cell's state. The memory bits come first.
+pub const carry_flag = memory_bits
+pub const activity_flag = memory_bits + 1
+pub const register_count = memory_bits + 2
+
+// Has a bit for each register.
+pub type RegisterSet = u64
+
+pub fn only(register: Int) -> RegisterSet { RegisterSet(1) << register }
 
 // Every cell works out the formula, and the effect says what becomes of its value.
 pub data Step { formula: Formula, effect: Effect, border: Bool }
 
 pub type Effect = store(Bit) | set_carry | store_and_carry(Bit, Table) | activate | respond
+
+// Returns none for an instruction that only the controller carries out.
+pub fn Step.of(instruction: Instruction, border: Bool) -> Step? {
+  match instruction {
+    :store(bit, formula) => Step { formula, effect: :store(bit), border }
+    :set_carry(formula) => Step { formula, effect: :set_carry, border }
+    :store_and_carry(bit, formula, table) => Step {
+      formula,
+      effect: :store_and_carry(bit, table),
+      border,
+    }
+    :activate(formula) => Step { formula, effect: :activate, border }
+    :jump_if_any(formula, _) | :jump_if_none(formula, _) => Step {
+      formula,
+      effect: :respond,
+      border,
+    }
+    :halt | :jump(_) | :set_counter(_) | :repeat(_) | :set_border(_) => none
+  }
+}
+
+// The registers on which what the step does depends.
+pub fn Step.reads(self) -> RegisterSet {
+  carry_table = if @effect is :store_and_carry(_, table) { table } else { truth.zero }
+  var reads: RegisterSet = if @effect is :activate { 0 } else { only(activity_flag) }
+  for position, register in [Int(@formula.a.bit), @formula.b.bit, carry_flag] {
+    if depends_on(@formula.table, position) or depends_on(carry_table, position) {
+      reads |= only(register)
+    }
+  }
+
+  reads
+}
+
+pub fn Step.writes(self) -> RegisterSet {
+  match @effect {
+    :store(bit) => only(bit)
+    :set_carry => only(carry_flag)
+    :store_and_carry(bit, _) => only(bit) | only(carry_flag)
+    :activate => only(activity_flag)
+    :respond => 0
+  }
+}
