@@ -8,6 +8,7 @@ import ./compiler { compile }
 import ./graph { Computed, Graph, Value, all_zeros }
 import ./grid { Cell, Grid }
 import ./registers { Registers }
+import ./repetition { Repetition, Segment }
 import ./step { RegisterSet, Step, only, register_count }
 import ./store { Store }
 import ./tiling { Tiling }
@@ -82,6 +83,29 @@ fn Array.worth_storing(self, live: RegisterSet) -> List<Value> {
   }
 
   values
+}
+
+// Starts to run a loop, if it's one that can be run in rounds. Until `end_loop`, the array mustn't
+// be used in any other way.
+pub fn Array.begin_loop(edit self, take segments: List<Segment>) -> Repetition? {
+  Repetition.begin(edit @store, @gates, @registers, segments)
+}
+
+pub fn Array.continue_loop(edit self, edit repetition: Repetition) -> Bool {
+  repetition.respond(edit @store)
+}
+
+// Brings the array up to date with all the segments that the loop was given.
+pub fn Array.end_loop(edit self, take repetition: Repetition, live: RegisterSet) {
+  last_steps = repetition.segments[..repetition.position].flatten()
+  for variable in repetition.finish(edit @store) {
+    @registers.set(variable.register, @gates.add(:plane(variable.plane)))
+  }
+
+  @rebuild([])
+  for step in last_steps {
+    if step.effect is not :respond { _ = @broadcast(step, live) }
+  }
 }
 
 // Drops what no register needs, and computes the rest if there's too much of it.

@@ -1,12 +1,13 @@
 // Holds the frames and planes that a graph starts from, and runs kernels over them.
 
+import arrays
 import parallel
 import ./compiler { Kernel }
 import ./graph { Graph }
 import ./grid { Grid }
 import ./kernel { address, slot_bytes }
 import ./plane { Plane, Stored }
-import ./tiling { Tile, Tiling, margin, tile_height, tile_width }
+import ./tiling { Sides, Tile, Tiling, margin, rims, tile_height, tile_width }
 import ./window { Rectangle, Window, columns, rows, window_bytes }
 
 // A frame stays as bytes, since splitting a patch into bits costs no more than fetching eight
@@ -69,6 +70,8 @@ pub data Findings {
   kept: List<Stored> = [],
   // For each tile, a bit for each tested output, which is set if that's true of any of its cells.
   tested: List<u64> = [],
+  // If it was asked for, where the last output is true in each tile, or none if it's nowhere.
+  located: List<Sides?> = [],
 }
 
 // A thread takes tiles that are about this many operations' work at a time.
@@ -78,7 +81,13 @@ const share_operations = 6000
 const transfer_cost = 4
 
 // Runs a kernel on each of the tiles. The findings are in their order, in several parts.
-pub fn Store.run(self, compiled: Kernel, tiles: [Int], kept_outputs: Int) -> List<Findings> {
+pub fn Store.run(
+  self,
+  compiled: Kernel,
+  tiles: [Int],
+  kept_outputs: Int,
+  locate_last: Bool = false,
+) -> List<Findings> {
   transfers = 8 * compiled.frames.size + compiled.planes.size + compiled.outputs.size
   share = 1 + share_operations / (compiled.operations.size + transfer_cost * transfers + 1)
   parallel.filled_by(tiles.size.ceil_div(share), number => {
@@ -89,6 +98,8 @@ pub fn Store.run(self, compiled: Kernel, tiles: [Int], kept_outputs: Int) -> Lis
       for output in 0..compiled.outputs.size {
         if output < kept_outputs {
           findings.kept.push(worker.keep(output))
+        } else if locate_last and output == compiled.outputs.size - 1 {
+          findings.located.push(worker.locate(output))
         } else if worker.has_any(output) {
           tested |= u64(1) << (output - kept_outputs)
         }
@@ -104,24 +115,31 @@ pub fn Store.run(self, compiled: Kernel, tiles: [Int], kept_outputs: Int) -> Lis
 // Runs a kernel on every tile. Returns a plane for each kept output, and whether any of the others
 // is true of any cell.
 pub fn Store.run_everywhere(self, compiled: Kernel, kept_outputs: Int) -> (List<Plane>, Bool) {
-  var planes = List.filled_by(kept_outputs, _ => Plane.blank(@tiling)), tile = 0, passed = false
-  for findings in take @run(
-    compiled,
-    List.filled_by(@tiling.count(), number => number),
-    kept_outputs,
-  ) {
-    var kept = take findings.kept
-    for i, tested in findings.tested {
-      for output, edit plane in planes {
-        plane.tiles[tile] = kept[i * kept_outputs + output].take()
-      }
+  tiles = List.filled_by(@tiling.count(), number => number)
+  var findings = @run(compiled, tiles, kept_outputs)
+  planes = List.filled_by(kept_outputs, output => {
+    var plane = Plane.blank(@tiling)
+    move_output(edit findings, output, tiles, edit plane)
+    plane
+  })
 
-      if tested != 0 { passed = true }
-      tile += 1
+  (planes, findings.any(part => part.tested.any(tested => tested != 0)))
+}
+
+// Moves the outputs that `run` kept for some tiles into planes, one for each output.
+pub fn Store.put(edit self, planes: [Int], tiles: [Int], edit findings: [Findings]) {
+  for output, id in planes { move_output(edit findings, output, tiles, edit @planes[id]) }
+}
+
+fn move_output(edit findings: [Findings], output: Int, tiles: [Int], edit plane: Plane) {
+  var next = 0
+  for edit part in findings {
+    outputs = part.kept.size / part.tested.size
+    for i in 0..part.tested.size {
+      plane.tiles[tiles[next]] = part.kept[i * outputs + output].take()
+      next += 1
     }
   }
-
-  (planes, passed)
 }
 
 // Returns a byte for each cell, row by row, whose bits are a kernel's eight outputs.
@@ -218,6 +236,15 @@ fn Worker.compute(edit self, number: Int) {
 fn Worker.has_any(self, number: Int) -> Bool {
   output = @compiled.outputs[number]
   window.has_any(@slots[output.at..][..window_bytes], not output.is_negated, @own_cells.cells)
+}
+
+fn Worker.locate(self, number: Int) -> Sides? {
+  if not @has_any(number) { return none }
+  output = @compiled.outputs[number]
+  cells = @slots[output.at..][..window_bytes]
+  [north, east, south, west] =
+    arrays.map(rims, rim => window.has_any(cells, not output.is_negated, rim))
+  Sides { north, east, south, west }
 }
 
 fn Worker.select(self, number: Int, edit out: Window) {

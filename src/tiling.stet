@@ -4,7 +4,7 @@
 // followed spoils one more line at an edge of the window, so a tile can run on its own until it has
 // followed `margin` links in the same direction.
 
-import ./window { Rectangle, columns, rows }
+import ./window { Rectangle, Window, columns, rows }
 
 pub const margin = 4
 pub const tile_width = columns - 2 * margin
@@ -59,5 +59,33 @@ pub fn Tiling.own_cells(self, tile: Tile) -> Rectangle {
     top: margin,
     right: min(@width - tile.left(), columns - margin),
     bottom: min(@height - tile.top(), rows - margin),
+  }
+}
+
+// Says on which sides some of a tile's cells are in its neighbors' margins.
+pub data Sides { north: Bool, east: Bool, south: Bool, west: Bool }
+
+const whole_tile = Rectangle {
+  left: margin,
+  top: margin,
+  right: columns - margin,
+  bottom: rows - margin,
+}
+
+// The cells of a tile that are in a neighbor's margin, to the north, east, south and west.
+pub const rims: [Window; 4] = [
+  Rectangle { ..whole_tile, bottom: 2 * margin }.mask(),
+  Rectangle { ..whole_tile, left: columns - 2 * margin }.mask(),
+  Rectangle { ..whole_tile, top: rows - 2 * margin }.mask(),
+  Rectangle { ..whole_tile, right: 2 * margin }.mask(),
+]
+
+// Appends a tile, its neighbors on some sides, and those at the corners between them.
+pub fn Tiling.add_nearby(self, number: Int, sides: Sides, edit tiles: List<Int>) {
+  tile = @tile(number)
+  for south in -Int(sides.north)..=Int(sides.south) {
+    for east in -Int(sides.west)..=Int(sides.east) {
+      if @beside(tile, east, south) is some(nearby) { tiles.push(nearby) }
+    }
   }
 }

@@ -1,0 +1,218 @@
+// Runs a loop that the controller keeps going around, on just the tiles where something is
+// changing.
+//
+// If one pass through the loop changes nothing within a margin of a tile, the next passes can't
+// change the tile or its responses, until they've followed a margin's worth of links. So the loop
+// is run in rounds of that many passes, and a round only visits the tiles that are near a change.
+//
+// A round is computed ahead of the controller, and is only stored once the controller has gone
+// through all of it.
+
+import ../truth { a, b, carry }
+import ./compiler { Kernel, compile }
+import ./graph { Graph, Value, all_zeros }
+import ./plane { Plane }
+import ./registers { Registers }
+import ./step { Step, only, register_count }
+import ./store { Findings, Store }
+import ./tiling { margin }
+
+// Steps of which the last, and no other, asks for a response.
+pub type Segment = List<Step>
+
+// The most that a pass may have, so that a tile's responses in one round fit in a word.
+pub const max_segments = 8
+
+// A register that the loop writes, and the plane that it's kept in meanwhile.
+pub data Variable { register: Int, plane: Int }
+
+pub type Repetition {
+  // One pass through the loop.
+  pub readonly segments: List<Segment>,
+  // How many of them the controller has sent in this pass.
+  pub readonly position: Int = 0,
+  body: Body,
+  // The kernel for the next round, and its number of passes.
+  compiled: Kernel,
+  passes: Int = 1,
+  // The passes in every round but the first, which visits the whole grid.
+  full_passes: Int,
+  has_stored: Bool = false,
+  // The tiles that the next round visits.
+  awake: List<Int>,
+  // For each tile, a bit for each response that it gave in its last pass.
+  last_responses: List<u8>,
+  // For each segment, how many of the tiles that aren't awake respond to it.
+  sleeping_responders: List<Int>,
+  round: Round? = none,
+}
+
+// `responses` has a bit for each segment of each pass. `sent` counts the controller's whole passes.
+type Round { findings: List<Findings>, responses: u64, sent: Int = 0 }
+
+// The loop as gates. `registers` is the state after any pass, with each variable in its plane.
+type Body {
+  steps: List<Step>,
+  variables: List<Variable>,
+  // The variables whose values matter to the next pass.
+  watched: List<Int>,
+  gates: Graph,
+  registers: Registers,
+}
+
+// Returns none if a single pass follows too many links for a tile's margin.
+pub fn Repetition.begin(
+  edit store: Store,
+  gates: Graph,
+  registers: Registers,
+  take segments: List<Segment>,
+) -> Repetition? {
+  require 1 <= segments.size <= max_segments
+
+  var body = Body { steps: segments.flatten(), variables: [], watched: [], gates, registers }
+  for register in 0..register_count {
+    if not body.steps.any(step => step.writes() & only(register) != 0) { continue }
+    plane = store.add_plane(Plane.blank(store.tiling))
+    body.variables.push(Variable { register, plane })
+    body.registers.set(register, body.gates.add(:plane(plane)))
+  }
+
+  one_pass = try body.kernel(body.registers, 1)
+  body.watched = body.variables
+    .filter(variable => one_pass.planes.any(fetch => fetch.plane == variable.plane))
+    .map(variable => variable.register)
+
+  count = store.tiling.count()
+  Repetition {
+    compiled: try body.kernel(registers, 1),
+    full_passes: body.most_passes(),
+    body,
+    awake: List.filled_by(count, number => number),
+    last_responses: List.filled(count, 0),
+    sleeping_responders: List.filled(segments.size, 0),
+    segments,
+  }
+}
+
+// Its outputs are the variables, then each response, and then the cells that the last pass changed.
+fn Body.kernel(self, start: Registers, passes: Int) -> Kernel? {
+  var gates = copy @gates, registers = copy start, before = start.values, responses = List<Value>()
+  for _ in 0..passes {
+    before = registers.values
+    if not @add_pass(edit gates, edit registers, edit responses) { return none }
+  }
+
+  var changed = all_zeros
+  for register in @watched {
+    changed =
+      gates.combine_own((a ^ b) | carry, [before[register], registers.values[register], changed])
+  }
+
+  compile(
+    gates,
+    @variables.map(variable => registers.values[variable.register]) + responses + [changed],
+  )
+}
+
+// Returns false if the pass doesn't fit in the margin.
+fn Body.add_pass(
+  self,
+  edit gates: Graph,
+  edit registers: Registers,
+  edit responses: List<Value>,
+) -> Bool {
+  for step in @steps {
+    if registers.outreaches(gates, step) { return false }
+    responders = registers.apply(edit gates, step)
+    if step.effect is :respond { responses.push(responders) }
+  }
+
+  true
+}
+
+fn Body.most_passes(self) -> Int {
+  var gates = copy @gates, registers = copy @registers, responses = List<Value>(), passes = 0
+  while passes < margin and @add_pass(edit gates, edit registers, edit responses) { passes += 1 }
+  passes
+}
+
+fn Body.later_kernel(self, passes: Int) -> Kernel {
+  @kernel(@registers, passes) else panic("this many passes were found to fit")
+}
+
+// Carries out the next segment, and returns whether any cell responded to it.
+pub fn Repetition.respond(edit self, edit store: Store) -> Bool {
+  if @round is none { @round = @compute_round(store) }
+  edit round = @round else panic("it was just computed")
+  responded = (round.responses >> (round.sent * @segments.size + @position)) & 1 == 1
+  @position += 1
+  if @position == @segments.size {
+    @position = 0
+    round.sent += 1
+    if round.sent == @passes { @end_round(edit store) }
+  }
+
+  responded
+}
+
+fn Repetition.compute_round(self, store: Store) -> Round {
+  findings = store.run(@compiled, @awake, @body.variables.size, locate_last: true)
+  var responses = u64(0)
+  for part in findings {
+    for tested in part.tested { responses |= tested }
+  }
+
+  for segment, responders in @sleeping_responders {
+    if responders == 0 { continue }
+    for pass in 0..@passes { responses |= u64(1) << (pass * @segments.size + segment) }
+  }
+
+  Round { findings, responses }
+}
+
+fn Repetition.end_round(edit self, edit store: Store) {
+  var round = @round.take() else panic("a round has to be computed before it ends")
+  @store_variables(edit store, edit round.findings)
+
+  // Every tile that was visited goes to sleep, and then those that are near a change wake up.
+  var woken = List<Int>(), next = 0
+  for part in round.findings {
+    for i, tested in part.tested {
+      tile = @awake[next]
+      next += 1
+      @last_responses[tile] = u8(tested >> ((@passes - 1) * @segments.size))
+      @count_responses(tile, 1)
+      if part.located[i] is some(sides) { store.tiling.add_nearby(tile, sides, edit woken) }
+    }
+  }
+
+  woken.sort()
+  woken.dedup()
+  for tile in woken { @count_responses(tile, -1) }
+  @awake = woken
+  if not @has_stored {
+    (@compiled, @passes, @has_stored) = (@body.later_kernel(@full_passes), @full_passes, true)
+  }
+}
+
+fn Repetition.count_responses(edit self, tile: Int, change: Int) {
+  responses = @last_responses[tile]
+  for segment, edit responders in @sleeping_responders {
+    if (responses >> segment) & 1 == 1 { responders += change }
+  }
+}
+
+fn Repetition.store_variables(self, edit store: Store, edit findings: [Findings]) {
+  store.put(@body.variables.map(variable => variable.plane), @awake, edit findings)
+}
+
+// Stores the whole passes that the controller has sent. Returns the variables, or none of them if
+// there wasn't a whole pass.
+pub fn Repetition.finish(take self, edit store: Store) -> List<Variable> {
+  if @round is some(round) and round.sent > 0 {
+    var findings = store.run(@body.later_kernel(round.sent), @awake, @body.variables.size)
+    @store_variables(edit store, edit findings)
+  }
+
+  if @has_stored { take @body.variables } else { [] }
+}
