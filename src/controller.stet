@@ -2,6 +2,7 @@
 
 import ../instruction { Count, Instruction, decode }
 import ./array { Array }
+import ./broadcaster { Broadcaster }
 import ./liveness { live_registers }
 import ./step { RegisterSet, Step }
 
@@ -51,26 +52,35 @@ fn stays_within(decoded: Instruction, program_size: Size) -> Bool {
   }
 }
 
-type Controller { next: Size = 0, counter: Count = 0, border: Bool, live: List<RegisterSet> }
+type Controller {
+  next: Size = 0,
+  counter: Count = 0,
+  border: Bool,
+  live: List<RegisterSet>,
+  broadcaster: Broadcaster,
+}
 
 // Runs a program until it halts or reaches its end, and returns the number of cycles that it took.
 pub fn run(program: [Instruction], edit cells: Array, max_cycles: Size, border: Bool) -> Size
     fails OutOfCycles {
   claim if succeeds { result <= max_cycles }
 
-  var controller = Controller { border, live: live_registers(program) }, cycles: Size = 0
+  var controller = Controller { border, live: live_registers(program), broadcaster: Broadcaster() }
+  var cycles: Size = 0
   while controller.next < program.size and cycles < max_cycles {
     controller.run_cycle(program, edit cells)
     cycles += 1
   }
 
+  _ = controller.broadcaster.catch_up(edit cells)
   if controller.next < program.size { fail OutOfCycles { max_cycles, next: controller.next } }
   cycles
 }
 
 fn Controller.run_cycle(edit self, program: [Instruction], edit cells: Array) {
   current = program[@next]
-  responded = Step.of(current, @border) is some(step) and cells.broadcast(step, @live[@next])
+  responded = Step.of(current, @border) is some(step)
+    and @broadcaster.send(step, @next, @live[@next], edit cells)
   @next += 1
   match current {
     :halt => @next = program.size

@@ -16,6 +16,7 @@ test "random programs do just what they do on the plain machine" (seed: u32) {
   var cells = Array(Grid(width, height, brightness))
   var model = plain.Machine(width, height, brightness)
   for program in [
+    samples.looping_program(edit rng),
     samples.program(edit rng, 30),
     samples.program(edit rng, 10),
     samples.expose_flags,

@@ -33,6 +33,45 @@ pub fn program(edit rng: Rng, size: Size) -> List<Instruction> {
   })
 }
 
+// A program that's mostly one loop with responses in it. Its steps tend to spread bit 0 through the
+// cells that have bit 1, so that it keeps changing a few tiles while the others have settled.
+pub fn looping_program(edit rng: Rng) -> List<Instruction> {
+  var made = program(edit rng, rng.below(4))
+  made.extend([
+    :activate(Formula(one)),
+    :store(1, Formula(a | b, own(1), own(2))),
+    :store(1, Formula(a | b, own(1), own(3))),
+    :activate(Formula(if rng.below(2) == 0 { a } else { one }, own(1))),
+    :set_counter(rng.below(40)),
+  ])
+
+  start = made.size
+  end = start + 1 + rng.below(8)
+  for at in start..end {
+    formula = Formula(any_table(edit rng), any_operand(edit rng), any_operand(edit rng))
+    neighbor = Operand { link: Link.all[1 + rng.below(4)], bit: 0 }
+    made.push(match rng.below(20) {
+      0..=8 => :store_and_carry(0, Formula(a | b, own(0), neighbor), b & ~a)
+      9 => :store(0, Formula(a, neighbor))
+      10..=12 => :store(any_bit(edit rng), formula)
+      13 => :set_carry(formula)
+      14 => :activate(formula)
+      15 => :set_border(rng.below(2) == 1)
+      16 => :jump_if_none(formula, end + 1)
+      else => :jump_if_any(Formula(carry), min(at + 1 + rng.below(2), end))
+    })
+  }
+
+  made.push(match rng.below(4) {
+    0 => :repeat(start)
+    1 => :jump_if_any(Formula(a, own(0)), start)
+    else => :jump_if_any(Formula(carry), start)
+  })
+
+  made.push(:store(5, Formula(a ^ carry, own(0))))
+  made
+}
+
 // Brings each cell's activity and carry into its memory, where a test can see them.
 pub const expose_flags: List<Instruction> = [
   :store(20, Formula(~a, own(20))),
