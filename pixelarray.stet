@@ -8,6 +8,7 @@ pub module
 import ./instruction { Bit }
 import ./src/array { Array }
 import ./src/controller
+import ./src/frame { Copied }
 import ./src/grid as grids
 
 pub type Grid = grids.Grid
@@ -29,16 +30,16 @@ pub fn inspect(words: [u64], grid: Grid, max_cycles: Size, border: Bool = false)
     fails BadProgram | OutOfCycles {
   claim if succeeds { result.cycles <= max_cycles }
 
-  var machine = Machine(grid)
-  cycles = machine.run(words, max_cycles, border)
-  Report { marked: machine.cells_with(mark), cycles }
+  var cells = array.borrowing(grid)
+  cycles = controller.run(controller.decode_program(words), edit cells, max_cycles, border)
+  Report { marked: cells.cells_with(mark), cycles }
 }
 
-pub type Machine { cells: Array }
+pub type Machine { cells: Array<Copied> }
 
 // Makes a cell for each pixel, with its brightness in bits 0 to 7, lowest bit first. The rest of
 // its memory and its carry are zero, and it's active.
-pub fn Machine.new(grid: Grid) -> Machine { Machine { cells: Array(grid) } }
+pub fn Machine.new(grid: Grid) -> Machine { Machine { cells: array.holding(grid) } }
 
 // A second grid isn't the size of the machine's first.
 pub data WrongSize { machine: (Int, Int), grid: (Int, Int) }
@@ -51,11 +52,11 @@ WrongSize is Shown {
 
 // Puts another grid in the eight bits from `start` of every cell, active or not.
 pub fn Machine.load(edit self, grid: Grid, start: ByteStart) fails WrongSize {
-  if grid.width != @cells.width or grid.height != @cells.height {
-    fail WrongSize { machine: (@cells.width, @cells.height), grid: (grid.width, grid.height) }
+  if (grid.width, grid.height) != @cells.shape() {
+    fail WrongSize { machine: @cells.shape(), grid: (grid.width, grid.height) }
   }
 
-  @cells.load(grid, start)
+  @cells.load(start, () => Copied(grid))
 }
 
 // Runs a program from its first word, and returns the number of cycles that it took. The cells keep

@@ -105,3 +105,13 @@ test "a machine with no active cell changes nothing until it's woken" {
   _ = machine.run(assemble([:activate(Formula(a, north(0))), :store(1, Formula(one))]), 2)
   expect machine.read(0) == [1, 2]
 }
+
+test "inspect reads the caller's grid in place, and a machine keeps its own copy" {
+  words = assemble([:store(mark, Formula(a & ~b, own(0), north(0)))])
+  var frame = List.filled_by(2 * 250, i => u8(i / 6 % 2))
+  var machine = Machine(Grid(2, 250, frame))
+  report = inspect(words, Grid(2, 250, frame), 1)
+  frame.fill(0)
+  _ = machine.run(words, 1)
+  expect report.marked.size == 84 and machine.cells_with(mark) == report.marked
+}

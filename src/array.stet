@@ -5,6 +5,7 @@
 
 import ../instruction { Bit, memory_bits }
 import ./compiler { compile }
+import ./frame { Copied, Frame }
 import ./graph { Computed, Graph, Value, all_zeros }
 import ./grid { Cell, Grid }
 import ./registers { Registers }
@@ -16,10 +17,8 @@ import ./tiling { Tiling }
 // The first of eight memory bits that hold a byte, lowest bit first.
 pub type ByteStart = Int where 0 <= it <= memory_bits - 8
 
-pub type Array {
-  pub readonly width: Size,
-  pub readonly height: Size,
-  store: Store,
+pub type Array<F: Frame> {
+  store: Store<F>,
   gates: Graph,
   registers: Registers,
   // Those that were written and haven't been read since. They're probably results that the caller
@@ -32,31 +31,36 @@ pub type Array {
 const max_nodes = 2048
 const max_hidden_bits = 24
 
-// Every cell starts with its brightness in bits 0 to 7, and zeros in the rest of its memory and its
-// carry. All are active.
-pub fn Array.new(grid: Grid) -> Array {
-  var array = Array {
-    width: grid.width,
-    height: grid.height,
-    store: Store(Tiling(grid.width, grid.height)),
-    gates: Graph(),
-    registers: Registers.cleared(),
-  }
-
-  array.load(grid, 0)
-  array
+// Every cell starts active, with zeros in its memory and its carry.
+pub fn Array.new(width: Size, height: Size) -> Array<F> {
+  Array { store: Store(Tiling(width, height)), gates: Graph(), registers: Registers.cleared() }
 }
 
-pub fn Array.load(edit self, grid: Grid, start: ByteStart) {
-  require grid.width == @width, grid.height == @height
+pub fn Array.shape(self) -> (Int, Int) { (@store.tiling.width, @store.tiling.height) }
 
-  // What's overwritten is freed first.
+// Puts a frame of the array's shape in eight bits of every cell. The frame is only made once what
+// it replaces has been freed.
+pub fn Array.load(edit self, start: ByteStart, make_frame: fn() -> F) {
   for place in 0..8 { @registers.set(start + place, all_zeros) }
   @tidy()
-  frame = @store.add_frame(grid)
+  frame = @store.add_frame(make_frame())
   for place in 0..8 {
     @registers.set(start + place, @gates.add(:frame(frame, u8(place))))
   }
+}
+
+// Returns an array that has its own copy of a grid in bits 0 to 7.
+pub fn holding(grid: Grid) -> Array<Copied> {
+  var array = Array<Copied>.new(grid.width, grid.height)
+  array.load(0, () => Copied(grid))
+  array
+}
+
+// The same, but it borrows the grid.
+pub fn borrowing(grid: Grid) -> Array<Grid> {
+  var array = Array<Grid>.new(grid.width, grid.height)
+  array.load(0, () => grid)
+  array
 }
 
 // Has every cell carry out a step, and returns whether any cell responded to it. `live` has the

@@ -11,8 +11,8 @@ test "bytes read back as they were loaded, at any size" {
   (width, height) = each((1, 5), (56, 5), (63, 5), (64, 5), (65, 5), (130, 5), (3, 121))
   first = noise(width * height, 1)
   second = noise(width * height, 2)
-  var array = Array(Grid(width, height, first))
-  array.load(Grid(width, height, second), 40)
+  var array = holding(Grid(width, height, first))
+  array.load(40, () => Copied(Grid(width, height, second)))
   expect array.read(0) == first and array.read(40) == second
   expect array.read(4) == first.map(byte => byte >> 4)
 }
@@ -21,7 +21,7 @@ test "the cells that have a bit are listed row by row" {
   var brightness = List.filled(70 * 3, u8(1))
   cells = [Cell { x: 0, y: 0 }, Cell { x: 69, y: 0 }, Cell { x: 63, y: 1 }, Cell { x: 64, y: 2 }]
   for cell in cells { brightness[cell.y * 70 + cell.x] = 4 }
-  array = Array(Grid(70, 3, brightness))
+  array = holding(Grid(70, 3, brightness))
   expect array.cells_with(2) == cells
   expect array.cells_with(20).is_empty()
 }
@@ -42,7 +42,7 @@ test "a picture moves exactly one cell along each link, and the border fills in 
     each((Link.north, 0, -1), (Link.east, 1, 0), (Link.south, 0, 1), (Link.west, -1, 0))
   border = each(false, true)
   before = noise(width * height, 3).map(byte => byte & 1)
-  var array = Array(Grid(width, height, before))
+  var array = holding(Grid(width, height, before))
   _ = array.apply(:store(0), Formula(a, Operand { link, bit: 0 }), border)
   expect array.read(0) == List.filled_by(width * height, i => {
     (x, y) = (i % width + dx, i / width + dy)
@@ -52,7 +52,7 @@ test "a picture moves exactly one cell along each link, and the border fills in 
 
 test "an inactive cell keeps its memory and its carry" {
   before = noise(70 * 3, 4)
-  var array = Array(Grid(70, 3, before))
+  var array = holding(Grid(70, 3, before))
   _ = array.apply(:set_carry, Formula(a, own(1)))
   _ = array.apply(:activate, Formula(a, own(0)))
   match each(0, 1) {
@@ -69,7 +69,7 @@ test "an inactive cell keeps its memory and its carry" {
 }
 
 test "only an active cell responds, though its inactive neighbor can be read" {
-  var array = Array(Grid(1, 2, [0b01, 0b10]))
+  var array = holding(Grid(1, 2, [0b01, 0b10]))
   expect array.apply(:respond, Formula(a, own(0)))
   _ = array.apply(:activate, Formula(a, own(1)))
   expect not array.apply(:respond, Formula(a, own(0)))
@@ -80,7 +80,7 @@ test "only an active cell responds, though its inactive neighbor can be read" {
 
 test "the parts of a window that are off the grid never respond or get marked" {
   width = each(1, 55, 57, 63, 65)
-  var array = Array(Grid(width, 2, List.filled(width * 2, u8(1))))
+  var array = holding(Grid(width, 2, List.filled(width * 2, u8(1))))
   if each(false, true) { _ = array.apply(:activate, Formula(one)) }
   expect not array.apply(:respond, Formula(~a, own(0)))
   _ = array.apply(:store(9), Formula(one))
@@ -88,7 +88,7 @@ test "the parts of a window that are off the grid never respond or get marked" {
 }
 
 test "a long run is computed in parts, and loses none of its steps" {
-  var array = Array(Grid(2, 1, [3, 200]))
+  var array = holding(Grid(2, 1, [3, 200]))
   for _ in 0..301 {
     _ = array.apply(:set_carry, Formula(zero))
     for place in 0..8 {
@@ -103,10 +103,10 @@ test "a long run is computed in parts, and loses none of its steps" {
 }
 
 test "frames that are loaded one after another don't pile up" {
-  var array = Array(Grid(1, 1, [0])), parity = u8(0)
+  var array = holding(Grid(1, 1, [0])), parity = u8(0)
   overlap = each(0, 1)
   for i, pixel in noise(30, 5) {
-    array.load(Grid(1, 1, [pixel]), 8 + overlap * i)
+    array.load(8 + overlap * i, () => Copied(Grid(1, 1, [pixel])))
     _ = array.apply(:store(0), Formula(a ^ b, own(0), own(8 + overlap * i)))
     parity ^= pixel & 1
     expect array.store.bits() <= register_count + max_hidden_bits
@@ -116,7 +116,7 @@ test "frames that are loaded one after another don't pile up" {
 }
 
 test "a response stores the live and unread registers, and the others can still be read" {
-  var array = Array(Grid(4, 1, [0, 1, 2, 3]))
+  var array = holding(Grid(4, 1, [0, 1, 2, 3]))
   for i, table in [a & b, a | b, a ^ b] {
     _ = array.apply(:store(8 + i), Formula(table, own(0), own(1)))
   }

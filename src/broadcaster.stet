@@ -4,6 +4,7 @@
 // loop ends at the first segment that differs.
 
 import ./array { Array }
+import ./frame { Frame }
 import ./repetition { Repetition, Segment, max_segments }
 import ./step { RegisterSet, Step }
 
@@ -30,7 +31,7 @@ pub fn Broadcaster.send(
   step: Step,
   at: Int,
   live: RegisterSet,
-  edit cells: Array,
+  edit cells: Array<any Frame>,
 ) -> Bool {
   @pending.push(step)
   @live.push(live)
@@ -39,7 +40,7 @@ pub fn Broadcaster.send(
   false
 }
 
-fn Broadcaster.respond(edit self, at: Int, edit cells: Array) -> Bool {
+fn Broadcaster.respond(edit self, at: Int, edit cells: Array<any Frame>) -> Bool {
   if @repetition is none and @history.find_last_where(sent => sent.at == at) is some(last) {
     var segments = @history[last + 1..].map(sent => sent.segment)
     segments.insert(0, @pending)
@@ -59,7 +60,7 @@ fn Broadcaster.respond(edit self, at: Int, edit cells: Array) -> Bool {
 }
 
 // Brings the array up to date, and returns whether any cell responded to the last step.
-pub fn Broadcaster.catch_up(edit self, edit cells: Array) -> Bool {
+pub fn Broadcaster.catch_up(edit self, edit cells: Array<any Frame>) -> Bool {
   if @repetition.take() is some(repetition) { cells.end_loop(repetition, @live.first() else 0) }
   var responded = false
   for i, step in @pending { responded = cells.broadcast(step, @live[i]) }

@@ -6,7 +6,7 @@ const move = Step { formula: Formula(a, west(0)), effect: :store(0), border: fal
 const ask = Step { formula: Formula(a, own(0)), effect: :respond, border: false }
 
 test "a loop begins when a response is asked for again, and ends when its steps differ" {
-  var cells = Array(Grid(8, 1, [1, 0, 0, 0, 0, 0, 0, 0])), broadcaster = Broadcaster()
+  var cells = array.holding(Grid(8, 1, [1, 0, 0, 0, 0, 0, 0, 0])), broadcaster = Broadcaster()
   for (moves, is_looping) in [(1, false), (1, true), (1, true), (2, false), (1, true)] {
     for _ in 0..moves { expect not broadcaster.send(move, 0, 0, edit cells) }
     expect broadcaster.send(ask, 1, 0, edit cells)
@@ -18,7 +18,7 @@ test "a loop begins when a response is asked for again, and ends when its steps 
 }
 
 test "a loop with two responses may end between them" {
-  var cells = Array(Grid(8, 1, [1, 0, 0, 0, 0, 0, 0, 0])), broadcaster = Broadcaster()
+  var cells = array.holding(Grid(8, 1, [1, 0, 0, 0, 0, 0, 0, 0])), broadcaster = Broadcaster()
   moves = each(3..8)
   for i in 0..moves {
     _ = broadcaster.send(move, 0, 0, edit cells)

@@ -3,6 +3,7 @@
 import ../instruction { Count, Instruction, decode }
 import ./array { Array }
 import ./broadcaster { Broadcaster }
+import ./frame { Frame }
 import ./liveness { live_registers }
 import ./step { RegisterSet, Step }
 
@@ -61,8 +62,12 @@ type Controller {
 }
 
 // Runs a program until it halts or reaches its end, and returns the number of cycles that it took.
-pub fn run(program: [Instruction], edit cells: Array, max_cycles: Size, border: Bool) -> Size
-    fails OutOfCycles {
+pub fn run(
+  program: [Instruction],
+  edit cells: Array<any Frame>,
+  max_cycles: Size,
+  border: Bool,
+) -> Size fails OutOfCycles {
   claim if succeeds { result <= max_cycles }
 
   var controller = Controller { border, live: live_registers(program), broadcaster: Broadcaster() }
@@ -77,7 +82,7 @@ pub fn run(program: [Instruction], edit cells: Array, max_cycles: Size, border: 
   cycles
 }
 
-fn Controller.run_cycle(edit self, program: [Instruction], edit cells: Array) {
+fn Controller.run_cycle(edit self, program: [Instruction], edit cells: Array<any Frame>) {
   current = program[@next]
   responded = Step.of(current, @border) is some(step)
     and @broadcaster.send(step, @next, @live[@next], edit cells)

@@ -10,6 +10,7 @@
 
 import ../truth { a, b, carry }
 import ./compiler { Kernel, compile }
+import ./frame { Frame }
 import ./graph { Graph, Value, all_zeros }
 import ./plane { Plane }
 import ./registers { Registers }
@@ -62,7 +63,7 @@ type Body {
 
 // Returns none if a single pass follows too many links for a tile's margin.
 pub fn Repetition.begin(
-  edit store: Store,
+  edit store: Store<any Frame>,
   gates: Graph,
   registers: Registers,
   take segments: List<Segment>,
@@ -141,7 +142,7 @@ fn Body.later_kernel(self, passes: Int) -> Kernel {
 }
 
 // Carries out the next segment, and returns whether any cell responded to it.
-pub fn Repetition.respond(edit self, edit store: Store) -> Bool {
+pub fn Repetition.respond(edit self, edit store: Store<any Frame>) -> Bool {
   if @round is none { @round = @compute_round(store) }
   edit round = @round else panic("it was just computed")
   responded = (round.responses >> (round.sent * @segments.size + @position)) & 1 == 1
@@ -155,7 +156,7 @@ pub fn Repetition.respond(edit self, edit store: Store) -> Bool {
   responded
 }
 
-fn Repetition.compute_round(self, store: Store) -> Round {
+fn Repetition.compute_round(self, store: Store<any Frame>) -> Round {
   findings = store.run(@compiled, @awake, @body.variables.size, locate_last: true)
   var responses = u64(0)
   for part in findings {
@@ -170,7 +171,7 @@ fn Repetition.compute_round(self, store: Store) -> Round {
   Round { findings, responses }
 }
 
-fn Repetition.end_round(edit self, edit store: Store) {
+fn Repetition.end_round(edit self, edit store: Store<any Frame>) {
   var round = @round.take() else panic("a round has to be computed before it ends")
   @store_variables(edit store, edit round.findings)
 
@@ -202,13 +203,13 @@ fn Repetition.count_responses(edit self, tile: Int, change: Int) {
   }
 }
 
-fn Repetition.store_variables(self, edit store: Store, edit findings: [Findings]) {
+fn Repetition.store_variables(self, edit store: Store<any Frame>, edit findings: [Findings]) {
   store.put(@body.variables.map(variable => variable.plane), @awake, edit findings)
 }
 
 // Stores the whole passes that the controller has sent. Returns the variables, or none of them if
 // there wasn't a whole pass.
-pub fn Repetition.finish(take self, edit store: Store) -> List<Variable> {
+pub fn Repetition.finish(take self, edit store: Store<any Frame>) -> List<Variable> {
   if @round is some(round) and round.sent > 0 {
     var findings = store.run(@body.later_kernel(round.sent), @awake, @body.variables.size)
     @store_variables(edit store, edit findings)

@@ -1,5 +1,5 @@
 import ../instruction { Formula, east, north, own, south, west }
-import ./array { Array }
+import ./array
 import ./grid { Cell, Grid }
 import ./step { Effect }
 
@@ -18,7 +18,7 @@ test "a loop may end in the middle of a round, and only the tiles near a change 
   passes = each(0, 1, 2, 4, 5, 53, 58, 122)
   var pixels = List.filled(width * height, u8(0b10))
   pixels[0] = 0b11
-  var cells = Array(Grid(width, height, pixels))
+  var cells = array.holding(Grid(width, height, pixels))
   var repetition = cells.begin_loop([grow]) else panic("a pass follows one link each way")
   for _ in 0..passes {
     expect cells.continue_loop(edit repetition)
@@ -32,7 +32,7 @@ test "a loop may end in the middle of a round, and only the tiles near a change 
 test "a tile that's asleep goes on responding" {
   var pixels = List.filled(200, u8(0b10))
   (pixels[0], pixels[9], pixels[199]) = (0b11, 0, 0b110)
-  var cells = Array(Grid(200, 1, pixels))
+  var cells = array.holding(Grid(200, 1, pixels))
   has_flag = [step_of(:respond, Formula(a, own(2)))].list()
   var repetition = cells.begin_loop([grow, has_flag]) else panic("a pass follows one link each way")
   for pass in 0..20 {
@@ -46,7 +46,7 @@ test "a tile that's asleep goes on responding" {
 // A round of four passes leaves these cells as it found them, though no pass does.
 test "cells that blink stay awake" {
   passes = each(8..13)
-  var cells = Array(Grid(2, 1, [0, 1]))
+  var cells = array.holding(Grid(2, 1, [0, 1]))
   blink = [step_of(:store(0), Formula(~a, own(0))), step_of(:respond, Formula(a, own(0)))].list()
   var repetition = cells.begin_loop([blink]) else panic("a pass follows no links")
   for _ in 0..passes { expect cells.continue_loop(edit repetition) }
@@ -55,7 +55,7 @@ test "cells that blink stay awake" {
 }
 
 test "a pass that follows too many links isn't run in rounds" {
-  var cells = Array(Grid(1, 1, [0]))
+  var cells = array.holding(Grid(1, 1, [0]))
   expect cells.begin_loop(List.filled(margin, grow)) is not none
   expect cells.begin_loop(List.filled(margin + 1, grow)) is none
 }

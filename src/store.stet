@@ -1,43 +1,28 @@
 // Holds the frames and planes that a graph starts from, and runs kernels over them.
 
-import arrays
 import parallel
 import ./compiler { Kernel }
+import ./frame { Frame }
 import ./graph { Graph }
-import ./grid { Grid }
-import ./kernel { address, slot_bytes }
 import ./plane { Plane, Stored }
-import ./tiling { Sides, Tile, Tiling, margin, rims, tile_height, tile_width }
-import ./window { Rectangle, Window, columns, rows, window_bytes }
+import ./tiling { Sides, Tiling, margin, tile_height, tile_width }
+import ./window { columns, rows, window_bytes }
+import ./worker { Worker }
 
-// A frame stays as bytes, since splitting a patch into bits costs no more than fetching eight
-// planes. Each band has a copy of the rows that its windows cover.
-type Frame { bands: List<List<u8>> }
-
-pub type Store {
+pub type Store<F: Frame> {
   pub readonly tiling: Tiling,
-  frames: Map<Int, Frame> = Map(),
+  frames: Map<Int, F> = Map(),
   planes: Map<Int, Plane> = Map(),
   next_id: Int = 0,
 }
 
-pub fn Store.new(tiling: Tiling) -> Store { Store { tiling } }
+pub fn Store.new(tiling: Tiling) -> Store<F> { Store { tiling } }
 
 // Returns the new frame's id.
-pub fn Store.add_frame(edit self, grid: Grid) -> Int {
-  require grid.width == @tiling.width, grid.height == @tiling.height
-
+pub fn Store.add_frame(edit self, take frame: F) -> Int {
   @next_id += 1
-  @frames[@next_id] = Frame {
-    bands: parallel.filled_by(@tiling.bands, band => copy band_rows(grid, band)),
-  }
-
+  @frames[@next_id] = frame
   @next_id
-}
-
-fn band_rows(grid: Grid, band: Int) -> [u8] {
-  top = Tile { column: 0, band }.top()
-  grid.brightness[max(top, 0) * grid.width..min(top + rows, grid.height) * grid.width]
 }
 
 // Returns the new plane's id.
@@ -91,7 +76,7 @@ pub fn Store.run(
   transfers = 8 * compiled.frames.size + compiled.planes.size + compiled.outputs.size
   share = 1 + share_operations / (compiled.operations.size + transfer_cost * transfers + 1)
   parallel.filled_by(tiles.size.ceil_div(share), number => {
-    var worker = Worker(self, compiled), findings = Findings {}
+    var worker = @worker(compiled), findings = Findings {}
     for tile in tiles.chunk_up_to(number, share) {
       worker.compute(tile)
       var tested = u64(0)
@@ -147,7 +132,7 @@ pub fn Store.bytes(self, compiled: Kernel) -> List<u8> {
   width = @tiling.width
   var bytes = List.filled(width * @tiling.height, u8(0))
   bytes.parallel_chunks(tile_height * width, (first, edit part) => {
-    var worker = Worker(self, compiled)
+    var worker = @worker(compiled)
     var places = [[u8(0); window_bytes]; 8], patch = [u8(0); columns * rows]
     band = first / (tile_height * width)
     for column in 0..@tiling.across {
@@ -164,102 +149,7 @@ pub fn Store.bytes(self, compiled: Kernel) -> List<u8> {
   bytes
 }
 
-// Runs a kernel on one tile after another.
-type Worker {
-  tiling: Tiling,
-  compiled: read Kernel,
-  frames: List<read Frame>,
-  planes: List<read Plane?>,
-  slots: List<u8>,
-  on_grid: Mask = Mask {},
-  own_cells: Mask = Mask {},
-}
-
-// Most tiles have the same masks as the one before.
-type Mask {
-  rectangle: Rectangle = Rectangle { left: 0, top: 0, right: 0, bottom: 0 },
-  cells: Window = [0; window_bytes],
-}
-
-fn Mask.set(edit self, rectangle: Rectangle) {
-  if rectangle != @rectangle { (@rectangle, @cells) = (rectangle, rectangle.mask()) }
-}
-
-const whole_window = Rectangle { left: 0, top: 0, right: columns, bottom: rows }
-
-fn Worker.new(store: Store, compiled: Kernel) -> Worker {
-  Worker {
-    tiling: store.tiling,
-    compiled,
-    frames: compiled.frames.map(id => store.frames[id]),
-    planes: compiled.planes.map(fetch => store.planes.get(try fetch.plane)),
-    slots: List.filled(compiled.slot_count * slot_bytes, 0),
-  }
-}
-
-fn Worker.compute(edit self, number: Int) {
-  tile = @tiling.tile(number)
-  for i, frame in @frames {
-    corner = min(tile.top(), 0) * @tiling.width + tile.left()
-    window.split_bits(
-      frame.bands[tile.band],
-      corner,
-      @tiling.width,
-      edit @slots[address(8 * i)..],
-      slot_bytes,
-    )
-  }
-
-  for i, fetch in @compiled.planes {
-    edit slot = @slots[fetch.at..][..window_bytes]
-    some(source) = @planes[i] else {
-      slot.fill(0)
-      continue
-    }
-
-    source.fetch(number, edit slot)
-    if fetch.needs_margin { source.fetch_margin(@tiling, tile, edit slot) }
-  }
-
-  on_grid = @tiling.on_grid(tile)
-  if on_grid == whole_window {
-    kernel.run(@compiled.operations, edit @slots, none)
-  } else {
-    @on_grid.set(on_grid)
-    kernel.run(@compiled.operations, edit @slots, @on_grid.cells)
-  }
-
-  @own_cells.set(@tiling.own_cells(tile))
-}
-
-// Whether an output is true of any of the tile's own cells.
-fn Worker.has_any(self, number: Int) -> Bool {
-  output = @compiled.outputs[number]
-  window.has_any(@slots[output.at..][..window_bytes], not output.is_negated, @own_cells.cells)
-}
-
-fn Worker.locate(self, number: Int) -> Sides? {
-  if not @has_any(number) { return none }
-  output = @compiled.outputs[number]
-  cells = @slots[output.at..][..window_bytes]
-  [north, east, south, west] =
-    arrays.map(rims, rim => window.has_any(cells, not output.is_negated, rim))
-  Sides { north, east, south, west }
-}
-
-fn Worker.select(self, number: Int, edit out: Window) {
-  output = @compiled.outputs[number]
-  window.select(
-    @slots[output.at..][..window_bytes],
-    not output.is_negated,
-    @own_cells.cells,
-    edit out,
-  )
-}
-
-fn Worker.keep(self, number: Int) -> Stored {
-  if not @has_any(number) { return none }
-  var cells = Box.of([u8(0); window_bytes])
-  @select(number, edit cells.value)
-  cells
+fn Store.worker(self, compiled: Kernel) -> Worker<F> {
+  frames: List<read F> = compiled.frames.map(id => @frames[id])
+  Worker(@tiling, compiled, frames, compiled.planes.map(fetch => @planes.get(try fetch.plane)))
 }

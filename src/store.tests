@@ -2,6 +2,8 @@ import arrays
 import random
 import ../truth { a }
 import ./compiler { compile }
+import ./frame { Copied }
+import ./grid { Grid }
 import ./graph { Reading, Value }
 
 fn noise(size: Size) -> List<u8> {
@@ -12,8 +14,8 @@ fn noise(size: Size) -> List<u8> {
 test "a frame's bytes read back, at any size" {
   (width, height) = each((1, 1), (56, 2), (57, 3), (130, 1), (2, 120), (3, 250), (60, 124))
   pixels = noise(width * height)
-  var store = Store(Tiling(width, height)), gates = Graph()
-  id = store.add_frame(Grid(width, height, pixels))
+  var store = Store<Copied>.new(Tiling(width, height)), gates = Graph()
+  id = store.add_frame(Copied(Grid(width, height, pixels)))
   bits = List.filled_by(8, place => gates.add(:frame(id, u8(place))))
   expect store.bytes(compile(gates, bits)) == pixels
   negated = bits.map(bit => Value { ..bit, is_negated: true })
@@ -21,9 +23,9 @@ test "a frame's bytes read back, at any size" {
 }
 
 test "a tile is only kept, or passes a test, if one of its own cells is set" {
-  var pixels = List.filled(120, u8(0)), store = Store(Tiling(120, 1)), gates = Graph()
+  var pixels = List.filled(120, u8(0)), store = Store<Copied>.new(Tiling(120, 1)), gates = Graph()
   pixels[56] = 1
-  lit = gates.add(:frame(store.add_frame(Grid(120, 1, pixels)), 0))
+  lit = gates.add(:frame(store.add_frame(Copied(Grid(120, 1, pixels))), 0))
   before = gates.combine(a, [Reading { value: lit, link: :east }; 3])
   [findings] = store.run(compile(gates, [lit, before, lit]), [2, 1, 0], 1) else panic("one share")
   expect findings.kept.map(stored => stored is not none) == [false, true, false]
@@ -31,8 +33,8 @@ test "a tile is only kept, or passes a test, if one of its own cells is set" {
 }
 
 test "what the graph doesn't have is dropped" {
-  var store = Store(Tiling(1, 1)), gates = Graph()
-  frames = arrays.map([1, 2], pixel => store.add_frame(Grid(1, 1, [u8(pixel)])))
+  var store = Store<Copied>.new(Tiling(1, 1)), gates = Graph()
+  frames = arrays.map([1, 2], pixel => store.add_frame(Copied(Grid(1, 1, [u8(pixel)]))))
   planes = arrays.map([1, 2], _ => store.add_plane(Plane.blank(Tiling(1, 1))))
   _ = gates.add(:frame(frames[1], 3))
   _ = gates.add(:plane(planes[0]))

@@ -1,6 +1,7 @@
 import random
-import ../src/array { Array }
+import ../src/array
 import ../src/controller
+import ../src/frame { Copied }
 import ../src/grid { Cell, Grid }
 import ./plain
 import ./samples
@@ -13,7 +14,7 @@ test "random programs do just what they do on the plain machine" (seed: u32) {
   width = widths[rng.below(widths.size)]
   height = 1 + rng.below(if width < 10 { 260 } else { 6 })
   brightness = samples.frame(edit rng, width * height)
-  var cells = Array(Grid(width, height, brightness))
+  var cells = array.holding(Grid(width, height, brightness))
   var model = plain.Machine(width, height, brightness)
   for program in [
     samples.looping_program(edit rng),
@@ -31,7 +32,7 @@ test "random programs do just what they do on the plain machine" (seed: u32) {
     if rng.below(4) == 0 {
       bytes = samples.frame(edit rng, width * height)
       start = rng.below(41)
-      cells.load(Grid(width, height, bytes), start)
+      cells.load(start, () => Copied(Grid(width, height, bytes)))
       model.load(bytes, start)
     }
   }

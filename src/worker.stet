@@ -1,0 +1,114 @@
+// Runs a kernel on one tile after another, and reads its outputs.
+
+import arrays
+import ./compiler { Kernel }
+import ./frame { Frame }
+import ./kernel { address, slot_bytes }
+import ./plane { Plane, Stored }
+import ./tiling { Sides, Tiling, rims }
+import ./window { Rectangle, Window, columns, rows, window_bytes }
+
+pub type Worker<F: Frame> {
+  tiling: Tiling,
+  compiled: read Kernel,
+  frames: List<read F>,
+  planes: List<read Plane?>,
+  slots: List<u8>,
+  on_grid: Mask = Mask {},
+  own_cells: Mask = Mask {},
+}
+
+// Most tiles have the same masks as the one before.
+type Mask {
+  rectangle: Rectangle = Rectangle { left: 0, top: 0, right: 0, bottom: 0 },
+  cells: Window = [0; window_bytes],
+}
+
+fn Mask.set(edit self, rectangle: Rectangle) {
+  if rectangle != @rectangle { (@rectangle, @cells) = (rectangle, rectangle.mask()) }
+}
+
+const whole_window = Rectangle { left: 0, top: 0, right: columns, bottom: rows }
+
+// `frames` and `planes` are the ones that the kernel lists.
+pub fn Worker.new(
+  tiling: Tiling,
+  compiled: Kernel,
+  take frames: List<read F>,
+  take planes: List<read Plane?>,
+) -> Worker<F> {
+  Worker {
+    tiling,
+    compiled,
+    frames,
+    planes,
+    slots: List.filled(compiled.slot_count * slot_bytes, 0),
+  }
+}
+
+pub fn Worker.compute(edit self, number: Int) {
+  tile = @tiling.tile(number)
+  for i, frame in @frames {
+    corner = min(tile.top(), 0) * @tiling.width + tile.left()
+    window.split_bits(
+      frame.band_rows(tile.band),
+      corner,
+      @tiling.width,
+      edit @slots[address(8 * i)..],
+      slot_bytes,
+    )
+  }
+
+  for i, fetch in @compiled.planes {
+    edit slot = @slots[fetch.at..][..window_bytes]
+    some(source) = @planes[i] else {
+      slot.fill(0)
+      continue
+    }
+
+    source.fetch(number, edit slot)
+    if fetch.needs_margin { source.fetch_margin(@tiling, tile, edit slot) }
+  }
+
+  on_grid = @tiling.on_grid(tile)
+  if on_grid == whole_window {
+    kernel.run(@compiled.operations, edit @slots, none)
+  } else {
+    @on_grid.set(on_grid)
+    kernel.run(@compiled.operations, edit @slots, @on_grid.cells)
+  }
+
+  @own_cells.set(@tiling.own_cells(tile))
+}
+
+// Whether an output is true of any of the tile's own cells.
+pub fn Worker.has_any(self, number: Int) -> Bool {
+  output = @compiled.outputs[number]
+  window.has_any(@slots[output.at..][..window_bytes], not output.is_negated, @own_cells.cells)
+}
+
+pub fn Worker.locate(self, number: Int) -> Sides? {
+  if not @has_any(number) { return none }
+  output = @compiled.outputs[number]
+  cells = @slots[output.at..][..window_bytes]
+  [north, east, south, west] =
+    arrays.map(rims, rim => window.has_any(cells, not output.is_negated, rim))
+  Sides { north, east, south, west }
+}
+
+pub fn Worker.select(self, number: Int, edit out: Window) {
+  output = @compiled.outputs[number]
+  window.select(
+    @slots[output.at..][..window_bytes],
+    not output.is_negated,
+    @own_cells.cells,
+    edit out,
+  )
+}
+
+pub fn Worker.keep(self, number: Int) -> Stored {
+  if not @has_any(number) { return none }
+  var cells = Box.of([u8(0); window_bytes])
+  @select(number, edit cells.value)
+  cells
+}
