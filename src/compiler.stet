@@ -1,7 +1,7 @@
 // Turns the gates that some values need into a kernel, in the order in which the program made them.
 
 import ../truth { Table, a, b, carry }
-import ./graph { Gate, Graph, Input, NodeId, Value, substitute }
+import ./graph { Gate, Graph, Input, NodeId, Reach, Value, substitute }
 import ./kernel { At, Operation, address }
 
 pub data Kernel {
@@ -11,18 +11,37 @@ pub data Kernel {
   operations: List<Operation> = [],
   // Where each of the values ends up.
   outputs: List<Output> = [],
+  // The masks that its observations need, which are never overwritten.
+  regions: List<Region> = [],
+  observations: Int = 0,
   slot_count: Int = 0,
 }
+
+// The cells on the grid for which a value with this reach is right.
+pub data Region { reach: Reach, at: At }
+
+// Asks for a node to be observed, in the cells of a region.
+pub data Observation { node: NodeId, reach: Reach }
 
 // A plane's id is none for zeros.
 pub data Fetch { plane: Int?, at: At, needs_margin: Bool }
 
 pub data Output { at: At, is_negated: Bool }
 
-pub fn compile(graph: Graph, values: [Value]) -> Kernel {
+// No node may be observed twice.
+pub fn compile(graph: Graph, values: [Value], observations: [Observation] = []) -> Kernel {
   var compiler = Compiler { usage: List.filled(graph.nodes.size, Usage {}) }
+  for observation in observations {
+    compiler.usage[observation.node] = Usage { readers: 1, needs_margin: true }
+  }
+
   gates = compiler.find_uses(graph, values)
   compiler.place_sources(graph)
+  compiler.place_regions(observations)
+  for observation in observations {
+    if graph.nodes[observation.node] is not :gate(_) { compiler.observe(observation.node) }
+  }
+
   var next = 0
   while next < gates.size {
     if next + 1 < gates.size and compiler.emit_adder(gates[next], gates[next + 1]) {
@@ -51,6 +70,8 @@ type Usage {
   slot: Int? = none,
   // The border that its slot is exposed with.
   border: Bool? = none,
+  // Its observation's mask and number.
+  observation: (At, u32)? = none,
 }
 
 type Compiler {
@@ -103,6 +124,21 @@ fn Compiler.place_sources(edit self, graph: Graph) {
 
     at = @give_slot(NodeId(id))
     @kernel.planes.push(Fetch { plane, at, needs_margin: @usage[id].needs_margin })
+  }
+}
+
+fn Compiler.place_regions(edit self, observations: [Observation]) {
+  @kernel.observations = observations.size
+  for number, observation in observations {
+    reach = observation.reach
+    mask = @kernel.regions.first_where(region => region.reach == reach)?.at else {
+      at = address(@kernel.slot_count)
+      @kernel.slot_count += 1
+      @kernel.regions.push(Region { reach, at })
+      at
+    }
+
+    @usage[observation.node].observation = (mask, u32(number))
   }
 }
 
@@ -178,15 +214,25 @@ fn rearranged(gate: Gate, held_position: Int) -> Table {
   })
 }
 
-// Notes that a gate has been computed, and frees the slots that nothing else will read.
+// Notes that a gate has been computed.
 fn Compiler.finish(edit self, needed: Needed) {
-  for input in needed.gate.inputs[..needed.gate.size] {
-    edit usage = @usage[input.node]
-    usage.readers -= 1
-    if usage.readers == 0 and usage.slot is some(slot) { @free_slots.push(slot) }
-  }
-
+  for input in needed.gate.inputs[..needed.gate.size] { @release(input.node) }
   @held = needed.id
+  @observe(needed.id)
+}
+
+fn Compiler.observe(edit self, id: NodeId) {
+  (mask, number) = @usage[id].observation else return
+  @save_held(0)
+  @kernel.operations.push(:observe(address(@slot_of(id)), mask, number))
+  @release(id)
+}
+
+// Notes that a node has been read, and frees its slot if nothing else will read it.
+fn Compiler.release(edit self, id: NodeId) {
+  edit usage = @usage[id]
+  usage.readers -= 1
+  if usage.readers == 0 and usage.slot is some(slot) { @free_slots.push(slot) }
 }
 
 // The slot that was freed last is the likeliest to be in the cache.

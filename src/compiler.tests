@@ -7,12 +7,12 @@ import ./window
 
 // Each plane is filled with one byte, and its id is that byte.
 fn output_bytes(compiled: Kernel) -> List<u8> {
-  var slots = List.filled(compiled.slot_count * slot_bytes, u8(0))
+  var slots = List.filled(compiled.slot_count * slot_bytes, u8(0)), seen = List<kernel.Seen>()
   for fetch in compiled.planes {
     slots[fetch.at..][..window.window_bytes].fill(u8(fetch.plane else 0))
   }
 
-  kernel.run(compiled.operations, edit slots, none)
+  kernel.run(compiled.operations, edit slots, none, edit seen)
   compiled.outputs.map(out => if out.is_negated { ~slots[out.at] } else { slots[out.at] })
 }
 

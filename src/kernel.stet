@@ -37,6 +37,11 @@ pub type Operation =
   | add(Table, At, At, At)
   // Makes a slot's window ready for links to read, with this value for the cells off the grid.
   | expose(At, Bool)
+  // Looks at a window's cells that are set in a second one, and notes what it sees under a number.
+  | observe(At, At, u32)
+
+// Which values some cells have.
+pub data Seen { zero: Bool = false, one: Bool = false }
 
 const full_sum = truth.a ^ truth.b ^ truth.carry
 const half_sum = truth.a ^ truth.carry
@@ -53,7 +58,12 @@ pub fn sum_beside(table: Table) -> Table? {
 type Held = [Stripe; stripes]
 
 // `on_grid` has the window's cells that are on the grid. It's none if they all are.
-pub simd fn run(operations: [Operation], edit slots: [u8], on_grid: read Window?) {
+pub simd fn run(
+  operations: [Operation],
+  edit slots: [u8],
+  on_grid: read Window?,
+  edit seen: [Seen],
+) {
   simd512.enable()
   var held = [[u64(0); 8]; stripes]
   for operation in operations {
@@ -66,6 +76,8 @@ pub simd fn run(operations: [Operation], edit slots: [u8], on_grid: read Window?
       :apply(table, a, b) => apply_table(table, slots, a, b, edit held)
       :add(table, a, b, to) => add(table, edit slots, a, b, to, edit held)
       :expose(at, border) => expose(edit slots[at - columns..][..slot_bytes], border, on_grid)
+      :observe(at, mask, number) =>
+        seen[number] = observe(slots[at..][..window_bytes], slots[mask..][..window_bytes])
     }
   }
 }
@@ -213,4 +225,23 @@ inline fn expose(edit slot: [u8], border: Bool, on_grid: read Window?) {
   for k in 0..8 { (above[k], below[k]) = (above[k] <<% 1, below[k] >> 1) }
   put_stripe(edit slot, 0, above)
   put_stripe(edit slot, (stripes + 1) * columns, below)
+}
+
+inline fn observe(cells: [u8], mask: [u8]) -> Seen {
+  var zeros = [u64(0); 8], ones = [u64(0); 8]
+  for n in 0..stripes {
+    (stripe, is_wanted) = (stripe_at(cells, n * columns), stripe_at(mask, n * columns))
+    for k in 0..8 {
+      zeros[k] |= is_wanted[k] & ~stripe[k]
+      ones[k] |= is_wanted[k] & stripe[k]
+    }
+  }
+
+  Seen { zero: has_bits(zeros), one: has_bits(ones) }
+}
+
+inline fn has_bits(stripe: Stripe) -> Bool {
+  var bits = u64(0)
+  for k in 0..8 { bits |= stripe[k] }
+  bits != 0
 }

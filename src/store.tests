@@ -5,6 +5,7 @@ import ./compiler { compile }
 import ./frame { Copied }
 import ./grid { Grid }
 import ./graph { Reading, Value }
+import ./kernel
 
 fn noise(size: Size) -> List<u8> {
   var rng = random.new(1)
@@ -40,4 +41,17 @@ test "what the graph doesn't have is dropped" {
   _ = gates.add(:plane(planes[0]))
   store.keep_only(gates)
   expect store.frames.keys() == [frames[1]] and store.planes.keys() == [planes[0]]
+}
+
+test "an observation only looks where its value is right" {
+  // The second tile's window begins at x = 52, so its first column has no western neighbor.
+  (x, is_seen) = each((50, false), (51, false), (52, true), (114, true), (115, false))
+  var pixels = List.filled(200, u8(0)), store = Store<Copied>.new(Tiling(200, 1)), gates = Graph()
+  pixels[x] = 1
+  lit = gates.add(:frame(store.add_frame(Copied(Grid(200, 1, pixels))), 0))
+  node = gates.combine(a, [Reading { value: lit, link: :west }; 3]).node
+  compiled = compile(gates, [], [compiler.Observation { node, reach: gates.reach(node) }])
+  var worker = store.worker(compiled)
+  worker.compute(1)
+  expect worker.seen == [kernel.Seen { zero: true, one: is_seen }]
 }

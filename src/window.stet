@@ -5,6 +5,7 @@
 // columns. In this order a cell's eastern neighbor is one byte further on, and its southern
 // neighbor is one stripe further on, so a link costs little more than a different address.
 
+import arrays
 import hint
 import cpu/simd512
 
@@ -46,11 +47,21 @@ pub fn has_cell(window: [u8], column: Int, row: Int) -> Bool {
 pub data Rectangle { left: Int, top: Int, right: Int, bottom: Int }
 
 // Returns the window in which just this rectangle's cells are set.
-pub fn Rectangle.mask(self) -> Window {
-  var bits = [u8(0); stripes], window = [u8(0); window_bytes]
-  for row in @top..@bottom { bits[row % stripes] |= u8(1) << (row / stripes) }
-  for number, byte in bits { window.chunk(number, columns)[@left..@right].fill(byte) }
+pub simd fn Rectangle.mask(self) -> Window {
+  var line = [u8(0); columns], window = [u8(0); window_bytes]
+  line[@left..@right].fill(0xff)
+  in_columns = stripe_at(line, 0)
+  for number in 0..stripes {
+    in_rows = rows_above(@bottom, number) & ~rows_above(@top, number)
+    put_stripe(edit window, number * columns, arrays.map(in_columns, word => word & in_rows))
+  }
+
   window
+}
+
+// The bits of a stripe's words that belong to the rows above this one.
+inline fn rows_above(row: Int, stripe: Int) -> u64 {
+  ((u64(1) << ((row + stripes - 1 - stripe) / stripes)) - 1) * low_bits
 }
 
 // Whether any cell of the mask has the given value in the window.

@@ -1,9 +1,11 @@
 // Runs a kernel on one tile after another, and reads its outputs.
 
 import arrays
+import ../instruction { Link }
 import ./compiler { Kernel }
 import ./frame { Frame }
-import ./kernel { address, slot_bytes }
+import ./graph { Reach }
+import ./kernel { Seen, address, slot_bytes }
 import ./plane { Plane, Stored }
 import ./tiling { Sides, Tiling, rims }
 import ./window { Rectangle, Window, columns, rows, window_bytes }
@@ -14,6 +16,8 @@ pub type Worker<F: Frame> {
   frames: List<read F>,
   planes: List<read Plane?>,
   slots: List<u8>,
+  // What the kernel's observations saw in the last tile.
+  pub readonly seen: List<Seen>,
   on_grid: Mask = Mask {},
   own_cells: Mask = Mask {},
 }
@@ -43,6 +47,7 @@ pub fn Worker.new(
     frames,
     planes,
     slots: List.filled(compiled.slot_count * slot_bytes, 0),
+    seen: List.filled(compiled.observations, Seen {}),
   }
 }
 
@@ -71,14 +76,26 @@ pub fn Worker.compute(edit self, number: Int) {
   }
 
   on_grid = @tiling.on_grid(tile)
-  if on_grid == whole_window {
-    kernel.run(@compiled.operations, edit @slots, none)
-  } else {
+  if on_grid != @on_grid.rectangle {
     @on_grid.set(on_grid)
-    kernel.run(@compiled.operations, edit @slots, @on_grid.cells)
+    for region in @compiled.regions {
+      @slots[region.at..][..window_bytes].copy_from(unspoiled(on_grid, region.reach).mask())
+    }
   }
 
+  edge: read Window? = if on_grid == whole_window { none } else { @on_grid.cells }
+  kernel.run(@compiled.operations, edit @slots, edge, edit @seen)
   @own_cells.set(@tiling.own_cells(tile))
+}
+
+// The part of a rectangle in which a value is right, after the links that led to it.
+fn unspoiled(on_grid: Rectangle, reach: Reach) -> Rectangle {
+  Rectangle {
+    left: max(on_grid.left, Int(reach[Int(Link.west)])),
+    top: max(on_grid.top, Int(reach[Int(Link.north)])),
+    right: min(on_grid.right, columns - reach[Int(Link.east)]),
+    bottom: min(on_grid.bottom, rows - reach[Int(Link.south)]),
+  }
 }
 
 // Whether an output is true of any of the tile's own cells.
