@@ -36,6 +36,9 @@ pub fn Array.new(width: Size, height: Size) -> Array<F> {
   Array { store: Store(Tiling(width, height)), gates: Graph(), registers: Registers.cleared() }
 }
 
+// For tests, whose grids and programs are too small for a shortcut to pay.
+pub fn Array.always_take_shortcuts(edit self) { @store.always_shortcuts = true }
+
 pub fn Array.shape(self) -> (Int, Int) { (@store.tiling.width, @store.tiling.height) }
 
 // Puts a frame of the array's shape in eight bits of every cell. The frame is only made once what
@@ -140,7 +143,7 @@ fn Array.compute(edit self, values: [Value], tested: Value) -> Bool {
   }
 
   outputs = if tested == all_zeros { copy distinct } else { distinct + [tested] }
-  (planes, is_true) = @store.run_everywhere(compile(@gates, outputs), distinct.size)
+  (planes, is_true) = @store.compute(@gates, outputs, distinct.size)
   var computed = List<Computed>()
   for i, plane in take planes {
     id: Int? = if plane.is_blank() { none } else { @store.add_plane(plane) }
@@ -163,6 +166,6 @@ pub fn Array.read(self, start: ByteStart) -> List<u8> {
 }
 
 pub fn Array.cells_with(self, bit: Bit) -> List<Cell> {
-  (planes, _) = @store.run_everywhere(compile(@gates, [@registers.values[bit]]), 1)
+  (planes, _) = @store.compute(@gates, [@registers.values[bit]], 1)
   planes[0].cells(@store.tiling)
 }

@@ -13,7 +13,7 @@ pub type NodeId = u32
 // One bit for each cell.
 pub data Value { node: NodeId, is_negated: Bool = false }
 
-fn Value.negated_if(self, condition: Bool) -> Value {
+pub fn Value.negated_if(self, condition: Bool) -> Value {
   Value { node: @node, is_negated: @is_negated != condition }
 }
 
@@ -54,7 +54,8 @@ pub fn Graph.reach(self, id: NodeId) -> Reach {
   if @nodes[id] is :gate(gate) { gate.reach } else { [0; 5] }
 }
 
-const variables = [truth.a, truth.b, truth.carry]
+// The tables of the three inputs themselves.
+pub const variables = [truth.a, truth.b, truth.carry]
 
 // Returns the table for a function of three other tables' values.
 pub fn substitute(table: Table, arguments: [Table; 3]) -> Table {
@@ -142,12 +143,25 @@ pub data Computed { value: Value, plane: Int? }
 // Puts planes in place of what has been computed, drops the nodes that none of the values needs any
 // more, and renumbers the values to match.
 pub fn Graph.rebuild(edit self, edit values: [Value], computed: [Computed]) {
-  var is_flipped = List.filled(@nodes.size, false), is_needed = List.filled(@nodes.size, false)
+  var is_flipped = List.filled(@nodes.size, false)
   for Computed { value, plane } in computed {
     @nodes[value.node] = if plane is some(id) { :plane(id) } else { :zeros }
     is_flipped[value.node] = value.is_negated
   }
 
+  var kept = Graph(), moved = List.filled(@nodes.size, all_zeros)
+  for id, is_needed in @needed_by(values) {
+    if not is_needed { continue }
+    moved[id] = kept.add_like(@nodes[id], input => moved[input]).negated_if(is_flipped[id])
+  }
+
+  for edit value in values { value = moved[value.node].negated_if(value.is_negated) }
+  @nodes = take kept.nodes
+}
+
+// Says for each node whether any of the values is computed from it.
+pub fn Graph.needed_by(self, values: [Value]) -> List<Bool> {
+  var is_needed = List.filled(@nodes.size, false)
   for value in values { is_needed[value.node] = true }
   for id, node in reverse @nodes {
     if is_needed[id] and node is :gate(gate) {
@@ -155,22 +169,18 @@ pub fn Graph.rebuild(edit self, edit values: [Value], computed: [Computed]) {
     }
   }
 
-  var kept = Graph(), moved = List.filled(@nodes.size, all_zeros)
-  for id, node in @nodes {
-    if not is_needed[id] { continue }
-    value = match node {
-      :zeros => all_zeros
-      :frame(_, _) | :plane(_) => kept.add(node)
-      :gate(gate) => kept.combine(gate.table, arrays.map(gate.inputs, input => Reading {
-        value: moved[input.node],
-        link: input.link,
-        border: input.border,
-      }))
-    }
+  is_needed
+}
 
-    moved[id] = value.negated_if(is_flipped[id])
+// Adds a node of another graph, given what each of its inputs has become in this one.
+pub fn Graph.add_like(edit self, node: Node, moved: fn(NodeId) -> Value) -> Value {
+  match node {
+    :zeros => all_zeros
+    :frame(_, _) | :plane(_) => @add(node)
+    :gate(gate) => @combine(gate.table, arrays.map(gate.inputs, input => Reading {
+      value: moved(input.node),
+      link: input.link,
+      border: input.border,
+    }))
   }
-
-  for edit value in values { value = moved[value.node].negated_if(value.is_negated) }
-  @nodes = take kept.nodes
 }

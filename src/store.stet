@@ -1,10 +1,11 @@
 // Holds the frames and planes that a graph starts from, and runs kernels over them.
 
 import parallel
-import ./compiler { Kernel }
+import ./compiler { Kernel, compile }
 import ./frame { Frame }
-import ./graph { Graph }
+import ./graph { Graph, Value }
 import ./plane { Plane, Stored }
+import ./shortcut { Shortcut }
 import ./tiling { Sides, Tiling, margin, tile_height, tile_width }
 import ./window { columns, rows, window_bytes }
 import ./worker { Worker }
@@ -14,6 +15,8 @@ pub type Store<F: Frame> {
   frames: Map<Int, F> = Map(),
   planes: Map<Int, Plane> = Map(),
   next_id: Int = 0,
+  // Tests set this, since their grids and programs are too small for a shortcut to pay.
+  pub always_shortcuts: Bool = false,
 }
 
 pub fn Store.new(tiling: Tiling) -> Store<F> { Store { tiling } }
@@ -72,43 +75,91 @@ pub fn Store.run(
   tiles: [Int],
   kept_outputs: Int,
   locate_last: Bool = false,
+  short_way: Shortcut? = none,
 ) -> List<Findings> {
-  transfers = 8 * compiled.frames.size + compiled.planes.size + compiled.outputs.size
-  share = 1 + share_operations / (compiled.operations.size + transfer_cost * transfers + 1)
+  share = 1 + share_operations / work_per_tile(short_way?.compiled else compiled)
   parallel.filled_by(tiles.size.ceil_div(share), number => {
     var worker = @worker(compiled), findings = Findings {}
+    var short_worker = if short_way is some(short) { some(@worker(short.compiled)) } else { none }
     for tile in tiles.chunk_up_to(number, share) {
-      worker.compute(tile)
-      var tested = u64(0)
-      for output in 0..compiled.outputs.size {
-        if output < kept_outputs {
-          findings.kept.push(worker.keep(output))
-        } else if locate_last and output == compiled.outputs.size - 1 {
-          findings.located.push(worker.locate(output))
-        } else if worker.has_any(output) {
-          tested |= u64(1) << (output - kept_outputs)
+      if edit short_worker is some(first_try) and short_way is some(short) {
+        first_try.compute(tile)
+        if first_try.seen == short.expected {
+          findings.add(first_try, kept_outputs, locate_last)
+          continue
         }
       }
 
-      findings.tested.push(tested)
+      worker.compute(tile)
+      findings.add(worker, kept_outputs, locate_last)
     }
 
     findings
   })
 }
 
-// Runs a kernel on every tile. Returns a plane for each kept output, and whether any of the others
-// is true of any cell.
-pub fn Store.run_everywhere(self, compiled: Kernel, kept_outputs: Int) -> (List<Plane>, Bool) {
+fn work_per_tile(compiled: Kernel) -> Int {
+  transfers = 8 * compiled.frames.size + compiled.planes.size + compiled.outputs.size
+  1 + compiled.operations.size + transfer_cost * transfers
+}
+
+fn Findings.add(edit self, worker: Worker<any Frame>, kept_outputs: Int, locate_last: Bool) {
+  outputs = worker.output_count()
+  var tested = u64(0)
+  for output in 0..outputs {
+    if output < kept_outputs {
+      @kept.push(worker.keep(output))
+    } else if locate_last and output == outputs - 1 {
+      @located.push(worker.locate(output))
+    } else if worker.has_any(output) {
+      tested |= u64(1) << (output - kept_outputs)
+    }
+  }
+
+  @tested.push(tested)
+}
+
+// Computes values in every tile. Returns planes for the first `kept` of them, and whether any of
+// the others is true of any cell.
+pub fn Store.compute(self, gates: Graph, values: [Value], kept: Int) -> (List<Plane>, Bool) {
+  compiled = compile(gates, values)
   tiles = List.filled_by(@tiling.count(), number => number)
-  var findings = @run(compiled, tiles, kept_outputs)
-  planes = List.filled_by(kept_outputs, output => {
+  var findings = @run(compiled, tiles, kept, short_way: @find_shortcut(gates, values, compiled))
+  planes = List.filled_by(kept, output => {
     var plane = Plane.blank(@tiling)
     move_output(edit findings, output, tiles, edit plane)
     plane
   })
 
   (planes, findings.any(part => part.tested.any(tested => tested != 0)))
+}
+
+const sample_count = 12
+
+// Returns none unless a shortcut is likely to repay the time that it takes to find and to try.
+fn Store.find_shortcut(self, gates: Graph, values: [Value], full: Kernel) -> Shortcut? {
+  count = @tiling.count()
+  if not @always_shortcuts and (count < 16 * sample_count or full.operations.size < 40) {
+    return none
+  }
+
+  surveyed = shortcut.survey(gates, values)
+  surveyor = compile(gates, [], surveyed)
+  samples = parallel.filled_by(min(sample_count, count), number => {
+    // They're spread down the grid, and scattered across it.
+    band = (2 * number + 1) * @tiling.bands / (2 * min(sample_count, count))
+    column = (2 * (5 * number % sample_count) + 1) * @tiling.across / (2 * sample_count)
+    var worker = @worker(surveyor)
+    worker.compute(band * @tiling.across + column)
+    copy worker.seen
+  })
+
+  found = Shortcut(gates, values, surveyed, shortcut.usually_seen(samples))
+  if @always_shortcuts or 4 * work_per_tile(found.compiled) < 3 * work_per_tile(full) {
+    found
+  } else {
+    none
+  }
 }
 
 // Moves the outputs that `run` kept for some tiles into planes, one for each output.

@@ -98,6 +98,8 @@ fn unspoiled(on_grid: Rectangle, reach: Reach) -> Rectangle {
   }
 }
 
+pub fn Worker.output_count(self) -> Int { @compiled.outputs.size }
+
 // Whether an output is true of any of the tile's own cells.
 pub fn Worker.has_any(self, number: Int) -> Bool {
   output = @compiled.outputs[number]

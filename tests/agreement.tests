@@ -15,6 +15,7 @@ test "random programs do just what they do on the plain machine" (seed: u32) {
   height = 1 + rng.below(if width < 10 { 260 } else { 6 })
   brightness = samples.frame(edit rng, width * height)
   var cells = array.holding(Grid(width, height, brightness))
+  if rng.below(2) == 0 { cells.always_take_shortcuts() }
   var model = plain.Machine(width, height, brightness)
   for program in [
     samples.looping_program(edit rng),
