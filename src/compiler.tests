@@ -2,8 +2,8 @@ import arrays
 import random
 import ../truth { majority, zero }
 import ./graph { Reading }
-import ./kernel { slot_bytes }
-import ./window
+import ./kernel
+import ./window { slot_bytes }
 
 // Each plane is filled with one byte, and its id is that byte.
 fn output_bytes(compiled: Kernel) -> List<u8> {

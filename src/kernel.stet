@@ -7,10 +7,9 @@ import cpu/simd512
 import ../instruction { Link }
 import ../truth { Table }
 import ./logic { apply, choose }
-import ./window { Stripe, Window, columns, put_stripe, spread, stripe_at, stripes, window_bytes }
-
-// A slot has a spare stripe on each side of its window, for links to reach into.
-pub const slot_bytes = window_bytes + 2 * columns
+import ./window {
+  Stripe, Window, columns, put_stripe, slot_bytes, spread, stripe_at, stripes, window_bytes,
+}
 
 // Where a window starts among the slots' bytes.
 pub type At = u32

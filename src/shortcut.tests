@@ -1,8 +1,8 @@
 import arrays
 import random
 import ../truth { a, b, carry }
-import ./kernel { slot_bytes }
-import ./window { window_bytes }
+import ./kernel
+import ./window { slot_bytes, window_bytes }
 
 const zeros = Seen { zero: true }
 const ones = Seen { one: true }

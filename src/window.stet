@@ -6,7 +6,6 @@
 // neighbor is one stripe further on, so a link costs little more than a different address.
 
 import arrays
-import hint
 import cpu/simd512
 
 pub const columns = 64
@@ -87,35 +86,45 @@ pub simd fn select(window: [u8], value: Bool, mask: Window, edit out: Window) {
   }
 }
 
-// Spreads a patch of a frame over eight windows, one for each bit of brightness, which are `pitch`
-// bytes apart in `out`. The patch's top left corner is at `corner` in `pixels`. It may hang over
-// the frame's edges, and the cells out there get arbitrary values.
-pub simd fn split_bits(pixels: [u8], corner: Int, width: Size, edit out: [u8], pitch: Size) {
-  simd512.enable()
-  for number in 0..stripes {
-    var lines = [[u64(0); 8]; 8]
-    for r in 0..8 {
-      at = corner + (stripes * r + number) * width
-      if 0 <= at <= pixels.size - columns {
-        lines[r] = stripe_at(pixels, at)
-      } else if -columns < at < pixels.size {
-        lines[r] = stripe_at(padded_line(pixels, at), 0)
-      }
-    }
+// A slot has a spare stripe on each side of its window, for links to reach into.
+pub const slot_bytes = window_bytes + 2 * columns
 
-    transpose(edit lines)
-    for place in 0..8 {
-      put_stripe(edit out, place * pitch + number * columns, lines[place])
+// Spreads a patch of a frame over eight windows, one for each bit of brightness, which are a slot
+// apart in `out`. The patch's top left corner is at `corner` in `pixels`. It may hang over the
+// frame's edges, and the cells out there get arbitrary values.
+pub simd fn split_bits(pixels: [u8], corner: Int, width: Size, edit out: [u8]) {
+  require out.size >= 7 * slot_bytes + window_bytes
+
+  simd512.enable()
+  if corner >= 0 and corner + (rows - 1) * width + columns <= pixels.size {
+    return split_whole_patch(pixels[corner..], width, edit out)
+  }
+
+  var patch = [u8(0); columns * rows]
+  for row in 0..rows {
+    at = corner + row * width
+    (start, end) = (max(at, 0), min(at + columns, pixels.size))
+    if end - start == columns {
+      put_stripe(edit patch, row * columns, stripe_at(pixels, at))
+    } else if start < end {
+      patch[row * columns..][start - at..end - at].copy_from(pixels[start..end])
     }
   }
+
+  split_whole_patch(patch, columns, edit out)
 }
 
-fn padded_line(pixels: [u8], at: Int) -> [u8; columns] {
-  hint.no_inline()
-  var line = [u8(0); columns]
-  (start, end) = (max(at, 0), min(at + columns, pixels.size))
-  line[start - at..end - at].copy_from(pixels[start..end])
-  line
+inline fn split_whole_patch(pixels: [u8], width: Size, edit out: [u8]) {
+  require (rows - 1) * width + columns <= pixels.size, out.size >= 7 * slot_bytes + window_bytes
+
+  for number in 0..stripes {
+    var lines = [[u64(0); 8]; 8]
+    for r in 0..8 { lines[r] = stripe_at(pixels, (stripes * r + number) * width) }
+    transpose(edit lines)
+    for place in 0..8 {
+      put_stripe(edit out, place * slot_bytes + number * columns, lines[place])
+    }
+  }
 }
 
 // Undoes `split_bits`. `out` gets a byte for each cell, row by row.
@@ -139,9 +148,12 @@ inline fn transpose(edit lines: [Stripe; 8]) {
 }
 
 inline fn swap_bits(edit lines: [Stripe; 8], first: Int, distance: Int, lower: u64) {
+  (x, y) = (lines[first], lines[first + distance])
   for k in 0..8 {
-    (x, y) = (lines[first][k], lines[first + distance][k])
-    lines[first][k] = (x & lower) | ((y <<% distance) & ~lower)
-    lines[first + distance][k] = ((x >> distance) & lower) | (y & ~lower)
+    lines[first][k] = (x[k] & lower) | ((y[k] <<% distance) & ~lower)
+  }
+
+  for k in 0..8 {
+    lines[first + distance][k] = ((x[k] >> distance) & lower) | (y[k] & ~lower)
   }
 }

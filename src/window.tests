@@ -4,10 +4,13 @@ test "a patch is split into its bits and joined again, even where it hangs over 
   (width, height, left, top) = each((70, 140, 3, 5), (5, 3, -4, -4), (90, 125, 52, 116))
   var rng = random.new(1)
   pixels = List.filled_by(width * height, _ => u8(rng.below(256)))
-  var split = List.filled(8 * window_bytes, u8(0))
-  split_bits(pixels, top * width + left, width, edit split, window_bytes)
+  var split = List.filled(8 * slot_bytes, u8(0))
+  split_bits(pixels, top * width + left, width, edit split)
   var windows = [[u8(0); window_bytes]; 8], joined = [u8(0); columns * rows]
-  for place in 0..8 { windows[place].copy_from(split.chunk(place, window_bytes)) }
+  for place in 0..8 {
+    windows[place].copy_from(split.chunk(place, slot_bytes)[..window_bytes])
+  }
+
   join_bits(windows, edit joined)
   for y in max(top, 0)..min(top + rows, height) {
     for x in max(left, 0)..min(left + columns, width) {

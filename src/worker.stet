@@ -5,10 +5,10 @@ import ../instruction { Link }
 import ./compiler { Kernel }
 import ./frame { Frame }
 import ./graph { Reach }
-import ./kernel { Seen, address, slot_bytes }
+import ./kernel { Seen, address }
 import ./plane { Plane, Stored }
 import ./tiling { Sides, Tiling, rims }
-import ./window { Rectangle, Window, columns, rows, window_bytes }
+import ./window { Rectangle, Window, columns, rows, slot_bytes, window_bytes }
 
 pub type Worker<F: Frame> {
   tiling: Tiling,
@@ -60,7 +60,6 @@ pub fn Worker.compute(edit self, number: Int) {
       corner,
       @tiling.width,
       edit @slots[address(8 * i)..],
-      slot_bytes,
     )
   }
 
