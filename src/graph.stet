@@ -172,6 +172,17 @@ pub fn Graph.needed_by(self, values: [Value]) -> List<Bool> {
   is_needed
 }
 
+// Whether some values are plainly all zeros wherever some planes are.
+pub fn Graph.are_zero_without(self, values: [Value], planes: [Int]) -> Bool {
+  var folded = Graph(), moved = List.filled(@nodes.size, all_zeros)
+  for id, is_needed in @needed_by(values) {
+    if not is_needed or (@nodes[id] is :plane(plane) and planes.has(plane)) { continue }
+    moved[id] = folded.add_like(@nodes[id], input => moved[input])
+  }
+
+  values.all(value => moved[value.node].negated_if(value.is_negated) == all_zeros)
+}
+
 // Adds a node of another graph, given what each of its inputs has become in this one.
 pub fn Graph.add_like(edit self, node: Node, moved: fn(NodeId) -> Value) -> Value {
   match node {

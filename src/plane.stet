@@ -19,6 +19,11 @@ pub fn Plane.blank(tiling: Tiling) -> Plane {
 
 pub fn Plane.is_blank(self) -> Bool { @tiles.all(stored => stored is none) }
 
+// Whether so few tiles have any cell set that it's worth listing them.
+pub fn Plane.is_sparse(self) -> Bool {
+  4 * @tiles.count(stored => stored is not none) <= @tiles.size
+}
+
 // Sets `out` to a tile's own cells, with zeros around them.
 pub fn Plane.fetch(self, number: Int, edit out: [u8]) {
   if @tiles[number] is some(stored) { out.copy_from(stored.value) } else { out.fill(0) }
@@ -44,17 +49,6 @@ pub simd fn Plane.fetch_margin(self, tiling: Tiling, tile: Tile, edit out: [u8])
       overlay(other, 0, south, edit out, 7)
     }
   }
-}
-
-// Whether a tile and the eight around it are all zero.
-pub fn Plane.is_blank_around(self, tiling: Tiling, tile: Tile) -> Bool {
-  for south in -1..=1 {
-    for east in -1..=1 {
-      if @stored_beside(tiling, tile, east, south) is not none { return false }
-    }
-  }
-
-  true
 }
 
 inline fn Plane.stored_beside(self, tiling: Tiling, tile: Tile, east: Int, south: Int) -> [u8]? {

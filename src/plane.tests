@@ -50,10 +50,3 @@ test "cells are listed row by row, across tiles and bands" {
   expect plane_of(tiling, specks(width, height)).cells(tiling) == specks(width, height)
   expect Plane.blank(tiling).cells(tiling).is_empty()
 }
-
-test "a tile is only blank around if its neighbors are too" {
-  tiling = Tiling(4 * tile_width, 3 * tile_height)
-  plane = plane_of(tiling, [Cell { x: 0, y: 0 }])
-  near = List.filled_by(12, n => n).filter(n => not plane.is_blank_around(tiling, tiling.tile(n)))
-  expect near == [0, 1, 4, 5]
-}

@@ -36,7 +36,7 @@ pub type Repetition {
   // The kernel for the next round, and its number of passes.
   compiled: Kernel,
   passes: Int = 1,
-  // The passes in every round but the first, which visits the whole grid.
+  // The passes in every round but the first, which has one, since it may visit the whole grid.
   full_passes: Int,
   has_stored: Bool = false,
   // The tiles that the next round visits.
@@ -78,25 +78,29 @@ pub fn Repetition.begin(
     body.registers.set(register, body.gates.add(:plane(plane)))
   }
 
-  one_pass = try body.kernel(body.registers, 1)
+  one_pass = (try body.unroll(body.registers, 1)).compile()
   body.watched = body.variables
     .filter(variable => one_pass.planes.any(fetch => fetch.plane == variable.plane))
     .map(variable => variable.register)
 
-  count = store.tiling.count()
+  first = try body.unroll(registers, 1)
   Repetition {
-    compiled: try body.kernel(registers, 1),
+    compiled: first.compile(),
     full_passes: body.most_passes(),
     body,
-    awake: List.filled_by(count, number => number),
-    last_responses: List.filled(count, 0),
+    awake: store.busy_tiles(first.gates, first.outputs),
+    last_responses: List.filled(store.tiling.count(), 0),
     sleeping_responders: List.filled(segments.size, 0),
     segments,
   }
 }
 
-// Its outputs are the variables, then each response, and then the cells that the last pass changed.
-fn Body.kernel(self, start: Registers, passes: Int) -> Kernel? {
+// The outputs are the variables, then each response, and then the cells that the last pass changed.
+type Unrolled { gates: Graph, outputs: List<Value> }
+
+fn Unrolled.compile(self) -> Kernel { compile(@gates, @outputs) }
+
+fn Body.unroll(self, start: Registers, passes: Int) -> Unrolled? {
   var gates = copy @gates, registers = copy start, before = start.values, responses = List<Value>()
   for _ in 0..passes {
     before = registers.values
@@ -109,10 +113,8 @@ fn Body.kernel(self, start: Registers, passes: Int) -> Kernel? {
       gates.combine_own((a ^ b) | carry, [before[register], registers.values[register], changed])
   }
 
-  compile(
-    gates,
-    @variables.map(variable => registers.values[variable.register]) + responses + [changed],
-  )
+  variables = @variables.map(variable => registers.values[variable.register])
+  Unrolled { gates, outputs: variables + responses + [changed] }
 }
 
 // Returns false if the pass doesn't fit in the margin.
@@ -138,7 +140,7 @@ fn Body.most_passes(self) -> Int {
 }
 
 fn Body.later_kernel(self, passes: Int) -> Kernel {
-  @kernel(@registers, passes) else panic("this many passes were found to fit")
+  (@unroll(@registers, passes) else panic("this many passes were found to fit")).compile()
 }
 
 // Carries out the next segment, and returns whether any cell responded to it.
@@ -183,7 +185,9 @@ fn Repetition.end_round(edit self, edit store: Store<any Frame>) {
       next += 1
       @last_responses[tile] = u8(tested >> ((@passes - 1) * @segments.size))
       @count_responses(tile, 1)
-      if part.located[i] is some(sides) { store.tiling.add_nearby(tile, sides, edit woken) }
+      if part.located[i] is some(sides) {
+        store.tiling.each_nearby(tile, sides, nearby => woken.push(nearby))
+      }
     }
   }
 

@@ -3,7 +3,7 @@
 import parallel
 import ./compiler { Kernel, compile }
 import ./frame { Frame }
-import ./graph { Graph, Value }
+import ./graph { Graph, Value, all_zeros }
 import ./plane { Plane, Stored }
 import ./shortcut { Shortcut }
 import ./tiling { Sides, Tiling, margin, tile_height, tile_width }
@@ -123,8 +123,14 @@ fn Findings.add(edit self, worker: Worker<any Frame>, kept_outputs: Int, locate_
 // the others is true of any cell.
 pub fn Store.compute(self, gates: Graph, values: [Value], kept: Int) -> (List<Plane>, Bool) {
   compiled = compile(gates, values)
-  tiles = List.filled_by(@tiling.count(), number => number)
-  var findings = @run(compiled, tiles, kept, short_way: @find_shortcut(gates, values, compiled))
+  tiles = @busy_tiles(gates, values)
+  short_way = if tiles.size == @tiling.count() {
+    @find_shortcut(gates, values, compiled)
+  } else {
+    none
+  }
+
+  var findings = @run(compiled, tiles, kept, short_way: short_way)
   planes = List.filled_by(kept, output => {
     var plane = Plane.blank(@tiling)
     move_output(edit findings, output, tiles, edit plane)
@@ -132,6 +138,38 @@ pub fn Store.compute(self, gates: Graph, values: [Value], kept: Int) -> (List<Pl
   })
 
   (planes, findings.any(part => part.tested.any(tested => tested != 0)))
+}
+
+// Returns the tiles in which any of the values may be true of a cell. If they're all zero wherever
+// the sparse planes are, as when they're made from a few defects, that's only a few tiles.
+pub fn Store.busy_tiles(self, gates: Graph, values: [Value]) -> List<Int> {
+  var is_busy = List.filled(@tiling.count(), true)
+  is_needed = gates.needed_by(values)
+  var sparse = List<Int>()
+  for id, node in gates.nodes {
+    if is_needed[id] and node is :plane(plane) and @planes[plane].is_sparse() { sparse.push(plane) }
+  }
+
+  if values.all(value => value == all_zeros)
+      or (not sparse.is_empty() and gates.are_zero_without(values, sparse)) {
+    is_busy.fill(false)
+    is_linked = values.any(value => gates.reach(value.node) != [0; 5])
+    sides = Sides { north: is_linked, east: is_linked, south: is_linked, west: is_linked }
+    for plane in sparse {
+      for number, stored in @planes[plane].tiles {
+        if stored is not none {
+          @tiling.each_nearby(number, sides, tile => { is_busy[tile] = true })
+        }
+      }
+    }
+  }
+
+  var tiles = List<Int>()
+  for number, is_visited in is_busy {
+    if is_visited { tiles.push(number) }
+  }
+
+  tiles
 }
 
 const sample_count = 12

@@ -55,3 +55,25 @@ test "an observation only looks where its value is right" {
   worker.compute(1)
   expect worker.seen == [kernel.Seen { zero: true, one: is_seen }]
 }
+
+test "values that come from a sparse plane are only computed near its cells" {
+  var pixels = List.filled(500, u8(0b10))
+  var store = Store<Copied>.new(Tiling(500, 1))
+  var gates = Graph()
+  pixels[4 * 56] = 0b11
+  frame = store.add_frame(Copied(Grid(500, 1, pixels)))
+  lowest_bit = gates.add(:frame(frame, 0))
+  (planes, _) = store.compute(gates, [lowest_bit], 1)
+  speck = Reading { value: gates.add(:plane(store.add_plane(planes[0]))) }
+  lit = Reading { value: gates.add(:frame(frame, 1)) }
+  every_tile = List.filled_by(9, number => number)
+  (table, first, expected) = each<(u8, Reading, List<Int>)>(
+    (a & truth.b, speck, [4]),
+    (a & truth.b, Reading { ..speck, link: :east }, [3, 4, 5]),
+    (a & truth.b, Reading { ..speck, link: :east, border: true }, every_tile),
+    (~a & truth.b, speck, every_tile),
+  )
+
+  value = gates.combine(table, [first, lit, lit])
+  expect store.busy_tiles(gates, [value]) == expected
+}

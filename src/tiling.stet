@@ -80,12 +80,12 @@ pub const rims: [Window; 4] = [
   Rectangle { ..whole_tile, right: 2 * margin }.mask(),
 ]
 
-// Appends a tile, its neighbors on some sides, and those at the corners between them.
-pub fn Tiling.add_nearby(self, number: Int, sides: Sides, edit tiles: List<Int>) {
+// Visits a tile, its neighbors on some sides, and those at the corners between them.
+pub fn Tiling.each_nearby(self, number: Int, sides: Sides, visit: fn(Int)) {
   tile = @tile(number)
   for south in -Int(sides.north)..=Int(sides.south) {
     for east in -Int(sides.west)..=Int(sides.east) {
-      if @beside(tile, east, south) is some(nearby) { tiles.push(nearby) }
+      if @beside(tile, east, south) is some(nearby) { visit(nearby) }
     }
   }
 }
