@@ -1,7 +1,6 @@
 // A plane stores one bit for each cell of the grid.
 
 import masks
-import parallel
 import cpu/simd512
 import ./grid { Cell }
 import ./tiling { Tile, Tiling, margin, tile_height }
@@ -86,22 +85,17 @@ inline fn add_bits(edit bytes: [u8], stripe: Int, k: Int, bits: u64) {
 
 // Returns the cells that are set, row by row.
 pub fn Plane.cells(self, tiling: Tiling) -> List<Cell> {
-  counts = parallel.filled_by(tiling.bands, band => count_cells(@tiles.chunk(band, tiling.across)))
-  var bounds: List<Int> = [0], total = 0
-  for count in counts {
-    total += count
-    bounds.push(total)
+  var found = List<Cell>()
+  found.reserve_exact(count_cells(@tiles))
+  for band in 0..tiling.bands {
+    list_cells(@tiles.chunk(band, tiling.across), band, edit found)
   }
-
-  var found = List.filled(total, Cell { x: 0, y: 0 })
-  parallel.parts(edit found, bounds, (band, edit part) => {
-    list_cells(@tiles.chunk(band, tiling.across), band, edit part)
-  })
 
   found
 }
 
 simd fn count_cells(tiles: [Stored]) -> Int {
+  simd512.enable()
   var count = 0
   for tile in tiles {
     some(stored) = tile else continue
@@ -111,10 +105,9 @@ simd fn count_cells(tiles: [Stored]) -> Int {
   count
 }
 
-// `out` has just the room for a band's cells.
-simd fn list_cells(tiles: [Stored], band: Int, edit out: [Cell]) {
+simd fn list_cells(tiles: [Stored], band: Int, edit found: List<Cell>) {
   simd512.enable()
-  var occupied = List<(Int, [u8])>(), next = 0
+  var occupied = List<(Int, [u8])>()
   for column, tile in tiles {
     if tile is some(stored) {
       occupied.push((Tile { column, band }.left(), stored.value[..]))
@@ -127,10 +120,16 @@ simd fn list_cells(tiles: [Stored], band: Int, edit out: [Cell]) {
     for (left, bytes) in occupied {
       line = bytes.chunk(row % stripes, columns)
       var rest = masks.bitmask_x64(k => line[k] & weight != 0)
+
+      // Defects come in runs. The margin is clear, so adding a run's lowest bit can't overflow.
       while rest != 0 {
-        out[next] = Cell { x: left + masks.first_set_bit(rest), y: top + row }
-        next += 1
-        rest = masks.clear_first_set_bit(rest)
+        first = masks.first_set_bit(rest)
+        carried = rest + (u64(1) << first)
+        for x in left + first..left + masks.first_set_bit(carried) {
+          found.push(Cell { x, y: top + row })
+        }
+
+        rest &= carried
       }
     }
   }
