@@ -44,10 +44,14 @@ pub fn compile(graph: Graph, values: [Value], observations: [Observation] = []) 
 
   var next = 0
   while next < gates.size {
-    if next + 1 < gates.size and compiler.emit_adder(gates[next], gates[next + 1]) {
+    (first, second) = (gates[next], gates.get(next + 1))
+    if second is some(following) and compiler.emit_adder(first, following) {
       next += 2
     } else {
-      compiler.emit_gate(gates[next])
+      if not (second is some(following) and compiler.emit_aside(first, following.gate)) {
+        compiler.emit_gate(first)
+      }
+
       next += 1
     }
   }
@@ -150,7 +154,23 @@ fn Compiler.emit_gate(edit self, needed: Needed) {
     @kernel.operations.push(:apply(table, first, second))
   }
 
+  @held = needed.id
   @finish(needed)
+}
+
+// If the following gate wants the held window too, and not this gate's, emits this one so that the
+// window stays held, and returns true.
+fn Compiler.emit_aside(edit self, needed: Needed, following: Gate) -> Bool {
+  gate = needed.gate
+  held_position = @find_held(gate) else return false
+  if gate.size == 1 or @find_held(following) is none { return false }
+  if following.inputs[..following.size].has(Input { node: needed.id }) { return false }
+  if gate.inputs[..gate.size].any(input => input.link is not :own) { return false }
+
+  (table, first, second) = @operands(gate, held_position)
+  @kernel.operations.push(:derive(table, first, second, @give_slot(needed.id)))
+  @finish(needed)
+  true
 }
 
 // If two gates are the sum and the carry of the same inputs, emits them as one and returns true.
@@ -166,6 +186,7 @@ fn Compiler.emit_adder(edit self, sum: Needed, carried: Needed) -> Bool {
   held_position = @hold_an_input(carried.gate, 2)
   (table, first, second) = @operands(carried.gate, held_position)
   @kernel.operations.push(:add(table, first, second, @give_slot(sum.id)))
+  @held = carried.id
   @finish(sum)
   @finish(carried)
   true
@@ -175,7 +196,7 @@ fn Compiler.emit_adder(edit self, sum: Needed, carried: Needed) -> Bool {
 // the number of gates that are about to read them.
 fn Compiler.hold_an_input(edit self, gate: Gate, readers: Int) -> Int {
   inputs = gate.inputs[..gate.size]
-  found = inputs.find_where(input => input.link is :own and input.node == @held)
+  found = @find_held(gate)
   @save_held(if found is none { 0 } else { readers })
   for input in inputs {
     if input.link is :own or @usage[input.node].border == input.border { continue }
@@ -186,6 +207,10 @@ fn Compiler.hold_an_input(edit self, gate: Gate, readers: Int) -> Int {
   if found is some(position) { return position }
   @kernel.operations.push(:load(@address_of(inputs[inputs.size - 1])))
   inputs.size - 1
+}
+
+fn Compiler.find_held(self, gate: Gate) -> Int? {
+  gate.inputs[..gate.size].find(Input { node: try @held })
 }
 
 // Stores the held window if it has more readers than those that will get it from the registers.
@@ -217,13 +242,12 @@ fn rearranged(gate: Gate, held_position: Int) -> Table {
 // Notes that a gate has been computed.
 fn Compiler.finish(edit self, needed: Needed) {
   for input in needed.gate.inputs[..needed.gate.size] { @release(input.node) }
-  @held = needed.id
   @observe(needed.id)
 }
 
 fn Compiler.observe(edit self, id: NodeId) {
   (mask, number) = @usage[id].observation else return
-  @save_held(0)
+  if id == @held { @save_held(0) }
   @kernel.operations.push(:observe(address(@slot_of(id)), mask, number))
   @release(id)
 }

@@ -93,6 +93,24 @@ pub fn Graph.combine_own(edit self, table: Table, values: [Value; 3]) -> Value {
   @combine(table, arrays.map(values, value => Reading { value }))
 }
 
+// If `inner` is a gate on `first` and at most one more of a cell's own bits, returns a single gate
+// for a table's value on `inner`, `first` and `second`.
+pub fn Graph.absorb(edit self, table: Table, inner: Value, first: Value, second: Value) -> Value? {
+  :gate(gate) = @nodes[inner.node] else return none
+  position = try gate.inputs[..gate.size].find(Input { node: first.node })
+  if gate.size != 2 or gate.inputs[1 - position].link is not :own { return none }
+
+  // The new gate's inputs are the inner one's two, and then `second`.
+  arguments = [
+    if inner.is_negated { ~gate.table } else { gate.table },
+    if first.is_negated { ~variables[position] } else { variables[position] },
+    truth.carry,
+  ]
+
+  (a, b) = (Value { node: gate.inputs[0].node }, Value { node: gate.inputs[1].node })
+  @combine_own(substitute(table, arguments), [a, b, second])
+}
+
 fn Graph.simplest(edit self, table: Table, candidates: [Input; 3]) -> Value {
   var inputs = [Input { node: 0 }; 3], size = 0, arguments = [truth.zero; 3]
   for position, input in candidates {

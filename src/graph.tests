@@ -85,3 +85,20 @@ test "a computed value is read from its plane, whichever way round it was stored
   graph.rebuild(edit values, [Computed { value: inner, plane }])
   expect values.map(value => graph.table_of(value)) == [table, table & ~a]
 }
+
+test "a gate on two bits is absorbed into one that reads one of them" (
+  inner_table: u8,
+  table: u8,
+  is_negated: Bool,
+) {
+  var graph = with_planes()
+  inner = graph.combine(inner_table, [own(1), own(2), own(0)])
+  (first, second) = (Value { node: each(1, 2), is_negated }, Value { node: 3 })
+  absorbed = graph.absorb(table, inner, first, second)
+  expect (absorbed is not none) == graph.is_gate(inner)
+  if absorbed is some(single) {
+    tables = arrays.map([inner, first, second], value => graph.table_of(value))
+    expect graph.table_of(single) == substitute(table, tables)
+    expect not graph.needed_by([single])[inner.node]
+  }
+}

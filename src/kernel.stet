@@ -32,7 +32,9 @@ pub type Operation =
   | store(At)
   // Replaces the held window with a table's value, whose inputs are two windows and the held one.
   | apply(Table, At, At)
-  // Does the same for a table that `sum_beside` knows, and stores that sum at the third address.
+  // Stores that value at the third address instead, and goes on holding the same window.
+  | derive(Table, At, At, At)
+  // Applies a table that `sum_beside` knows, and stores that sum at the third address.
   | add(Table, At, At, At)
   // Makes a slot's window ready for links to read, with this value for the cells off the grid.
   | expose(At, Bool)
@@ -67,12 +69,13 @@ pub simd fn run(
   var held = [[u64(0); 8]; stripes]
   for operation in operations {
     match operation {
-      :load(from) => update(truth.a, slots, from, from, edit held)
+      :load(from) => update(truth.a, edit slots, from, from, none, edit held)
       :store(to) => {
         edit target = slots[to..][..window_bytes]
         for n in 0..stripes { put_stripe(edit target, n * columns, held[n]) }
       }
-      :apply(table, a, b) => apply_table(table, slots, a, b, edit held)
+      :apply(table, a, b) => apply_table(table, edit slots, a, b, none, edit held)
+      :derive(table, a, b, to) => apply_table(table, edit slots, a, b, Size(to), edit held)
       :add(table, a, b, to) => add(table, edit slots, a, b, to, edit held)
       :expose(at, border) => expose(edit slots[at - columns..][..slot_bytes], border, on_grid)
       :observe(at, mask, number) =>
@@ -84,90 +87,106 @@ pub simd fn run(
 // Each arm is compiled for its own table, which AVX-512 does in one instruction. They're the tables
 // that use the held window and `a`, are false when all their inputs are, and aren't made smaller by
 // swapping `a` and `b`. Any function can be put in that form. The others work too, but more slowly.
-inline fn apply_table(table: Table, slots: [u8], a: Size, b: Size, edit held: Held) {
+inline fn apply_table(
+  table: Table,
+  edit slots: [u8],
+  a: Size,
+  b: Size,
+  to: Size?,
+  edit held: Held,
+) {
   match table {
-    0x0a => update(0x0a, slots, a, b, edit held)
-    0x50 => update(0x50, slots, a, b, edit held)
-    0x5a => update(0x5a, slots, a, b, edit held)
-    0xa0 => update(0xa0, slots, a, b, edit held)
-    0xfa => update(0xfa, slots, a, b, edit held)
-    0x02 => update(0x02, slots, a, b, edit held)
-    0x06 => update(0x06, slots, a, b, edit held)
-    0x08 => update(0x08, slots, a, b, edit held)
-    0x0e => update(0x0e, slots, a, b, edit held)
-    0x10 => update(0x10, slots, a, b, edit held)
-    0x12 => update(0x12, slots, a, b, edit held)
-    0x16 => update(0x16, slots, a, b, edit held)
-    0x18 => update(0x18, slots, a, b, edit held)
-    0x1a => update(0x1a, slots, a, b, edit held)
-    0x1e => update(0x1e, slots, a, b, edit held)
-    0x20 => update(0x20, slots, a, b, edit held)
-    0x24 => update(0x24, slots, a, b, edit held)
-    0x26 => update(0x26, slots, a, b, edit held)
-    0x28 => update(0x28, slots, a, b, edit held)
-    0x2a => update(0x2a, slots, a, b, edit held)
-    0x2c => update(0x2c, slots, a, b, edit held)
-    0x2e => update(0x2e, slots, a, b, edit held)
-    0x32 => update(0x32, slots, a, b, edit held)
-    0x34 => update(0x34, slots, a, b, edit held)
-    0x36 => update(0x36, slots, a, b, edit held)
-    0x38 => update(0x38, slots, a, b, edit held)
-    0x3a => update(0x3a, slots, a, b, edit held)
-    0x3e => update(0x3e, slots, a, b, edit held)
-    0x60 => update(0x60, slots, a, b, edit held)
-    0x62 => update(0x62, slots, a, b, edit held)
-    0x68 => update(0x68, slots, a, b, edit held)
-    0x6a => update(0x6a, slots, a, b, edit held)
-    0x6e => update(0x6e, slots, a, b, edit held)
-    0x70 => update(0x70, slots, a, b, edit held)
-    0x72 => update(0x72, slots, a, b, edit held)
-    0x76 => update(0x76, slots, a, b, edit held)
-    0x78 => update(0x78, slots, a, b, edit held)
-    0x7a => update(0x7a, slots, a, b, edit held)
-    0x7e => update(0x7e, slots, a, b, edit held)
-    0x80 => update(0x80, slots, a, b, edit held)
-    0x82 => update(0x82, slots, a, b, edit held)
-    0x86 => update(0x86, slots, a, b, edit held)
-    0x8a => update(0x8a, slots, a, b, edit held)
-    0x8e => update(0x8e, slots, a, b, edit held)
-    0x90 => update(0x90, slots, a, b, edit held)
-    0x92 => update(0x92, slots, a, b, edit held)
-    0x96 => update(0x96, slots, a, b, edit held)
-    0x98 => update(0x98, slots, a, b, edit held)
-    0x9a => update(0x9a, slots, a, b, edit held)
-    0x9e => update(0x9e, slots, a, b, edit held)
-    0xa2 => update(0xa2, slots, a, b, edit held)
-    0xa4 => update(0xa4, slots, a, b, edit held)
-    0xa6 => update(0xa6, slots, a, b, edit held)
-    0xa8 => update(0xa8, slots, a, b, edit held)
-    0xac => update(0xac, slots, a, b, edit held)
-    0xae => update(0xae, slots, a, b, edit held)
-    0xb0 => update(0xb0, slots, a, b, edit held)
-    0xb2 => update(0xb2, slots, a, b, edit held)
-    0xb4 => update(0xb4, slots, a, b, edit held)
-    0xb6 => update(0xb6, slots, a, b, edit held)
-    0xb8 => update(0xb8, slots, a, b, edit held)
-    0xba => update(0xba, slots, a, b, edit held)
-    0xbc => update(0xbc, slots, a, b, edit held)
-    0xbe => update(0xbe, slots, a, b, edit held)
-    0xe0 => update(0xe0, slots, a, b, edit held)
-    0xe2 => update(0xe2, slots, a, b, edit held)
-    0xe6 => update(0xe6, slots, a, b, edit held)
-    0xe8 => update(0xe8, slots, a, b, edit held)
-    0xea => update(0xea, slots, a, b, edit held)
-    0xf2 => update(0xf2, slots, a, b, edit held)
-    0xf6 => update(0xf6, slots, a, b, edit held)
-    0xf8 => update(0xf8, slots, a, b, edit held)
-    0xfe => update(0xfe, slots, a, b, edit held)
-    else => update(table, slots, a, b, edit held)
+    0x0a => update(0x0a, edit slots, a, b, to, edit held)
+    0x50 => update(0x50, edit slots, a, b, to, edit held)
+    0x5a => update(0x5a, edit slots, a, b, to, edit held)
+    0xa0 => update(0xa0, edit slots, a, b, to, edit held)
+    0xfa => update(0xfa, edit slots, a, b, to, edit held)
+    0x02 => update(0x02, edit slots, a, b, to, edit held)
+    0x06 => update(0x06, edit slots, a, b, to, edit held)
+    0x08 => update(0x08, edit slots, a, b, to, edit held)
+    0x0e => update(0x0e, edit slots, a, b, to, edit held)
+    0x10 => update(0x10, edit slots, a, b, to, edit held)
+    0x12 => update(0x12, edit slots, a, b, to, edit held)
+    0x16 => update(0x16, edit slots, a, b, to, edit held)
+    0x18 => update(0x18, edit slots, a, b, to, edit held)
+    0x1a => update(0x1a, edit slots, a, b, to, edit held)
+    0x1e => update(0x1e, edit slots, a, b, to, edit held)
+    0x20 => update(0x20, edit slots, a, b, to, edit held)
+    0x24 => update(0x24, edit slots, a, b, to, edit held)
+    0x26 => update(0x26, edit slots, a, b, to, edit held)
+    0x28 => update(0x28, edit slots, a, b, to, edit held)
+    0x2a => update(0x2a, edit slots, a, b, to, edit held)
+    0x2c => update(0x2c, edit slots, a, b, to, edit held)
+    0x2e => update(0x2e, edit slots, a, b, to, edit held)
+    0x32 => update(0x32, edit slots, a, b, to, edit held)
+    0x34 => update(0x34, edit slots, a, b, to, edit held)
+    0x36 => update(0x36, edit slots, a, b, to, edit held)
+    0x38 => update(0x38, edit slots, a, b, to, edit held)
+    0x3a => update(0x3a, edit slots, a, b, to, edit held)
+    0x3e => update(0x3e, edit slots, a, b, to, edit held)
+    0x60 => update(0x60, edit slots, a, b, to, edit held)
+    0x62 => update(0x62, edit slots, a, b, to, edit held)
+    0x68 => update(0x68, edit slots, a, b, to, edit held)
+    0x6a => update(0x6a, edit slots, a, b, to, edit held)
+    0x6e => update(0x6e, edit slots, a, b, to, edit held)
+    0x70 => update(0x70, edit slots, a, b, to, edit held)
+    0x72 => update(0x72, edit slots, a, b, to, edit held)
+    0x76 => update(0x76, edit slots, a, b, to, edit held)
+    0x78 => update(0x78, edit slots, a, b, to, edit held)
+    0x7a => update(0x7a, edit slots, a, b, to, edit held)
+    0x7e => update(0x7e, edit slots, a, b, to, edit held)
+    0x80 => update(0x80, edit slots, a, b, to, edit held)
+    0x82 => update(0x82, edit slots, a, b, to, edit held)
+    0x86 => update(0x86, edit slots, a, b, to, edit held)
+    0x8a => update(0x8a, edit slots, a, b, to, edit held)
+    0x8e => update(0x8e, edit slots, a, b, to, edit held)
+    0x90 => update(0x90, edit slots, a, b, to, edit held)
+    0x92 => update(0x92, edit slots, a, b, to, edit held)
+    0x96 => update(0x96, edit slots, a, b, to, edit held)
+    0x98 => update(0x98, edit slots, a, b, to, edit held)
+    0x9a => update(0x9a, edit slots, a, b, to, edit held)
+    0x9e => update(0x9e, edit slots, a, b, to, edit held)
+    0xa2 => update(0xa2, edit slots, a, b, to, edit held)
+    0xa4 => update(0xa4, edit slots, a, b, to, edit held)
+    0xa6 => update(0xa6, edit slots, a, b, to, edit held)
+    0xa8 => update(0xa8, edit slots, a, b, to, edit held)
+    0xac => update(0xac, edit slots, a, b, to, edit held)
+    0xae => update(0xae, edit slots, a, b, to, edit held)
+    0xb0 => update(0xb0, edit slots, a, b, to, edit held)
+    0xb2 => update(0xb2, edit slots, a, b, to, edit held)
+    0xb4 => update(0xb4, edit slots, a, b, to, edit held)
+    0xb6 => update(0xb6, edit slots, a, b, to, edit held)
+    0xb8 => update(0xb8, edit slots, a, b, to, edit held)
+    0xba => update(0xba, edit slots, a, b, to, edit held)
+    0xbc => update(0xbc, edit slots, a, b, to, edit held)
+    0xbe => update(0xbe, edit slots, a, b, to, edit held)
+    0xe0 => update(0xe0, edit slots, a, b, to, edit held)
+    0xe2 => update(0xe2, edit slots, a, b, to, edit held)
+    0xe6 => update(0xe6, edit slots, a, b, to, edit held)
+    0xe8 => update(0xe8, edit slots, a, b, to, edit held)
+    0xea => update(0xea, edit slots, a, b, to, edit held)
+    0xf2 => update(0xf2, edit slots, a, b, to, edit held)
+    0xf6 => update(0xf6, edit slots, a, b, to, edit held)
+    0xf8 => update(0xf8, edit slots, a, b, to, edit held)
+    0xfe => update(0xfe, edit slots, a, b, to, edit held)
+    else => update(table, edit slots, a, b, to, edit held)
   }
 }
 
-inline fn update(table: Table, slots: [u8], a: Size, b: Size, edit held: Held) {
-  (first, second) = (slots[a..][..window_bytes], slots[b..][..window_bytes])
+// Stores a table's value at `to`, or holds it if that's none.
+inline fn update(table: Table, edit slots: [u8], a: Size, b: Size, to: Size?, edit held: Held) {
+  require a + window_bytes <= slots.size, b + window_bytes <= slots.size
+  require (to else 0) + window_bytes <= slots.size
+
   for n in 0..stripes {
-    (x, y) = (stripe_at(first, n * columns), stripe_at(second, n * columns))
-    for k in 0..8 { held[n][k] = apply(table, x[k], y[k], held[n][k]) }
+    (x, y) = (stripe_at(slots, a + n * columns), stripe_at(slots, b + n * columns))
+    if to is some(at) {
+      var value = [u64(0); 8]
+      for k in 0..8 { value[k] = apply(table, x[k], y[k], held[n][k]) }
+      put_stripe(edit slots, at + n * columns, value)
+    } else {
+      for k in 0..8 { held[n][k] = apply(table, x[k], y[k], held[n][k]) }
+    }
   }
 }
 

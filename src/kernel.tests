@@ -13,6 +13,10 @@ test "every table is applied, and a carry's table also stores its sum" {
     run([:load(carry), :apply(table, a, b), :store(result)], edit slots, none, edit seen)
     expect window_in(slots, 3) == [table; window_bytes]
 
+    run([:load(carry), :derive(table, a, b, sum), :store(result)], edit slots, none, edit seen)
+    expect window_in(slots, 3) == [truth.carry; window_bytes]
+    expect window_in(slots, 4) == [table; window_bytes]
+
     some(sum_table) = sum_beside(table) else continue
     run([:load(carry), :add(table, a, b, sum), :store(carry)], edit slots, none, edit seen)
     expect window_in(slots, 2) == [table; window_bytes]

@@ -59,12 +59,14 @@ pub fn Registers.apply(edit self, edit gates: Graph, step: Step) -> Value {
     :store(bit) => @write(edit gates, bit, value)
     :set_carry => @write(edit gates, carry_flag, value)
     :store_and_carry(bit, table) => {
+      // A sum and its carry are kept next to each other, so that they can be computed together.
+      is_written = @update_in_place(edit gates, bit, value)
       new_carry = gates.combine(table, readings)
-      @write(edit gates, bit, value)
+      if not is_written { @write(edit gates, bit, value) }
       @write(edit gates, carry_flag, new_carry)
     }
     :activate => @set(activity_flag, value)
-    :respond => return gates.combine_own(a & b, [value, @values[activity_flag], all_zeros])
+    :respond => return @where_active(edit gates, value)
   }
 
   all_zeros
@@ -80,13 +82,34 @@ fn Registers.own_reading(self, step: Step, register: Int) -> Reading {
   Reading { value: if step.effect is :activate { @values[register] } else { @if_active[register] } }
 }
 
+fn Registers.where_active(self, edit gates: Graph, value: Value) -> Value {
+  active = @values[activity_flag]
+  if active.node != 0 and gates.nodes[value.node] is :gate(gate) {
+    first = Value { node: gate.inputs[0].node }
+    if gates.absorb(a & carry, value, first, active) is some(single) { return single }
+  }
+
+  gates.combine_own(a & b, [value, active, all_zeros])
+}
+
+// The value `a` in the cells where `carry` is set, and `b` in the others.
+const masked = (a & carry) | (b & ~carry)
+
 // Gives a register a value in the active cells.
 fn Registers.write(edit self, edit gates: Graph, register: Int, value: Value) {
   active = @values[activity_flag]
+  if active == all_ones { return @set(register, value) }
+  if @update_in_place(edit gates, register, value) { return }
   @if_active[register] = value
-  @values[register] = if active == all_ones {
-    value
-  } else {
-    gates.combine_own((a & b) | (~a & carry), [active, value, @if_inactive[register]])
-  }
+  @values[register] = gates.combine_own(masked, [value, @if_inactive[register], active])
+}
+
+// The same, if the value is made of the register's old one and one more bit. One gate then does for
+// both the active cells and the inactive ones. Returns false for any other value, and for the
+// carry, which is usually overwritten before anything reads it in an inactive cell.
+fn Registers.update_in_place(edit self, edit gates: Graph, register: Int, value: Value) -> Bool {
+  active = @values[activity_flag]
+  if active.node == 0 or register == carry_flag { return false }
+  @set(register, gates.absorb(masked, value, @if_inactive[register], active) else return false)
+  true
 }
