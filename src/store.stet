@@ -81,7 +81,14 @@ pub fn Store.run(
   parallel.filled_by(tiles.size.ceil_div(share), number => {
     var worker = @worker(compiled), findings = Findings {}
     var short_worker = if short_way is some(short) { some(@worker(short.compiled)) } else { none }
-    for tile in tiles.chunk_up_to(number, share) {
+    mine = tiles.chunk_up_to(number, share)
+    var prefetched = 0
+    for i, tile in mine {
+      if i == prefetched {
+        prefetched += @adjacent(mine[i..])
+        worker.prefetch(tile, prefetched - i)
+      }
+
       if edit short_worker is some(first_try) and short_way is some(short) {
         first_try.compute(tile)
         if first_try.seen == short.expected {
@@ -96,6 +103,16 @@ pub fn Store.run(
 
     findings
   })
+}
+
+const max_prefetched = 24
+
+// How many of the first few tiles follow one another in a band.
+fn Store.adjacent(self, tiles: [Int]) -> Int {
+  limit = min(min(tiles.size, max_prefetched), @tiling.across - tiles[0] % @tiling.across)
+  var count = 1
+  while count < limit and tiles[count] == tiles[0] + count { count += 1 }
+  count
 }
 
 fn work_per_tile(compiled: Kernel) -> Int {

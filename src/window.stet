@@ -38,6 +38,21 @@ pub inline fn spread(value: Bool) -> u64 {
   if value { u64.max_value() } else { 0 }
 }
 
+// These two move a stripe at a time, which is quicker than a general copy.
+pub inline fn copy_to(window: [u8], edit out: [u8]) {
+  require window.size == window_bytes, out.size == window_bytes
+
+  for n in 0..stripes {
+    put_stripe(edit out, n * columns, stripe_at(window, n * columns))
+  }
+}
+
+pub inline fn fill(edit out: [u8], value: Bool) {
+  require out.size == window_bytes
+
+  for n in 0..stripes { put_stripe(edit out, n * columns, [spread(value); 8]) }
+}
+
 pub fn has_cell(window: [u8], column: Int, row: Int) -> Bool {
   (window[row % stripes * columns + column] >> (row / stripes)) & 1 == 1
 }

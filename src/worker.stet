@@ -51,18 +51,14 @@ pub fn Worker.new(
   }
 }
 
+// Says that these tiles, which follow one another in a band, are about to be computed.
+pub fn Worker.prefetch(self, first: Int, count: Int) {
+  for frame in @frames { frame.prefetch(@tiling.tile(first), count) }
+}
+
 pub fn Worker.compute(edit self, number: Int) {
   tile = @tiling.tile(number)
-  for i, frame in @frames {
-    corner = min(tile.top(), 0) * @tiling.width + tile.left()
-    window.split_bits(
-      frame.band_rows(tile.band),
-      corner,
-      @tiling.width,
-      edit @slots[address(8 * i)..],
-    )
-  }
-
+  for i, frame in @frames { frame.fetch(tile, edit @slots[address(8 * i)..]) }
   for i, fetch in @compiled.planes {
     edit slot = @slots[fetch.at..][..window_bytes]
     some(source) = @planes[i] else {
@@ -107,10 +103,9 @@ pub fn Worker.has_any(self, number: Int) -> Bool {
 
 pub fn Worker.locate(self, number: Int) -> Sides? {
   if not @has_any(number) { return none }
-  output = @compiled.outputs[number]
-  cells = @slots[output.at..][..window_bytes]
-  [north, east, south, west] =
-    arrays.map(rims, rim => window.has_any(cells, not output.is_negated, rim))
+  var cells = [u8(0); window_bytes]
+  @select(number, edit cells)
+  [north, east, south, west] = arrays.map(rims, rim => window.has_any(cells, true, rim))
   Sides { north, east, south, west }
 }
 
