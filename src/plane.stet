@@ -4,7 +4,7 @@ import masks
 import cpu/simd512
 import ./grid { Cell }
 import ./tiling { Tile, Tiling, margin, tile_height }
-import ./window { Window, columns, low_bits, stripes, window_bytes }
+import ./window { Stripe, Window, columns, low_bits, put_stripe, stripe_at, stripes, window_bytes }
 
 // A tile's window, in which only the tile's own cells are ever set. It's none if they're all zero,
 // as they mostly are once a routine has narrowed in on its defects.
@@ -23,64 +23,71 @@ pub fn Plane.is_sparse(self) -> Bool {
   4 * @tiles.count(stored => stored is not none) <= @tiles.size
 }
 
-// Sets `out` to a tile's own cells, with zeros around them.
-pub fn Plane.fetch(self, number: Int, edit out: [u8]) {
-  if @tiles[number] is some(stored) { out.copy_from(stored.value) } else { out.fill(0) }
-}
-
-// Adds the cells of the margin to what `fetch` gave.
-pub simd fn Plane.fetch_margin(self, tiling: Tiling, tile: Tile, edit out: [u8]) {
+// Sets `out` to a tile's window. The margin is left as zeros unless it's wanted.
+pub simd fn Plane.fetch(self, tiling: Tiling, tile: Tile, with_margin: Bool, edit out: [u8]) {
   require out.size == window_bytes
 
   simd512.enable()
-  for south in -1..=1 {
-    if @stored_beside(tiling, tile, 0, south) is some(other) and south != 0 {
-      for k in 0..8 { overlay(other, k, south, edit out, k) }
-    }
-
-    // A margin is half a word wide, and the other half of a neighbor's word is its own empty
-    // margin.
-    if @stored_beside(tiling, tile, -1, south) is some(other) {
-      overlay(other, 7, south, edit out, 0)
-    }
-
-    if @stored_beside(tiling, tile, 1, south) is some(other) {
-      overlay(other, 0, south, edit out, 7)
-    }
+  var cells = [[u64(0); 8]; stripes]
+  @overlay(tiling, tile, 0, 0, edit cells)
+  if with_margin {
+    @overlay(tiling, tile, -1, -1, edit cells)
+    @overlay(tiling, tile, 0, -1, edit cells)
+    @overlay(tiling, tile, 1, -1, edit cells)
+    @overlay(tiling, tile, -1, 0, edit cells)
+    @overlay(tiling, tile, 1, 0, edit cells)
+    @overlay(tiling, tile, -1, 1, edit cells)
+    @overlay(tiling, tile, 0, 1, edit cells)
+    @overlay(tiling, tile, 1, 1, edit cells)
   }
-}
 
-inline fn Plane.stored_beside(self, tiling: Tiling, tile: Tile, east: Int, south: Int) -> [u8]? {
-  if @tiles[try tiling.beside(tile, east, south)] is some(stored) { stored.value[..] } else { none }
+  for n in 0..stripes { put_stripe(edit out, n * columns, cells[n]) }
 }
 
 // The stripe in which a tile's last rows begin.
 const last_rows = tile_height % stripes
 
-// Adds one word of each stripe of a neighbor's window, in the rows where it overlaps this one. The
-// top rows of a window are in the lowest bit of their bytes, and the bottom rows in the highest.
-inline fn overlay(other: [u8], from: Int, south: Int, edit out: [u8], to: Int) {
-  require other.size == window_bytes, out.size == window_bytes, 0 <= from < 8, 0 <= to < 8
-
+// Adds the cells of a nearby tile, where they're in this tile's window. The top rows of a window
+// are in the lowest bit of their bytes, and the bottom rows in the highest.
+inline fn Plane.overlay(
+  self,
+  tiling: Tiling,
+  tile: Tile,
+  east: Int,
+  south: Int,
+  edit cells: [Stripe; stripes],
+) {
+  some(other) = @tiles[tiling.beside(tile, east, south) else return] else return
   if south == 0 {
-    for stripe in 0..stripes { add_bits(edit out, stripe, to, word(other, stripe, from)) }
+    for n in 0..stripes {
+      stripe = overlap(other.value, n, east)
+      for k in 0..8 { cells[n][k] |= stripe[k] }
+    }
   } else if south < 0 {
     for row in 0..margin {
-      add_bits(edit out, row, to, (word(other, last_rows + row, from) >> 7) & low_bits)
+      stripe = overlap(other.value, last_rows + row, east)
+      for k in 0..8 { cells[row][k] |= (stripe[k] >> 7) & low_bits }
     }
   } else {
     for row in margin..2 * margin {
-      add_bits(edit out, last_rows + row, to, (word(other, row, from) & low_bits) <<% 7)
+      stripe = overlap(other.value, row, east)
+      for k in 0..8 { cells[last_rows + row][k] |= (stripe[k] & low_bits) <<% 7 }
     }
   }
 }
 
-inline fn word(bytes: [u8], stripe: Int, k: Int) -> u64 {
-  bytes.load_le64(stripe * columns + 8 * k)
-}
+// A stripe of a nearby tile, moved into this tile's columns. A margin is half a word wide, so two
+// windows overlap by a word, of which each has its own cells in one half and zeros in the other.
+inline fn overlap(other: Window, number: Int, east: Int) -> Stripe {
+  if east == 0 { return stripe_at(other, number * columns) }
+  (from, to) = if east < 0 { (7, 0) } else { (0, 7) }
+  word = other.load_le64(number * columns + 8 * from)
+  var stripe = [u64(0); 8]
+  for k in 0..8 {
+    stripe[k] = if k == to { word } else { 0 }
+  }
 
-inline fn add_bits(edit bytes: [u8], stripe: Int, k: Int, bits: u64) {
-  bytes.store_le64(stripe * columns + 8 * k, word(bytes, stripe, k) | bits)
+  stripe
 }
 
 // Returns the cells that are set, row by row.

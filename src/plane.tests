@@ -30,8 +30,7 @@ test "a window's margin has the cells of all eight neighbors, and zeros off the 
   for number in 0..tiling.count() {
     tile = tiling.tile(number)
     var out = [u8(0xff); window_bytes]
-    plane.fetch(number, edit out)
-    plane.fetch_margin(tiling, tile, edit out)
+    plane.fetch(tiling, tile, true, edit out)
     on_grid = tiling.on_grid(tile).mask()
     for row in 0..rows {
       for column in 0..columns {

@@ -62,8 +62,10 @@ pub data Findings {
   located: List<Sides?> = [],
 }
 
-// A thread takes tiles that are about this many operations' work at a time.
-const share_operations = 6000
+// A thread takes about an eighth of the tiles at a time, within these bounds on their operations.
+// Each share pays for its own slots, and a large one can leave the other threads waiting.
+const min_share = 400
+const max_share = 12_000
 
 // What it costs to fetch or keep a window, in operations.
 const transfer_cost = 4
@@ -77,7 +79,8 @@ pub fn Store.run(
   locate_last: Bool = false,
   short_way: Shortcut? = none,
 ) -> List<Findings> {
-  share = 1 + share_operations / work_per_tile(short_way?.compiled else compiled)
+  work = work_per_tile(short_way?.compiled else compiled)
+  share = 1 + (tiles.size * work / 8).clamp(min_share, max_share) / work
   parallel.filled_by(tiles.size.ceil_div(share), number => {
     var worker = @worker(compiled), findings = Findings {}
     var short_worker = if short_way is some(short) { some(@worker(short.compiled)) } else { none }

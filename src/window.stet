@@ -5,7 +5,6 @@
 // columns. In this order a cell's eastern neighbor is one byte further on, and its southern
 // neighbor is one stripe further on, so a link costs little more than a different address.
 
-import arrays
 import cpu/simd512
 
 pub const columns = 64
@@ -62,21 +61,26 @@ pub data Rectangle { left: Int, top: Int, right: Int, bottom: Int }
 
 // Returns the window in which just this rectangle's cells are set.
 pub simd fn Rectangle.mask(self) -> Window {
-  var line = [u8(0); columns], window = [u8(0); window_bytes]
-  line[@left..@right].fill(0xff)
-  in_columns = stripe_at(line, 0)
+  simd512.enable()
+  (left, right) = (u8(@left), u8(@right))
+  (above_top, above_bottom) = (rows_above[@top], rows_above[@bottom])
+  var window = [u8(0); window_bytes]
   for number in 0..stripes {
-    in_rows = rows_above(@bottom, number) & ~rows_above(@top, number)
-    put_stripe(edit window, number * columns, arrays.map(in_columns, word => word & in_rows))
+    in_rows = above_bottom[number] & ~above_top[number]
+    for k in 0..columns {
+      window[number * columns + k] = if left <= u8(k) < right { in_rows } else { 0 }
+    }
   }
 
   window
 }
 
-// The bits of a stripe's words that belong to the rows above this one.
-inline fn rows_above(row: Int, stripe: Int) -> u64 {
-  ((u64(1) << ((row + stripes - 1 - stripe) / stripes)) - 1) * low_bits
-}
+// For each row and stripe, the bits of a byte that belong to the rows above that one.
+const rows_above = List.filled_by(rows + 1, row => {
+  var bits = [u8(0); stripes]
+  for above in 0..row { bits[above % stripes] |= u8(1) << (above / stripes) }
+  bits
+})
 
 // Whether any cell of the mask has the given value in the window.
 pub simd fn has_any(window: [u8], value: Bool, mask: Window) -> Bool {

@@ -61,13 +61,11 @@ pub fn Worker.compute(edit self, number: Int) {
   for i, frame in @frames { frame.fetch(tile, edit @slots[address(8 * i)..]) }
   for i, fetch in @compiled.planes {
     edit slot = @slots[fetch.at..][..window_bytes]
-    some(source) = @planes[i] else {
+    if @planes[i] is some(source) {
+      source.fetch(@tiling, tile, fetch.needs_margin, edit slot)
+    } else {
       slot.fill(0)
-      continue
     }
-
-    source.fetch(number, edit slot)
-    if fetch.needs_margin { source.fetch_margin(@tiling, tile, edit slot) }
   }
 
   on_grid = @tiling.on_grid(tile)
