@@ -1,9 +1,9 @@
-// Times the emulator on panels of the usual sizes.
+// Times the emulator on panels of the usual sizes, and on some that are tiny or thin.
 
 import random
 import ../demo/routines
 import ../instruction { Formula, Instruction, assemble, north, own, south }
-import ../pixelarray { Grid, Machine, inspect }
+import ../pixelarray { Grid, Machine, inspect, mark }
 import ../tests/plain
 import ../truth { a, b, carry, majority }
 
@@ -14,7 +14,7 @@ fn main() {
   routines.find_stains(edit stains, 70, 125)
 
   // In these two, every cell is busy. Each instruction of `ripple` needs the last one's whole
-  // result.
+  // result. Both end with a response, since work that nothing reads is never done.
   add = List.filled_by(
     8,
     i => Instruction.store_and_carry(
@@ -24,21 +24,39 @@ fn main() {
     ),
   )
 
-  sums = [Instruction.set_counter(50)] + add + [:repeat(1)]
+  sums = [Instruction.set_counter(50)] + add + [:repeat(1), :jump_if_any(Formula(a, own(15)), 11)]
   ripple: List<Instruction> = [
     :set_counter(200),
     :store(0, Formula(a ^ b, north(0), south(0))),
     :repeat(1),
+    :jump_if_any(Formula(a, own(0)), 4),
   ]
+
+  // These two ask for a response on every pass. In `storm` every tile keeps changing, and a pass of
+  // `leaps` follows too many links to be run in rounds.
+  storm = [ripple[0], ripple[1], :jump_if_none(Formula(a, own(0)), 4), :repeat(1)]
+  leaps = [Instruction.set_counter(40)]
+    + List.filled(5, ripple[1])
+    + [:jump_if_none(Formula(a, own(0)), 8), :repeat(1)]
 
   programs = [
     ("stuck", assemble(stuck)),
     ("stains", assemble(stains)),
     ("sums", assemble(sums)),
     ("ripple", assemble(ripple)),
+    ("storm", assemble(storm)),
+    ("leaps", assemble(leaps)),
   ]
 
-  for (width, height) in [(320, 240), (1920, 1080), (3840, 2160), (7680, 4320)] {
+  for (width, height) in [
+    (8, 8),
+    (320, 240),
+    (1920, 1080),
+    (3840, 2160),
+    (7680, 4320),
+    (1, 100_000),
+    (100_000, 1),
+  ] {
     frame = stained_frame(width, height)
     grid = Grid(width, height, frame)
     Console.print("{width} by {height}")
@@ -50,8 +68,17 @@ fn main() {
     })
 
     for (name, words) in programs { time(name, () => inspect(words, grid, 100_000).cycles) }
+    time("stepping", () => {
+      var machine = Machine(grid), cycles = 0
+      for word in assemble(stuck) {
+        cycles += machine.run([word], 1)
+        _ = machine.cells_with(mark)
+      }
 
-    if width <= 1920 {
+      cycles
+    })
+
+    if width * height <= 1920 * 1080 {
       time("plain stuck", () => {
         var model = plain.Machine(width, height, frame)
         model.run(stuck, 100_000, false) else panic("the routine has no loops")
