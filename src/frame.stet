@@ -1,4 +1,4 @@
-// The frames that cells are loaded from.
+// The frames that cells are loaded from. `inspect` borrows a Grid, and a Machine has a copy.
 
 import parallel
 import cpu/simd512
@@ -14,13 +14,15 @@ pub trait Frame {
   prefetch(self, tile: Tile, count: Int)
 }
 
+fn split_tile(pixels: [u8], width: Size, tile: Tile, edit out: [u8]) {
+  window.split_bits(pixels, tile.top() * width + tile.left(), width, edit out)
+}
+
 const cache_line = 64
 
 // The caller's own grid will do, as long as it outlives the array.
 pub Grid is Frame {
-  fn fetch(self, tile: Tile, edit out: [u8]) {
-    window.split_bits(@brightness, tile.top() * @width + tile.left(), @width, edit out)
-  }
+  fn fetch(self, tile: Tile, edit out: [u8]) { split_tile(@brightness, @width, tile, edit out) }
 
   // Memory is read much faster along the rows than down one window after another.
   fn prefetch(self, tile: Tile, count: Int) {
@@ -31,18 +33,25 @@ pub Grid is Frame {
   }
 }
 
-// A frame that's already split into windows. A bit that's the same all over a window isn't stored,
-// and on a plain background that's true of several.
-pub type Copied { bands: List<Band> }
+pub type Copied =
+  // A bit that's the same all over a window isn't stored, and on a plain background that's true of
+  // several.
+  | split(List<Band>)
+  // The width and the pixels of a grid that's so thin that its windows would be mostly empty.
+  | thin(Size, List<u8>)
 
-type Band { patches: List<Patch>, windows: List<u8> }
+pub type Band { patches: List<Patch>, windows: List<u8> }
 
 // Its windows are from `first` on. `common` has the bits that are set in all of its pixels.
 type Patch { first: Int, varying: u8, common: u8 }
 
 pub fn Copied.new(grid: Grid) -> Copied {
   tiling = Tiling(grid.width, grid.height)
-  Copied { bands: parallel.filled_by(tiling.bands, band => copy_band(grid, tiling, band)) }
+  if 4 * grid.brightness.size < tiling.count() * columns * rows {
+    return :thin(grid.width, copy grid.brightness)
+  }
+
+  :split(parallel.filled_by(tiling.bands, band => copy_band(grid, tiling, band)))
 }
 
 simd fn copy_band(grid: Grid, tiling: Tiling, band: Int) -> Band {
@@ -101,10 +110,13 @@ simd fn find_common_bits(pixels: [u8], edit in_all: [u8], edit in_any: [u8]) {
 
 pub Copied is Frame {
   fn fetch(self, tile: Tile, edit out: [u8]) {
-    fetch_patch(@bands[tile.band], tile.column, edit out)
+    match self {
+      :split(bands) => fetch_patch(bands[tile.band], tile.column, edit out)
+      :thin(width, pixels) => split_tile(pixels, width, tile, edit out)
+    }
   }
 
-  // Its windows are read in order, which the processor foresees by itself.
+  // It's read in order, which the processor foresees by itself.
   fn prefetch(self, _tile: Tile, _count: Int) {}
 }
 

@@ -9,7 +9,8 @@ test "a copy has the grid's bits in every window, and only stores those that var
   pixels[123 * 130 + 115] = 0xd0
   grid = Grid(130, 126, pixels)
   copied = Copied(grid)
-  expect copied.bands.map(band => band.windows.size / window_bytes) == [4, 4]
+  :split(bands) = copied else panic("this grid isn't thin")
+  expect bands.map(band => band.windows.size / window_bytes) == [4, 4]
 
   tile = Tile { column: each(0..3), band: each(0, 1) }
   var out = List.filled(8 * slot_bytes, u8(0x5a))
@@ -22,4 +23,10 @@ test "a copy has the grid's bits in every window, and only stores those that var
       }
     }
   }
+}
+
+test "a thin grid is kept as it is" {
+  (width, height) = each((1000, 1), (1, 1000))
+  pixels = List.filled_by(1000, i => u8(i % 256))
+  expect Copied(Grid(width, height, pixels)) is :thin(_, kept) and kept == pixels
 }

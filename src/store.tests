@@ -13,7 +13,8 @@ fn noise(size: Size) -> List<u8> {
 }
 
 test "a frame's bytes read back, at any size" {
-  (width, height) = each((1, 1), (56, 2), (57, 3), (130, 1), (2, 120), (3, 250), (60, 124))
+  (width, height) =
+    each((1, 1), (56, 2), (57, 3), (130, 1), (2, 120), (3, 250), (60, 124), (110, 130))
   pixels = noise(width * height)
   var store = Store<Copied>.new(Tiling(width, height)), gates = Graph()
   id = store.add_frame(Copied(Grid(width, height, pixels)))
