@@ -1,9 +1,14 @@
 // Checks the built package at full size and on real threads, which the other tests don't get.
 
+import parallel
 import random
+import ../bench/frames
+import ../bench/inspection
 import ../demo/routines
 import ../instruction { Instruction, assemble }
-import ../pixelarray { Cell, Grid, Machine, inspect }
+import ../pixelarray { Cell, Grid, Machine, inspect, mark }
+import ../src/array
+import ../src/controller
 import ../tests/plain
 import ../tests/samples
 
@@ -14,6 +19,8 @@ fn main() {
   }
 
   for seed in 0..8 { compare_with_plain(seed) }
+  _ = parallel.filled_by(200, seed => compare_across_tiles(seed))
+  for has_reference in [false, true] { compare_inspection(has_reference) }
 }
 
 // There's a stuck pixel in each corner, and a dark scratch that runs down from the top, where its
@@ -59,4 +66,66 @@ fn compare_with_plain(seed: Int) {
       if machine.read(start) != model.read(start) { panic("the memory differs for seed {seed}") }
     }
   }
+}
+
+// These grids have tiles that meet at corners, and the programs loop and take shortcuts.
+fn compare_across_tiles(seed: Int) {
+  var rng = random.new(seed)
+  (width, height) = (57 + rng.below(130), 121 + rng.below(130))
+  frame = samples.panel(edit rng, width, height)
+  var cells = array.holding(Grid(width, height, frame)), model = plain.Machine(width, height, frame)
+  if seed % 4 != 0 { cells.always_take_shortcuts() }
+  for program in [
+    samples.looping_program(edit rng),
+    samples.program(edit rng, 20),
+    samples.expose_flags,
+  ] {
+    (border, max_cycles) = (rng.below(2) == 1, 10 + rng.below(80))
+    cycles = some(controller.run(program, edit cells, max_cycles, border)) catch _ { none }
+    if cycles != model.run(program, max_cycles, border) {
+      panic("the cycles differ for seed {seed}")
+    }
+
+    for bit in 0..6 {
+      if cells.cells_with(bit) != model_cells(model, bit) { panic("a bit differs for seed {seed}") }
+    }
+  }
+
+  for start in 0..48 by 8 {
+    if cells.read(start) != model.read(start) { panic("the memory differs for seed {seed}") }
+  }
+}
+
+// The production lot's routines, on a frame that has enough tiles to take a shortcut by itself.
+fn compare_inspection(has_reference: Bool) {
+  (width, height) = (10_800, 30)
+  frame = frames.faulty(width, height, has_line: false, seed: 1).brightness
+  good = frames.clean(width, height, 2).brightness
+  program = inspection.whole_program(has_reference)
+  var machine = Machine(Grid(width, height, frame)), model = plain.Machine(width, height, frame)
+  machine.load(Grid(width, height, good), inspection.reference)
+  model.load(good, inspection.reference)
+  if machine.run(assemble(program), 9999) != model.run(program, 9999, false) {
+    panic("the lot's cycles differ")
+  }
+
+  marked = model_cells(model, mark)
+  if marked.size < 1000 or machine.cells_with(mark) != marked { panic("the lot's marks differ") }
+  for start in 0..48 by 8 {
+    if machine.read(start) != model.read(start) { panic("the lot's memory differs") }
+  }
+
+  if not has_reference
+      and inspect(assemble(program), Grid(width, height, frame), 9999).marked != marked {
+    panic("inspect's marks differ")
+  }
+}
+
+fn model_cells(model: plain.Machine, bit: Int) -> List<Cell> {
+  var cells = List<Cell>()
+  for i, cell in model.cells {
+    if cell.memory[bit] { cells.push(Cell { x: i % model.width, y: i / model.width }) }
+  }
+
+  cells
 }

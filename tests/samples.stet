@@ -11,6 +11,29 @@ pub fn frame(edit rng: Rng, size: Size) -> List<u8> {
   bytes
 }
 
+// Like a panel, it's plain but for a little noise, with a few blots and specks that set bit 0.
+// So most of its tiles are alike, and a shortcut that suits them is wrong for the others.
+pub fn panel(edit rng: Rng, width: Size, height: Size) -> List<u8> {
+  (level, noise) = (2 * rng.below(120), [1, 2, 8][rng.below(3)])
+  var bytes = List.filled_by(width * height, _ => u8(level + 2 * rng.below(noise)))
+  for _ in 0..rng.below(12) {
+    // Half of them begin close to where tiles meet.
+    var left = rng.below(width), top = rng.below(height)
+    if rng.below(2) == 0 {
+      (left, top) = (left / 56 * 56 + 5 - rng.below(12), top / 120 * 120 + 5 - rng.below(12))
+    }
+
+    size = [1, 1, 3, 40][rng.below(4)]
+    for y in max(top, 0)..min(top + size, height) {
+      for x in max(left, 0)..min(left + size, width) {
+        bytes[y * width + x] = u8(2 * rng.below(128) + Int(x == left and y == top))
+      }
+    }
+  }
+
+  bytes
+}
+
 pub fn program(edit rng: Rng, size: Size) -> List<Instruction> {
   List.filled_by(size, at => {
     // Most jumps go forward, or few programs would get to their end.
