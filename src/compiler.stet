@@ -97,7 +97,7 @@ fn Compiler.find_uses(edit self, graph: Graph, values: [Value]) -> List<Needed> 
     :gate(gate) = node else continue
     gates.push(Needed { id: NodeId(id), gate })
     needs_margin = @usage[id].needs_margin
-    for input in gate.inputs[..gate.size] {
+    for input in gate.used() {
       edit usage = @usage[input.node]
       usage.readers += 1
       if needs_margin or input.link is not :own { usage.needs_margin = true }
@@ -164,8 +164,8 @@ fn Compiler.emit_aside(edit self, needed: Needed, following: Gate) -> Bool {
   gate = needed.gate
   held_position = @find_held(gate) else return false
   if gate.size == 1 or @find_held(following) is none { return false }
-  if following.inputs[..following.size].has(Input { node: needed.id }) { return false }
-  if gate.inputs[..gate.size].any(input => input.link is not :own) { return false }
+  if following.used().has(Input { node: needed.id }) { return false }
+  if gate.used().any(input => input.link is not :own) { return false }
 
   (table, first, second) = @operands(gate, held_position)
   @kernel.operations.push(:derive(table, first, second, @give_slot(needed.id)))
@@ -195,7 +195,7 @@ fn Compiler.emit_adder(edit self, sum: Needed, carried: Needed) -> Bool {
 // Makes a gate's inputs ready, with one of them held, and returns that one's position. `readers` is
 // the number of gates that are about to read them.
 fn Compiler.hold_an_input(edit self, gate: Gate, readers: Int) -> Int {
-  inputs = gate.inputs[..gate.size]
+  inputs = gate.used()
   found = @find_held(gate)
   @save_held(if found is none { 0 } else { readers })
   for input in inputs {
@@ -209,9 +209,7 @@ fn Compiler.hold_an_input(edit self, gate: Gate, readers: Int) -> Int {
   inputs.size - 1
 }
 
-fn Compiler.find_held(self, gate: Gate) -> Int? {
-  gate.inputs[..gate.size].find(Input { node: try @held })
-}
+fn Compiler.find_held(self, gate: Gate) -> Int? { gate.used().find(Input { node: try @held }) }
 
 // Stores the held window if it has more readers than those that will get it from the registers.
 fn Compiler.save_held(edit self, direct_readers: Int) {
@@ -241,7 +239,7 @@ fn rearranged(gate: Gate, held_position: Int) -> Table {
 
 // Notes that a gate has been computed.
 fn Compiler.finish(edit self, needed: Needed) {
-  for input in needed.gate.inputs[..needed.gate.size] { @release(input.node) }
+  for input in needed.gate.used() { @release(input.node) }
   @observe(needed.id)
 }
 

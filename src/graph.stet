@@ -30,6 +30,8 @@ pub type Node =
 // The table uses the first `size` inputs and no others, and is false when they all are.
 pub data Gate { table: Table, size: u8, inputs: [Input; 3], reach: Reach }
 
+pub fn Gate.used(self) -> [Input] { @inputs[..@size] }
+
 // `border` is what the link reads off the grid. It's false for a cell's own bit.
 pub data Input { node: NodeId, link: Link = :own, border: Bool = false }
 
@@ -97,7 +99,7 @@ pub fn Graph.combine_own(edit self, table: Table, values: [Value; 3]) -> Value {
 // for a table's value on `inner`, `first` and `second`.
 pub fn Graph.absorb(edit self, table: Table, inner: Value, first: Value, second: Value) -> Value? {
   :gate(gate) = @nodes[inner.node] else return none
-  position = try gate.inputs[..gate.size].find(Input { node: first.node })
+  position = try gate.used().find(Input { node: first.node })
   if gate.size != 2 or gate.inputs[1 - position].link is not :own { return none }
 
   // The new gate's inputs are the inner one's two, and then `second`.
@@ -183,7 +185,7 @@ pub fn Graph.needed_by(self, values: [Value]) -> List<Bool> {
   for value in values { is_needed[value.node] = true }
   for id, node in reverse @nodes {
     if is_needed[id] and node is :gate(gate) {
-      for input in gate.inputs[..gate.size] { is_needed[input.node] = true }
+      for input in gate.used() { is_needed[input.node] = true }
     }
   }
 

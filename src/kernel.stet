@@ -6,9 +6,9 @@
 import cpu/simd512
 import ../instruction { Link }
 import ../truth { Table }
-import ./logic { apply, choose }
+import ./logic { apply, choose, spread }
 import ./window {
-  Stripe, Window, columns, put_stripe, slot_bytes, spread, stripe_at, stripes, window_bytes,
+  Stripe, Window, columns, put_stripe, slot_bytes, stripe_at, stripes, window_bytes,
 }
 
 // Where a window starts among the slots' bytes.

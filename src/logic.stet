@@ -3,15 +3,19 @@
 must not panic
 
 import ../truth { Table }
-import ./window { spread }
 
 type Lane = Int where 0 <= it < 64
 
 // The bit that a word holds for one of its 64 cells.
 inline fn lane(word: u64, number: Lane) -> Bool { (word >> number) & 1 == 1 }
 
+// A word with the same value for all of its cells.
+pub inline fn spread(value: Bool) -> u64 {
+  if value { u64.max_value() } else { 0 }
+}
+
 // What a truth table gives for one cell.
-pub spec fn look_up(table: Table, a: Bool, b: Bool, carry: Bool) -> Bool {
+spec fn look_up(table: Table, a: Bool, b: Bool, carry: Bool) -> Bool {
   has_bit(u64(table), Int(a) + 2 * Int(b) + 4 * Int(carry))
 }
 

@@ -128,16 +128,16 @@ simd fn list_cells(tiles: [Stored], band: Int, edit found: List<Cell>) {
       line = bytes.chunk(row % stripes, columns)
       var rest = masks.bitmask_x64(k => line[k] & weight != 0)
 
-      // Defects come in runs. The margin is clear, so adding a run's lowest bit can't overflow.
-      while rest != 0 {
-        first = masks.first_set_bit(rest)
-        carried = rest + (u64(1) << first)
-        for x in left + first..left + masks.first_set_bit(carried) {
-          found.push(Cell { x, y: top + row })
-        }
-
-        rest &= carried
+      // Defects come in runs, and a run's cells are written several at a time.
+      for _ in 0..(rest & ~(rest >> 1)).count_ones() {
+        later = clear_first_run(rest)
+        first = left + masks.first_set_bit(rest)
+        for x in first..first + (rest ^ later).count_ones() { found.push(Cell { x, y: top + row }) }
+        rest = later
       }
     }
   }
 }
+
+// Filling in the zeros below the run, and adding one, carries through the whole of it.
+inline fn clear_first_run(mask: u64) -> u64 { mask & ((mask | (mask - 1)) +% 1) }

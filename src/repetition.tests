@@ -59,3 +59,21 @@ test "a pass that follows too many links isn't run in rounds" {
   expect cells.begin_loop(List.filled(margin, grow)) is not none
   expect cells.begin_loop(List.filled(margin + 1, grow)) is none
 }
+
+test "a change at a tile's corner wakes the tile that only touches that corner" {
+  // The speck moves one cell to the southeast in each pass, and the first round leaves it at the
+  // corner.
+  var pixels = List.filled(62 * 126, u8(0))
+  pixels[118 * 62 + 54] = 1
+  var cells = array.holding(Grid(62, 126, pixels))
+  move = [
+    step_of(:store(0), Formula(a, west(0))),
+    step_of(:store(0), Formula(a, north(0))),
+    step_of(:respond, Formula(a, own(0))),
+  ].list()
+
+  var repetition = cells.begin_loop([move]) else panic("a pass follows one link each way")
+  for _ in 0..5 { expect cells.continue_loop(edit repetition) }
+  cells.end_loop(repetition, 0)
+  expect cells.cells_with(0) == [Cell { x: 59, y: 123 }]
+}

@@ -104,7 +104,7 @@ pub fn Shortcut.new(
 // as a zero does for an `and`, the other inputs needn't be checked or even computed.
 fn rely_on_inputs(gate: Gate, folded: [Folded], edit is_relied_on: [Bool]) {
   var arguments = graph.variables
-  for position, input in gate.inputs[..gate.size] {
+  for position, input in gate.used() {
     value = folded[input.node].value
     if value.node == 0 and (input.link is :own or input.border == value.is_negated) {
       arguments[position] = if value.is_negated { truth.one } else { truth.zero }
@@ -112,7 +112,7 @@ fn rely_on_inputs(gate: Gate, folded: [Folded], edit is_relied_on: [Bool]) {
   }
 
   // An input that's let off goes back to being unknown, so that two can't let each other off.
-  for position, input in reverse gate.inputs[..gate.size] {
+  for position, input in reverse gate.used() {
     var without = arguments
     without[position] = graph.variables[position]
     if depends_on(substitute(gate.table, without), position) {

@@ -56,3 +56,13 @@ test "a sample with a defect is left out, unless there are many like it" {
   samples = List.filled_by(6, i => [if i < defects { mixed } else { zeros }].list())
   expect usually_seen(samples) == [expected]
 }
+
+test "a zero that's read through a link only spares the other input if the border is zero too" {
+  border = each(false, true)
+  var gates = Graph()
+  (first, second) = (gates.add(:plane(0)), gates.add(:plane(1)))
+  other = graph.Reading { value: second }
+  both = [gates.combine(a & b, [graph.Reading { value: first, link: :west, border }, other, other])]
+  found = Shortcut(gates, both, survey(gates, both), [zeros, ones, mixed])
+  expect found.expected.has(zeros) and found.expected.has(ones) == border
+}

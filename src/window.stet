@@ -6,6 +6,7 @@
 // neighbor is one stripe further on, so a link costs little more than a different address.
 
 import cpu/simd512
+import ./logic { spread }
 
 pub const columns = 64
 pub const rows = 128
@@ -30,11 +31,6 @@ pub inline fn stripe_at(bytes: [u8], at: Int) -> Stripe {
 pub inline fn put_stripe(edit bytes: [u8], at: Int, stripe: Stripe) {
   edit target = bytes[at..at + columns]
   for k in 0..8 { target.store_le64(8 * k, stripe[k]) }
-}
-
-// A word with the same value for all of its cells.
-pub inline fn spread(value: Bool) -> u64 {
-  if value { u64.max_value() } else { 0 }
 }
 
 // These two move a stripe at a time, which is quicker than a general copy.
