@@ -56,25 +56,34 @@ Every instruction takes one cycle, whatever the grid's size. Loading grids and r
 | `instruction.assemble`, `encode` and `decode` | Convert between instructions and words. |
 
 ## Speed
-The grid is cut into bands of rows that fit in a core's cache. A band runs as many instructions as it can before it needs another band's results, the bands are shared among the cores, and one with no active cell is skipped. A memory bit takes no space until it's written. Each row starts a new word, so a very narrow grid wastes most of each word.
+A production lot (bench/lot.stet) takes about 2.1 ms a frame on four cores with AVX-512, and 3.5 ms with AVX2. It has 200 noisy frames, mostly 4K, and runs 277 words on each for 1,300 cycles on average. Beyond the frames themselves it peaks at about 75 MB, which is for an 8K frame with its reference.
 
-These are the best times from bench/main.stet, on four cores with AVX-512, and include loading the frame. Without AVX-512 they're up to two and a half times as long.
+- **Instructions are compiled, and not run one by one.** They build a graph of gates (src/graph.stet), which is only computed when the controller needs a response or you ask for a result. Gates that nothing reads are never computed, though their cycles are counted.
+- **A whole routine runs on one tile at a time,** in a window of 64 by 128 cells that stays in a core's fastest cache (src/kernel.stet). The tiles are shared among the cores.
+- **Tiles with no defect take a shortcut** (src/shortcut.stet). A few are sampled for gates that are all zeros or all ones, and a shorter kernel assumes those. It checks them in every tile, and one that differs gets the full kernel.
+- **A loop only visits the tiles where something is changing** (src/repetition.stet). That's if each pass asks for a response, and follows at most four links in any one direction.
+- **Little is stored.** `inspect` reads your grid in place, a computed bit takes no space in a tile where it's all zeros, and a Machine leaves out the bits of a frame that are the same all over a window.
+
+These are the best times from bench/main.stet, which runs `inspect` on one frame again and again.
 
 | Program | 1920 × 1080 | 3840 × 2160 | 7680 × 4320 |
 |-|-:|-:|-:|
-| Stuck pixels, 106 cycles | 0.5 ms | 1.7 ms | 10 ms |
-| Additions in every cell, 451 cycles | 3 ms | 9 ms | 51 ms |
-| Stuck pixels, one cell at a time on one core | 3,600 ms | | |
+| Stuck pixels, 106 cycles | 0.12 ms | 0.33 ms | 1.1 ms |
+| A stain, 331 to 1,247 cycles | 0.13 ms | 0.6 ms | 2.1 ms |
+| Additions in every cell, 452 cycles | 1 ms | 2.6 ms | 9 ms |
+| A loop that changes every cell, 601 cycles | 4 ms | 15 ms | 70 ms |
+| Stuck pixels, one cell at a time on one core | 3,000 ms | | |
+
+Two things are slow. `read` and `cells_with` don't keep what they compute, so looking at a bit after every instruction repeats work: stepping through the stuck-pixel routine at 4K takes 11 ms. And a grid that's only a few cells high or wide wastes most of each window.
 
 ## What's proved
 - Every instruction's word decodes back to that instruction, and no other word does.
 - A program is accepted exactly when all of its words decode and pass the test of their jump's range. One that's refused changes nothing. That the range ends at the program's end is only tested.
-- The loop that applies a truth table gives each cell of its mask that cell's own entry, and gives every other cell the value that it was told to keep.
-- The loops for the east and west links move each bit by exactly one cell, even between words, and give the border value to the column that they're told is the edge.
+- The function that applies a truth table to a host word gives each of its 64 cells that cell's own entry. That it's given the right table and words is only tested.
 - A run that succeeds never reports more cycles than `max_cycles`.
 - A grid is accepted exactly when it has pixels, and one brightness for each.
 
 ## What's only tested
-Those loops are only parts of the machine. That they're given the right planes, masks and edge columns is tested, and so are the north and south links, the batching of instructions, responses, jumps, cycle counts, loading and reading. So the machine's rules as a whole are tested, and not proved: that cells read before any writes, that inactive cells keep their state and don't respond, and that edges read the border at any width.
+The rest of the machine is tested, and not proved: the graph, the kernels, links, tiles and their margins, shortcuts, loops, responses, jumps, cycle counts, loading and reading. That includes the machine's rules: that cells read before any writes, that inactive cells keep their state and don't respond, and that edges read the border at any width.
 
-Each of those rules has tests of its own. Thousands of random programs are also compared with a plain machine that runs one cell at a time (tests/plain.stet), at widths around the multiples of 64. test/large.stet makes that comparison on real threads, and finds planted defects on 8K panels. Indexes and sizes within bands are checked at run time.
+Each of those rules has tests of its own. Random programs, with and without loops and shortcuts, are also compared with a plain machine that runs one cell at a time (tests/plain.stet), at sizes around the edges of tiles. test/large.stet makes that comparison on larger grids and real threads, and for the production lot's routines, and finds planted defects on 8K panels. Indexes and sizes within the engine are checked at run time.
