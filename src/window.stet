@@ -49,6 +49,8 @@ pub inline fn fill(edit out: [u8], value: Bool) {
 }
 
 pub fn has_cell(window: [u8], column: Int, row: Int) -> Bool {
+  require window.size >= window_bytes, 0 <= column < columns, 0 <= row < rows
+
   (window[row % stripes * columns + column] >> (row / stripes)) & 1 == 1
 }
 
