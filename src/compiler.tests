@@ -1,4 +1,3 @@
-import arrays
 import random
 import ../truth { majority, zero }
 import ./graph { Reading }
@@ -20,12 +19,13 @@ test "a kernel computes the values of any graph" (seed: u32) {
   var rng = random.new(seed), gates = Graph(), made = List<(Value, u8)>()
   for byte in [a, b, carry] { made.push((gates.add(:plane(byte)), byte)) }
   for _ in 0..12 {
-    inputs = arrays.map([3, 6, 20], back => made[made.size - 1 - rng.below(min(back, made.size))])
+    inputs =
+      graph.map_three([3, 6, 20], back => made[made.size - 1 - rng.below(min(back, made.size))])
     addend = [b, ~b, zero][rng.below(3)]
     adder = [a ^ addend ^ carry, majority(a, addend, carry)]
     for table in if rng.below(2) == 0 { adder } else { [u8(rng.below(256)), u8(rng.below(256))] } {
-      value = gates.combine_own(table, arrays.map(inputs, input => input.0))
-      made.push((value, substitute(table, arrays.map(inputs, input => input.1))))
+      value = gates.combine_own(table, graph.map_three(inputs, input => input.0))
+      made.push((value, substitute(table, graph.map_three(inputs, input => input.1))))
     }
   }
 
@@ -49,7 +49,7 @@ test "a carry ripples through a sum without being stored" {
 
 test "a plane's margin is only fetched if a link leads to it" {
   var gates = Graph()
-  planes = arrays.map([0, 1, 2], id => gates.add(:plane(id)))
+  planes = graph.map_three([0, 1, 2], id => gates.add(:plane(id)))
   both = gates.combine_own(a & b, planes)
   own = Reading { value: planes[2] }
   linked = gates.combine(a | b, [Reading { value: both, link: :east }, own, own])

@@ -2,7 +2,6 @@
 //
 // Steps only add gates to it. Those are computed when their values are needed, many at a time.
 
-import arrays
 import ../instruction { Link }
 import ../truth { Table }
 import ./logic
@@ -56,6 +55,10 @@ pub fn Graph.reach(self, id: NodeId) -> Reach {
   if @nodes[id] is :gate(gate) { gate.reach } else { [0; 5] }
 }
 
+pub inline fn map_three<T: Plain, U: Plain>(items: [T; 3], f: fn(T) -> U) -> [U; 3] {
+  [f(items[0]), f(items[1]), f(items[2])]
+}
+
 // The tables of the three inputs themselves.
 pub const variables = [truth.a, truth.b, truth.carry]
 
@@ -92,7 +95,7 @@ pub fn Graph.combine(edit self, table: Table, readings: [Reading; 3]) -> Value {
 
 // The same, for three of a cell's own bits.
 pub fn Graph.combine_own(edit self, table: Table, values: [Value; 3]) -> Value {
-  @combine(table, arrays.map(values, value => Reading { value }))
+  @combine(table, map_three(values, value => Reading { value }))
 }
 
 // If `inner` is a gate on `first` and at most one more of a cell's own bits, returns a single gate
@@ -208,7 +211,7 @@ pub fn Graph.add_like(edit self, node: Node, moved: fn(NodeId) -> Value) -> Valu
   match node {
     :zeros => all_zeros
     :frame(_, _) | :plane(_) => @add(node)
-    :gate(gate) => @combine(gate.table, arrays.map(gate.inputs, input => Reading {
+    :gate(gate) => @combine(gate.table, map_three(gate.inputs, input => Reading {
       value: moved(input.node),
       link: input.link,
       border: input.border,

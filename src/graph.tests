@@ -1,4 +1,3 @@
-import arrays
 import ../truth { a, b, carry, majority }
 
 // Planes 0, 1 and 2 hold every combination of three bits, so a value's bits make a table.
@@ -7,7 +6,7 @@ fn Graph.table_of(self, value: Value) -> Table {
     :zeros | :frame(_, _) => truth.zero
     :plane(id) => variables[id]
     :gate(gate) =>
-      substitute(gate.table, arrays.map(gate.inputs, each => @table_of(Value { node: each.node })))
+      substitute(gate.table, map_three(gate.inputs, each => @table_of(Value { node: each.node })))
   }
 
   if value.is_negated { ~table } else { table }
@@ -26,9 +25,9 @@ test "a combination has its table's value, whatever is constant, negated or repe
   choices: [(u8, Bool); 3],
 ) {
   var graph = with_planes()
-  values = arrays.map(choices, ((node, is_negated)) => Value { node: node % 4, is_negated })
+  values = map_three(choices, ((node, is_negated)) => Value { node: node % 4, is_negated })
   combined = graph.combine_own(table, values)
-  expect graph.table_of(combined) == substitute(table, arrays.map(values, v => graph.table_of(v)))
+  expect graph.table_of(combined) == substitute(table, map_three(values, v => graph.table_of(v)))
   if graph.nodes[combined.node] is :gate(gate) {
     expect gate.size > 1 and gate.table & 1 == 0
     for position in 0..3 {
@@ -97,7 +96,7 @@ test "a gate on two bits is absorbed into one that reads one of them" (
   absorbed = graph.absorb(table, inner, first, second)
   expect (absorbed is not none) == graph.is_gate(inner)
   if absorbed is some(single) {
-    tables = arrays.map([inner, first, second], value => graph.table_of(value))
+    tables = map_three([inner, first, second], value => graph.table_of(value))
     expect graph.table_of(single) == substitute(table, tables)
     expect not graph.needed_by([single])[inner.node]
   }

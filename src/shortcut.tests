@@ -1,4 +1,3 @@
-import arrays
 import random
 import ../truth { a, b, carry }
 import ./kernel
@@ -25,7 +24,7 @@ test "a shortcut is right wherever its checks pass, however wrong its assumption
   var made = List.filled_by(4, id => gates.add(:plane(id)))
   for _ in 0..6 {
     table = [a & b, a | b, a & b & carry, a ^ b, (a & b) | carry, u8(rng.below(256))][rng.below(6)]
-    made.push(gates.combine_own(table, arrays.map([0; 3], _ => made[rng.below(made.size)])))
+    made.push(gates.combine_own(table, graph.map_three([0; 3], _ => made[rng.below(made.size)])))
   }
 
   values = made.last_items(2)

@@ -1,4 +1,3 @@
-import arrays
 import random
 import ../truth { a }
 import ./compiler { compile }
@@ -36,8 +35,8 @@ test "a tile is only kept, or passes a test, if one of its own cells is set" {
 
 test "what the graph doesn't have is dropped" {
   var store = Store<Copied>.new(Tiling(1, 1)), gates = Graph()
-  frames = arrays.map([1, 2], pixel => store.add_frame(Copied(Grid(1, 1, [u8(pixel)]))))
-  planes = arrays.map([1, 2], _ => store.add_plane(Plane.blank(Tiling(1, 1))))
+  frames = [1, 2].map(pixel => store.add_frame(Copied(Grid(1, 1, [u8(pixel)]))))
+  planes = [1, 2].map(_ => store.add_plane(Plane.blank(Tiling(1, 1))))
   _ = gates.add(:frame(frames[1], 3))
   _ = gates.add(:plane(planes[0]))
   store.keep_only(gates)

@@ -1,6 +1,5 @@
 // Runs a kernel on one tile after another, and reads its outputs.
 
-import arrays
 import ../instruction { Link }
 import ./compiler { Kernel }
 import ./frame { Frame }
@@ -103,8 +102,12 @@ pub fn Worker.locate(self, number: Int) -> Sides? {
   if not @has_any(number) { return none }
   var cells = [u8(0); window_bytes]
   @select(number, edit cells)
-  [north, east, south, west] = arrays.map(rims, rim => window.has_any(cells, true, rim))
-  Sides { north, east, south, west }
+  Sides {
+    north: window.has_any(cells, true, rims[0]),
+    east: window.has_any(cells, true, rims[1]),
+    south: window.has_any(cells, true, rims[2]),
+    west: window.has_any(cells, true, rims[3]),
+  }
 }
 
 pub fn Worker.select(self, number: Int, edit out: Window) {
