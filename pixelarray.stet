@@ -29,6 +29,12 @@ pub data Report { marked: List<Cell>, cycles: Int }
 pub fn inspect(words: [u64], grid: Grid, max_cycles: Size, border: Bool = false) -> Report
     fails BadProgram | OutOfCycles {
   claim if succeeds { result.cycles <= max_cycles }
+  claim (fails BadProgram(_)) == not controller.is_sound(words)
+  claim if succeeds {
+    controller.run returned result.cycles and controller.run never failed
+  }
+
+  claim before controller.run(_, _, limit, chosen) { limit == max_cycles and chosen == border }
 
   var cells = array.borrowing(grid)
   cycles = controller.run(controller.decode_program(words), edit cells, max_cycles, border)
@@ -65,6 +71,12 @@ pub fn Machine.load(edit self, grid: Grid, start: ByteStart) fails WrongSize {
 pub fn Machine.run(edit self, words: [u64], max_cycles: Size, border: Bool = false) -> Int
     fails BadProgram | OutOfCycles {
   claim if succeeds { result <= max_cycles }
+  claim (fails BadProgram(_)) == not controller.is_sound(words)
+  claim if succeeds {
+    controller.run returned result and controller.run never failed
+  }
+
+  claim before controller.run(_, _, limit, chosen) { limit == max_cycles and chosen == border }
   claim if fails BadProgram(_) { identical(self, old self) }
 
   controller.run(controller.decode_program(words), edit @cells, max_cycles, border)

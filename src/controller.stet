@@ -28,9 +28,21 @@ OutOfCycles is Shown {
   }
 }
 
+// Every word is an instruction, and no jump leads beyond the address that ends the program.
+pub spec fn is_sound(words: [u64]) -> Bool {
+  every word in words { decode(word) is some(each) and target(each) <= words.size }
+}
+
+spec fn target(decoded: Instruction) -> Int {
+  match decoded {
+    :jump(to) | :repeat(to) | :jump_if_any(_, to) | :jump_if_none(_, to) => to
+    else => 0
+  }
+}
+
 // Checks the whole program, so that a damaged one is refused before any of it runs.
 pub fn decode_program(words: [u64]) -> List<Instruction> fails BadProgram {
-  claim succeeds == words.all(word => decode(word) is some(each) and stays_within(each, words.size))
+  claim succeeds == is_sound(words)
   claim if succeeds {
     result.size == words.size and every at, word in words { decode(word) == result[at] }
   }
@@ -61,6 +73,47 @@ type Controller {
   broadcaster: Broadcaster,
 }
 
+// All that the controller remembers between two cycles.
+spec data Place { next: Int, counter: Int, border: Bool }
+
+spec fn Controller.place(self) -> Place {
+  Place { next: @next, counter: @counter, border: @border }
+}
+
+// One cycle, as README.md's table of instructions has it.
+spec fn Place.after_cycle(self, program: [Instruction], responded: Bool) -> Place {
+  current = program.get(@next) else return self
+  counter = match current {
+    :set_counter(count) => count
+    :repeat(_) => max(@counter - 1, 0)
+    else => @counter
+  }
+
+  next = match current {
+    :halt => program.size
+    :jump(to) => to
+    :jump_if_any(_, to) if responded => to
+    :jump_if_none(_, to) if not responded => to
+    :repeat(to) if counter > 0 => to
+    else => @next + 1
+  }
+
+  Place { next, counter, border: if current is :set_border(chosen) { chosen } else { @border } }
+}
+
+// Where a run is after some cycles, given whether any cell responded in each.
+spec fn place_after(program: [Instruction], border: Bool, responses: [Bool]) -> Place {
+  responded = responses.last() else return Place { next: 0, counter: 0, border }
+  place_after(program, border, responses[..responses.size - 1]).after_cycle(program, responded)
+}
+
+spec fn has_ended(program: [Instruction], border: Bool, responses: [Bool]) -> Bool {
+  place_after(program, border, responses).next >= program.size
+}
+
+// For each cycle that has really been run, whether any cell responded.
+spec fn answers() -> [Bool] { Controller.ask_cells.calls.map(call => call.result == true) }
+
 // Runs a program until it halts or reaches its end, and returns the number of cycles that it took.
 pub fn run(
   program: [Instruction],
@@ -68,12 +121,26 @@ pub fn run(
   max_cycles: Size,
   border: Bool,
 ) -> Size fails OutOfCycles {
-  claim if succeeds { result <= max_cycles }
+  // It never takes more cycles than it's allowed, and reports as many as it took.
+  claim answers().size <= max_cycles
+  claim if succeeds { result == answers().size <= max_cycles }
+
+  // It succeeds exactly if the program has ended, and only stops short when its cycles are spent.
+  claim succeeds == has_ended(program, border, answers())
+  claim every n in 0..answers().size { not has_ended(program, border, answers()[..n]) }
+  claim if fails OutOfCycles { next, .. } {
+    answers().size == max_cycles and next == place_after(program, border, answers()).next
+  }
 
   var controller = Controller { border, live: live_registers(program), broadcaster: Broadcaster() }
   var cycles: Size = 0
   while controller.next < program.size and cycles < max_cycles {
-    controller.run_cycle(program, edit cells)
+    invariant answers().size == cycles <= max_cycles
+    invariant controller.place() == place_after(program, border, answers())
+    invariant every n in 0..cycles { not has_ended(program, border, answers()[..n]) }
+
+    responded = controller.ask_cells(program, edit cells)
+    controller.advance(program, responded)
     cycles += 1
   }
 
@@ -82,10 +149,18 @@ pub fn run(
   cycles
 }
 
-fn Controller.run_cycle(edit self, program: [Instruction], edit cells: Array<any Frame>) {
-  current = program[@next]
-  responded = Step.of(current, @border) is some(step)
+// Broadcasts the next instruction if it's one for the cells, and returns whether any responded.
+fn Controller.ask_cells(edit self, program: [Instruction], edit cells: Array<any Frame>) -> Bool {
+  claim @place() == (old self).place()
+
+  Step.of(program[@next], @border) is some(step)
     and @broadcaster.send(step, @next, @live[@next], edit cells)
+}
+
+fn Controller.advance(edit self, program: [Instruction], responded: Bool) {
+  claim @place() == (old self).place().after_cycle(program, responded)
+
+  current = program[@next]
   @next += 1
   match current {
     :halt => @next = program.size
