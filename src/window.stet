@@ -5,6 +5,8 @@
 // columns. In this order a cell's eastern neighbor is one byte further on, and its southern
 // neighbor is one stripe further on, so a link costs little more than a different address.
 
+part proofs/window
+
 import cpu/simd512
 import ./logic { spread }
 
@@ -21,7 +23,21 @@ pub type Stripe = [u64; 8]
 // The lowest bit of each byte of a word.
 pub const low_bits: u64 = 0x0101_0101_0101_0101
 
+// A cell of the window that starts at `at`. This is what the claims on windows mean by a cell.
+pub spec fn cell_at(bytes: [u8], at: Int, column: Int, row: Int) -> Bool {
+  has_bit(bytes.get(at + row % stripes * columns + column) else 0, row / stripes)
+}
+
+pub spec fn byte_in(stripe: Stripe, column: Int) -> u8 {
+  require 0 <= column < columns
+
+  byte_of(stripe[column / 8], column % 8)
+}
+
 pub inline fn stripe_at(bytes: [u8], at: Int) -> Stripe {
+  claim 0 <= at <= bytes.size - columns
+  claim every column in 0..columns { byte_in(result, column) == bytes[at + column] }
+
   source = bytes[at..at + columns]
   var stripe = [u64(0); 8]
   for k in 0..8 { stripe[k] = source.load_le64(8 * k) }
@@ -29,6 +45,11 @@ pub inline fn stripe_at(bytes: [u8], at: Int) -> Stripe {
 }
 
 pub inline fn put_stripe(edit bytes: [u8], at: Int, stripe: Stripe) {
+  claim 0 <= at <= bytes.size - columns
+  claim every i in 0..bytes.size {
+    bytes[i] == if at <= i < at + columns { byte_in(stripe, i - at) } else { (old bytes)[i] }
+  }
+
   edit target = bytes[at..at + columns]
   for k in 0..8 { target.store_le64(8 * k, stripe[k]) }
 }
@@ -50,6 +71,7 @@ pub inline fn fill(edit out: [u8], value: Bool) {
 
 pub fn has_cell(window: [u8], column: Int, row: Int) -> Bool {
   require window.size >= window_bytes, 0 <= column < columns, 0 <= row < rows
+  claim result == cell_at(window, 0, column, row)
 
   (window[row % stripes * columns + column] >> (row / stripes)) & 1 == 1
 }
@@ -57,50 +79,124 @@ pub fn has_cell(window: [u8], column: Int, row: Int) -> Bool {
 // Some of a window's cells. The right column and the bottom row are just outside it.
 pub data Rectangle { left: Int, top: Int, right: Int, bottom: Int }
 
+pub spec fn Rectangle.has(self, column: Int, row: Int) -> Bool {
+  @left <= column < @right and @top <= row < @bottom
+}
+
+// Whether a window's cells are set in a rectangle, and nowhere else.
+pub spec fn is_mask_of(window: [u8], rectangle: Rectangle) -> Bool {
+  every column in 0..columns {
+    every row in 0..rows {
+      cell_at(window, 0, column, row) == rectangle.has(column, row)
+    }
+  }
+}
+
 // Returns the window in which just this rectangle's cells are set.
 pub simd fn Rectangle.mask(self) -> Window {
+  claim is_mask_of(result, self)
+
   simd512.enable()
   (left, right) = (u8(@left), u8(@right))
-  (above_top, above_bottom) = (rows_above[@top], rows_above[@bottom])
   var window = [u8(0); window_bytes]
   for number in 0..stripes {
-    in_rows = above_bottom[number] & ~above_top[number]
+    invariant every at in 0..number * columns { window[at] == @byte_at(at) }
+
+    in_rows = rows_above(@bottom, number) & ~rows_above(@top, number)
     for k in 0..columns {
+      invariant every at in 0..number * columns + k { window[at] == @byte_at(at) }
+
       window[number * columns + k] = if left <= u8(k) < right { in_rows } else { 0 }
     }
+  }
+
+  prove every column in 0..columns {
+    every row in 0..rows { cell_at(window, 0, column, row) == @has(column, row) }
+  } by {
+    byte_has_cell(self, column, row)
   }
 
   window
 }
 
-// For each row and stripe, the bits of a byte that belong to the rows above that one.
-const rows_above = List.filled_by(rows + 1, row => {
-  var bits = [u8(0); stripes]
-  for above in 0..row { bits[above % stripes] |= u8(1) << (above / stripes) }
-  bits
-})
+// The bits of a stripe's bytes that belong to the rows above this one.
+inline fn rows_above(row: Int, stripe: Int) -> u8 {
+  require 0 <= row <= rows, 0 <= stripe < stripes
+  claim every r in 0..8 { has_bit(result, r) == (stripes * r + stripe < row) }
+
+  u8((1 << ((row - stripe + stripes - 1) / stripes)) - 1)
+}
 
 // Whether any cell of the mask has the given value in the window.
+pub spec fn shows(window: [u8], value: Bool, mask: [u8]) -> Bool {
+  any column in 0..columns {
+    any row in 0..rows {
+      cell_at(mask, 0, column, row) and cell_at(window, 0, column, row) == value
+    }
+  }
+}
+
 pub simd fn has_any(window: [u8], value: Bool, mask: Window) -> Bool {
   require window.size == window_bytes
+  claim result == shows(window, value, mask)
 
   simd512.enable()
   var found = u64(0)
   for i in 0..window_bytes / 8 {
-    found |= (window.load_le64(8 * i) ^ spread(not value)) & mask.load_le64(8 * i)
+    invariant (found == 0) == every at in 0..8 * i { matching_byte(window, value, mask, at) == 0 }
+
+    found |= matching_word(window, value, mask, 8 * i)
   }
 
+  proof shows_in_bytes(window, value, mask)
   found != 0
 }
 
 // Sets `out` to the cells of the mask that have the given value in the window.
 pub simd fn select(window: [u8], value: Bool, mask: Window, edit out: Window) {
   require window.size == window_bytes
+  claim every column in 0..columns {
+    every row in 0..rows {
+      cell_at(out, 0, column, row)
+        == (cell_at(mask, 0, column, row) and cell_at(window, 0, column, row) == value)
+    }
+  }
 
   simd512.enable()
   for i in 0..window_bytes / 8 {
-    out.store_le64(8 * i, (window.load_le64(8 * i) ^ spread(not value)) & mask.load_le64(8 * i))
+    invariant every at in 0..8 * i { out[at] == matching_byte(window, value, mask, at) }
+
+    out.store_le64(8 * i, matching_word(window, value, mask, 8 * i))
   }
+
+  prove every column in 0..columns {
+    every row in 0..rows {
+      cell_at(out, 0, column, row)
+        == (cell_at(mask, 0, column, row) and cell_at(window, 0, column, row) == value)
+    }
+  } by {
+    matching_bits(window, value, mask, column, row)
+  }
+}
+
+inline fn matching_word(window: [u8], value: Bool, mask: [u8], first: Int) -> u64 {
+  claim every k in 0..8 {
+    byte_of(result, k) == matching_byte(window, value, mask, first + k)
+  }
+
+  claim (result == 0)
+    == every at in first..first + 8 { matching_byte(window, value, mask, at) == 0 }
+
+  word = (window.load_le64(first) ^ spread(not value)) & mask.load_le64(first)
+  proof loaded_word_has_bytes(window, first)
+  proof loaded_word_has_bytes(mask, first)
+  prove every k in 0..8 {
+    byte_of(word, k) == matching_byte(window, value, mask, first + k)
+  } by {
+    cases k
+  }
+
+  word
 }
 
 // A slot has a spare stripe on each side of its window, for links to reach into.
