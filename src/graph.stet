@@ -37,6 +37,17 @@ pub data Input { node: NodeId, link: Link = :own, border: Bool = false }
 // For each kind of link, the most that are followed on any path from a value to what's stored.
 pub type Reach = [u8; 5]
 
+// How far east and south a link leads.
+pub spec fn heading(link: Link) -> (Int, Int) {
+  match link {
+    :own => (0, 0)
+    :north => (0, -1)
+    :east => (1, 0)
+    :south => (0, 1)
+    :west => (-1, 0)
+  }
+}
+
 // A value as a cell sees it through a link.
 pub data Reading { value: Value, link: Link = :own, border: Bool = false }
 

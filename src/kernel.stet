@@ -8,7 +8,7 @@ import ../instruction { Link }
 import ../truth { Table }
 import ./logic { apply, choose, spread }
 import ./window {
-  Stripe, Window, columns, put_stripe, slot_bytes, stripe_at, stripes, window_bytes,
+  Stripe, Window, cell_at, columns, put_stripe, slot_bytes, stripe_at, stripes, window_bytes,
 }
 
 // Where a window starts among the slots' bytes.
@@ -57,6 +57,10 @@ pub fn sum_beside(table: Table) -> Table? {
 }
 
 type Held = [Stripe; stripes]
+
+pub spec fn is_on_grid(on_grid: read Window?, column: Int, row: Int) -> Bool {
+  if on_grid is some(mask) { cell_at(mask, 0, column, row) } else { true }
+}
 
 // `on_grid` has the window's cells that are on the grid. It's none if they all are.
 pub simd fn run(
@@ -231,8 +235,8 @@ inline fn expose(edit slot: [u8], border: Bool, on_grid: read Window?) {
   if on_grid is some(mask) {
     for n in 0..stripes {
       var stripe = stripe_at(slot, (n + 1) * columns)
-      is_on_grid = stripe_at(mask, n * columns)
-      for k in 0..8 { stripe[k] = choose(is_on_grid[k], stripe[k], spread(border)) }
+      kept = stripe_at(mask, n * columns)
+      for k in 0..8 { stripe[k] = choose(kept[k], stripe[k], spread(border)) }
       put_stripe(edit slot, (n + 1) * columns, stripe)
     }
   }

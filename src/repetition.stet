@@ -185,9 +185,7 @@ fn Repetition.end_round(edit self, edit store: Store<any Frame>) {
       next += 1
       @last_responses[tile] = u8(tested >> ((@passes - 1) * @segments.size))
       @count_responses(tile, 1)
-      if part.located[i] is some(sides) {
-        store.tiling.each_nearby(tile, sides, nearby => woken.push(nearby))
-      }
+      if part.located[i] is some(sides) { store.tiling.add_nearby(tile, sides, edit woken) }
     }
   }
 

@@ -175,13 +175,14 @@ pub fn Store.busy_tiles(self, gates: Graph, values: [Value]) -> List<Int> {
     is_busy.fill(false)
     is_linked = values.any(value => gates.reach(value.node) != [0; 5])
     sides = Sides { north: is_linked, east: is_linked, south: is_linked, west: is_linked }
+    var nearby = List<Int>()
     for plane in sparse {
       for number, stored in @planes[plane].tiles {
-        if stored is not none {
-          @tiling.each_nearby(number, sides, tile => { is_busy[tile] = true })
-        }
+        if stored is not none { @tiling.add_nearby(number, sides, edit nearby) }
       }
     }
+
+    for tile in nearby { is_busy[tile] = true }
   }
 
   var tiles = List<Int>()

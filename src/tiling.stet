@@ -4,7 +4,7 @@
 // followed spoils one more line at an edge of the window, so a tile can run on its own until it has
 // followed `margin` links in the same direction.
 
-import ./window { Rectangle, Window, columns, rows }
+import ./window { Rectangle, Window, cell_at, columns, rows }
 
 pub const margin = 4
 pub const tile_width = columns - 2 * margin
@@ -16,19 +16,34 @@ pub type Tiling {
   pub readonly across: Size,
   pub readonly bands: Size,
 } where width > 0, height > 0, across > 0, bands > 0
+  // The tiles cover the grid, and none is wholly off it.
+  claim (@across - 1) * tile_width < @width <= @across * tile_width
+  claim (@bands - 1) * tile_height < @height <= @bands * tile_height
 
 pub fn Tiling.new(width: Size, height: Size) -> Tiling {
   require width > 0, height > 0
+  claim result.width == width and result.height == height
 
   Tiling { width, height, across: width.ceil_div(tile_width), bands: height.ceil_div(tile_height) }
 }
 
 pub fn Tiling.count(self) -> Int { @across * @bands }
 
+pub spec fn Tiling.has(self, x: Int, y: Int) -> Bool { 0 <= x < @width and 0 <= y < @height }
+
+// The number of the tile that a cell of the grid belongs to.
+pub spec fn Tiling.owner(self, x: Int, y: Int) -> Int { y / tile_height * @across + x / tile_width }
+
 // A tile's position among the others.
 pub data Tile { column: Int, band: Int }
 
 pub fn Tiling.tile(self, number: Int) -> Tile {
+  claim if 0 <= number < @across * @bands {
+    0 <= result.column < @across
+      and 0 <= result.band < @bands
+      and result.band * @across + result.column == number
+  }
+
   Tile { column: number % @across, band: number / @across }
 }
 
@@ -44,6 +59,12 @@ pub fn Tiling.beside(self, tile: Tile, east: Int, south: Int) -> Int? {
 
 // The part of a tile's window that's on the grid.
 pub fn Tiling.on_grid(self, tile: Tile) -> Rectangle {
+  claim every column in 0..columns {
+    every row in 0..rows {
+      result.has(column, row) == @has(tile.left() + column, tile.top() + row)
+    }
+  }
+
   Rectangle {
     left: max(-tile.left(), 0),
     top: max(-tile.top(), 0),
@@ -52,8 +73,20 @@ pub fn Tiling.on_grid(self, tile: Tile) -> Rectangle {
   }
 }
 
+// Whether a place in a tile's window has a cell of the grid that belongs to that tile.
+pub spec fn Tiling.is_own(self, tile: Tile, column: Int, row: Int) -> Bool {
+  (x, y) = (tile.column * tile_width - margin + column, tile.band * tile_height - margin + row)
+  @has(x, y) and x / tile_width == tile.column and y / tile_height == tile.band
+}
+
 // The part of a tile's window that has its own cells.
 pub fn Tiling.own_cells(self, tile: Tile) -> Rectangle {
+  claim if tile.column >= 0 and tile.band >= 0 {
+    every column: Int {
+      every row: Int { result.has(column, row) == @is_own(tile, column, row) }
+    }
+  }
+
   Rectangle {
     left: margin,
     top: margin,
@@ -62,8 +95,28 @@ pub fn Tiling.own_cells(self, tile: Tile) -> Rectangle {
   }
 }
 
+// No cell is left out, and none is in two tiles.
+pub proof fn each_cell_has_one_tile(tiling: Tiling, x: Int, y: Int, number: Int) {
+  require tiling.has(x, y), 0 <= number < tiling.across * tiling.bands
+
+  spec tile = tiling.tile(number)
+  claim 0 <= tiling.owner(x, y) < tiling.across * tiling.bands
+  claim tiling.is_own(tile, x - tile.left(), y - tile.top()) == (number == tiling.owner(x, y))
+}
+
 // Says on which sides some of a tile's cells are in its neighbors' margins.
 pub data Sides { north: Bool, east: Bool, south: Bool, west: Bool }
+
+// Whether they lead to the tile that's this far away. Two sides lead to the corner between them.
+pub spec fn Sides.lead_to(self, east: Int, south: Int) -> Bool {
+  (east == 0 or (east == 1 and @east) or (east == -1 and @west))
+    and (south == 0 or (south == 1 and @south) or (south == -1 and @north))
+}
+
+// Whether a place in one tile's window is also in the window of the tile that's this far away.
+pub spec fn is_shared(column: Int, row: Int, east: Int, south: Int) -> Bool {
+  0 <= column - east * tile_width < columns and 0 <= row - south * tile_height < rows
+}
 
 const whole_tile = Rectangle {
   left: margin,
@@ -73,19 +126,50 @@ const whole_tile = Rectangle {
 }
 
 // The cells of a tile that are in a neighbor's margin, to the north, east, south and west.
-pub const rims: [Window; 4] = [
+const rims: [Window; 4] = [
   Rectangle { ..whole_tile, bottom: 2 * margin }.mask(),
   Rectangle { ..whole_tile, left: columns - 2 * margin }.mask(),
   Rectangle { ..whole_tile, top: rows - 2 * margin }.mask(),
   Rectangle { ..whole_tile, right: 2 * margin }.mask(),
 ]
 
-// Visits a tile, its neighbors on some sides, and those at the corners between them.
-pub fn Tiling.each_nearby(self, number: Int, sides: Sides, visit: fn(Int)) {
+// Returns the sides on which a neighbor can see any of a tile's cells that are set.
+pub fn Sides.of(cells: Window) -> Sides {
+  claim every column in margin..margin + tile_width {
+    every row in margin..margin + tile_height {
+      every east: Int {
+        every south: Int {
+          if cell_at(cells, 0, column, row) and is_shared(column, row, east, south) {
+            result.lead_to(east, south)
+          }
+        }
+      }
+    }
+  }
+
+  Sides {
+    north: window.has_any(cells, true, rims[0]),
+    east: window.has_any(cells, true, rims[1]),
+    south: window.has_any(cells, true, rims[2]),
+    west: window.has_any(cells, true, rims[3]),
+  }
+}
+
+// Adds a tile to a list, with its neighbors on some sides, and those at the corners between them.
+pub fn Tiling.add_nearby(self, number: Int, sides: Sides, edit tiles: List<Int>) {
+  claim every earlier in old tiles { tiles.has(earlier) }
+  claim every south in -1..=1 {
+    every east in -1..=1 {
+      if sides.lead_to(east, south) and @beside(@tile(number), east, south) is some(nearby) {
+        tiles.has(nearby)
+      }
+    }
+  }
+
   tile = @tile(number)
   for south in -Int(sides.north)..=Int(sides.south) {
     for east in -Int(sides.west)..=Int(sides.east) {
-      if @beside(tile, east, south) is some(nearby) { visit(nearby) }
+      if @beside(tile, east, south) is some(nearby) { tiles.push(nearby) }
     }
   }
 }
