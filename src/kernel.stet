@@ -3,19 +3,28 @@
 // The windows are in slots, which are small enough to stay in the fastest cache. One more is held
 // in the vector registers, so that a carry can ripple through a number without being stored.
 
+part proofs/kernel
+
 import cpu/simd512
 import ../instruction { Link }
 import ../truth { Table }
+import ./graph { heading }
 import ./logic { apply, choose, spread }
 import ./window {
-  Stripe, Window, cell_at, columns, put_stripe, slot_bytes, stripe_at, stripes, window_bytes,
+  Stripe, Window, byte_in, cell_at, columns, put_stripe, rows, slot_bytes, stripe_at, stripes,
+  window_bytes,
 }
 
 // Where a window starts among the slots' bytes.
 pub type At = u32
 
+// Where a link reads the window that starts at `at`.
+spec fn through(link: Link, at: Int) -> Int { at + heading(link).0 + heading(link).1 * columns }
+
 // The window that a link reads from a slot.
 pub fn address(slot: Int, link: Link = :own) -> At {
+  claim result == through(link, slot * slot_bytes + columns)
+
   offset = match link {
     :own => 0
     :north => -columns
@@ -72,18 +81,61 @@ pub simd fn run(
   simd512.enable()
   var held = [[u64(0); 8]; stripes]
   for operation in operations {
-    match operation {
-      :load(from) => update(truth.a, edit slots, from, from, none, edit held)
-      :store(to) => {
-        edit target = slots[to..][..window_bytes]
-        for n in 0..stripes { put_stripe(edit target, n * columns, held[n]) }
+    perform(operation, edit slots, on_grid, edit seen, edit held)
+  }
+}
+
+inline fn perform(
+  operation: Operation,
+  edit slots: [u8],
+  on_grid: read Window?,
+  edit seen: [Seen],
+  edit held: Held,
+) {
+  claim if operation is :expose(at, border) {
+    is_exposed(old slots, slots, at, border, on_grid)
+      and is_same_outside(old slots, slots, at - columns, slot_bytes)
+      and held == old held
+  }
+
+  match operation {
+    :load(from) => update(truth.a, edit slots, from, from, none, edit held)
+    :store(to) => {
+      edit target = slots[to..][..window_bytes]
+      for n in 0..stripes { put_stripe(edit target, n * columns, held[n]) }
+    }
+    :apply(table, a, b) => apply_table(table, edit slots, a, b, none, edit held)
+    :derive(table, a, b, to) => apply_table(table, edit slots, a, b, Size(to), edit held)
+    :add(table, a, b, to) => add(table, edit slots, a, b, to, edit held)
+    :expose(at, border) => expose(edit slots[at - columns..][..slot_bytes], border, on_grid)
+    :observe(at, mask, number) =>
+      seen[number] = observe(slots[at..][..window_bytes], slots[mask..][..window_bytes])
+  }
+}
+
+spec fn is_same_outside(before: [u8], after: [u8], at: Int, size: Int) -> Bool {
+  after.size == before.size
+    and every i in 0..after.size { at <= i < at + size or after[i] == before[i] }
+}
+
+// Through each link, each cell of the window at `at` reads what its neighbor had before, or the
+// border if that's off the grid. It says nothing of a link that leaves the window.
+spec fn is_exposed(
+  before: [u8],
+  after: [u8],
+  at: Int,
+  border: Bool,
+  on_grid: read Window?,
+) -> Bool {
+  every link: Link {
+    every column in 0..columns {
+      every row in 0..rows {
+        (x, y) = (column + heading(link).0, row + heading(link).1)
+        if 0 <= x < columns and 0 <= y < rows {
+          cell_at(after, through(link, at), column, row)
+            == if is_on_grid(on_grid, x, y) { cell_at(before, at, x, y) } else { border }
+        }
       }
-      :apply(table, a, b) => apply_table(table, edit slots, a, b, none, edit held)
-      :derive(table, a, b, to) => apply_table(table, edit slots, a, b, Size(to), edit held)
-      :add(table, a, b, to) => add(table, edit slots, a, b, to, edit held)
-      :expose(at, border) => expose(edit slots[at - columns..][..slot_bytes], border, on_grid)
-      :observe(at, mask, number) =>
-        seen[number] = observe(slots[at..][..window_bytes], slots[mask..][..window_bytes])
     }
   }
 }
@@ -231,20 +283,86 @@ inline fn add_with(
 
 inline fn expose(edit slot: [u8], border: Bool, on_grid: read Window?) {
   require slot.size == slot_bytes
+  claim is_exposed(old slot, slot, columns, border, on_grid)
 
-  if on_grid is some(mask) {
-    for n in 0..stripes {
-      var stripe = stripe_at(slot, (n + 1) * columns)
-      kept = stripe_at(mask, n * columns)
-      for k in 0..8 { stripe[k] = choose(kept[k], stripe[k], spread(border)) }
-      put_stripe(edit slot, (n + 1) * columns, stripe)
+  if on_grid is some(mask) { fill_border(edit slot, border, mask) }
+  spec filled = slot
+  wrap_rows(edit slot)
+  prove every link: Link {
+    every column in 0..columns {
+      every row in 0..rows {
+        (x, y) = (column + heading(link).0, row + heading(link).1)
+        if 0 <= x < columns and 0 <= y < rows {
+          cell_at(slot, through(link, columns), column, row) == cell_at(filled, columns, x, y)
+        }
+      }
+    }
+  } by {
+    link_reads_neighbor(filled, slot, link, column, row)
+  }
+}
+
+inline fn fill_border(edit slot: [u8], border: Bool, mask: Window) {
+  require slot.size == slot_bytes
+  claim every column in 0..columns {
+    every row in 0..rows {
+      cell_at(slot, columns, column, row)
+        == if cell_at(mask, 0, column, row) {
+          cell_at(old slot, columns, column, row)
+        } else {
+          border
+        }
     }
   }
 
-  // The rows just above the first stripe's are in the last one, a bit lower in their bytes. A bit
-  // that's shifted into the next byte is only read by a row at the edge of the window.
+  for n in 0..stripes {
+    invariant every i in 0..window_bytes {
+      slot[columns + i]
+        == if i < n * columns {
+          bordered(mask[i], (old slot)[columns + i], border)
+        } else {
+          (old slot)[columns + i]
+        }
+    }
+
+    stripe = with_border(stripe_at(slot, (n + 1) * columns), border, stripe_at(mask, n * columns))
+    put_stripe(edit slot, (n + 1) * columns, stripe)
+  }
+}
+
+inline fn with_border(cells: Stripe, border: Bool, mask: Stripe) -> Stripe {
+  claim every column in 0..columns {
+    byte_in(result, column) == bordered(byte_in(mask, column), byte_in(cells, column), border)
+  }
+
+  var stripe = cells
+  for k in 0..8 { stripe[k] = choose(mask[k], stripe[k], spread(border)) }
+  prove every column in 0..columns {
+    byte_in(stripe, column) == bordered(byte_in(mask, column), byte_in(cells, column), border)
+  } by {
+    bordered_word(mask[column / 8], cells[column / 8], border, column % 8)
+  }
+
+  stripe
+}
+
+// The rows just above the first stripe's are in the last one, a bit lower in their bytes. A bit
+// that's shifted into the next byte is only read by a row at the edge of the window.
+inline fn wrap_rows(edit slot: [u8]) {
+  require slot.size == slot_bytes
+  claim is_wrapped(old slot, slot)
+
   var above = stripe_at(slot, stripes * columns), below = stripe_at(slot, columns)
+  spec (last, first) = (above, below)
   for k in 0..8 { (above[k], below[k]) = (above[k] <<% 1, below[k] >> 1) }
+  prove every column in 0..columns {
+    is_shifted(byte_in(last, column), byte_in(above, column))
+      and is_shifted(byte_in(below, column), byte_in(first, column))
+  } by {
+    shifted_word(last[column / 8], column % 8)
+    shifted_word(first[column / 8], column % 8)
+  }
+
   put_stripe(edit slot, 0, above)
   put_stripe(edit slot, (stripes + 1) * columns, below)
 }
