@@ -9,10 +9,10 @@ import cpu/simd512
 import ../instruction { Link }
 import ../truth { Table }
 import ./graph { heading }
-import ./logic { apply, choose, spread }
+import ./logic { apply, choose, look_up, spread }
 import ./window {
-  Stripe, Window, byte_in, cell_at, columns, put_stripe, rows, slot_bytes, stripe_at, stripes,
-  window_bytes,
+  Stripe, Window, byte_in, cell_at, columns, put_stripe, rows, shows, matching_byte, slot_bytes,
+  stripe_at, stripes, window_bytes,
 }
 
 // Where a window starts among the slots' bytes.
@@ -67,6 +67,12 @@ pub fn sum_beside(table: Table) -> Table? {
 
 type Held = [Stripe; stripes]
 
+spec fn held_cell(held: Held, column: Int, row: Int) -> Bool {
+  0 <= column < columns
+    and 0 <= row < rows
+    and has_bit(byte_in(held[row % stripes], column), row / stripes)
+}
+
 pub spec fn is_on_grid(on_grid: read Window?, column: Int, row: Int) -> Bool {
   if on_grid is some(mask) { cell_at(mask, 0, column, row) } else { true }
 }
@@ -92,18 +98,37 @@ inline fn perform(
   edit seen: [Seen],
   edit held: Held,
 ) {
-  claim if operation is :expose(at, border) {
-    is_exposed(old slots, slots, at, border, on_grid)
+  claim match operation {
+    :load(from) =>
+      holds_table(held, truth.a, old slots, from, from, old held) and slots == old slots
+    :store(to) =>
+      has_table(slots, to, truth.carry, old slots, to, to, old held) and held == old held
+    :apply(table, a, b) =>
+      holds_table(held, table, old slots, a, b, old held) and slots == old slots
+    :derive(table, a, b, to) =>
+      has_table(slots, to, table, old slots, a, b, old held) and held == old held
+    :add(table, a, b, to) => sum_beside(table) is some(sum)
+      and has_table(slots, to, sum, old slots, a, b, old held)
+      and (overlaps(to, a)
+        or overlaps(to, b)
+        or holds_table(held, table, old slots, a, b, old held))
+    :expose(at, border) => is_exposed(old slots, slots, at, border, on_grid)
       and is_same_outside(old slots, slots, at - columns, slot_bytes)
       and held == old held
+    :observe(at, mask, number) => slots == old slots
+      and held == old held
+      and number < seen.size
+      and at + window_bytes <= slots.size
+      and mask + window_bytes <= slots.size
+      and seen[number].zero
+        == shows(slots[at..][..window_bytes], false, slots[mask..][..window_bytes])
+      and seen[number].one
+        == shows(slots[at..][..window_bytes], true, slots[mask..][..window_bytes])
   }
 
   match operation {
     :load(from) => update(truth.a, edit slots, from, from, none, edit held)
-    :store(to) => {
-      edit target = slots[to..][..window_bytes]
-      for n in 0..stripes { put_stripe(edit target, n * columns, held[n]) }
-    }
+    :store(to) => store(edit slots, to, held)
     :apply(table, a, b) => apply_table(table, edit slots, a, b, none, edit held)
     :derive(table, a, b, to) => apply_table(table, edit slots, a, b, Size(to), edit held)
     :add(table, a, b, to) => add(table, edit slots, a, b, to, edit held)
@@ -111,6 +136,58 @@ inline fn perform(
     :observe(at, mask, number) =>
       seen[number] = observe(slots[at..][..window_bytes], slots[mask..][..window_bytes])
   }
+}
+
+// A table's value for one cell of the windows at `a` and `b`, and of the held one.
+spec fn table_cell(
+  table: Table,
+  slots: [u8],
+  a: Int,
+  b: Int,
+  held: Held,
+  column: Int,
+  row: Int,
+) -> Bool {
+  look_up(
+    table,
+    cell_at(slots, a, column, row),
+    cell_at(slots, b, column, row),
+    held_cell(held, column, row),
+  )
+}
+
+spec fn holds_table(after: Held, table: Table, slots: [u8], a: Int, b: Int, held: Held) -> Bool {
+  opaque
+
+  every column in 0..columns {
+    every row in 0..rows {
+      held_cell(after, column, row) == table_cell(table, slots, a, b, held, column, row)
+    }
+  }
+}
+
+// Only the window at `to` has changed. It has the table's value, unless it partly covers an input.
+spec fn has_table(
+  after: [u8],
+  to: Int,
+  table: Table,
+  slots: [u8],
+  a: Int,
+  b: Int,
+  held: Held,
+) -> Bool {
+  opaque
+
+  is_same_outside(slots, after, to, window_bytes)
+    and (overlaps(to, a) or overlaps(to, b) or every column in 0..columns {
+      every row in 0..rows {
+        cell_at(after, to, column, row) == table_cell(table, slots, a, b, held, column, row)
+      }
+    })
+}
+
+spec fn overlaps(first: Int, second: Int) -> Bool {
+  first != second and -window_bytes < first - second < window_bytes
 }
 
 spec fn is_same_outside(before: [u8], after: [u8], at: Int, size: Int) -> Bool {
@@ -151,6 +228,12 @@ inline fn apply_table(
   to: Size?,
   edit held: Held,
 ) {
+  claim if to is some(at) {
+    has_table(slots, at, table, old slots, a, b, old held) and held == old held
+  } else {
+    holds_table(held, table, old slots, a, b, old held) and slots == old slots
+  }
+
   match table {
     0x0a => update(0x0a, edit slots, a, b, to, edit held)
     0x50 => update(0x50, edit slots, a, b, to, edit held)
@@ -233,20 +316,61 @@ inline fn apply_table(
 inline fn update(table: Table, edit slots: [u8], a: Size, b: Size, to: Size?, edit held: Held) {
   require a + window_bytes <= slots.size, b + window_bytes <= slots.size
   require (to else 0) + window_bytes <= slots.size
+  claim if to is some(at) {
+    has_table(slots, at, table, old slots, a, b, old held) and held == old held
+  } else {
+    holds_table(held, table, old slots, a, b, old held) and slots == old slots
+  }
 
   for n in 0..stripes {
-    (x, y) = (stripe_at(slots, a + n * columns), stripe_at(slots, b + n * columns))
-    if to is some(at) {
-      var value = [u64(0); 8]
-      for k in 0..8 { value[k] = apply(table, x[k], y[k], held[n][k]) }
-      put_stripe(edit slots, at + n * columns, value)
+    invariant if to is some(at) {
+      has_stripes(n, slots, at, table, old slots, a, b, old held) and held == old held
     } else {
-      for k in 0..8 { held[n][k] = apply(table, x[k], y[k], held[n][k]) }
+      holds_stripes(n, held, table, old slots, a, b, old held) and slots == old slots
     }
+
+    (x, y) = (stripe_at(slots, a + n * columns), stripe_at(slots, b + n * columns))
+    value = apply_to_stripes(table, x, y, held[n])
+    if to is some(at) { put_stripe(edit slots, at + n * columns, value) } else { held[n] = value }
+  }
+
+  proof all_stripes_are_held(held, table, old slots, a, b, old held)
+  proof all_stripes_are_stored(slots, to else 0, table, old slots, a, b, old held)
+}
+
+inline fn apply_to_stripes(table: Table, x: Stripe, y: Stripe, z: Stripe) -> Stripe {
+  claim every column in 0..columns {
+    byte_in(result, column)
+      == table_byte(table, byte_in(x, column), byte_in(y, column), byte_in(z, column))
+  }
+
+  var value = [u64(0); 8]
+  for k in 0..8 { value[k] = apply(table, x[k], y[k], z[k]) }
+  prove every column in 0..columns {
+    byte_in(value, column)
+      == table_byte(table, byte_in(x, column), byte_in(y, column), byte_in(z, column))
+  } by {
+    table_word(table, x[column / 8], y[column / 8], z[column / 8], column % 8)
+  }
+
+  value
+}
+
+inline fn store(edit slots: [u8], to: Size, held: Held) {
+  claim has_table(slots, to, truth.carry, old slots, to, to, held)
+
+  edit target = slots[to..][..window_bytes]
+  for n in 0..stripes {
+    invariant every i in 0..n * columns { target[i] == byte_in(held[i / columns], i % columns) }
+
+    put_stripe(edit target, n * columns, held[n])
   }
 }
 
 inline fn add(table: Table, edit slots: [u8], a: Size, b: Size, to: Size, edit held: Held) {
+  claim sum_beside(table) is some(sum) and has_table(slots, to, sum, old slots, a, b, old held)
+  claim overlaps(to, a) or overlaps(to, b) or holds_table(held, table, old slots, a, b, old held)
+
   match table {
     0x8e => add_with(0x8e, full_sum, edit slots, a, b, to, edit held)
     0xb2 => add_with(0xb2, full_sum, edit slots, a, b, to, edit held)
@@ -271,14 +395,23 @@ inline fn add_with(
 ) {
   require a + window_bytes <= slots.size, b + window_bytes <= slots.size
   require to + window_bytes <= slots.size
+  claim has_table(slots, to, sum_table, old slots, a, b, old held)
+  claim overlaps(to, a) or overlaps(to, b) or holds_table(held, table, old slots, a, b, old held)
 
   for n in 0..stripes {
+    invariant has_stripes(n, slots, to, sum_table, old slots, a, b, old held)
+    invariant overlaps(to, a)
+      or overlaps(to, b)
+      or holds_stripes(n, held, table, old slots, a, b, old held)
+
     (x, y) = (stripe_at(slots, a + n * columns), stripe_at(slots, b + n * columns))
-    var sum = [u64(0); 8]
-    for k in 0..8 { sum[k] = apply(sum_table, x[k], y[k], held[n][k]) }
-    for k in 0..8 { held[n][k] = apply(table, x[k], y[k], held[n][k]) }
+    sum = apply_to_stripes(sum_table, x, y, held[n])
+    held[n] = apply_to_stripes(table, x, y, held[n])
     put_stripe(edit slots, to + n * columns, sum)
   }
+
+  proof all_stripes_are_held(held, table, old slots, a, b, old held)
+  proof all_stripes_are_stored(slots, to, sum_table, old slots, a, b, old held)
 }
 
 inline fn expose(edit slot: [u8], border: Bool, on_grid: read Window?) {
@@ -368,19 +501,47 @@ inline fn wrap_rows(edit slot: [u8]) {
 }
 
 inline fn observe(cells: [u8], mask: [u8]) -> Seen {
+  claim result.zero == shows(cells, false, mask) and result.one == shows(cells, true, mask)
+
   var zeros = [u64(0); 8], ones = [u64(0); 8]
   for n in 0..stripes {
-    (stripe, is_wanted) = (stripe_at(cells, n * columns), stripe_at(mask, n * columns))
-    for k in 0..8 {
-      zeros[k] |= is_wanted[k] & ~stripe[k]
-      ones[k] |= is_wanted[k] & stripe[k]
-    }
+    invariant is_blank(zeros)
+      == every at in 0..n * columns { matching_byte(cells, false, mask, at) == 0 }
+    invariant is_blank(ones)
+      == every at in 0..n * columns { matching_byte(cells, true, mask, at) == 0 }
+
+    add_matches(edit zeros, cells, false, mask, n * columns)
+    add_matches(edit ones, cells, true, mask, n * columns)
   }
 
+  proof window.shows_in_bytes(cells, false, mask)
+  proof window.shows_in_bytes(cells, true, mask)
   Seen { zero: has_bits(zeros), one: has_bits(ones) }
 }
 
+inline fn add_matches(edit found: Stripe, cells: [u8], value: Bool, mask: [u8], first: Int) {
+  claim is_blank(found)
+    == (is_blank(old found)
+      and every at in first..first + columns { matching_byte(cells, value, mask, at) == 0 })
+
+  (stripe, is_wanted) = (stripe_at(cells, first), stripe_at(mask, first))
+  var matches = [u64(0); 8]
+  for k in 0..8 { matches[k] = is_wanted[k] & (stripe[k] ^ spread(not value)) }
+  prove every at in first..first + columns {
+    byte_in(matches, at - first) == matching_byte(cells, value, mask, at)
+  } by {
+    matching_word(stripe[(at - first) / 8], value, is_wanted[(at - first) / 8], (at - first) % 8)
+  }
+
+  proof blank_bytes(matches)
+  prove is_blank(matches)
+    == every at in first..first + columns { matching_byte(cells, value, mask, at) == 0 }
+  for k in 0..8 { found[k] |= matches[k] }
+}
+
 inline fn has_bits(stripe: Stripe) -> Bool {
+  claim result == not is_blank(stripe)
+
   var bits = u64(0)
   for k in 0..8 { bits |= stripe[k] }
   bits != 0

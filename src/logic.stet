@@ -15,7 +15,7 @@ pub inline fn spread(value: Bool) -> u64 {
 }
 
 // What a truth table gives for one cell.
-spec fn look_up(table: Table, a: Bool, b: Bool, carry: Bool) -> Bool {
+pub spec fn look_up(table: Table, a: Bool, b: Bool, carry: Bool) -> Bool {
   has_bit(u64(table), Int(a) + 2 * Int(b) + 4 * Int(carry))
 }
 

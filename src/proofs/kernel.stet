@@ -2,6 +2,152 @@
 
 part of kernel
 
+spec fn table_byte(table: Table, x: u8, y: u8, z: u8) -> u8 {
+  opaque
+
+  u8.wrap(apply(table, x, y, z))
+}
+
+proof fn table_word(table: Table, x: u64, y: u64, z: u64, k: Int) {
+  require 0 <= k < 8
+  claim byte_of(apply(table, x, y, z), k)
+    == table_byte(table, byte_of(x, k), byte_of(y, k), byte_of(z, k)) by bits
+}
+
+proof fn table_bit(table: Table, x: u8, y: u8, z: u8, r: Int) {
+  require 0 <= r < 8
+
+  about has_bit(table_byte(table, x, y, z), r)
+  claim has_bit(table_byte(table, x, y, z), r)
+    == look_up(table, has_bit(x, r), has_bit(y, r), has_bit(z, r)) by bits
+}
+
+// The byte at `i` of a table's value.
+spec fn result_byte(table: Table, slots: [u8], a: Int, b: Int, held: Held, i: Int) -> u8 {
+  if i < 0 or i >= window_bytes { return 0 }
+  table_byte(
+    table,
+    slots.get(a + i) else 0,
+    slots.get(b + i) else 0,
+    byte_in(held[i / columns], i % columns),
+  )
+}
+
+// These two are `holds_table` and `has_table` when only the first stripes are done.
+spec fn holds_stripes(
+  done: Int,
+  after: Held,
+  table: Table,
+  slots: [u8],
+  a: Int,
+  b: Int,
+  held: Held,
+) -> Bool {
+  every n in 0..stripes {
+    if n < done {
+      every column in 0..columns {
+        byte_in(after[n], column) == result_byte(table, slots, a, b, held, n * columns + column)
+      }
+    } else {
+      after[n] == held[n]
+    }
+  }
+}
+
+spec fn has_stripes(
+  done: Int,
+  after: [u8],
+  to: Int,
+  table: Table,
+  slots: [u8],
+  a: Int,
+  b: Int,
+  held: Held,
+) -> Bool {
+  is_same_outside(slots, after, to, done * columns)
+    and (overlaps(to, a) or overlaps(to, b) or every i in 0..done * columns {
+      after.get(to + i) == result_byte(table, slots, a, b, held, i)
+    })
+}
+
+proof fn result_cell(table: Table, slots: [u8], a: Int, b: Int, held: Held, column: Int, row: Int) {
+  require 0 <= column < columns, 0 <= row < rows
+  claim has_bit(
+    result_byte(table, slots, a, b, held, row % stripes * columns + column),
+    row / stripes,
+  ) == table_cell(table, slots, a, b, held, column, row)
+}
+
+proof fn all_stripes_are_held(after: Held, table: Table, slots: [u8], a: Int, b: Int, held: Held) {
+  claim if holds_stripes(stripes, after, table, slots, a, b, held) {
+    holds_table(after, table, slots, a, b, held)
+  } by {
+    prove every column in 0..columns {
+      every row in 0..rows {
+        held_cell(after, column, row) == table_cell(table, slots, a, b, held, column, row)
+      }
+    } by {
+      result_cell(table, slots, a, b, held, column, row)
+    }
+  }
+}
+
+proof fn all_stripes_are_stored(
+  after: [u8],
+  to: Int,
+  table: Table,
+  slots: [u8],
+  a: Int,
+  b: Int,
+  held: Held,
+) {
+  claim if has_stripes(stripes, after, to, table, slots, a, b, held) {
+    has_table(after, to, table, slots, a, b, held)
+  } by {
+    prove overlaps(to, a) or overlaps(to, b) or every column in 0..columns {
+      every row in 0..rows {
+        cell_at(after, to, column, row) == table_cell(table, slots, a, b, held, column, row)
+      }
+    } by {
+      if not overlaps(to, a) and not overlaps(to, b) {
+        prove every column in 0..columns {
+          every row in 0..rows {
+            cell_at(after, to, column, row) == table_cell(table, slots, a, b, held, column, row)
+          }
+        } by {
+          result_cell(table, slots, a, b, held, column, row)
+        }
+      }
+    }
+  }
+}
+
+spec fn is_blank(stripe: Stripe) -> Bool {
+  every k in 0..8 { stripe[k] == 0 }
+}
+
+proof fn blank_bytes(stripe: Stripe) {
+  claim is_blank(stripe) == every column in 0..columns { byte_in(stripe, column) == 0 }
+
+  prove every k in 0..8 {
+    if stripe[k] != 0 {
+      any j in 0..8 { byte_in(stripe, 8 * k + j) != 0 }
+    }
+  } by {
+    blank_word(stripe[k])
+  }
+}
+
+proof fn blank_word(word: u64) {
+  claim (word == 0) == every k in 0..8 { byte_of(word, k) == 0 } by bits
+}
+
+proof fn matching_word(cells: u64, value: Bool, mask: u64, k: Int) {
+  require 0 <= k < 8
+  claim byte_of(mask & (cells ^ spread(not value)), k)
+    == (if value { byte_of(cells, k) } else { ~byte_of(cells, k) }) & byte_of(mask, k) by bits
+}
+
 spec fn bordered(mask: u8, cells: u8, border: Bool) -> u8 {
   if border { cells | ~mask } else { cells & mask }
 }

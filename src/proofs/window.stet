@@ -3,7 +3,7 @@
 part of window
 
 // The bits of one byte for the cells of the mask that have the given value.
-spec fn matching_byte(window: [u8], value: Bool, mask: [u8], at: Int) -> u8 {
+pub spec fn matching_byte(window: [u8], value: Bool, mask: [u8], at: Int) -> u8 {
   byte = window.get(at) else 0
   (if value { byte } else { ~byte }) & (mask.get(at) else 0)
 }
