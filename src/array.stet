@@ -84,6 +84,8 @@ pub fn Array.broadcast(edit self, step: Step, live: RegisterSet) -> Bool {
 // What's about to be computed probably shares gates with these values, so it's cheaper to store
 // them now than to compute them later.
 fn Array.worth_storing(self, live: RegisterSet) -> List<Value> {
+  claim every value in result { value.node != 0 }
+
   var values = List<Value>()
   for register, value in @registers.values {
     if (live | @unread) & only(register) != 0 and @gates.is_gate(value) { values.push(value) }
@@ -137,6 +139,8 @@ fn Array.hidden_bits(self) -> Int {
 
 // Turns some values into planes, and returns whether `tested` is true of any cell.
 fn Array.compute(edit self, values: [Value], tested: Value) -> Bool {
+  proved require every value in values { value.node != 0 }
+
   var distinct = List<Value>()
   for value in values {
     if not distinct.any(earlier => earlier.node == value.node) { distinct.push(value) }
@@ -155,6 +159,8 @@ fn Array.compute(edit self, values: [Value], tested: Value) -> Bool {
 }
 
 fn Array.rebuild(edit self, computed: [Computed]) {
+  proved require every each in computed { each.value.node != 0 }
+
   var values = copy @registers.values
   @gates.rebuild(edit values, computed)
   @registers = Registers(values)

@@ -2,9 +2,12 @@
 //
 // Steps only add gates to it. Those are computed when their values are needed, many at a time.
 
+part proofs/graph
+
 import ../instruction { Link }
 import ../truth { Table }
-import ./logic
+import ./logic { look_up }
+import ./meaning { Site }
 
 // A node's position in the graph. A gate comes after its inputs.
 pub type NodeId = u32
@@ -52,10 +55,28 @@ pub spec fn heading(link: Link) -> (Int, Int) {
 pub data Reading { value: Value, link: Link = :own, border: Bool = false }
 
 pub type Graph { pub readonly nodes: List<Node> }
+  claim @nodes.first() is some(:zeros)
+  claim every id, node in @nodes {
+    if node is :gate(gate) { is_sound(gate, id) }
+  }
+
+spec fn is_sound(gate: Gate, id: Int) -> Bool {
+  gate.size <= 3 and every position, input in gate.inputs {
+    input.node < id
+      and (position < gate.size
+        or (input == Input { node: 0 } and not depends_on(gate.table, position)))
+  }
+}
+
+// Whether this is an earlier graph with more nodes added.
+pub spec fn Graph.extends(self, earlier: Graph) -> Bool { earlier.nodes.is_prefix_of(@nodes) }
 
 pub fn Graph.new() -> Graph { Graph { nodes: [:zeros] } }
 
 pub fn Graph.add(edit self, node: Node) -> Value {
+  proved require if node is :gate(gate) { is_sound(gate, @nodes.size) }
+  claim @nodes == old @nodes + [node] and result.node == old @nodes.size and not result.is_negated
+
   @nodes.push(node)
   Value { node: NodeId(@nodes.size - 1) }
 }
@@ -75,6 +96,19 @@ pub const variables = [truth.a, truth.b, truth.carry]
 
 // Returns the table for a function of three other tables' values.
 pub fn substitute(table: Table, arguments: [Table; 3]) -> Table {
+  claim every a: Bool {
+    every b: Bool {
+      every c: Bool {
+        look_up(result, a, b, c) == look_up(
+          table,
+          look_up(arguments[0], a, b, c),
+          look_up(arguments[1], a, b, c),
+          look_up(arguments[2], a, b, c),
+        )
+      }
+    }
+  } by bits
+
   u8.wrap(logic.apply(table, arguments[0], arguments[1], arguments[2]))
 }
 
@@ -85,8 +119,27 @@ pub fn depends_on(table: Table, position: Int) -> Bool {
 
 // Returns a table's value for three readings. Constants, negations and copies need no gate.
 pub fn Graph.combine(edit self, table: Table, readings: [Reading; 3]) -> Value {
+  claim @extends(old self)
+  claim every site: Site {
+    if site.is_in(self) {
+      site.value(result) == look_up(
+        table,
+        site.reading(readings[0]),
+        site.reading(readings[1]),
+        site.reading(readings[2]),
+      )
+    }
+  }
+
   var inputs = [Input { node: 0 }; 3], size = 0, arguments = [truth.zero; 3]
   for position, reading in readings {
+    invariant 0 <= size <= position
+    invariant every p in 0..position {
+      not depends_on(table, p) or stands_for(arguments[p], inputs, size, readings[p])
+    }
+
+    invariant every p in position..3 { arguments[p] == truth.zero }
+
     if not depends_on(table, position) { continue }
     Value { node, is_negated } = reading.value
     border = reading.link is not :own and reading.border != is_negated
@@ -101,17 +154,56 @@ pub fn Graph.combine(edit self, table: Table, readings: [Reading; 3]) -> Value {
     if is_negated { arguments[position] = ~arguments[position] }
   }
 
+  prove every site: Site {
+    if site.is_in(self) {
+      site.gate(substitute(table, arguments), inputs) == look_up(
+        table,
+        site.reading(readings[0]),
+        site.reading(readings[1]),
+        site.reading(readings[2]),
+      )
+    }
+  } by {
+    picks_reading(site, arguments[0], inputs, size, readings[0])
+    picks_reading(site, arguments[1], inputs, size, readings[1])
+    picks_reading(site, arguments[2], inputs, size, readings[2])
+    substituted(
+      site,
+      table,
+      arguments,
+      inputs,
+      site.reading(readings[0]),
+      site.reading(readings[1]),
+      site.reading(readings[2]),
+    )
+  }
+
   @simplest(substitute(table, arguments), inputs)
 }
 
 // The same, for three of a cell's own bits.
 pub fn Graph.combine_own(edit self, table: Table, values: [Value; 3]) -> Value {
+  claim @extends(old self)
+  claim every site: Site {
+    if site.is_in(self) {
+      site.value(result)
+        == look_up(table, site.value(values[0]), site.value(values[1]), site.value(values[2]))
+    }
+  }
+
   @combine(table, map_three(values, value => Reading { value }))
 }
 
 // If `inner` is a gate on `first` and at most one more of a cell's own bits, returns a single gate
 // for a table's value on `inner`, `first` and `second`.
 pub fn Graph.absorb(edit self, table: Table, inner: Value, first: Value, second: Value) -> Value? {
+  claim @extends(old self)
+  claim every site: Site {
+    if site.is_in(self) and result is some(single) {
+      site.value(single) == look_up(table, site.value(inner), site.value(first), site.value(second))
+    }
+  }
+
   :gate(gate) = @nodes[inner.node] else return none
   position = try gate.used().find(Input { node: first.node })
   if gate.size != 2 or gate.inputs[1 - position].link is not :own { return none }
@@ -124,16 +216,62 @@ pub fn Graph.absorb(edit self, table: Table, inner: Value, first: Value, second:
   ]
 
   (a, b) = (Value { node: gate.inputs[0].node }, Value { node: gate.inputs[1].node })
+  prove every site: Site {
+    if site.is_in(self) {
+      look_up(substitute(table, arguments), site.value(a), site.value(b), site.value(second))
+        == look_up(table, site.value(inner), site.value(first), site.value(second))
+    }
+  } by {
+    site.open_gate(inner.node)
+    picks_input(site.value(a), site.value(b), site.value(second))
+    negated_table(gate.table, site.value(a), site.value(b), site.value(second))
+    ignored_inputs(
+      gate.table,
+      site.value(a),
+      site.value(b),
+      site.value(second),
+      site.value(a),
+      site.value(b),
+      site.input(gate.inputs[2]),
+    )
+  }
+
   @combine_own(substitute(table, arguments), [a, b, second])
 }
 
 fn Graph.simplest(edit self, table: Table, candidates: [Input; 3]) -> Value {
+  claim @extends(old self)
+  claim every site: Site {
+    if site.is_in(self) { site.value(result) == site.gate(table, candidates) }
+  }
+
   var inputs = [Input { node: 0 }; 3], size = 0, arguments = [truth.zero; 3]
   for position, input in candidates {
+    invariant @extends(old self) and size == used_before(table, position)
+    invariant every p in size..3 { inputs[p] == Input { node: 0 } }
+    invariant every p in 0..3 {
+      arguments[p]
+        == if p < position and depends_on(table, p) {
+          variables[used_before(table, p)]
+        } else {
+          truth.zero
+        }
+    }
+
+    invariant every p in 0..position {
+      if depends_on(table, p) {
+        every site: Site {
+          if site.is_in(self) {
+            site.input(inputs[used_before(table, p)]) == site.input(candidates[p])
+          }
+        }
+      }
+    }
+
     if not depends_on(table, position) { continue }
     arguments[position] = variables[size]
     inputs[size] = if inputs[..size].any(earlier => clash(earlier, input)) {
-      Input { ..input, node: @add_gate(truth.a, [Input { node: input.node }]) }
+      @through_copy(input)
     } else {
       input
     }
@@ -142,12 +280,52 @@ fn Graph.simplest(edit self, table: Table, candidates: [Input; 3]) -> Value {
   }
 
   is_negated = table & 1 == 1
+  spec packed = substitute(negated_if(table, is_negated), arguments)
+  proof packed_table(table, arguments)
+  prove every site: Site {
+    if site.is_in(self) {
+      (site.gate(packed, inputs) != is_negated) == site.gate(table, candidates)
+    }
+  } by {
+    picks_input(site.input(inputs[0]), site.input(inputs[1]), site.input(inputs[2]))
+    substituted(
+      site,
+      table,
+      arguments,
+      inputs,
+      site.input(candidates[0]),
+      site.input(candidates[1]),
+      site.input(candidates[2]),
+    )
+    negated_table(
+      substitute(table, arguments),
+      site.input(inputs[0]),
+      site.input(inputs[1]),
+      site.input(inputs[2]),
+    )
+  }
+
   if size == 0 or (size == 1 and inputs[0].link is :own) {
     return Value { node: inputs[0].node, is_negated }
   }
 
-  node = @add_gate(substitute(if is_negated { ~table } else { table }, arguments), inputs[..size])
+  node = @add_gate(substitute(if is_negated { ~table } else { table }, arguments), inputs, size)
   Value { node, is_negated }
+}
+
+// Returns an input that reads the same bits from a new node.
+fn Graph.through_copy(edit self, input: Input) -> Input {
+  claim @extends(old self)
+  claim every site: Site {
+    if site.is_in(self) { site.input(result) == site.input(input) }
+  }
+
+  node = @add_gate(truth.a, [Input { node: input.node }, Input { node: 0 }, Input { node: 0 }], 1)
+  prove every site: Site {
+    if site.is_in(self) { site.bit(node) == site.bit(input.node) }
+  }
+
+  Input { ..input, node }
 }
 
 // A window has one border at a time, so one of these two has to read a copy.
@@ -158,17 +336,32 @@ fn clash(first: Input, second: Input) -> Bool {
     and second.link is not :own
 }
 
-fn Graph.add_gate(edit self, table: Table, used: [Input]) -> NodeId {
-  var inputs = [Input { node: 0 }; 3], reach: Reach = [0; 5]
-  for position, input in used {
-    inputs[position] = input
+fn Graph.add_gate(edit self, table: Table, inputs: [Input; 3], size: Int) -> NodeId {
+  proved require 0 <= size <= 3
+  proved require every p in size..3 { inputs[p] == Input { node: 0 } and not depends_on(table, p) }
+  claim @extends(old self)
+  claim every site: Site {
+    if site.is_in(self) { site.bit(result) == site.gate(table, inputs) }
+  }
+
+  var reach: Reach = [0; 5]
+  for position, input in inputs[..size] {
+    invariant every p in 0..position { inputs[p].node < @nodes.size }
+
     for link, links in @reach(input.node) {
       is_followed = input.link is not :own and link == Int(input.link)
       reach[link] = max(reach[link], links + u8(is_followed))
     }
   }
 
-  @add(:gate(Gate { table, size: u8(used.size), inputs, reach })).node
+  id = @add(:gate(Gate { table, size: u8(size), inputs, reach })).node
+  prove every site: Site {
+    if site.is_in(self) { site.bit(id) == site.gate(table, inputs) }
+  } by {
+    site.open_gate(id)
+  }
+
+  id
 }
 
 // A value that has been computed, and the plane that it's now in, or none if it's all zeros.
@@ -177,6 +370,8 @@ pub data Computed { value: Value, plane: Int? }
 // Puts planes in place of what has been computed, drops the nodes that none of the values needs any
 // more, and renumbers the values to match.
 pub fn Graph.rebuild(edit self, edit values: [Value], computed: [Computed]) {
+  proved require every each in computed { each.value.node != 0 }
+
   var is_flipped = List.filled(@nodes.size, false)
   for Computed { value, plane } in computed {
     @nodes[value.node] = if plane is some(id) { :plane(id) } else { :zeros }

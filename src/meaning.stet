@@ -1,0 +1,94 @@
+// What a graph's nodes stand for, one cell at a time. Only claims use this module, and it calls
+// none of the engine's code, so that a slip there can't change both.
+
+import ../instruction { Link }
+import ../truth { Table }
+import ./graph { Graph, Input, Node, Reading, Value, heading }
+import ./logic { look_up }
+
+// A grid of any size, with anything in its frames and planes. `ones` has the cells that are set.
+pub spec data World { width: Int, height: Int, ones: List<(Node, Int, Int)>, nodes: List<Node> }
+
+// One cell of a world. So a claim about every site covers all grids, contents and cells.
+pub spec data Site { world: World, x: Int, y: Int }
+
+// Whether the world's nodes are this graph's, and then any that may be added to it later.
+pub spec fn Site.is_in(self, graph: Graph) -> Bool { graph.nodes.is_prefix_of(@world.nodes) }
+
+pub spec fn Site.is_on_grid(self) -> Bool { 0 <= @x < @world.width and 0 <= @y < @world.height }
+
+pub spec fn Site.neighbor(self, link: Link) -> Site {
+  Site { world: @world, x: @x + heading(link).0, y: @y + heading(link).1 }
+}
+
+// Whether a link leads off the grid, and so reads the border.
+pub spec fn Site.is_at_edge(self, link: Link) -> Bool {
+  link is not :own and not @neighbor(link).is_on_grid()
+}
+
+// A node's bit in this cell.
+pub spec fn Site.bit(self, id: Int) -> Bool {
+  opaque
+
+  decreases (max(id, 0), 1)
+
+  node = @world.nodes.get(id) else return false
+  match node {
+    :zeros => false
+    :frame(_, _) | :plane(_) => @world.ones.has((node, @x, @y))
+    :gate(gate) => look_up(
+      gate.table,
+      @earlier(id, gate.inputs[0]),
+      @earlier(id, gate.inputs[1]),
+      @earlier(id, gate.inputs[2]),
+    )
+  }
+}
+
+// An input of the gate at `id`. In a Graph it always comes earlier.
+spec fn Site.earlier(self, id: Int, input: Input) -> Bool {
+  decreases (max(id, 0), 0)
+
+  if input.node >= id { return false }
+  if @is_at_edge(input.link) { input.border } else { @neighbor(input.link).bit(input.node) }
+}
+
+pub spec fn Site.value(self, value: Value) -> Bool { @bit(value.node) != value.is_negated }
+
+pub spec fn Site.reading(self, reading: Reading) -> Bool {
+  if reading.link is :own { return @value(reading.value) }
+  if @is_at_edge(reading.link) {
+    reading.border
+  } else {
+    @neighbor(reading.link).value(reading.value)
+  }
+}
+
+pub spec fn Site.input(self, input: Input) -> Bool {
+  if input.link is :own { return @bit(input.node) }
+  if @is_at_edge(input.link) { input.border } else { @neighbor(input.link).bit(input.node) }
+}
+
+pub spec fn Site.gate(self, table: Table, inputs: [Input; 3]) -> Bool {
+  look_up(table, @input(inputs[0]), @input(inputs[1]), @input(inputs[2]))
+}
+
+// A gate's bit is its table's entry for its inputs.
+pub proof fn Site.open_gate(self, id: Int) {
+  claim if @world.nodes.get(id) is some(:gate(gate))
+      and every input in gate.inputs { input.node < id } {
+    @bit(id) == @gate(gate.table, gate.inputs)
+  } by {
+    unfold @bit(id)
+  }
+}
+
+pub proof fn Site.open_source(self, id: Int) {
+  about @bit(id)
+  claim if @world.nodes.get(id) is some(:zeros) { not @bit(id) } by { unfold @bit(id) }
+  claim if @world.nodes.get(id) is some(node) and node is :frame(_, _) | :plane(_) {
+    @bit(id) == @world.ones.has((node, @x, @y))
+  } by {
+    unfold @bit(id)
+  }
+}
