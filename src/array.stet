@@ -25,6 +25,7 @@ pub type Array<F: Frame> {
   // or a later run will want.
   unread: RegisterSet = 0,
 }
+  claim @registers.add_up(@gates)
 
 // These bound the work and the memory that are held over. Beyond them, everything is computed. A
 // stored bit is hidden if it's no longer in a register, but is kept for a gate or with its frame.

@@ -114,6 +114,8 @@ pub fn substitute(table: Table, arguments: [Table; 3]) -> Table {
 
 // Whether a table's value ever depends on one of its three inputs.
 pub fn depends_on(table: Table, position: Int) -> Bool {
+  require 0 <= position < 3
+
   (table ^ (table >> (1 << position))) & ~variables[position] != 0
 }
 

@@ -60,6 +60,7 @@ type Body {
   gates: Graph,
   registers: Registers,
 }
+  claim @registers.add_up(@gates)
 
 // Returns none if a single pass follows too many links for a tile's margin.
 pub fn Repetition.begin(
@@ -69,6 +70,7 @@ pub fn Repetition.begin(
   take segments: List<Segment>,
 ) -> Repetition? {
   require 1 <= segments.size <= max_segments
+  proved require registers.add_up(gates)
 
   var body = Body { steps: segments.flatten(), variables: [], watched: [], gates, registers }
   for register in 0..register_count {
@@ -101,6 +103,8 @@ type Unrolled { gates: Graph, outputs: List<Value> }
 fn Unrolled.compile(self) -> Kernel { compile(@gates, @outputs) }
 
 fn Body.unroll(self, start: Registers, passes: Int) -> Unrolled? {
+  proved require start.add_up(@gates)
+
   var gates = copy @gates, registers = copy start, before = start.values, responses = List<Value>()
   for _ in 0..passes {
     before = registers.values
@@ -124,6 +128,9 @@ fn Body.add_pass(
   edit registers: Registers,
   edit responses: List<Value>,
 ) -> Bool {
+  proved require registers.add_up(gates)
+  claim registers.add_up(gates)
+
   for step in @steps {
     if registers.outreaches(gates, step) { return false }
     responders = registers.apply(edit gates, step)
