@@ -86,6 +86,9 @@ pub fn Array.broadcast(edit self, step: Step, live: RegisterSet) -> Bool {
 // them now than to compute them later.
 fn Array.worth_storing(self, live: RegisterSet) -> List<Value> {
   claim every value in result { value.node != 0 }
+  claim every register, value in @registers.values {
+    if has_bit(live, register) { @gates.is_stored(value) or result.has(value) }
+  }
 
   var values = List<Value>()
   for register, value in @registers.values {
@@ -141,9 +144,17 @@ fn Array.hidden_bits(self) -> Int {
 // Turns some values into planes, and returns whether `tested` is true of any cell.
 fn Array.compute(edit self, values: [Value], tested: Value) -> Bool {
   proved require every value in values { value.node != 0 }
+  claim every register, value in old @registers.values {
+    if (old @gates).is_stored(value) or values.has(value) {
+      @gates.is_stored(@registers.values[register])
+    }
+  }
 
   var distinct = List<Value>()
-  for value in values {
+  for done, value in values {
+    invariant every each in distinct { each.node != 0 }
+    invariant every each in values[..done] { distinct.any(earlier => earlier.node == each.node) }
+
     if not distinct.any(earlier => earlier.node == value.node) { distinct.push(value) }
   }
 
@@ -151,8 +162,15 @@ fn Array.compute(edit self, values: [Value], tested: Value) -> Bool {
   (planes, is_true) = @store.compute(@gates, outputs, distinct.size)
   var computed = List<Computed>()
   for i, plane in take planes {
+    invariant computed.size == i and every k, each in computed { each.value == distinct[k] }
+
     id: Int? = if plane.is_blank() { none } else { @store.add_plane(plane) }
     computed.push(Computed { value: distinct[i], plane: id })
+  }
+
+  prove every k, value in distinct { computed[k].value == value }
+  prove every value in values {
+    any each in computed { each.value.node == value.node }
   }
 
   @rebuild(computed)
@@ -161,6 +179,11 @@ fn Array.compute(edit self, values: [Value], tested: Value) -> Bool {
 
 fn Array.rebuild(edit self, computed: [Computed]) {
   proved require every each in computed { each.value.node != 0 }
+  claim every register, value in old @registers.values {
+    if (old @gates).is_stored(value) or any each in computed { each.value.node == value.node } {
+      @gates.is_stored(@registers.values[register])
+    }
+  }
 
   var values = copy @registers.values
   @gates.rebuild(edit values, computed)

@@ -8,6 +8,7 @@ import ../instruction { Link }
 import ../truth { Table }
 import ./logic { look_up }
 import ./meaning { Site }
+import ./tiling { margin }
 
 // A node's position in the graph. A gate comes after its inputs.
 pub type NodeId = u32
@@ -59,6 +60,35 @@ pub type Graph { pub readonly nodes: List<Node> }
   claim every id, node in @nodes {
     if node is :gate(gate) { is_sound(gate, id) }
   }
+  // A gate's reach counts all the links behind it, and they're never more than a margin allows.
+  claim every node in @nodes {
+    if node is :gate(gate) {
+      is_within(gate.reach, most_links) and covers(gate.reach, @nodes, gate.inputs)
+    }
+  }
+
+pub const most_links: Reach = [margin; 5]
+
+pub spec fn is_within(reach: Reach, limit: Reach) -> Bool {
+  every kind in 0..5 { reach[kind] <= limit[kind] }
+}
+
+// Whether reading a node through a link makes no path longer than a limit.
+pub spec fn fits(nodes: [Node], id: Int, link: Link, limit: Reach) -> Bool {
+  0 <= id < nodes.size and every kind in 0..5 {
+    behind = if nodes[id] is :gate(gate) { Int(gate.reach[kind]) } else { 0 }
+    behind + Int(link is not :own and kind == Int(link)) <= limit[kind]
+  }
+}
+
+spec fn covers(limit: Reach, nodes: [Node], inputs: [Input; 3]) -> Bool {
+  every input in inputs { fits(nodes, input.node, input.link, limit) }
+}
+
+// Whether a tile's margin has room for a node to be read through a link.
+pub spec fn Graph.has_room(self, id: Int, link: Link) -> Bool {
+  link is :own or fits(@nodes, id, link, most_links)
+}
 
 spec fn is_sound(gate: Gate, id: Int) -> Bool {
   gate.size <= 3 and every position, input in gate.inputs {
@@ -74,7 +104,12 @@ pub spec fn Graph.extends(self, earlier: Graph) -> Bool { earlier.nodes.is_prefi
 pub fn Graph.new() -> Graph { Graph { nodes: [:zeros] } }
 
 pub fn Graph.add(edit self, node: Node) -> Value {
-  proved require if node is :gate(gate) { is_sound(gate, @nodes.size) }
+  proved require if node is :gate(gate) {
+    is_sound(gate, @nodes.size)
+      and is_within(gate.reach, most_links)
+      and covers(gate.reach, @nodes, gate.inputs)
+  }
+
   claim @nodes == old @nodes + [node] and result.node == old @nodes.size and not result.is_negated
 
   @nodes.push(node)
@@ -82,6 +117,10 @@ pub fn Graph.add(edit self, node: Node) -> Value {
 }
 
 pub fn Graph.is_gate(self, value: Value) -> Bool { @nodes[value.node] is :gate(_) }
+
+pub spec fn Graph.is_stored(self, value: Value) -> Bool {
+  @nodes.get(value.node) is some(node) and node is not :gate(_)
+}
 
 pub fn Graph.reach(self, id: NodeId) -> Reach {
   if @nodes[id] is :gate(gate) { gate.reach } else { [0; 5] }
@@ -121,6 +160,13 @@ pub fn depends_on(table: Table, position: Int) -> Bool {
 
 // Returns a table's value for three readings. Constants, negations and copies need no gate.
 pub fn Graph.combine(edit self, table: Table, readings: [Reading; 3]) -> Value {
+  proved require every reading in readings { @has_room(reading.value.node, reading.link) }
+  claim every limit: Reach {
+    if every reading in readings { fits(old @nodes, reading.value.node, reading.link, limit) } {
+      fits(@nodes, result.node, :own, limit)
+    }
+  }
+
   claim @extends(old self)
   claim every site: Site {
     if site.is_in(self) {
@@ -136,6 +182,10 @@ pub fn Graph.combine(edit self, table: Table, readings: [Reading; 3]) -> Value {
   var inputs = [Input { node: 0 }; 3], size = 0, arguments = [truth.zero; 3]
   for position, reading in readings {
     invariant 0 <= size <= position
+    invariant every input in inputs {
+      input == Input { node: 0 } or any reading in readings { input == as_input(reading) }
+    }
+
     invariant every p in 0..position {
       not depends_on(table, p) or stands_for(arguments[p], inputs, size, readings[p])
     }
@@ -242,6 +292,11 @@ pub fn Graph.absorb(edit self, table: Table, inner: Value, first: Value, second:
 }
 
 fn Graph.simplest(edit self, table: Table, candidates: [Input; 3]) -> Value {
+  proved require every input in candidates { @has_room(input.node, input.link) }
+  claim every limit: Reach {
+    if covers(limit, old @nodes, candidates) { fits(@nodes, result.node, :own, limit) }
+  }
+
   claim @extends(old self)
   claim every site: Site {
     if site.is_in(self) { site.value(result) == site.gate(table, candidates) }
@@ -250,6 +305,11 @@ fn Graph.simplest(edit self, table: Table, candidates: [Input; 3]) -> Value {
   var inputs = [Input { node: 0 }; 3], size = 0, arguments = [truth.zero; 3]
   for position, input in candidates {
     invariant @extends(old self) and size == used_before(table, position)
+    invariant every input in inputs { @has_room(input.node, input.link) }
+    invariant every limit: Reach {
+      if covers(limit, old @nodes, candidates) { covers(limit, @nodes, inputs) }
+    }
+
     invariant every p in size..3 { inputs[p] == Input { node: 0 } }
     invariant every p in 0..3 {
       arguments[p]
@@ -317,6 +377,13 @@ fn Graph.simplest(edit self, table: Table, candidates: [Input; 3]) -> Value {
 
 // Returns an input that reads the same bits from a new node.
 fn Graph.through_copy(edit self, input: Input) -> Input {
+  claim result.link == input.link
+  claim every limit: Reach {
+    if fits(old @nodes, input.node, input.link, limit) {
+      fits(@nodes, result.node, input.link, limit)
+    }
+  }
+
   claim @extends(old self)
   claim every site: Site {
     if site.is_in(self) { site.input(result) == site.input(input) }
@@ -340,15 +407,22 @@ fn clash(first: Input, second: Input) -> Bool {
 
 fn Graph.add_gate(edit self, table: Table, inputs: [Input; 3], size: Int) -> NodeId {
   proved require 0 <= size <= 3
+  proved require every input in inputs { @has_room(input.node, input.link) }
   proved require every p in size..3 { inputs[p] == Input { node: 0 } and not depends_on(table, p) }
   claim @extends(old self)
   claim every site: Site {
     if site.is_in(self) { site.bit(result) == site.gate(table, inputs) }
   }
 
+  claim result == old @nodes.size and @nodes.size == result + 1
+  claim @nodes[result] is :gate(gate) and every kind in 0..5 {
+    gate.reach[kind] == most_links_to(old @nodes, inputs, 3, kind)
+  }
+
   var reach: Reach = [0; 5]
   for position, input in inputs[..size] {
     invariant every p in 0..position { inputs[p].node < @nodes.size }
+    invariant every kind in 0..5 { reach[kind] == most_links_to(@nodes, inputs, position, kind) }
 
     for link, links in @reach(input.node) {
       is_followed = input.link is not :own and link == Int(input.link)
@@ -374,6 +448,13 @@ pub data Computed { value: Value, plane: Int? }
 pub fn Graph.rebuild(edit self, edit values: [Value], computed: [Computed]) {
   proved require every each in computed { each.value.node != 0 }
 
+  // What was computed, or stored already, has no links behind it.
+  claim every i, value in old values {
+    if (old self).is_stored(value) or any each in computed { each.value.node == value.node } {
+      @is_stored(values[i])
+    }
+  }
+
   var is_flipped = List.filled(@nodes.size, false)
   for Computed { value, plane } in computed {
     @nodes[value.node] = if plane is some(id) { :plane(id) } else { :zeros }
@@ -382,8 +463,12 @@ pub fn Graph.rebuild(edit self, edit values: [Value], computed: [Computed]) {
 
   var kept = Graph(), moved = List.filled(@nodes.size, all_zeros)
   for id, is_needed in @needed_by(values) {
+    invariant moved.size == @nodes.size
+    invariant kept.are_no_deeper(moved, self)
+    invariant every other, value in moved { @nodes[other] is :gate(_) or kept.is_stored(value) }
+
     if not is_needed { continue }
-    moved[id] = kept.add_like(@nodes[id], input => moved[input]).negated_if(is_flipped[id])
+    moved[id] = kept.add_like(self, id, moved).negated_if(is_flipped[id])
   }
 
   for edit value in values { value = moved[value.node].negated_if(value.is_negated) }
@@ -392,6 +477,8 @@ pub fn Graph.rebuild(edit self, edit values: [Value], computed: [Computed]) {
 
 // Says for each node whether any of the values is computed from it.
 pub fn Graph.needed_by(self, values: [Value]) -> List<Bool> {
+  claim result.size == @nodes.size
+
   var is_needed = List.filled(@nodes.size, false)
   for value in values { is_needed[value.node] = true }
   for id, node in reverse @nodes {
@@ -407,22 +494,43 @@ pub fn Graph.needed_by(self, values: [Value]) -> List<Bool> {
 pub fn Graph.are_zero_without(self, values: [Value], planes: [Int]) -> Bool {
   var folded = Graph(), moved = List.filled(@nodes.size, all_zeros)
   for id, is_needed in @needed_by(values) {
+    invariant moved.size == @nodes.size
+    invariant folded.are_no_deeper(moved, self)
+
     if not is_needed or (@nodes[id] is :plane(plane) and planes.has(plane)) { continue }
-    moved[id] = folded.add_like(@nodes[id], input => moved[input])
+    moved[id] = folded.add_like(self, id, moved)
   }
 
   values.all(value => moved[value.node].negated_if(value.is_negated) == all_zeros)
 }
 
-// Adds a node of another graph, given what each of its inputs has become in this one.
-pub fn Graph.add_like(edit self, node: Node, moved: fn(NodeId) -> Value) -> Value {
-  match node {
+// Adds a node of another graph, given what the nodes before it have become in this one.
+pub fn Graph.add_like(edit self, source: Graph, id: Int, moved: [Value]) -> Value {
+  proved require @are_no_deeper(moved, source)
+  claim @extends(old self) and @is_no_deeper(result, source, id)
+  claim source.nodes[id] is :gate(_) or @is_stored(result)
+
+  match source.nodes[id] {
     :zeros => all_zeros
-    :frame(_, _) | :plane(_) => @add(node)
+    :frame(_, _) | :plane(_) => @add(source.nodes[id])
     :gate(gate) => @combine(gate.table, map_three(gate.inputs, input => Reading {
-      value: moved(input.node),
+      value: moved[input.node],
       link: input.link,
       border: input.border,
     }))
   }
+}
+
+// Whether a value has no more links behind it than a node of another graph.
+pub spec fn Graph.is_no_deeper(self, value: Value, source: Graph, id: Int) -> Bool {
+  fits(
+    @nodes,
+    value.node,
+    :own,
+    if source.nodes.get(id) is some(:gate(gate)) { gate.reach } else { [0; 5] },
+  )
+}
+
+pub spec fn Graph.are_no_deeper(self, moved: [Value], source: Graph) -> Bool {
+  every id, value in moved { @is_no_deeper(value, source, id) }
 }

@@ -110,8 +110,15 @@ pub fn Registers.set(edit self, register: Int, value: Value) {
   }
 }
 
+pub spec fn Registers.leave_room(self, gates: Graph, step: Step) -> Bool {
+  gates.has_room(@values[step.formula.a.bit].node, step.formula.a.link)
+    and gates.has_room(@values[step.formula.b.bit].node, step.formula.b.link)
+}
+
 // Whether a step would follow more links than a tile's margin has room for.
 pub fn Registers.outreaches(self, gates: Graph, step: Step) -> Bool {
+  claim result or @leave_room(gates, step)
+
   [step.formula.a, step.formula.b].any(operand => {
     gates.reach(@values[operand.bit].node)[Int(operand.link)] >= margin
   })
@@ -120,7 +127,7 @@ pub fn Registers.outreaches(self, gates: Graph, step: Step) -> Bool {
 // Adds a step's gates to the graph, and returns the cells that respond to it. A value never
 // changes, so no cell can see what another wrote in the same step.
 pub fn Registers.apply(edit self, edit gates: Graph, step: Step) -> Value {
-  proved require @add_up(gates)
+  proved require @add_up(gates), @leave_room(gates, step)
   claim gates.extends(old gates) and @add_up(gates)
 
   // Every cell does just what the step says, with the bits that all the cells had before it.
@@ -176,6 +183,8 @@ pub fn Registers.apply(edit self, edit gates: Graph, step: Step) -> Value {
 }
 
 fn Registers.reading(self, step: Step, operand: Operand) -> Reading {
+  claim result.link == operand.link
+    and (operand.link is :own or result.value == @values[operand.bit])
   claim every site: Site {
     if @add_up_at(site) and (step.effect is :activate or is_active(@values, site)) {
       site.reading(result) == operand_at(@values, operand, step.border, site)

@@ -8,7 +8,7 @@
 
 import ../truth { Table }
 import ./compiler { Kernel, Observation, compile }
-import ./graph { Gate, Graph, Node, NodeId, Value, all_ones, all_zeros, depends_on, substitute }
+import ./graph { Gate, Graph, NodeId, Value, all_ones, all_zeros, depends_on, substitute }
 import ./kernel { Seen }
 
 // The kernel's outputs are right for each tile in which it sees just what's expected.
@@ -51,13 +51,6 @@ pub fn usually_seen(take samples: List<List<Seen>>) -> List<Seen> {
 
 fn count_mixed(sample: [Seen]) -> Int { sample.count(seen => seen.zero & seen.one) }
 
-// What becomes of a node in the short kernel's graph.
-type Folded {
-  value: Value = all_zeros,
-  // If its value is an assumption, this is what has to be observed to check it.
-  actual: Value? = none,
-}
-
 // `usual` has what's usually seen by each of the survey's observations.
 pub fn Shortcut.new(
   gates: Graph,
@@ -65,15 +58,22 @@ pub fn Shortcut.new(
   surveyed: [Observation],
   usual: [Seen],
 ) -> Shortcut {
-  var short = Graph(), folded = List.filled(gates.nodes.size, Folded {})
+  var short = Graph(), folded = List.filled(gates.nodes.size, all_zeros)
+
+  // Where a node's value is an assumption, this is what has to be observed to check it.
+  var actual = List<Value?>.filled(gates.nodes.size, none)
   for number, observation in surveyed {
+    invariant folded.size == gates.nodes.size
+    invariant short.are_no_deeper(folded, gates)
+
     first_new = short.nodes.size
-    value = short.add_like(gates.nodes[observation.node], id => folded[id].value)
+    value = short.add_like(gates, observation.node, folded)
     seen = usual[number]
-    folded[observation.node] = if seen.zero != seen.one and value.node >= first_new {
-      Folded { value: if seen.one { all_ones } else { all_zeros }, actual: value }
+    if seen.zero != seen.one and value.node >= first_new {
+      folded[observation.node] = if seen.one { all_ones } else { all_zeros }
+      actual[observation.node] = value
     } else {
-      Folded { value }
+      folded[observation.node] = value
     }
   }
 
@@ -82,12 +82,11 @@ pub fn Shortcut.new(
   for value in values { is_relied_on[value.node] = true }
   for observation in reverse surveyed {
     if not is_relied_on[observation.node] { continue }
-    Folded { value, actual } = folded[observation.node]
-    if actual is some(checked) {
+    if actual[observation.node] is some(checked) {
       // The short graph doesn't know about links that led to an assumption, so the reach is the
       // full one's.
       checks.push(Observation { node: checked.node, reach: observation.reach })
-      is_one = value.is_negated != checked.is_negated
+      is_one = folded[observation.node].is_negated != checked.is_negated
       expected.push(Seen { zero: not is_one, one: is_one })
     }
 
@@ -96,16 +95,16 @@ pub fn Shortcut.new(
     }
   }
 
-  outputs = values.map(value => folded[value.node].value.negated_if(value.is_negated))
+  outputs = values.map(value => folded[value.node].negated_if(value.is_negated))
   Shortcut { compiled: compile(short, outputs, checks), expected }
 }
 
 // Marks the inputs that have to be right for a gate to be. Where one constant decides the matter,
 // as a zero does for an `and`, the other inputs needn't be checked or even computed.
-fn rely_on_inputs(gate: Gate, folded: [Folded], edit is_relied_on: [Bool]) {
+fn rely_on_inputs(gate: Gate, folded: [Value], edit is_relied_on: [Bool]) {
   var arguments = graph.variables
   for position, input in gate.used() {
-    value = folded[input.node].value
+    value = folded[input.node]
     if value.node == 0 and (input.link is :own or input.border == value.is_negated) {
       arguments[position] = if value.is_negated { truth.one } else { truth.zero }
     }

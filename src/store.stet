@@ -142,6 +142,8 @@ fn Findings.add(edit self, worker: Worker<any Frame>, kept_outputs: Int, locate_
 // Computes values in every tile. Returns planes for the first `kept` of them, and whether any of
 // the others is true of any cell.
 pub fn Store.compute(self, gates: Graph, values: [Value], kept: Int) -> (List<Plane>, Bool) {
+  claim result.0.size == kept
+
   compiled = compile(gates, values)
   tiles = @busy_tiles(gates, values)
   short_way = if tiles.size == @tiling.count() {

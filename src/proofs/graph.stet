@@ -122,3 +122,21 @@ proof fn packed_table(table: Table, arguments: [Table; 3]) {
   claim if size == 1 { packed == truth.a } by bits
   claim if size == 2 { not depends_on(packed, 2) } by bits
 }
+
+// The links of one kind on the longest path from a gate through its first few inputs.
+spec fn most_links_to(nodes: [Node], inputs: [Input; 3], count: Int, kind: Int) -> Int {
+  first = if count > 0 { links_to(nodes, inputs[0], kind) } else { 0 }
+  second = if count > 1 { links_to(nodes, inputs[1], kind) } else { 0 }
+  third = if count > 2 { links_to(nodes, inputs[2], kind) } else { 0 }
+  max(max(first, second), third)
+}
+
+spec fn links_to(nodes: [Node], input: Input, kind: Int) -> Int {
+  behind = if nodes.get(input.node) is some(:gate(gate)) and 0 <= kind < 5 {
+    Int(gate.reach[kind])
+  } else {
+    0
+  }
+
+  behind + Int(input.link is not :own and kind == Int(input.link))
+}
