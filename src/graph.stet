@@ -7,7 +7,7 @@ part proofs/graph
 import ../instruction { Link }
 import ../truth { Table }
 import ./logic { look_up }
-import ./meaning { Site }
+import ./meaning { Site, World }
 import ./tiling { margin }
 
 // A node's position in the graph. A gate comes after its inputs.
@@ -443,10 +443,35 @@ fn Graph.add_gate(edit self, table: Table, inputs: [Input; 3], size: Int) -> Nod
 // A value that has been computed, and the plane that it's now in, or none if it's all zeros.
 pub data Computed { value: Value, plane: Int? }
 
+spec fn is_kept(world: World, computed: Computed) -> Bool {
+  every site: Site {
+    if site.world == world and site.is_on_grid() {
+      site.value(computed.value)
+        == (computed.plane is some(id) and world.ones.has((Node.plane(id), site.x, site.y)))
+    }
+  }
+}
+
+// Whether a value has the same bit, in every cell, as a value among some other nodes.
+spec fn is_same(world: World, value: Value, nodes: [Node], other: Value) -> Bool {
+  every site: Site {
+    if site.world == world and site.is_on_grid() {
+      site.value(value) == world.under(nodes).at(site.x, site.y).value(other)
+    }
+  }
+}
+
 // Puts planes in place of what has been computed, drops the nodes that none of the values needs any
 // more, and renumbers the values to match.
 pub fn Graph.rebuild(edit self, edit values: [Value], computed: [Computed]) {
   proved require every each in computed { each.value.node != 0 }
+
+  // If the planes have what was computed, each value stands for the same bits as before.
+  claim every world: World {
+    if world.nodes == old @nodes and every each in computed { is_kept(world, each) } {
+      every i, value in old values { is_same(world, value, @nodes, values[i]) }
+    }
+  }
 
   // What was computed, or stored already, has no links behind it.
   claim every i, value in old values {
@@ -456,19 +481,48 @@ pub fn Graph.rebuild(edit self, edit values: [Value], computed: [Computed]) {
   }
 
   var is_flipped = List.filled(@nodes.size, false)
-  for Computed { value, plane } in computed {
+  for done, each in computed {
+    invariant is_patched(old @nodes, @nodes, is_flipped, computed[..done])
+
+    Computed { value, plane } = each
     @nodes[value.node] = if plane is some(id) { :plane(id) } else { :zeros }
     is_flipped[value.node] = value.is_negated
   }
 
   var kept = Graph(), moved = List.filled(@nodes.size, all_zeros)
-  for id, is_needed in @needed_by(values) {
+  needed = @needed_by(values)
+  for id, is_needed in needed {
+    invariant every change: Change {
+      if change.world.nodes == old @nodes
+          and (every each in computed { is_kept(change.world, each) })
+          and kept.nodes.is_prefix_of(change.nodes) {
+        change.has_moved(needed, moved, id)
+      }
+    }
+
     invariant moved.size == @nodes.size
     invariant kept.are_no_deeper(moved, self)
     invariant every other, value in moved { @nodes[other] is :gate(_) or kept.is_stored(value) }
 
     if not is_needed { continue }
-    moved[id] = kept.add_like(self, id, moved).negated_if(is_flipped[id])
+    value = kept.add_like(self, id, moved).negated_if(is_flipped[id])
+    prove every change: Change {
+      if change.world.nodes == old @nodes
+          and (every each in computed { is_kept(change.world, each) })
+          and kept.nodes.is_prefix_of(change.nodes) {
+        is_same(change.world, Value { node: NodeId(id) }, change.nodes, value)
+      }
+    } by {
+      moves_node(change, old self, @nodes, is_flipped, computed, kept, needed, moved, id, value)
+    }
+
+    moved[id] = value
+  }
+
+  prove every world: World {
+    if world.nodes == old @nodes and every each in computed { is_kept(world, each) } {
+      Change { world, nodes: kept.nodes }.has_moved(needed, moved, needed.size)
+    }
   }
 
   for edit value in values { value = moved[value.node].negated_if(value.is_negated) }
@@ -478,10 +532,28 @@ pub fn Graph.rebuild(edit self, edit values: [Value], computed: [Computed]) {
 // Says for each node whether any of the values is computed from it.
 pub fn Graph.needed_by(self, values: [Value]) -> List<Bool> {
   claim result.size == @nodes.size
+  claim every value in values { value.node < result.size and result[value.node] }
+  claim every id, is_needed in result {
+    if is_needed { id <= NodeId.max_value() }
+  }
+
+  claim every id, node in @nodes {
+    if result[id] { has_inputs(result, node) }
+  }
 
   var is_needed = List.filled(@nodes.size, false)
   for value in values { is_needed[value.node] = true }
   for id, node in reverse @nodes {
+    invariant is_needed.size == @nodes.size
+    invariant every other, is_set in is_needed {
+      if is_set { other <= NodeId.max_value() }
+    }
+
+    invariant every value in values { value.node < is_needed.size and is_needed[value.node] }
+    invariant every later in id..@nodes.size {
+      if is_needed[later] { has_inputs(is_needed, @nodes[later]) }
+    }
+
     if is_needed[id] and node is :gate(gate) {
       for input in gate.used() { is_needed[input.node] = true }
     }
@@ -509,6 +581,9 @@ pub fn Graph.add_like(edit self, source: Graph, id: Int, moved: [Value]) -> Valu
   proved require @are_no_deeper(moved, source)
   claim @extends(old self) and @is_no_deeper(result, source, id)
   claim source.nodes[id] is :gate(_) or @is_stored(result)
+  claim every site: Site {
+    if site.is_in(self) { site.value(result) == like(site, source.nodes[id], moved) }
+  }
 
   match source.nodes[id] {
     :zeros => all_zeros

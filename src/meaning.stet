@@ -3,11 +3,18 @@
 
 import ../instruction { Link }
 import ../truth { Table }
-import ./graph { Graph, Input, Node, Reading, Value, heading }
+import ./graph { Graph, Input, Node, Reach, Reading, Value, fits, heading }
 import ./logic { look_up }
 
 // A grid of any size, with anything in its frames and planes. `ones` has the cells that are set.
 pub spec data World { width: Int, height: Int, ones: List<(Node, Int, Int)>, nodes: List<Node> }
+
+pub spec fn World.has(self, x: Int, y: Int) -> Bool { 0 <= x < @width and 0 <= y < @height }
+
+pub spec fn World.at(self, x: Int, y: Int) -> Site { Site { world: self, x, y } }
+
+// The same grid, frames and planes, under another graph's nodes.
+pub spec fn World.under(self, nodes: [Node]) -> World { World { ..self, nodes } }
 
 // One cell of a world. So a claim about every site covers all grids, contents and cells.
 pub spec data Site { world: World, x: Int, y: Int }
@@ -15,7 +22,7 @@ pub spec data Site { world: World, x: Int, y: Int }
 // Whether the world's nodes are this graph's, and then any that may be added to it later.
 pub spec fn Site.is_in(self, graph: Graph) -> Bool { graph.nodes.is_prefix_of(@world.nodes) }
 
-pub spec fn Site.is_on_grid(self) -> Bool { 0 <= @x < @world.width and 0 <= @y < @world.height }
+pub spec fn Site.is_on_grid(self) -> Bool { @world.has(@x, @y) }
 
 pub spec fn Site.neighbor(self, link: Link) -> Site {
   Site { world: @world, x: @x + heading(link).0, y: @y + heading(link).1 }
@@ -90,5 +97,47 @@ pub proof fn Site.open_source(self, id: Int) {
     @bit(id) == @world.ones.has((node, @x, @y))
   } by {
     unfold @bit(id)
+  }
+}
+
+// Whether a cell of the grid is no more links away than a reach allows.
+pub spec fn Site.can_reach(self, x: Int, y: Int, reach: Reach) -> Bool {
+  @world.has(x, y)
+    and @x - reach[Int(Link.west)] <= x <= @x + reach[Int(Link.east)]
+    and @y - reach[Int(Link.north)] <= y <= @y + reach[Int(Link.south)]
+}
+
+// A node's bit only depends on what's stored within its reach. No reach is more than a margin, so
+// a tile's window has all that its own cells depend on.
+pub proof fn Site.only_reads_within_reach(
+  self,
+  graph: Graph,
+  id: Int,
+  reach: Reach,
+  ones: [(Node, Int, Int)],
+) {
+  require @is_in(graph), @is_on_grid(), fits(graph.nodes, id, :own, reach)
+  require @sees_the_same(ones, reach)
+  decreases id
+  claim @bit(id) == World { ..@world, ones }.at(@x, @y).bit(id)
+
+  if graph.nodes[id] is :gate(gate) {
+    other = World { ..@world, ones }.at(@x, @y)
+    @open_gate(id)
+    other.open_gate(id)
+    prove every input in gate.inputs { @input(input) == other.input(input) } by {
+      if not @is_at_edge(input.link) {
+        behind = graph.reach(input.node)
+        prove fits(graph.nodes, input.node, input.link, reach)
+        prove @neighbor(input.link).sees_the_same(ones, behind) by { cases input.link }
+        @neighbor(input.link).only_reads_within_reach(graph, input.node, behind, ones)
+      }
+    }
+  }
+}
+
+pub spec fn Site.sees_the_same(self, ones: [(Node, Int, Int)], reach: Reach) -> Bool {
+  every one in @world.ones + ones {
+    if @can_reach(one.1, one.2, reach) { @world.ones.has(one) == ones.has(one) }
   }
 }

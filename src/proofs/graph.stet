@@ -140,3 +140,142 @@ spec fn links_to(nodes: [Node], input: Input, kind: Int) -> Int {
 
   behind + Int(input.link is not :own and kind == Int(input.link))
 }
+
+spec fn has_inputs(needed: [Bool], node: Node) -> Bool {
+  if node is :gate(gate) {
+    every position, input in gate.inputs { position >= gate.size or needed.get(input.node) == true }
+  } else {
+    true
+  }
+}
+
+// A node's bit, if it reads the values that its inputs have become.
+spec fn like(site: Site, node: Node, moved: [Value]) -> Bool {
+  match node {
+    :zeros => false
+    :frame(_, _) | :plane(_) => site.world.ones.has((node, site.x, site.y))
+    :gate(gate) => look_up(
+      gate.table,
+      moved_input(site, gate.inputs[0], moved),
+      moved_input(site, gate.inputs[1], moved),
+      moved_input(site, gate.inputs[2], moved),
+    )
+  }
+}
+
+spec fn moved_input(site: Site, input: Input, moved: [Value]) -> Bool {
+  site.reading(Reading {
+    value: moved.get(input.node) else all_zeros,
+    link: input.link,
+    border: input.border,
+  })
+}
+
+// A world, and the nodes that its own are being copied to.
+spec data Change { world: World, nodes: List<Node> }
+
+spec fn Change.has_moved(self, needed: [Bool], moved: [Value], done: Int) -> Bool {
+  every id, is_needed in needed {
+    if id < done and is_needed {
+      id < moved.size
+        and id <= NodeId.max_value()
+        and is_same(@world, Value { node: NodeId(id) }, @nodes, moved[id])
+    }
+  }
+}
+
+// A copy of a node has its bits, if the copies of its inputs do.
+proof fn Change.copies_node(
+  self,
+  source: Graph,
+  needed: [Bool],
+  moved: [Value],
+  id: Int,
+  x: Int,
+  y: Int,
+) {
+  require @world.nodes == source.nodes, @world.has(x, y), 0 <= id < source.nodes.size
+  require has_inputs(needed, source.nodes[id]), @has_moved(needed, moved, id)
+  claim @world.at(x, y).bit(id) == like(@world.under(@nodes).at(x, y), source.nodes[id], moved)
+
+  (before, after) = (@world.at(x, y), @world.under(@nodes).at(x, y))
+  if source.nodes[id] is :gate(gate) {
+    before.open_gate(id)
+    prove every position, input in gate.inputs {
+      if position < gate.size { before.input(input) == moved_input(after, input, moved) }
+    } by {
+      prove is_same(@world, Value { node: input.node }, @nodes, moved[input.node])
+      next = before.neighbor(input.link)
+      prove if next.is_on_grid() {
+        next.value(Value { node: input.node })
+          == after.neighbor(input.link).value(moved[input.node])
+      }
+    }
+
+    ignored_inputs(
+      gate.table,
+      before.input(gate.inputs[0]),
+      before.input(gate.inputs[1]),
+      before.input(gate.inputs[2]),
+      moved_input(after, gate.inputs[0], moved),
+      moved_input(after, gate.inputs[1], moved),
+      moved_input(after, gate.inputs[2], moved),
+    )
+  }
+}
+
+// Each node is as it was, or stands for one of the computed values.
+spec fn is_patched(
+  before: [Node],
+  after: [Node],
+  is_flipped: [Bool],
+  computed: [Computed],
+) -> Bool {
+  after.size == before.size and is_flipped.size == before.size and every id, node in after {
+    (node == before[id] and not is_flipped[id]) or any each in computed {
+      each.value.node == id
+        and each.value.is_negated == is_flipped[id]
+        and node == if each.plane is some(plane) { Node.plane(plane) } else { :zeros }
+    }
+  }
+}
+
+proof fn moves_node(
+  change: Change,
+  source: Graph,
+  patched: [Node],
+  is_flipped: [Bool],
+  computed: [Computed],
+  kept: Graph,
+  needed: [Bool],
+  moved: [Value],
+  id: Int,
+  value: Value,
+) {
+  require change.world.nodes == source.nodes,
+    kept.nodes.is_prefix_of(change.nodes),
+    0 <= id < source.nodes.size,
+    id <= NodeId.max_value()
+  require is_patched(source.nodes, patched, is_flipped, computed),
+    every each in computed { is_kept(change.world, each) }
+  require has_inputs(needed, patched[id]), change.has_moved(needed, moved, id)
+  require every site: Site {
+    if site.is_in(kept) {
+      (site.value(value) != is_flipped[id]) == like(site, patched[id], moved)
+    }
+  }
+
+  claim is_same(change.world, Value { node: NodeId(id) }, change.nodes, value)
+
+  prove every site: Site {
+    if site.world == change.world and site.is_on_grid() {
+      site.bit(id) == change.world.under(change.nodes).at(site.x, site.y).value(value)
+    }
+  } by {
+    after = change.world.under(change.nodes).at(site.x, site.y)
+    prove (after.value(value) != is_flipped[id]) == like(after, patched[id], moved)
+    if patched[id] == source.nodes[id] and not is_flipped[id] {
+      change.copies_node(source, needed, moved, id, site.x, site.y)
+    }
+  }
+}
