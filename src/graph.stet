@@ -564,16 +564,61 @@ pub fn Graph.needed_by(self, values: [Value]) -> List<Bool> {
 
 // Whether some values are plainly all zeros wherever some planes are.
 pub fn Graph.are_zero_without(self, values: [Value], planes: [Int]) -> Bool {
-  var folded = Graph(), moved = List.filled(@nodes.size, all_zeros)
-  for id, is_needed in @needed_by(values) {
-    invariant moved.size == @nodes.size
-    invariant folded.are_no_deeper(moved, self)
-
-    if not is_needed or (@nodes[id] is :plane(plane) and planes.has(plane)) { continue }
-    moved[id] = folded.add_like(self, id, moved)
+  claim if result {
+    every site: Site {
+      every value in values {
+        if site.world.nodes == @nodes and site.is_on_grid() and site.value(value) {
+          site.can_reach_any(planes, @reach(value.node))
+        }
+      }
+    }
   }
 
-  values.all(value => moved[value.node].negated_if(value.is_negated) == all_zeros)
+  var folded = Graph(), moved = List.filled(@nodes.size, all_zeros)
+  needed = @needed_by(values)
+  for id, is_needed in needed {
+    invariant moved.size == @nodes.size
+    invariant folded.are_no_deeper(moved, self)
+    invariant every later in id..moved.size { moved[later] == all_zeros }
+    invariant every change: Change {
+      if change.is_without(planes, self, folded) { change.has_moved(needed, moved, id) }
+    }
+
+    if not is_needed or (@nodes[id] is :plane(plane) and planes.has(plane)) { continue }
+    value = folded.add_like(self, id, moved)
+    prove every change: Change {
+      if change.is_without(planes, self, folded) {
+        is_same(change.world, Value { node: NodeId(id) }, change.nodes, value)
+      }
+    } by {
+      keeps_node(change, self, folded, needed, moved, id, value)
+    }
+
+    moved[id] = value
+  }
+
+  are_zero = values.all(value => moved[value.node].negated_if(value.is_negated) == all_zeros)
+  prove if are_zero {
+    every site: Site {
+      every value in values {
+        if site.world.nodes == @nodes and site.is_on_grid() and site.value(value) {
+          site.can_reach_any(planes, @reach(value.node))
+        }
+      }
+    }
+  } by {
+    prove every site: Site {
+      every value in values {
+        if site.world.nodes == @nodes and site.is_on_grid() and site.value(value) {
+          site.can_reach_any(planes, @reach(value.node))
+        }
+      }
+    } by {
+      is_zero_far_from(site, planes, self, folded, needed, moved, value)
+    }
+  }
+
+  are_zero
 }
 
 // Adds a node of another graph, given what the nodes before it have become in this one.

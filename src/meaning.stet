@@ -107,6 +107,13 @@ pub spec fn Site.can_reach(self, x: Int, y: Int, reach: Reach) -> Bool {
     and @y - reach[Int(Link.north)] <= y <= @y + reach[Int(Link.south)]
 }
 
+// Whether any of some planes is set within reach.
+pub spec fn Site.can_reach_any(self, planes: [Int], reach: Reach) -> Bool {
+  any one in @world.ones {
+    one.0 is :plane(id) and planes.has(id) and @can_reach(one.1, one.2, reach)
+  }
+}
+
 // A node's bit only depends on what's stored within its reach. No reach is more than a margin, so
 // a tile's window has all that its own cells depend on.
 pub proof fn Site.only_reads_within_reach(

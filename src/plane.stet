@@ -3,7 +3,7 @@
 import masks
 import cpu/simd512
 import ./grid { Cell }
-import ./tiling { Tile, Tiling, margin, tile_height }
+import ./tiling { Sides, Tile, Tiling, margin, tile_height }
 import ./window { Stripe, Window, columns, low_bits, put_stripe, stripe_at, stripes, window_bytes }
 
 // A tile's window, in which only the tile's own cells are ever set. It's none if they're all zero,
@@ -21,6 +21,30 @@ pub fn Plane.is_blank(self) -> Bool { @tiles.all(stored => stored is none) }
 // Whether so few tiles have any cell set that it's worth listing them.
 pub fn Plane.is_sparse(self) -> Bool {
   4 * @tiles.count(stored => stored is not none) <= @tiles.size
+}
+
+pub spec fn Plane.has_tile(self, number: Int) -> Bool { @tiles.get(number) is some(some(_)) }
+
+pub spec fn Plane.is_surrounded(self, tiling: Tiling, sides: Sides, tiles: [Int]) -> Bool {
+  every number in 0..@tiles.size {
+    if @has_tile(number) { tiling.has_nearby(number, sides, tiles) }
+  }
+}
+
+// Adds to a list each tile in which a cell is set, and its neighbors on some sides.
+pub fn Plane.surround(self, tiling: Tiling, sides: Sides, edit tiles: List<Int>) {
+  claim @is_surrounded(tiling, sides, tiles)
+  claim every earlier in old tiles { tiles.has(earlier) }
+
+  for number, stored in @tiles {
+    invariant every done in 0..number {
+      if @has_tile(done) { tiling.has_nearby(done, sides, tiles) }
+    }
+
+    invariant every earlier in old tiles { tiles.has(earlier) }
+
+    if stored is not none { tiling.add_nearby(number, sides, edit tiles) }
+  }
 }
 
 // Sets `out` to a tile's window. The margin is left as zeros unless it's wanted.

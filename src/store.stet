@@ -4,6 +4,7 @@ import parallel
 import ./compiler { Kernel, compile }
 import ./frame { Frame }
 import ./graph { Graph, Value, all_zeros }
+import ./meaning { Site, World }
 import ./plane { Plane, Stored }
 import ./shortcut { Shortcut }
 import ./tiling { Sides, Tiling, margin, tile_height, tile_width }
@@ -162,34 +163,76 @@ pub fn Store.compute(self, gates: Graph, values: [Value], kept: Int) -> (List<Pl
   (planes, findings.any(part => part.tested.any(tested => tested != 0)))
 }
 
+// Whether a world has this store's grid, and nothing set where one of its planes has no tile.
+spec fn Store.allows(self, world: World) -> Bool {
+  world.width == @tiling.width and world.height == @tiling.height and every one in world.ones {
+    if one.0 is :plane(id) and @planes.get(id) is some(plane) and world.has(one.1, one.2) {
+      plane.has_tile(@tiling.owner(one.1, one.2))
+    }
+  }
+}
+
 // Returns the tiles in which any of the values may be true of a cell. If they're all zero wherever
 // the sparse planes are, as when they're made from a few defects, that's only a few tiles.
 pub fn Store.busy_tiles(self, gates: Graph, values: [Value]) -> List<Int> {
-  var is_busy = List.filled(@tiling.count(), true)
+  // A tile is never skipped if any of the values is true of one of its cells.
+  claim every site: Site {
+    every value in values {
+      if site.world.nodes == gates.nodes
+          and @allows(site.world)
+          and site.is_on_grid()
+          and site.value(value) {
+        result.has(@tiling.owner(site.x, site.y))
+      }
+    }
+  }
+
   is_needed = gates.needed_by(values)
   var sparse = List<Int>()
   for id, node in gates.nodes {
     if is_needed[id] and node is :plane(plane) and @planes[plane].is_sparse() { sparse.push(plane) }
   }
 
-  if values.all(value => value == all_zeros)
-      or (not sparse.is_empty() and gates.are_zero_without(values, sparse)) {
-    is_busy.fill(false)
-    is_linked = values.any(value => gates.reach(value.node) != [0; 5])
-    sides = Sides { north: is_linked, east: is_linked, south: is_linked, west: is_linked }
-    var nearby = List<Int>()
-    for plane in sparse {
-      for number, stored in @planes[plane].tiles {
-        if stored is not none { @tiling.add_nearby(number, sides, edit nearby) }
-      }
+  if values.all(value => value == all_zeros) { return [] }
+  if sparse.is_empty() or not gates.are_zero_without(values, sparse) { return @tiling.every_tile() }
+
+  is_linked = values.any(value => gates.reach(value.node) != [0; 5])
+  sides = Sides { north: is_linked, east: is_linked, south: is_linked, west: is_linked }
+  var tiles = List<Int>()
+  for done, plane in sparse {
+    invariant every id in sparse[..done] {
+      @planes.get(id) is some(each) and each.is_surrounded(@tiling, sides, tiles)
     }
 
-    for tile in nearby { is_busy[tile] = true }
+    @planes[plane].surround(@tiling, sides, edit tiles)
   }
 
-  var tiles = List<Int>()
-  for number, is_visited in is_busy {
-    if is_visited { tiles.push(number) }
+  tiles.sort()
+  tiles.dedup()
+  prove every id in sparse {
+    @planes.get(id) is some(each) and each.is_surrounded(@tiling, sides, tiles)
+  }
+
+  prove every site: Site {
+    every value in values {
+      if site.world.nodes == gates.nodes
+          and @allows(site.world)
+          and site.is_on_grid()
+          and site.value(value) {
+        tiles.has(@tiling.owner(site.x, site.y))
+      }
+    }
+  } by {
+    reach = gates.reach(value.node)
+    prove graph.is_within(reach, graph.most_links)
+    prove site.can_reach_any(sparse, reach)
+    prove every one in site.world.ones {
+      if one.0 is :plane(id) and sparse.has(id) and site.can_reach(one.1, one.2, reach) {
+        tiles.has(@tiling.owner(site.x, site.y))
+      }
+    } by {
+      @tiling.is_nearby(one.1, one.2, site.x, site.y, sides, tiles)
+    }
   }
 
   tiles

@@ -34,6 +34,23 @@ pub spec fn Tiling.has(self, x: Int, y: Int) -> Bool { 0 <= x < @width and 0 <= 
 // The number of the tile that a cell of the grid belongs to.
 pub spec fn Tiling.owner(self, x: Int, y: Int) -> Int { y / tile_height * @across + x / tile_width }
 
+pub fn Tiling.every_tile(self) -> List<Int> {
+  claim every x: Int {
+    every y: Int {
+      if @has(x, y) { result.has(@owner(x, y)) }
+    }
+  }
+
+  tiles = List.filled_by(@count(), number => number)
+  prove every x: Int {
+    every y: Int {
+      if @has(x, y) { tiles.get(@owner(x, y)) == @owner(x, y) }
+    }
+  }
+
+  tiles
+}
+
 // A tile's position among the others.
 pub data Tile { column: Int, band: Int }
 
@@ -155,16 +172,41 @@ pub fn Sides.of(cells: Window) -> Sides {
   }
 }
 
-// Adds a tile to a list, with its neighbors on some sides, and those at the corners between them.
-pub fn Tiling.add_nearby(self, number: Int, sides: Sides, edit tiles: List<Int>) {
-  claim every earlier in old tiles { tiles.has(earlier) }
-  claim every south in -1..=1 {
+// Whether a list has a tile, and each of the grid's tiles that some sides lead to from there.
+pub spec fn Tiling.has_nearby(self, number: Int, sides: Sides, tiles: [Int]) -> Bool {
+  every south in -1..=1 {
     every east in -1..=1 {
-      if sides.lead_to(east, south) and @beside(@tile(number), east, south) is some(nearby) {
-        tiles.has(nearby)
+      (column, band) = (number % @across + east, number / @across + south)
+      if sides.lead_to(east, south) and 0 <= column < @across and 0 <= band < @bands {
+        tiles.has(band * @across + column)
       }
     }
   }
+}
+
+// Such a list has the tile of each cell that's within a margin of the first one, on those sides.
+pub proof fn Tiling.is_nearby(
+  self,
+  x: Int,
+  y: Int,
+  to_x: Int,
+  to_y: Int,
+  sides: Sides,
+  tiles: [Int],
+) {
+  require @has(x, y), @has(to_x, to_y), @has_nearby(@owner(x, y), sides, tiles)
+  require -margin * Int(sides.west) <= to_x - x <= margin * Int(sides.east)
+  require -margin * Int(sides.north) <= to_y - y <= margin * Int(sides.south)
+  claim tiles.has(@owner(to_x, to_y))
+
+  prove @owner(x, y) % @across == x / tile_width and @owner(x, y) / @across == y / tile_height
+  prove sides.lead_to(to_x / tile_width - x / tile_width, to_y / tile_height - y / tile_height)
+}
+
+// Adds a tile to a list, with its neighbors on some sides, and those at the corners between them.
+pub fn Tiling.add_nearby(self, number: Int, sides: Sides, edit tiles: List<Int>) {
+  claim every earlier in old tiles { tiles.has(earlier) }
+  claim if number >= 0 { @has_nearby(number, sides, tiles) }
 
   tile = @tile(number)
   for south in -Int(sides.north)..=Int(sides.south) {

@@ -279,3 +279,79 @@ proof fn moves_node(
     }
   }
 }
+
+// Whether it leads from one graph to another, in a world where some planes are all zeros.
+spec fn Change.is_without(self, planes: [Int], source: Graph, target: Graph) -> Bool {
+  @world.nodes == source.nodes
+    and target.nodes.is_prefix_of(@nodes)
+    and every one in @world.ones { not is_in_any(one.0, planes) }
+}
+
+spec fn is_in_any(node: Node, planes: [Int]) -> Bool { node is :plane(id) and planes.has(id) }
+
+proof fn keeps_node(
+  change: Change,
+  source: Graph,
+  kept: Graph,
+  needed: [Bool],
+  moved: [Value],
+  id: Int,
+  value: Value,
+) {
+  require change.world.nodes == source.nodes,
+    kept.nodes.is_prefix_of(change.nodes),
+    0 <= id < source.nodes.size,
+    id <= NodeId.max_value()
+  require has_inputs(needed, source.nodes[id]), change.has_moved(needed, moved, id)
+  require every site: Site {
+    if site.is_in(kept) { site.value(value) == like(site, source.nodes[id], moved) }
+  }
+
+  claim is_same(change.world, Value { node: NodeId(id) }, change.nodes, value)
+
+  moves_node(
+    change,
+    source,
+    source.nodes,
+    source.nodes.map(_ => false),
+    [],
+    kept,
+    needed,
+    moved,
+    id,
+    value,
+  )
+}
+
+// A cell that's out of some planes' reach has the bit that it would have if they were all zeros.
+proof fn is_zero_far_from(
+  site: Site,
+  planes: [Int],
+  source: Graph,
+  folded: Graph,
+  needed: [Bool],
+  moved: [Value],
+  value: Value,
+) {
+  require site.world.nodes == source.nodes,
+    site.is_on_grid(),
+    needed.size == source.nodes.size,
+    moved.size == needed.size
+  require value.node < needed.size,
+    needed[value.node],
+    moved[value.node].negated_if(value.is_negated) == all_zeros
+  require every change: Change {
+    if change.is_without(planes, source, folded) { change.has_moved(needed, moved, needed.size) }
+  }
+
+  claim site.can_reach_any(planes, source.reach(value.node)) or not site.value(value)
+
+  if not site.can_reach_any(planes, source.reach(value.node)) {
+    ones = site.world.ones.filter(one => not is_in_any(one.0, planes))
+    change = Change { world: World { ..site.world, ones }, nodes: folded.nodes }
+    prove change.is_without(planes, source, folded)
+    prove is_same(change.world, Value { node: value.node }, folded.nodes, moved[value.node])
+    prove not change.world.at(site.x, site.y).value(value)
+    site.only_reads_within_reach(source, value.node, source.reach(value.node), ones)
+  }
+}
