@@ -11,8 +11,8 @@ import ../truth { Table }
 import ./graph { heading }
 import ./logic { apply, choose, look_up, spread }
 import ./window {
-  Stripe, Window, byte_in, cell_at, columns, put_stripe, rows, shows, matching_byte, slot_bytes,
-  stripe_at, stripes, window_bytes,
+  Stripe, Window, byte_in, cell_at, cell_in, columns, put_stripe, rows, shows, matching_byte,
+  slot_bytes, stripe_at, stripes, window_bytes,
 }
 
 // Where a window starts among the slots' bytes.
@@ -65,13 +65,7 @@ pub fn sum_beside(table: Table) -> Table? {
   }
 }
 
-type Held = [Stripe; stripes]
-
-spec fn held_cell(held: Held, column: Int, row: Int) -> Bool {
-  0 <= column < columns
-    and 0 <= row < rows
-    and has_bit(byte_in(held[row % stripes], column), row / stripes)
-}
+type Held = window.Stripes
 
 pub spec fn is_on_grid(on_grid: read Window?, column: Int, row: Int) -> Bool {
   if on_grid is some(mask) { cell_at(mask, 0, column, row) } else { true }
@@ -152,7 +146,7 @@ spec fn table_cell(
     table,
     cell_at(slots, a, column, row),
     cell_at(slots, b, column, row),
-    held_cell(held, column, row),
+    cell_in(held, column, row),
   )
 }
 
@@ -161,7 +155,7 @@ spec fn holds_table(after: Held, table: Table, slots: [u8], a: Int, b: Int, held
 
   every column in 0..columns {
     every row in 0..rows {
-      held_cell(after, column, row) == table_cell(table, slots, a, b, held, column, row)
+      cell_in(after, column, row) == table_cell(table, slots, a, b, held, column, row)
     }
   }
 }

@@ -1,14 +1,29 @@
 // A plane stores one bit for each cell of the grid.
 
+part proofs/plane
+
 import masks
 import cpu/simd512
 import ./grid { Cell }
-import ./tiling { Sides, Tile, Tiling, margin, tile_height }
-import ./window { Stripe, Window, columns, low_bits, put_stripe, stripe_at, stripes, window_bytes }
+import ./tiling { Sides, Tile, Tiling, is_shared, margin, tile_height, tile_width }
+import ./window {
+  Stripe, Stripes, Window, byte_in, cell_at, cell_in, rows, columns, low_bits, stripe_at, stripes,
+  window_bytes,
+}
 
 // A tile's window, in which only the tile's own cells are ever set. It's none if they're all zero,
 // as they mostly are once a routine has narrowed in on its defects.
 pub type Stored = Box<Window>?
+
+pub spec fn has_blank_margin(cells: Window) -> Bool {
+  every column in 0..columns {
+    every row in 0..rows {
+      if cell_at(cells, 0, column, row) {
+        margin <= column < columns - margin and margin <= row < rows - margin
+      }
+    }
+  }
+}
 
 pub data Plane { tiles: List<Stored> }
 
@@ -47,9 +62,34 @@ pub fn Plane.surround(self, tiling: Tiling, sides: Sides, edit tiles: List<Int>)
   }
 }
 
+// The plane's bit for a cell, which is in the tile that owns it. It's false beyond the tiles.
+spec fn Plane.has_cell(self, tiling: Tiling, x: Int, y: Int) -> Bool {
+  0 <= x < tiling.across * tile_width
+    and 0 <= y < tiling.bands * tile_height
+    and @tiles.get(tiling.owner(x, y)) is some(some(stored))
+    and cell_at(stored.value, 0, margin + x % tile_width, margin + y % tile_height)
+}
+
+spec fn Plane.has_blank_margins(self) -> Bool {
+  every stored in @tiles {
+    if stored is some(cells) { has_blank_margin(cells.value) }
+  }
+}
+
 // Sets `out` to a tile's window. The margin is left as zeros unless it's wanted.
 pub simd fn Plane.fetch(self, tiling: Tiling, tile: Tile, with_margin: Bool, edit out: [u8]) {
   require out.size == window_bytes
+
+  // With its margin, the window has each cell from the tile that owns it, across seams and corners.
+  claim every column in 0..columns {
+    every row in 0..rows {
+      is_own = margin <= column < columns - margin and margin <= row < rows - margin
+      (x, y) = (tile.column * tile_width - margin + column, tile.band * tile_height - margin + row)
+      if @has_blank_margins() {
+        cell_at(out, 0, column, row) == ((with_margin or is_own) and @has_cell(tiling, x, y))
+      }
+    }
+  }
 
   simd512.enable()
   var cells = [[u64(0); 8]; stripes]
@@ -65,47 +105,132 @@ pub simd fn Plane.fetch(self, tiling: Tiling, tile: Tile, with_margin: Bool, edi
     @overlay(tiling, tile, 1, 1, edit cells)
   }
 
-  for n in 0..stripes { put_stripe(edit out, n * columns, cells[n]) }
+  prove every column in 0..columns {
+    every row in 0..rows {
+      is_own = margin <= column < columns - margin and margin <= row < rows - margin
+      (x, y) = (tile.column * tile_width - margin + column, tile.band * tile_height - margin + row)
+      if @has_blank_margins() {
+        cell_in(cells, column, row) == ((with_margin or is_own) and @has_cell(tiling, x, y))
+      }
+    }
+  } by {
+    prove not cell_in([[0; 8]; stripes], column, row)
+    @one_tile_has_it(tiling, tile, column, row)
+  }
+
+  window.put_stripes(edit out, cells)
 }
 
 // The stripe in which a tile's last rows begin.
 const last_rows = tile_height % stripes
 
-// Adds the cells of a nearby tile, where they're in this tile's window. The top rows of a window
-// are in the lowest bit of their bytes, and the bottom rows in the highest.
+// Adds the cells of a nearby tile, where they're in this tile's window.
 inline fn Plane.overlay(
   self,
   tiling: Tiling,
   tile: Tile,
   east: Int,
   south: Int,
-  edit cells: [Stripe; stripes],
+  edit cells: Stripes,
 ) {
+  proved require -1 <= east <= 1, -1 <= south <= 1
+  claim every column in 0..columns {
+    every row in 0..rows {
+      if @has_blank_margins() {
+        cell_in(cells, column, row)
+          == (cell_in(old cells, column, row)
+            or @has_nearby_cell(tiling, tile, east, south, column, row))
+      }
+    }
+  }
+
   some(other) = @tiles[tiling.beside(tile, east, south) else return] else return
+  add_cells(other.value, east, south, edit cells)
+  prove if @has_blank_margins() {
+    every column in 0..columns {
+      every row in 0..rows {
+        cell_in(cells, column, row)
+          == (cell_in(old cells, column, row) or shared_cell(other.value, east, south, column, row))
+      }
+    }
+  } by {
+    prove every column in 0..columns {
+      every row in 0..rows {
+        cell_in(cells, column, row)
+          == (cell_in(old cells, column, row) or shared_cell(other.value, east, south, column, row))
+      }
+    } by {
+      added_cell(cells, old cells, other.value, east, south, column, row)
+    }
+  }
+}
+
+inline fn add_cells(other: Window, east: Int, south: Int, edit cells: Stripes) {
+  proved require -1 <= east <= 1, -1 <= south <= 1
+  claim has_added(cells, old cells, other, east, south, stripes)
+
   if south == 0 {
     for n in 0..stripes {
-      stripe = overlap(other.value, n, east)
-      for k in 0..8 { cells[n][k] |= stripe[k] }
+      invariant has_added(cells, old cells, other, east, south, n)
+
+      cells[n] = merged(cells[n], overlap(other, n, east), south)
     }
   } else if south < 0 {
     for row in 0..margin {
-      stripe = overlap(other.value, last_rows + row, east)
-      for k in 0..8 { cells[row][k] |= (stripe[k] >> 7) & low_bits }
+      invariant has_added(cells, old cells, other, east, south, row)
+
+      cells[row] = merged(cells[row], overlap(other, last_rows + row, east), south)
     }
   } else {
     for row in margin..2 * margin {
-      stripe = overlap(other.value, row, east)
-      for k in 0..8 { cells[last_rows + row][k] |= (stripe[k] & low_bits) <<% 7 }
+      invariant has_added(cells, old cells, other, east, south, last_rows + row)
+
+      cells[last_rows + row] = merged(cells[last_rows + row], overlap(other, row, east), south)
     }
+  }
+}
+
+// The top rows of a window are in the lowest bit of their bytes, and the bottom rows in the
+// highest.
+inline fn merged(stripe: Stripe, other: Stripe, south: Int) -> Stripe {
+  proved require -1 <= south <= 1
+  claim every column in 0..columns {
+    byte_in(result, column) == byte_in(stripe, column) | moved_bits(byte_in(other, column), south)
+  }
+
+  var both = stripe
+  for k in 0..8 { both[k] |= moved_rows(other[k], south) }
+  prove every column in 0..columns {
+    byte_in(both, column) == byte_in(stripe, column) | moved_bits(byte_in(other, column), south)
+  } by {
+    merged_word(stripe[column / 8], other[column / 8], south, column % 8)
+  }
+
+  both
+}
+
+inline fn moved_rows(word: u64, south: Int) -> u64 {
+  if south == 0 {
+    word
+  } else if south < 0 {
+    (word >> 7) & low_bits
+  } else {
+    (word & low_bits) <<% 7
   }
 }
 
 // A stripe of a nearby tile, moved into this tile's columns. A margin is half a word wide, so two
 // windows overlap by a word, of which each has its own cells in one half and zeros in the other.
 inline fn overlap(other: Window, number: Int, east: Int) -> Stripe {
+  proved require -1 <= east <= 1
+  claim every column in 0..columns {
+    byte_in(result, column) == moved_byte(other, number, east, column)
+  }
+
   if east == 0 { return stripe_at(other, number * columns) }
   (from, to) = if east < 0 { (7, 0) } else { (0, 7) }
   word = other.load_le64(number * columns + 8 * from)
+  proof loaded_word_has_bytes(other, number * columns + 8 * from)
   var stripe = [u64(0); 8]
   for k in 0..8 {
     stripe[k] = if k == to { word } else { 0 }

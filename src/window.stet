@@ -19,6 +19,7 @@ pub type Window = [u8; window_bytes]
 
 // One stripe, as it's held in vector registers.
 pub type Stripe = [u64; 8]
+pub type Stripes = [Stripe; stripes]
 
 // The lowest bit of each byte of a word.
 pub const low_bits: u64 = 0x0101_0101_0101_0101
@@ -32,6 +33,12 @@ pub spec fn byte_in(stripe: Stripe, column: Int) -> u8 {
   require 0 <= column < columns
 
   byte_of(stripe[column / 8], column % 8)
+}
+
+pub spec fn cell_in(held: Stripes, column: Int, row: Int) -> Bool {
+  0 <= column < columns
+    and 0 <= row < rows
+    and has_bit(byte_in(held[row % stripes], column), row / stripes)
 }
 
 pub inline fn stripe_at(bytes: [u8], at: Int) -> Stripe {
@@ -52,6 +59,19 @@ pub inline fn put_stripe(edit bytes: [u8], at: Int, stripe: Stripe) {
 
   edit target = bytes[at..at + columns]
   for k in 0..8 { target.store_le64(8 * k, stripe[k]) }
+}
+
+pub inline fn put_stripes(edit out: [u8], held: Stripes) {
+  require out.size == window_bytes
+  claim every column in 0..columns {
+    every row in 0..rows { cell_at(out, 0, column, row) == cell_in(held, column, row) }
+  }
+
+  for n in 0..stripes {
+    invariant every i in 0..n * columns { out[i] == byte_in(held[i / columns], i % columns) }
+
+    put_stripe(edit out, n * columns, held[n])
+  }
 }
 
 // These two move a stripe at a time, which is quicker than a general copy.

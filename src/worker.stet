@@ -20,6 +20,13 @@ pub type Worker<F: Frame> {
   on_grid: Mask = Mask {},
   own_cells: Mask = Mask {},
 }
+  claim every column in 0..columns {
+    every row in 0..rows {
+      if @own_cells.rectangle.has(column, row) {
+        margin <= column < columns - margin and margin <= row < rows - margin
+      }
+    }
+  }
 
 // Most tiles have the same masks as the one before.
 type Mask {
@@ -191,6 +198,7 @@ pub fn Worker.select(self, number: Int, edit out: Window) {
 }
 
 pub fn Worker.keep(self, number: Int) -> Stored {
+  claim if result is some(kept) { plane.has_blank_margin(kept.value) }
   claim every column in 0..columns {
     every row in 0..rows {
       (result is some(kept) and cell_at(kept.value, 0, column, row))

@@ -84,7 +84,7 @@ proof fn all_stripes_are_held(after: Held, table: Table, slots: [u8], a: Int, b:
   } by {
     prove every column in 0..columns {
       every row in 0..rows {
-        held_cell(after, column, row) == table_cell(table, slots, a, b, held, column, row)
+        cell_in(after, column, row) == table_cell(table, slots, a, b, held, column, row)
       }
     } by {
       result_cell(table, slots, a, b, held, column, row)
