@@ -125,9 +125,24 @@ fn work_per_tile(compiled: Kernel) -> Int {
 }
 
 fn Findings.add(edit self, worker: Worker<any Frame>, kept_outputs: Int, locate_last: Bool) {
+  spec last = worker.output_count() - Int(locate_last)
+  require kept_outputs >= 0
+
+  // A tile is noted as responding exactly if an output is true of one of its own cells.
+  claim @tested.size == old @tested.size + 1 and (old @tested).is_prefix_of(@tested)
+  claim every bit in 0..64 {
+    has_bit(@tested[old @tested.size], bit)
+      == (kept_outputs + bit < last and worker.is_true_anywhere(kept_outputs + bit))
+  }
+
   outputs = worker.output_count()
   var tested = u64(0)
   for output in 0..outputs {
+    invariant every bit in 0..64 {
+      has_bit(tested, bit)
+        == (kept_outputs + bit < min(output, last) and worker.is_true_anywhere(kept_outputs + bit))
+    }
+
     if output < kept_outputs {
       @kept.push(worker.keep(output))
     } else if locate_last and output == outputs - 1 {

@@ -151,10 +151,16 @@ spec fn Worker.is_true(self, number: Int, column: Int, row: Int) -> Bool {
 }
 
 // Whether an output is true of any of the tile's own cells.
-pub fn Worker.has_any(self, number: Int) -> Bool {
-  claim result == any column in 0..columns {
+pub spec fn Worker.is_true_anywhere(self, number: Int) -> Bool {
+  opaque
+
+  any column in 0..columns {
     any row in 0..rows { @is_true(number, column, row) }
   }
+}
+
+pub fn Worker.has_any(self, number: Int) -> Bool {
+  claim result == @is_true_anywhere(number)
 
   output = @compiled.outputs[number]
   window.has_any(@slots[output.at..][..window_bytes], not output.is_negated, @own_cells.cells)
