@@ -90,8 +90,20 @@ pub spec fn Graph.has_room(self, id: Int, link: Link) -> Bool {
   link is :own or fits(@nodes, id, link, most_links)
 }
 
+// Whether two links read one node with different borders, which a kernel can't do.
+spec fn has_clash(inputs: [Input; 3]) -> Bool {
+  any first in inputs {
+    any second in inputs {
+      first.link is not :own
+        and second.link is not :own
+        and first.node == second.node
+        and first.border != second.border
+    }
+  }
+}
+
 spec fn is_sound(gate: Gate, id: Int) -> Bool {
-  gate.size <= 3 and every position, input in gate.inputs {
+  gate.size <= 3 and not has_clash(gate.inputs) and every position, input in gate.inputs {
     input.node < id
       and (position < gate.size
         or (input == Input { node: 0 } and not depends_on(gate.table, position)))
@@ -305,6 +317,7 @@ fn Graph.simplest(edit self, table: Table, candidates: [Input; 3]) -> Value {
   var inputs = [Input { node: 0 }; 3], size = 0, arguments = [truth.zero; 3]
   for position, input in candidates {
     invariant @extends(old self) and size == used_before(table, position)
+    invariant not has_clash(inputs)
     invariant every input in inputs { @has_room(input.node, input.link) }
     invariant every limit: Reach {
       if covers(limit, old @nodes, candidates) { covers(limit, @nodes, inputs) }
@@ -377,7 +390,7 @@ fn Graph.simplest(edit self, table: Table, candidates: [Input; 3]) -> Value {
 
 // Returns an input that reads the same bits from a new node.
 fn Graph.through_copy(edit self, input: Input) -> Input {
-  claim result.link == input.link
+  claim result.link == input.link and result.node == old @nodes.size
   claim every limit: Reach {
     if fits(old @nodes, input.node, input.link, limit) {
       fits(@nodes, result.node, input.link, limit)
@@ -406,7 +419,7 @@ fn clash(first: Input, second: Input) -> Bool {
 }
 
 fn Graph.add_gate(edit self, table: Table, inputs: [Input; 3], size: Int) -> NodeId {
-  proved require 0 <= size <= 3
+  proved require 0 <= size <= 3, not has_clash(inputs)
   proved require every input in inputs { @has_room(input.node, input.link) }
   proved require every p in size..3 { inputs[p] == Input { node: 0 } and not depends_on(table, p) }
   claim @extends(old self)
