@@ -102,6 +102,7 @@ spec fn has_clash(inputs: [Input; 3]) -> Bool {
   }
 }
 
+// Its inputs come before it, and the places that it doesn't use are empty.
 spec fn is_sound(gate: Gate, id: Int) -> Bool {
   gate.size <= 3 and not has_clash(gate.inputs) and every position, input in gate.inputs {
     input.node < id
@@ -181,14 +182,7 @@ pub fn Graph.combine(edit self, table: Table, readings: [Reading; 3]) -> Value {
 
   claim @extends(old self)
   claim every site: Site {
-    if site.is_in(self) {
-      site.value(result) == look_up(
-        table,
-        site.reading(readings[0]),
-        site.reading(readings[1]),
-        site.reading(readings[2]),
-      )
-    }
+    if site.is_in(self) { site.value(result) == site.formula(table, readings) }
   }
 
   var inputs = [Input { node: 0 }; 3], size = 0, arguments = [truth.zero; 3]
@@ -218,30 +212,7 @@ pub fn Graph.combine(edit self, table: Table, readings: [Reading; 3]) -> Value {
     if is_negated { arguments[position] = ~arguments[position] }
   }
 
-  prove every site: Site {
-    if site.is_in(self) {
-      site.gate(substitute(table, arguments), inputs) == look_up(
-        table,
-        site.reading(readings[0]),
-        site.reading(readings[1]),
-        site.reading(readings[2]),
-      )
-    }
-  } by {
-    picks_reading(site, arguments[0], inputs, size, readings[0])
-    picks_reading(site, arguments[1], inputs, size, readings[1])
-    picks_reading(site, arguments[2], inputs, size, readings[2])
-    substituted(
-      site,
-      table,
-      arguments,
-      inputs,
-      site.reading(readings[0]),
-      site.reading(readings[1]),
-      site.reading(readings[2]),
-    )
-  }
-
+  proof picks_readings(self, table, arguments, inputs, size, readings)
   @simplest(substitute(table, arguments), inputs)
 }
 
@@ -287,17 +258,10 @@ pub fn Graph.absorb(edit self, table: Table, inner: Value, first: Value, second:
     }
   } by {
     site.open_gate(inner.node)
-    picks_input(site.value(a), site.value(b), site.value(second))
-    negated_table(gate.table, site.value(a), site.value(b), site.value(second))
-    ignored_inputs(
-      gate.table,
-      site.value(a),
-      site.value(b),
-      site.value(second),
-      site.value(a),
-      site.value(b),
-      site.input(gate.inputs[2]),
-    )
+    (x, y, z) = (site.value(a), site.value(b), site.value(second))
+    picks_input(x, y, z)
+    negated_table(gate.table, x, y, z)
+    ignored_inputs(gate.table, x, y, z, x, y, site.input(gate.inputs[2]))
   }
 
   @combine_own(substitute(table, arguments), [a, b, second])
@@ -362,22 +326,11 @@ fn Graph.simplest(edit self, table: Table, candidates: [Input; 3]) -> Value {
       (site.gate(packed, inputs) != is_negated) == site.gate(table, candidates)
     }
   } by {
-    picks_input(site.input(inputs[0]), site.input(inputs[1]), site.input(inputs[2]))
-    substituted(
-      site,
-      table,
-      arguments,
-      inputs,
-      site.input(candidates[0]),
-      site.input(candidates[1]),
-      site.input(candidates[2]),
-    )
-    negated_table(
-      substitute(table, arguments),
-      site.input(inputs[0]),
-      site.input(inputs[1]),
-      site.input(inputs[2]),
-    )
+    (a, b, c) = (site.input(candidates[0]), site.input(candidates[1]), site.input(candidates[2]))
+    (x, y, z) = (site.input(inputs[0]), site.input(inputs[1]), site.input(inputs[2]))
+    picks_input(x, y, z)
+    substituted(site, table, arguments, inputs, a, b, c)
+    negated_table(substitute(table, arguments), x, y, z)
   }
 
   if size == 0 or (size == 1 and inputs[0].link is :own) {
@@ -456,6 +409,7 @@ fn Graph.add_gate(edit self, table: Table, inputs: [Input; 3], size: Int) -> Nod
 // A value that has been computed, and the plane that it's now in, or none if it's all zeros.
 pub data Computed { value: Value, plane: Int? }
 
+// Whether a world's plane has the bits of the value that was computed into it.
 spec fn is_kept(world: World, computed: Computed) -> Bool {
   every site: Site {
     if site.world == world and site.is_on_grid() {
@@ -493,38 +447,20 @@ pub fn Graph.rebuild(edit self, edit values: [Value], computed: [Computed]) {
     }
   }
 
-  var is_flipped = List.filled(@nodes.size, false)
-  for done, each in computed {
-    invariant is_patched(old @nodes, @nodes, is_flipped, computed[..done])
-
-    Computed { value, plane } = each
-    @nodes[value.node] = if plane is some(id) { :plane(id) } else { :zeros }
-    is_flipped[value.node] = value.is_negated
-  }
-
+  is_flipped = @put_planes(computed)
   var kept = Graph(), moved = List.filled(@nodes.size, all_zeros)
   needed = @needed_by(values)
   for id, is_needed in needed {
-    invariant every change: Change {
-      if change.world.nodes == old @nodes
-          and (every each in computed { is_kept(change.world, each) })
-          and kept.nodes.is_prefix_of(change.nodes) {
-        change.has_moved(needed, moved, id)
-      }
-    }
-
-    invariant moved.size == @nodes.size
-    invariant kept.are_no_deeper(moved, self)
+    invariant moved.size == @nodes.size and kept.are_no_deeper(moved, self)
     invariant every other, value in moved { @nodes[other] is :gate(_) or kept.is_stored(value) }
+    invariant every change: Change {
+      if change.is_after(computed, old self, kept) { change.has_moved(needed, moved, id) }
+    }
 
     if not is_needed { continue }
     value = kept.add_like(self, id, moved).negated_if(is_flipped[id])
     prove every change: Change {
-      if change.world.nodes == old @nodes
-          and (every each in computed { is_kept(change.world, each) })
-          and kept.nodes.is_prefix_of(change.nodes) {
-        is_same(change.world, Value { node: NodeId(id) }, change.nodes, value)
-      }
+      if change.is_after(computed, old self, kept) { change.has_copy(id, value) }
     } by {
       moves_node(change, old self, @nodes, is_flipped, computed, kept, needed, moved, id, value)
     }
@@ -533,13 +469,38 @@ pub fn Graph.rebuild(edit self, edit values: [Value], computed: [Computed]) {
   }
 
   prove every world: World {
-    if world.nodes == old @nodes and every each in computed { is_kept(world, each) } {
-      Change { world, nodes: kept.nodes }.has_moved(needed, moved, needed.size)
-    }
+    change = Change { world, nodes: kept.nodes }
+    if change.is_after(computed, old self, kept) { change.has_moved(needed, moved, needed.size) }
+  }
+
+  renumber(edit values, moved)
+  @nodes = take kept.nodes
+}
+
+// Says for each node whether it now has the opposite bits, as it does if its negation was computed.
+fn Graph.put_planes(edit self, computed: [Computed]) -> List<Bool> {
+  proved require every each in computed { each.value.node != 0 }
+  claim is_patched(old @nodes, @nodes, result, computed)
+  claim every each in computed { @is_stored(each.value) }
+
+  var is_flipped = List.filled(@nodes.size, false)
+  for done, each in computed {
+    invariant is_patched(old @nodes, @nodes, is_flipped, computed[..done])
+    invariant every earlier in computed[..done] { @is_stored(earlier.value) }
+
+    @nodes[each.value.node] = if each.plane is some(id) { :plane(id) } else { :zeros }
+    is_flipped[each.value.node] = each.value.is_negated
+  }
+
+  is_flipped
+}
+
+fn renumber(edit values: [Value], moved: [Value]) {
+  claim every i, value in old values {
+    value.node < moved.size and values[i] == moved[value.node].negated_if(value.is_negated)
   }
 
   for edit value in values { value = moved[value.node].negated_if(value.is_negated) }
-  @nodes = take kept.nodes
 }
 
 // Says for each node whether any of the values is computed from it.
@@ -600,9 +561,7 @@ pub fn Graph.are_zero_without(self, values: [Value], planes: [Int]) -> Bool {
     if not is_needed or (@nodes[id] is :plane(plane) and planes.has(plane)) { continue }
     value = folded.add_like(self, id, moved)
     prove every change: Change {
-      if change.is_without(planes, self, folded) {
-        is_same(change.world, Value { node: NodeId(id) }, change.nodes, value)
-      }
+      if change.is_without(planes, self, folded) { change.has_copy(id, value) }
     } by {
       keeps_node(change, self, folded, needed, moved, id, value)
     }
@@ -610,28 +569,18 @@ pub fn Graph.are_zero_without(self, values: [Value], planes: [Int]) -> Bool {
     moved[id] = value
   }
 
-  are_zero = values.all(value => moved[value.node].negated_if(value.is_negated) == all_zeros)
-  prove if are_zero {
-    every site: Site {
-      every value in values {
-        if site.world.nodes == @nodes and site.is_on_grid() and site.value(value) {
-          site.can_reach_any(planes, @reach(value.node))
-        }
+  prove every site: Site {
+    every value in values {
+      if site.world.nodes == @nodes and site.is_on_grid() and site.value(value) {
+        site.can_reach_any(planes, @reach(value.node))
+          or moved[value.node].negated_if(value.is_negated) != all_zeros
       }
     }
   } by {
-    prove every site: Site {
-      every value in values {
-        if site.world.nodes == @nodes and site.is_on_grid() and site.value(value) {
-          site.can_reach_any(planes, @reach(value.node))
-        }
-      }
-    } by {
-      is_zero_far_from(site, planes, self, folded, needed, moved, value)
-    }
+    is_zero_far_from(site, planes, self, folded, needed, moved, value)
   }
 
-  are_zero
+  values.all(value => moved[value.node].negated_if(value.is_negated) == all_zeros)
 }
 
 // Adds a node of another graph, given what the nodes before it have become in this one.

@@ -1,5 +1,5 @@
-// What a graph's nodes stand for, one cell at a time. Only claims use this module, and it calls
-// none of the engine's code, so that a slip there can't change both.
+// What a graph's nodes stand for, one cell at a time. Only claims use this module. It mustn't share
+// its logic with the engine, or one slip could change both.
 
 import ../instruction { Link }
 import ../truth { Table }
@@ -78,6 +78,10 @@ pub spec fn Site.input(self, input: Input) -> Bool {
 
 pub spec fn Site.gate(self, table: Table, inputs: [Input; 3]) -> Bool {
   look_up(table, @input(inputs[0]), @input(inputs[1]), @input(inputs[2]))
+}
+
+pub spec fn Site.formula(self, table: Table, readings: [Reading; 3]) -> Bool {
+  look_up(table, @reading(readings[0]), @reading(readings[1]), @reading(readings[2]))
 }
 
 // A gate's bit is its table's entry for its inputs.

@@ -113,7 +113,7 @@ pub fn Tiling.own_cells(self, tile: Tile) -> Rectangle {
 }
 
 // No cell is left out, and none is in two tiles.
-pub proof fn each_cell_has_one_tile(tiling: Tiling, x: Int, y: Int, number: Int) {
+pub proof fn each_cell_has_one_tile(tiling: Tiling, x: Int, y: Int, number: Size) {
   require tiling.has(x, y), 0 <= number < tiling.across * tiling.bands
 
   spec tile = tiling.tile(number)

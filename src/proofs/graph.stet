@@ -91,6 +91,31 @@ proof fn substituted(
   )
 }
 
+proof fn picks_readings(
+  graph: Graph,
+  table: Table,
+  arguments: [Table; 3],
+  inputs: [Input; 3],
+  size: Int,
+  readings: [Reading; 3],
+) {
+  require every p in 0..3 {
+    not depends_on(table, p) or stands_for(arguments[p], inputs, size, readings[p])
+  }
+
+  claim every site: Site {
+    if site.is_in(graph) {
+      site.gate(substitute(table, arguments), inputs) == site.formula(table, readings)
+    }
+  } by {
+    picks_reading(site, arguments[0], inputs, size, readings[0])
+    picks_reading(site, arguments[1], inputs, size, readings[1])
+    picks_reading(site, arguments[2], inputs, size, readings[2])
+    (a, b, c) = (site.reading(readings[0]), site.reading(readings[1]), site.reading(readings[2]))
+    substituted(site, table, arguments, inputs, a, b, c)
+  }
+}
+
 // How many of the inputs before this position a table depends on.
 spec fn used_before(table: Table, position: Int) -> Int {
   Int(position > 0 and depends_on(table, 0))
@@ -174,14 +199,22 @@ spec fn moved_input(site: Site, input: Input, moved: [Value]) -> Bool {
 // A world, and the nodes that its own are being copied to.
 spec data Change { world: World, nodes: List<Node> }
 
+// Whether a value among the new nodes has the bits of one of the old ones.
+spec fn Change.has_copy(self, id: Int, value: Value) -> Bool {
+  0 <= id <= NodeId.max_value() and is_same(@world, Value { node: NodeId(id) }, @nodes, value)
+}
+
 spec fn Change.has_moved(self, needed: [Bool], moved: [Value], done: Int) -> Bool {
   every id, is_needed in needed {
-    if id < done and is_needed {
-      id < moved.size
-        and id <= NodeId.max_value()
-        and is_same(@world, Value { node: NodeId(id) }, @nodes, moved[id])
-    }
+    if id < done and is_needed { id < moved.size and @has_copy(id, moved[id]) }
   }
+}
+
+// Whether it leads from one graph to another, in a world whose planes have what was computed.
+spec fn Change.is_after(self, computed: [Computed], source: Graph, target: Graph) -> Bool {
+  @world.nodes == source.nodes
+    and target.nodes.is_prefix_of(@nodes)
+    and every each in computed { is_kept(@world, each) }
 }
 
 // A copy of a node has its bits, if the copies of its inputs do.
@@ -265,7 +298,7 @@ proof fn moves_node(
     }
   }
 
-  claim is_same(change.world, Value { node: NodeId(id) }, change.nodes, value)
+  claim change.has_copy(id, value)
 
   prove every site: Site {
     if site.world == change.world and site.is_on_grid() {
@@ -307,7 +340,7 @@ proof fn keeps_node(
     if site.is_in(kept) { site.value(value) == like(site, source.nodes[id], moved) }
   }
 
-  claim is_same(change.world, Value { node: NodeId(id) }, change.nodes, value)
+  claim change.has_copy(id, value)
 
   moves_node(
     change,
