@@ -168,11 +168,6 @@ fn Array.compute(edit self, values: [Value], tested: Value) -> Bool {
     computed.push(Computed { value: distinct[i], plane: id })
   }
 
-  prove every k, value in distinct { computed[k].value == value }
-  prove every value in values {
-    any each in computed { each.value.node == value.node }
-  }
-
   @rebuild(computed)
   is_true
 }

@@ -260,7 +260,6 @@ pub fn Graph.absorb(edit self, table: Table, inner: Value, first: Value, second:
     site.open_gate(inner.node)
     (x, y, z) = (site.value(a), site.value(b), site.value(second))
     picks_input(x, y, z)
-    negated_table(gate.table, x, y, z)
     ignored_inputs(gate.table, x, y, z, x, y, site.input(gate.inputs[2]))
   }
 
@@ -451,7 +450,8 @@ pub fn Graph.rebuild(edit self, edit values: [Value], computed: [Computed]) {
   var kept = Graph(), moved = List.filled(@nodes.size, all_zeros)
   needed = @needed_by(values)
   for id, is_needed in needed {
-    invariant moved.size == @nodes.size and kept.are_no_deeper(moved, self)
+    // A copy has no more links behind it than the original, so it fits in the margin too.
+    invariant kept.are_no_deeper(moved, self)
     invariant every other, value in moved { @nodes[other] is :gate(_) or kept.is_stored(value) }
     invariant every change: Change {
       if change.is_after(computed, old self, kept) { change.has_moved(needed, moved, id) }
@@ -468,11 +468,6 @@ pub fn Graph.rebuild(edit self, edit values: [Value], computed: [Computed]) {
     moved[id] = value
   }
 
-  prove every world: World {
-    change = Change { world, nodes: kept.nodes }
-    if change.is_after(computed, old self, kept) { change.has_moved(needed, moved, needed.size) }
-  }
-
   renumber(edit values, moved)
   @nodes = take kept.nodes
 }
@@ -484,10 +479,7 @@ fn Graph.put_planes(edit self, computed: [Computed]) -> List<Bool> {
   claim every each in computed { @is_stored(each.value) }
 
   var is_flipped = List.filled(@nodes.size, false)
-  for done, each in computed {
-    invariant is_patched(old @nodes, @nodes, is_flipped, computed[..done])
-    invariant every earlier in computed[..done] { @is_stored(earlier.value) }
-
+  for each in computed {
     @nodes[each.value.node] = if each.plane is some(id) { :plane(id) } else { :zeros }
     is_flipped[each.value.node] = each.value.is_negated
   }
@@ -518,16 +510,6 @@ pub fn Graph.needed_by(self, values: [Value]) -> List<Bool> {
   var is_needed = List.filled(@nodes.size, false)
   for value in values { is_needed[value.node] = true }
   for id, node in reverse @nodes {
-    invariant is_needed.size == @nodes.size
-    invariant every other, is_set in is_needed {
-      if is_set { other <= NodeId.max_value() }
-    }
-
-    invariant every value in values { value.node < is_needed.size and is_needed[value.node] }
-    invariant every later in id..@nodes.size {
-      if is_needed[later] { has_inputs(is_needed, @nodes[later]) }
-    }
-
     if is_needed[id] and node is :gate(gate) {
       for input in gate.used() { is_needed[input.node] = true }
     }
@@ -551,9 +533,6 @@ pub fn Graph.are_zero_without(self, values: [Value], planes: [Int]) -> Bool {
   var folded = Graph(), moved = List.filled(@nodes.size, all_zeros)
   needed = @needed_by(values)
   for id, is_needed in needed {
-    invariant moved.size == @nodes.size
-    invariant folded.are_no_deeper(moved, self)
-    invariant every later in id..moved.size { moved[later] == all_zeros }
     invariant every change: Change {
       if change.is_without(planes, self, folded) { change.has_moved(needed, moved, id) }
     }

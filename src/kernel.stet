@@ -415,6 +415,8 @@ inline fn expose(edit slot: [u8], border: Bool, on_grid: read Window?) {
   if on_grid is some(mask) { fill_border(edit slot, border, mask) }
   spec filled = slot
   wrap_rows(edit slot)
+
+  // Once the rows wrap around, each link is only another address.
   prove every link: Link {
     every column in 0..columns {
       every row in 0..rows {
@@ -464,11 +466,6 @@ inline fn with_border(cells: Stripe, border: Bool, mask: Stripe) -> Stripe {
 
   var stripe = cells
   for k in 0..8 { stripe[k] = choose(mask[k], stripe[k], spread(border)) }
-  prove every column in 0..columns {
-    byte_in(stripe, column) == bordered(byte_in(mask, column), byte_in(cells, column), border)
-  } by {
-    bordered_word(mask[column / 8], cells[column / 8], border, column % 8)
-  }
 
   stripe
 }
@@ -508,8 +505,12 @@ inline fn observe(cells: [u8], mask: [u8]) -> Seen {
     add_matches(edit ones, cells, true, mask, n * columns)
   }
 
-  proof window.shows_in_bytes(cells, false, mask)
-  proof window.shows_in_bytes(cells, true, mask)
+  // A value shows in some cell exactly if it does in some byte.
+  proof {
+    window.shows_in_bytes(cells, false, mask)
+    window.shows_in_bytes(cells, true, mask)
+  }
+
   Seen { zero: has_bits(zeros), one: has_bits(ones) }
 }
 
@@ -528,8 +529,6 @@ inline fn add_matches(edit found: Stripe, cells: [u8], value: Bool, mask: [u8], 
   }
 
   proof blank_bytes(matches)
-  prove is_blank(matches)
-    == every at in first..first + columns { matching_byte(cells, value, mask, at) == 0 }
   for k in 0..8 { found[k] |= matches[k] }
 }
 

@@ -89,18 +89,14 @@ pub proof fn Site.open_gate(self, id: Int) {
   claim if @world.nodes.get(id) is some(:gate(gate))
       and every input in gate.inputs { input.node < id } {
     @bit(id) == @gate(gate.table, gate.inputs)
-  } by {
-    unfold @bit(id)
   }
 }
 
 pub proof fn Site.open_source(self, id: Int) {
   about @bit(id)
-  claim if @world.nodes.get(id) is some(:zeros) { not @bit(id) } by { unfold @bit(id) }
+  claim if @world.nodes.get(id) is some(:zeros) { not @bit(id) }
   claim if @world.nodes.get(id) is some(node) and node is :frame(_, _) | :plane(_) {
     @bit(id) == @world.ones.has((node, @x, @y))
-  } by {
-    unfold @bit(id)
   }
 }
 
@@ -139,8 +135,6 @@ pub proof fn Site.only_reads_within_reach(
     prove every input in gate.inputs { @input(input) == other.input(input) } by {
       if not @is_at_edge(input.link) {
         behind = graph.reach(input.node)
-        prove fits(graph.nodes, input.node, input.link, reach)
-        prove @neighbor(input.link).sees_the_same(ones, behind) by { cases input.link }
         @neighbor(input.link).only_reads_within_reach(graph, input.node, behind, ones)
       }
     }

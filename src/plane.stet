@@ -52,12 +52,6 @@ pub fn Plane.surround(self, tiling: Tiling, sides: Sides, edit tiles: List<Int>)
   claim every earlier in old tiles { tiles.has(earlier) }
 
   for number, stored in @tiles {
-    invariant every done in 0..number {
-      if @has_tile(done) { tiling.has_nearby(done, sides, tiles) }
-    }
-
-    invariant every earlier in old tiles { tiles.has(earlier) }
-
     if stored is not none { tiling.add_nearby(number, sides, edit tiles) }
   }
 }
@@ -170,11 +164,7 @@ inline fn add_cells(other: Window, east: Int, south: Int, edit cells: Stripes) {
   claim has_added(cells, old cells, other, east, south, stripes)
 
   if south == 0 {
-    for n in 0..stripes {
-      invariant has_added(cells, old cells, other, east, south, n)
-
-      cells[n] = merged(cells[n], overlap(other, n, east), south)
-    }
+    for n in 0..stripes { cells[n] = merged(cells[n], overlap(other, n, east), south) }
   } else if south < 0 {
     for row in 0..margin {
       invariant has_added(cells, old cells, other, east, south, row)
@@ -200,11 +190,6 @@ inline fn merged(stripe: Stripe, other: Stripe, south: Int) -> Stripe {
 
   var both = stripe
   for k in 0..8 { both[k] |= moved_rows(other[k], south) }
-  prove every column in 0..columns {
-    byte_in(both, column) == byte_in(stripe, column) | moved_bits(byte_in(other, column), south)
-  } by {
-    merged_word(stripe[column / 8], other[column / 8], south, column % 8)
-  }
 
   both
 }

@@ -63,7 +63,7 @@ pub fn Shortcut.new(
   // Where a node's value is an assumption, this is what has to be observed to check it.
   var actual = List<Value?>.filled(gates.nodes.size, none)
   for number, observation in surveyed {
-    invariant folded.size == gates.nodes.size
+    // An assumption only takes links away, so the short graph fits in the margin too.
     invariant short.are_no_deeper(folded, gates)
 
     first_new = short.nodes.size

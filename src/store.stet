@@ -239,8 +239,6 @@ pub fn Store.busy_tiles(self, gates: Graph, values: [Value]) -> List<Int> {
     }
   } by {
     reach = gates.reach(value.node)
-    prove graph.is_within(reach, graph.most_links)
-    prove site.can_reach_any(sparse, reach)
     prove every one in site.world.ones {
       if one.0 is :plane(id) and sparse.has(id) and site.can_reach(one.1, one.2, reach) {
         tiles.has(@tiling.owner(site.x, site.y))

@@ -198,9 +198,6 @@ pub proof fn Tiling.is_nearby(
   require -margin * Int(sides.west) <= to_x - x <= margin * Int(sides.east)
   require -margin * Int(sides.north) <= to_y - y <= margin * Int(sides.south)
   claim tiles.has(@owner(to_x, to_y))
-
-  prove @owner(x, y) % @across == x / tile_width and @owner(x, y) / @across == y / tile_height
-  prove sides.lead_to(to_x / tile_width - x / tile_width, to_y / tile_height - y / tile_height)
 }
 
 // Adds a tile to a list, with its neighbors on some sides, and those at the corners between them.

@@ -67,11 +67,7 @@ pub inline fn put_stripes(edit out: [u8], held: Stripes) {
     every row in 0..rows { cell_at(out, 0, column, row) == cell_in(held, column, row) }
   }
 
-  for n in 0..stripes {
-    invariant every i in 0..n * columns { out[i] == byte_in(held[i / columns], i % columns) }
-
-    put_stripe(edit out, n * columns, held[n])
-  }
+  for n in 0..stripes { put_stripe(edit out, n * columns, held[n]) }
 }
 
 // These two move a stripe at a time, which is quicker than a general copy.
@@ -130,12 +126,6 @@ pub simd fn Rectangle.mask(self) -> Window {
     }
   }
 
-  prove every column in 0..columns {
-    every row in 0..rows { cell_at(window, 0, column, row) == @has(column, row) }
-  } by {
-    byte_has_cell(self, column, row)
-  }
-
   window
 }
 
@@ -188,15 +178,6 @@ pub simd fn select(window: [u8], value: Bool, mask: Window, edit out: Window) {
 
     out.store_le64(8 * i, matching_word(window, value, mask, 8 * i))
   }
-
-  prove every column in 0..columns {
-    every row in 0..rows {
-      cell_at(out, 0, column, row)
-        == (cell_at(mask, 0, column, row) and cell_at(window, 0, column, row) == value)
-    }
-  } by {
-    matching_bits(window, value, mask, column, row)
-  }
 }
 
 inline fn matching_word(window: [u8], value: Bool, mask: [u8], first: Int) -> u64 {
@@ -209,12 +190,6 @@ inline fn matching_word(window: [u8], value: Bool, mask: [u8], first: Int) -> u6
 
   word = (window.load_le64(first) ^ spread(not value)) & mask.load_le64(first)
   proof loaded_word_has_bytes(window, first)
-  proof loaded_word_has_bytes(mask, first)
-  prove every k in 0..8 {
-    byte_of(word, k) == matching_byte(window, value, mask, first + k)
-  } by {
-    cases k
-  }
 
   word
 }

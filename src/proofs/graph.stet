@@ -48,12 +48,6 @@ proof fn picks_reading(
       and stands_for(argument, inputs, size, reading) {
     site.gate(argument, inputs) == site.reading(reading)
   }
-
-  prove if site.world.nodes.first() is some(:zeros) {
-    (site.input(as_input(reading)) != reading.value.is_negated) == site.reading(reading)
-  }
-
-  picks_input(site.input(inputs[0]), site.input(inputs[1]), site.input(inputs[2]))
 }
 
 proof fn ignored_inputs(table: Table, a: Bool, b: Bool, c: Bool, x: Bool, y: Bool, z: Bool) {
@@ -108,6 +102,7 @@ proof fn picks_readings(
       site.gate(substitute(table, arguments), inputs) == site.formula(table, readings)
     }
   } by {
+    // Each argument that matters picks out its own reading.
     picks_reading(site, arguments[0], inputs, size, readings[0])
     picks_reading(site, arguments[1], inputs, size, readings[1])
     picks_reading(site, arguments[2], inputs, size, readings[2])
@@ -305,8 +300,6 @@ proof fn moves_node(
       site.bit(id) == change.world.under(change.nodes).at(site.x, site.y).value(value)
     }
   } by {
-    after = change.world.under(change.nodes).at(site.x, site.y)
-    prove (after.value(value) != is_flipped[id]) == like(after, patched[id], moved)
     if patched[id] == source.nodes[id] and not is_flipped[id] {
       change.copies_node(source, needed, moved, id, site.x, site.y)
     }
@@ -382,9 +375,7 @@ proof fn is_zero_far_from(
   if not site.can_reach_any(planes, source.reach(value.node)) {
     ones = site.world.ones.filter(one => not is_in_any(one.0, planes))
     change = Change { world: World { ..site.world, ones }, nodes: folded.nodes }
-    prove change.is_without(planes, source, folded)
     prove is_same(change.world, Value { node: value.node }, folded.nodes, moved[value.node])
-    prove not change.world.at(site.x, site.y).value(value)
     site.only_reads_within_reach(source, value.node, source.reach(value.node), ones)
   }
 }

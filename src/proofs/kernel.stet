@@ -70,14 +70,6 @@ spec fn has_stripes(
     })
 }
 
-proof fn result_cell(table: Table, slots: [u8], a: Int, b: Int, held: Held, column: Int, row: Int) {
-  require 0 <= column < columns, 0 <= row < rows
-  claim has_bit(
-    result_byte(table, slots, a, b, held, row % stripes * columns + column),
-    row / stripes,
-  ) == table_cell(table, slots, a, b, held, column, row)
-}
-
 proof fn all_stripes_are_held(after: Held, table: Table, slots: [u8], a: Int, b: Int, held: Held) {
   claim if holds_stripes(stripes, after, table, slots, a, b, held) {
     holds_table(after, table, slots, a, b, held)
@@ -86,8 +78,6 @@ proof fn all_stripes_are_held(after: Held, table: Table, slots: [u8], a: Int, b:
       every row in 0..rows {
         cell_in(after, column, row) == table_cell(table, slots, a, b, held, column, row)
       }
-    } by {
-      result_cell(table, slots, a, b, held, column, row)
     }
   }
 }
@@ -114,8 +104,6 @@ proof fn all_stripes_are_stored(
           every row in 0..rows {
             cell_at(after, to, column, row) == table_cell(table, slots, a, b, held, column, row)
           }
-        } by {
-          result_cell(table, slots, a, b, held, column, row)
         }
       }
     }
@@ -128,18 +116,6 @@ spec fn is_blank(stripe: Stripe) -> Bool {
 
 proof fn blank_bytes(stripe: Stripe) {
   claim is_blank(stripe) == every column in 0..columns { byte_in(stripe, column) == 0 }
-
-  prove every k in 0..8 {
-    if stripe[k] != 0 {
-      any j in 0..8 { byte_in(stripe, 8 * k + j) != 0 }
-    }
-  } by {
-    blank_word(stripe[k])
-  }
-}
-
-proof fn blank_word(word: u64) {
-  claim (word == 0) == every k in 0..8 { byte_of(word, k) == 0 } by bits
 }
 
 proof fn matching_word(cells: u64, value: Bool, mask: u64, k: Int) {
@@ -150,12 +126,6 @@ proof fn matching_word(cells: u64, value: Bool, mask: u64, k: Int) {
 
 spec fn bordered(mask: u8, cells: u8, border: Bool) -> u8 {
   if border { cells | ~mask } else { cells & mask }
-}
-
-proof fn bordered_word(mask: u64, cells: u64, border: Bool, k: Int) {
-  require 0 <= k < 8
-  claim byte_of(choose(mask, cells, spread(border)), k)
-    == bordered(byte_of(mask, k), byte_of(cells, k), border) by bits
 }
 
 proof fn bordered_bit(mask: u8, cells: u8, border: Bool, r: Int) {
@@ -175,11 +145,6 @@ proof fn shifted_word(word: u64, k: Int) {
   claim is_shifted(byte_of(word >> 1, k), byte_of(word, k)) by bits
 }
 
-proof fn shifted_bit(lower: u8, higher: u8, r: Int) {
-  require is_shifted(lower, higher), 0 <= r < 7
-  claim has_bit(lower, r) == has_bit(higher, r + 1) by bits
-}
-
 // The window is the same, and the spare stripes have the rows beyond its first and last ones.
 spec fn is_wrapped(before: [u8], after: [u8]) -> Bool {
   before.size == slot_bytes
@@ -191,6 +156,12 @@ spec fn is_wrapped(before: [u8], after: [u8]) -> Bool {
     }
 }
 
+proof fn shifted_bit(lower: u8, higher: u8, r: Int) {
+  require is_shifted(lower, higher), 0 <= r < 7
+  claim has_bit(lower, r) == has_bit(higher, r + 1) by bits
+}
+
+// East and west are a byte away, and north and south a stripe, which may be a spare one.
 proof fn link_reads_neighbor(before: [u8], after: [u8], link: Link, column: Int, row: Int) {
   spec (x, y) = (column + heading(link).0, row + heading(link).1)
 

@@ -44,12 +44,6 @@ spec fn moved_bits(byte: u8, south: Int) -> u8 {
   if south == 0 { byte } else if south < 0 { byte >> 7 } else { byte <<% 7 }
 }
 
-proof fn merged_word(word: u64, other: u64, south: Int, k: Int) {
-  require 0 <= k < 8, -1 <= south <= 1
-  claim byte_of(word | moved_rows(other, south), k)
-    == byte_of(word, k) | moved_bits(byte_of(other, k), south) by bits
-}
-
 proof fn merged_bit(byte: u8, other: u8, r: Int) {
   require 0 <= r < 8
   claim has_bit(byte | other, r) == (has_bit(byte, r) or has_bit(other, r)) by bits
@@ -94,13 +88,6 @@ proof fn Plane.one_tile_has_it(self, tiling: Tiling, tile: Tile, column: Int, ro
         == (east == owner_east and south == owner_south and @has_cell(tiling, x, y))
     }
   }
-
-  if x >= 0 and y >= 0 {
-    prove x / tile_width == tile.column + owner_east,
-      x % tile_width == column - margin - owner_east * tile_width
-    prove y / tile_height == tile.band + owner_south,
-      y % tile_height == row - margin - owner_south * tile_height
-  }
 }
 
 proof fn added_cell(
@@ -121,7 +108,5 @@ proof fn added_cell(
   merged_bit(byte_in(before[number], column), added_byte(other, east, south, number, column), r)
   merged_bit(0, moved_byte(other, number - south * (tile_height - 7 * stripes), east, column), r)
   prove has_bit(added_byte(other, east, south, number, column), r)
-      == shared_cell(other, east, south, column, row) by {
-    cases south
-  }
+    == shared_cell(other, east, south, column, row)
 }
