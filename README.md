@@ -77,13 +77,40 @@ These are the best times from bench/main.stet, which runs `inspect` on one frame
 Two things are slow. `read` and `cells_with` don't keep what they compute, so looking at a bit after every instruction repeats work: stepping through the stuck-pixel routine at 4K takes 11 ms. And a grid that's only a few cells high or wide wastes most of each window.
 
 ## What's proved
+Each stage below is proved by itself, for the functions that a run calls, and for calls that return. That the stages add up to the plain machine's answer (rule 5 in NOTES.md) is only tested.
+
+**Programs and cycles**
 - Every instruction's word decodes back to that instruction, and no other word does.
-- A program is accepted exactly when all of its words decode and pass the test of their jump's range. One that's refused changes nothing. That the range ends at the program's end is only tested.
-- The function that applies a truth table to a host word gives each of its 64 cells that cell's own entry. That it's given the right table and words is only tested.
-- A run that succeeds never reports more cycles than `max_cycles`.
+- A program is accepted exactly when all of its words decode and no jump leads beyond its end. One that's refused changes nothing.
+- Given the responses that it gets, the controller jumps, counts and halts as the table above says.
+- A run never takes more than `max_cycles`, and reports just the cycles that it took. It succeeds exactly if the program has ended, and otherwise fails with `OutOfCycles` once all its cycles are spent.
 - A grid is accepted exactly when it has pixels, and one brightness for each.
 
-## What's only tested
-The rest of the machine is tested, and not proved: the graph, the kernels, links, tiles and their margins, shortcuts, loops, responses, jumps, cycle counts, loading and reading. That includes the machine's rules: that cells read before any writes, that inactive cells keep their state and don't respond, and that edges read the border at any width.
+**The machine's rules,** for the gates that each step adds, in a loop or out of one, and on a grid of any size. src/meaning.stet says what a gate means for one cell, and `Registers.apply` has the claims.
+- Every cell gets the formula's value for the bits that it and its neighbors had before the step, or for the border where a link leads off the grid.
+- An inactive cell keeps its memory and its carry.
+- A cell responds exactly if it's active and the formula is true.
+- Dropping unused gates changes no value. Nor does replacing gates with planes, if those hold what the gates stood for.
 
-Each of those rules has tests of its own. Random programs, with and without loops and shortcuts, are also compared with a plain machine that runs one cell at a time (tests/plain.stet), at sizes around the edges of tiles. test/large.stet makes that comparison on larger grids and real threads, and for the production lot's routines, and finds planted defects on 8K panels. Indexes and sizes within the engine are checked at run time.
+**Computing a tile**
+- No gate ever has more links behind it, in any direction, than a tile's margin allows, and its bit only depends on what's stored that near.
+- Each of a kernel's operations gives every cell of a window its own entry of the right table, unless it's told to write partly over one of its inputs.
+- Once a window has been made ready for links, all four read the neighbor, or the border if that's off the grid. The kernel is told exactly which cells are off the grid, at any width. A link that leaves the window reads something arbitrary.
+- A stored plane's window has the right cells from all eight neighboring tiles, if its margin is asked for and the stored tiles have blank margins, as each has when it's made.
+- Every cell belongs to exactly one tile. A tile is noted as responding exactly when the kernel's output is true of one of its own cells, and only those cells are stored.
+
+**Skipping work**
+- A tile is only left out of a computation, or a loop's first round, if all that's wanted is false in all of its cells.
+- The sides that are reported for a tile's changed cells lead to every tile that has one of them in its window, and the list that's made from those sides has all such tiles.
+- The region that's worked out for a shortcut's check has exactly the cells on the grid whose links stay in the window, and a check sees exactly the values that its region has.
+
+## What's only tested
+- **The compiler:** that a kernel's operations and slots compute the graph's gates, make a window ready before a link reads it, and fetch a margin where it's needed.
+- **Loops:** guessing their steps, that a tile far from any change may sleep, waking the listed tiles, and the responses of those that are asleep.
+- **Shortcuts:** which gates have to be checked, and that each is checked in the right region.
+- **The code between the stages:** turning an instruction into a step and getting it to the array, sharing tiles among threads, and gathering their planes and responses.
+- **Loading and reading:** splitting frames into bits, joining them again, and listing the marked cells.
+
+Random programs, with and without loops and shortcuts, are compared with a plain machine that runs one cell at a time (tests/plain.stet), at sizes around the edges of tiles. So are loops that are nearly as guessed (tests/loops.tests). tests/seams.tests moves a lone defect across seams and corners, from as far as the margin reaches, and src/store.tests tries kernels and shortcuts on random graphs with links. test/large.stet compares larger grids on real threads, and the production lot's routines, and finds planted defects on 8K panels.
+
+Indexes and sizes within the engine are checked at run time.
