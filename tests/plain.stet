@@ -7,6 +7,8 @@ pub data Cell { memory: [Bool; 48], carry: Bool, is_active: Bool }
 pub data Machine { width: Int, height: Int, cells: List<Cell> }
 
 pub fn Machine.new(width: Int, height: Int, brightness: [u8]) -> Machine {
+  require brightness.size == width * height
+
   blank = Cell { memory: [false; 48], carry: false, is_active: true }
   var machine = Machine { width, height, cells: List.filled(width * height, blank) }
   machine.load(brightness, 0)
