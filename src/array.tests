@@ -1,6 +1,7 @@
 import random
-import ../instruction { Formula, Link, Operand, north, own }
+import ../instruction { Formula, Instruction, Link, Operand, north, own, west }
 import ../truth { a, b, carry, one, zero }
+import ./controller
 
 fn noise(size: Size, seed: Int) -> List<u8> {
   var rng = random.new(seed)
@@ -126,4 +127,16 @@ test "a response stores the live and unread registers, and the others can still 
   expect array.registers.values[8..11].map(value => array.gates.is_gate(value))
     == [true, false, false]
   expect array.read(8) == [0b000, 0b110, 0b110, 0b011]
+}
+
+// Each pass follows too many links to be run in rounds, and a clean panel gives it nothing to
+// compute.
+test "a loop that moves a clean panel's marks a long way stores nothing" {
+  program = [Instruction.set_counter(200)]
+    + List.filled(5, Instruction.store(47, Formula(a, west(47))))
+    + [:jump_if_any(Formula(a, own(47)), 8), :repeat(1)]
+
+  var array = holding(Grid(1, 1, [0]))
+  expect controller.run(program, edit array, 9999, false) == 1 + 200 * 7
+  expect array.store.bits() == 8
 }
