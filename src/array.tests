@@ -1,5 +1,7 @@
 import random
 import ../instruction { Formula, Instruction, Link, Operand, north, own, west }
+import ../tests/plain
+import ../tests/samples
 import ../truth { a, b, carry, one, zero }
 import ./controller
 
@@ -139,4 +141,31 @@ test "a loop that moves a clean panel's marks a long way stores nothing" {
   var array = holding(Grid(1, 1, [0]))
   expect controller.run(program, edit array, 9999, false) == 1 + 200 * 7
   expect array.store.bits() == 8
+}
+
+// How many bits the frames and planes in the graph have for each cell.
+fn Array.bits_in_graph(self) -> Int {
+  var frames = Set<Int>(), planes = Set<Int>()
+  for node in @gates.nodes {
+    match node {
+      :frame(id, _) => frames.add(id)
+      :plane(id) => planes.add(id)
+      :zeros | :gate(_) => {}
+    }
+  }
+
+  8 * frames.size + planes.size
+}
+
+test "however long loops run, nothing is stored that the graph has no use for" (seed: u32) {
+  var rng = random.new(seed)
+  pixels = noise(6 * 6, seed)
+  var array = holding(Grid(6, 6, pixels)), model = plain.Machine(6, 6, pixels)
+  for _ in 0..3 {
+    (program, max_cycles) = (samples.endless_loop(edit rng), rng.below(500))
+    expect controller.run(program, edit array, max_cycles, false) fails _
+    expect model.run(program, max_cycles, false) is none
+    for start in 0..48 by 8 { expect array.read(start) == model.read(start) }
+    expect array.store.bits() == array.bits_in_graph()
+  }
 }

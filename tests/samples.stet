@@ -95,6 +95,27 @@ pub fn looping_program(edit rng: Rng) -> List<Instruction> {
   made
 }
 
+// A loop that only ends when the cycles run out. Its links mostly lead one way, so that they add
+// up. It may work on the brightness or on bits that start clear, and may ask for responses or not.
+pub fn endless_loop(edit rng: Rng) -> List<Instruction> {
+  (first, count) = ([0, 4, 40][rng.below(3)], [1, 3, 8][rng.below(3)])
+  link = Link.all[1 + rng.below(4)]
+  steps = List.filled_by(1 + rng.below(16), at => {
+    (bit, other) = (first + rng.below(count), first + rng.below(count))
+    neighbor = Operand { link, bit: first + rng.below(count) }
+    match rng.below(12) {
+      0..=2 => Instruction.store(bit, Formula(a, neighbor))
+      3..=5 => :store(bit, Formula(a ^ b, neighbor, own(other)))
+      6..=7 => :store_and_carry(bit, Formula(a ^ b ^ carry, neighbor, own(other)), a & b)
+      8 => :store(bit, Formula(any_table(edit rng), any_operand(edit rng), neighbor))
+      9 => :activate(Formula(any_table(edit rng), any_operand(edit rng), any_operand(edit rng)))
+      else => :jump_if_any(Formula(a, own(bit)), at + 1)
+    }
+  })
+
+  steps + [:jump(0)]
+}
+
 // Brings each cell's activity and carry into its memory, where a test can see them.
 pub const expose_flags: List<Instruction> = [
   :store(20, Formula(~a, own(20))),
