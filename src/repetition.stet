@@ -12,7 +12,6 @@ import ../truth { a, b, carry }
 import ./compiler { Kernel, compile }
 import ./frame { Frame }
 import ./graph { Graph, Value, all_zeros }
-import ./plane { Plane }
 import ./registers { Registers }
 import ./step { Step, only, register_count }
 import ./store { Findings, Store }
@@ -24,7 +23,7 @@ pub type Segment = List<Step>
 // The most that a pass may have, so that a tile's responses in one round fit in a word.
 pub const max_segments = 8
 
-// A register that the loop writes, and the plane that it's kept in meanwhile.
+// A register that the loop writes, and the plane that it's kept in once a round has been stored.
 pub data Variable { register: Int, plane: Int }
 
 pub type Repetition {
@@ -75,7 +74,7 @@ pub fn Repetition.begin(
   var body = Body { steps: segments.flatten(), variables: [], watched: [], gates, registers }
   for register in 0..register_count {
     if not body.steps.any(step => step.writes() & only(register) != 0) { continue }
-    plane = store.add_plane(Plane.blank(store.tiling))
+    plane = store.new_id()
     body.variables.push(Variable { register, plane })
     body.registers.set(register, body.gates.add(:plane(plane)))
   }

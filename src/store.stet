@@ -22,18 +22,24 @@ pub type Store<F: Frame> {
 
 pub fn Store.new(tiling: Tiling) -> Store<F> { Store { tiling } }
 
+// Returns an id that nothing is stored under yet.
+pub fn Store.new_id(edit self) -> Int {
+  @next_id += 1
+  @next_id
+}
+
 // Returns the new frame's id.
 pub fn Store.add_frame(edit self, take frame: F) -> Int {
-  @next_id += 1
-  @frames[@next_id] = frame
-  @next_id
+  id = @new_id()
+  @frames[id] = frame
+  id
 }
 
 // Returns the new plane's id.
 pub fn Store.add_plane(edit self, take plane: Plane) -> Int {
-  @next_id += 1
-  @planes[@next_id] = plane
-  @next_id
+  id = @new_id()
+  @planes[id] = plane
+  id
 }
 
 // How many bits are stored for each cell, at most.
@@ -279,9 +285,13 @@ fn Store.find_shortcut(self, gates: Graph, values: [Value], full: Kernel) -> Sho
   }
 }
 
-// Moves the outputs that `run` kept for some tiles into planes, one for each output.
+// Moves the outputs that `run` kept for some tiles into planes, one for each output. A plane whose
+// id is new starts blank.
 pub fn Store.put(edit self, planes: [Int], tiles: [Int], edit findings: [Findings]) {
-  for output, id in planes { move_output(edit findings, output, tiles, edit @planes[id]) }
+  for output, id in planes {
+    if not @planes.has(id) { @planes[id] = Plane.blank(@tiling) }
+    move_output(edit findings, output, tiles, edit @planes[id])
+  }
 }
 
 fn move_output(edit findings: [Findings], output: Int, tiles: [Int], edit plane: Plane) {
