@@ -169,3 +169,21 @@ test "however long loops run, nothing is stored that the graph has no use for" (
     expect array.store.bits() == array.bits_in_graph()
   }
 }
+
+// Bit 8 seems to be overwritten on each pass, but inactive cells keep it, so its gates lead back
+// through all the earlier passes.
+test "a loop in a region that an earlier run chose doesn't keep what each pass computed" {
+  var array = holding(Grid(70, 1, noise(70, 6)))
+  _ = controller.run([:activate(Formula(a | b, own(6), own(7)))], edit array, 1, false)
+  program: List<Instruction> = [
+    :set_counter(800),
+    :store(8, Formula(a ^ b, own(0), west(0))),
+    :store(0, Formula(a ^ b, own(8), own(1))),
+    :store(8, Formula(a & b, own(0), own(2))),
+    :set_carry(Formula(a, own(8))),
+    :repeat(1),
+  ]
+
+  _ = controller.run(program, edit array, 9999, false)
+  expect array.store.bits() <= register_count + max_hidden_bits
+}
