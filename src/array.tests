@@ -157,7 +157,7 @@ fn Array.bits_in_graph(self) -> Int {
   8 * frames.size + planes.size
 }
 
-test "however long loops run, nothing is stored that the graph has no use for" (seed: u32) {
+test "however long loops run, what's stored is bounded, and the graph has all of it" (seed: u32) {
   var rng = random.new(seed)
   pixels = noise(6 * 6, seed)
   var array = holding(Grid(6, 6, pixels)), model = plain.Machine(6, 6, pixels)
@@ -167,6 +167,7 @@ test "however long loops run, nothing is stored that the graph has no use for" (
     expect model.run(program, max_cycles, false) is none
     for start in 0..48 by 8 { expect array.read(start) == model.read(start) }
     expect array.store.bits() == array.bits_in_graph()
+    expect array.store.bits() <= register_count + max_hidden_bits
   }
 }
 
