@@ -74,12 +74,15 @@ pub fn Array.broadcast(edit self, step: Step, live: RegisterSet) -> Bool {
   if @registers.outreaches(@gates, step) {
     operands = only(step.formula.a.bit) | only(step.formula.b.bit)
     _ = @compute(@worth_storing(live | operands), all_zeros)
+    @stay_in_bounds()
   }
 
   responders = @registers.apply(edit @gates, step)
   @unread = (@unread & ~step.reads()) | step.writes()
   if responders.node == 0 { return responders != all_zeros }
-  @compute(@worth_storing(live), responders)
+  responded = @compute(@worth_storing(live), responders)
+  @stay_in_bounds()
+  responded
 }
 
 // What's about to be computed probably shares gates with these values, so it's cheaper to store
@@ -115,7 +118,7 @@ pub fn Array.end_loop(edit self, take repetition: Repetition, live: RegisterSet)
     @registers.set(variable.register, @gates.add(:plane(variable.plane)))
   }
 
-  @rebuild([])
+  @tidy()
   for step in last_steps {
     if step.effect is not :respond { _ = @broadcast(step, live) }
   }
@@ -124,6 +127,16 @@ pub fn Array.end_loop(edit self, take repetition: Repetition, live: RegisterSet)
 // Drops what no register needs, and computes the rest if there's too much of it.
 fn Array.tidy(edit self) {
   @rebuild([])
+  @stay_in_bounds()
+}
+
+// Has to follow whatever stores new planes, since a register that's still made of gates keeps the
+// old ones. The graph must have just been rebuilt.
+fn Array.stay_in_bounds(edit self) {
+  claim every register, value in old @registers.values {
+    if (old @gates).is_stored(value) { @gates.is_stored(@registers.values[register]) }
+  }
+
   if @gates.nodes.size > max_nodes or @hidden_bits() > max_hidden_bits {
     _ = @compute(
       @registers.values.filter(value => @gates.nodes[value.node] is :gate(_) | :frame(_, _)),

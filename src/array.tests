@@ -188,3 +188,34 @@ test "a loop in a region that an earlier run chose doesn't keep what each pass c
   _ = controller.run(program, edit array, 9999, false)
   expect array.store.bits() <= register_count + max_hidden_bits
 }
+
+// Every cell responds, so nothing is computed but the inner loop's rounds.
+test "loops that follow one another don't keep each other's results" {
+  program: List<Instruction> = [
+    :set_counter(4),
+    :store(0, Formula(~a, own(0))),
+    :jump_if_any(Formula(one), 3),
+    :repeat(1),
+    :store(8, Formula(a ^ b, own(8), own(0))),
+    :jump(0),
+  ]
+
+  var array = holding(Grid(2, 1, [0, 1]))
+  expect controller.run(program, edit array, 200 * 15, false) fails _
+  expect array.store.bits() <= register_count + max_hidden_bits
+}
+
+// No run reads bit 8 after its response, so that's never stored for the response's sake.
+test "runs that follow one another don't keep each other's results" {
+  program: List<Instruction> = [
+    :store(0, Formula(a ^ b, own(0), own(1))),
+    :store(8, Formula(a ^ b, own(8), own(0))),
+    :set_carry(Formula(a, own(8))),
+    :set_carry(Formula(zero)),
+    :jump_if_any(Formula(a, own(0)), 5),
+  ]
+
+  var array = holding(Grid(2, 1, [1, 2]))
+  for _ in 0..200 { _ = controller.run(program, edit array, 5, false) }
+  expect array.store.bits() <= register_count + max_hidden_bits
+}
