@@ -329,5 +329,6 @@ pub fn Store.bytes(self, compiled: Kernel) -> List<u8> {
 
 fn Store.worker(self, compiled: Kernel) -> Worker<F> {
   frames: List<read F> = compiled.frames.map(id => @frames[id])
-  Worker(@tiling, compiled, frames, compiled.planes.map(fetch => @planes.get(try fetch.plane)))
+  planes: List<read Plane?> = compiled.planes.map(fetch => some(@planes[try fetch.plane]))
+  Worker(@tiling, compiled, frames, planes)
 }
