@@ -34,7 +34,9 @@ pub fn inspect(words: [u64], grid: Grid, max_cycles: Size, border: Bool = false)
     controller.run returned result.cycles and controller.run never failed
   }
 
-  claim before controller.run(_, _, limit, chosen) { limit == max_cycles and chosen == border }
+  claim before controller.run(program, _, limit, chosen) {
+    controller.is_program_of(program, words) and limit == max_cycles and chosen == border
+  }
 
   var cells = array.borrowing(grid)
   cycles = controller.run(controller.decode_program(words), edit cells, max_cycles, border)
@@ -58,6 +60,9 @@ WrongSize is Shown {
 
 // Puts another grid in the eight bits from `start` of every cell, active or not.
 pub fn Machine.load(edit self, grid: Grid, start: ByteStart) fails WrongSize {
+  claim fails == ((grid.width, grid.height) != (old @cells).shape())
+  claim if fails { identical(self, old self) }
+
   if (grid.width, grid.height) != @cells.shape() {
     fail WrongSize { machine: @cells.shape(), grid: (grid.width, grid.height) }
   }
@@ -76,7 +81,10 @@ pub fn Machine.run(edit self, words: [u64], max_cycles: Size, border: Bool = fal
     controller.run returned result and controller.run never failed
   }
 
-  claim before controller.run(_, _, limit, chosen) { limit == max_cycles and chosen == border }
+  claim before controller.run(program, _, limit, chosen) {
+    controller.is_program_of(program, words) and limit == max_cycles and chosen == border
+  }
+
   claim if fails BadProgram(_) { identical(self, old self) }
 
   controller.run(controller.decode_program(words), edit @cells, max_cycles, border)

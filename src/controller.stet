@@ -40,12 +40,15 @@ spec fn target(decoded: Instruction) -> Int {
   }
 }
 
+// It has each word's instruction, in order, and nothing else.
+pub spec fn is_program_of(program: [Instruction], words: [u64]) -> Bool {
+  program.size == words.size and every at, word in words { decode(word) == program[at] }
+}
+
 // Checks the whole program, so that a damaged one is refused before any of it runs.
 pub fn decode_program(words: [u64]) -> List<Instruction> fails BadProgram {
   claim succeeds == is_sound(words)
-  claim if succeeds {
-    result.size == words.size and every at, word in words { decode(word) == result[at] }
-  }
+  claim if succeeds { is_program_of(result, words) }
 
   var program = List<Instruction>()
   for at, word in words {
@@ -152,6 +155,12 @@ pub fn run(
 // Broadcasts the next instruction if it's one for the cells, and returns whether any responded.
 fn Controller.ask_cells(edit self, program: [Instruction], edit cells: Array<any Frame>) -> Bool {
   claim @place() == (old self).place()
+
+  // Each instruction for the cells is sent once, with the border that's in force.
+  claim Broadcaster.send.calls.size == Int(Step.of(program[old @next], old @border) is not none)
+  claim before Broadcaster.send(_, step, _, _, _) {
+    Step.of(program[old @next], old @border) == step
+  }
 
   Step.of(program[@next], @border) is some(step)
     and @broadcaster.send(step, @next, @live[@next], edit cells)

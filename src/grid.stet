@@ -22,6 +22,9 @@ BadGrid is Shown {
 // An empty grid is refused, or a frame that was lost would pass as a panel with no defects.
 pub fn Grid.new(width: Int, height: Int, brightness: [u8]) -> Grid fails BadGrid {
   claim succeeds == (width > 0 and height > 0 and width * height == brightness.size)
+  claim if succeeds {
+    result.width == width and result.height == height and result.brightness == brightness
+  }
 
   if width <= 0 or height <= 0 or width.checked_mul(height) != brightness.size {
     fail BadGrid { width, height, pixels: brightness.size }
