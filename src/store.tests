@@ -57,6 +57,23 @@ test "an observation only looks where its value is right" {
   expect worker.seen == [kernel.Seen { zero: true, one: is_seen }]
 }
 
+test "what's seen in a tile doesn't depend on which tile came before it" {
+  // Of these nine tiles, only the middle one's window is all on the grid. The speck is in one of
+  // its corners.
+  (x, y) = each((52, 116), (115, 116), (52, 243), (115, 243))
+  var pixels = List.filled(117 * 245, u8(0))
+  pixels[y * 117 + x] = 1
+  var store = Store<Copied>.new(Tiling(117, 245)), gates = Graph()
+  node = gates.add(:frame(store.add_frame(Copied(Grid(117, 245, pixels))), 0)).node
+  compiled = compile(gates, [], [compiler.Observation { node, reach: gates.reach(node) }])
+  var worker = store.worker(compiled)
+  for earlier in 0..9 {
+    worker.compute(earlier)
+    worker.compute(4)
+    expect worker.seen == [kernel.Seen { zero: true, one: true }]
+  }
+}
+
 test "values that come from a sparse plane are only computed near its cells" {
   var pixels = List.filled(500, u8(0b10))
   var store = Store<Copied>.new(Tiling(500, 1))

@@ -96,6 +96,16 @@ test "a change in any one of a loop's many variables keeps a tile awake" {
   compare(speck.map(pixel => pixel << moving), program, 9 * 20)
 }
 
+test "a pass that leaves every bit clear is still a change" {
+  // Ones move up a line of bits and off its end, and bit 8 is only set a pass after they've gone.
+  length = each(1..6)
+  var program = List.filled_by(length, bit => Instruction.store(bit, Formula(one)))
+  program.push(:store(8, Formula(~a, own(length - 1))))
+  for bit in reverse 1..length { program.push(:store(bit, Formula(a, own(bit - 1)))) }
+  program.extend([:store(0, Formula(zero)), :jump_if_none(Formula(a, own(8)), length)])
+  compare([0, 0], program, 99)
+}
+
 test "a loop may ask for as many responses as a round has room for, or more" {
   asks = each(7..11)
   program = [move] + List.filled_by(asks, i => ask(i + 2)) + [:jump_if_any(Formula(a, own(0)), 0)]
