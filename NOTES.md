@@ -6,6 +6,9 @@ SPEC.md doesn't define the machine in detail, so these are choices that the owne
 - **Who chooses the border value?** Here the caller does, for each run, and a program may change it as it goes.
 - **How does an inactive cell become active again?** Here its activity flag is neither memory nor carry, and the instruction that sets the flag reaches every cell.
 - **Can a cell read an inactive neighbor?** Here it can, and sees the memory that the neighbor kept.
+- **Should a formula be refused if its table uses an operand that was left out?** Here that operand is `own(0)`, so `Formula(a | b, own(3))` reads bit 0 without warning.
+- **Do callers in other languages need it?** Here only Stet programs can import it, since nothing is an `export fn`.
+- **Do very thin grids, or thousands of short runs on one Machine, have to be fast?** Here they aren't, and README.md gives the costs.
 
 ## Rules that must always hold
 1. Every cell reads its neighbors before any cell writes.
@@ -15,6 +18,7 @@ SPEC.md doesn't define the machine in detail, so these are choices that the owne
 5. Computing 64 cells in a word gives the same marks and cycle count as computing one cell at a time.
 6. A program that's damaged is refused before it changes anything.
 7. A run never takes more cycles than its caller allowed, and one that's cut short is never reported as finished.
+8. The memory that's used has a bound that doesn't depend on the number of cycles or runs.
 
 ## Other rules
 - A grid with no pixels is refused, since a frame that was lost mustn't pass as a panel with no defects.

@@ -61,8 +61,8 @@ A production lot (bench/lot.stet) takes about 2.1 ms a frame on four cores with 
 - **Instructions are compiled, and not run one by one.** They build a graph of gates (src/graph.stet), which is only computed when the controller needs a response or you ask for a result. Gates that nothing reads are never computed, though their cycles are counted.
 - **A whole routine runs on one tile at a time,** in a window of 64 by 128 cells that stays in a core's fastest cache (src/kernel.stet). The tiles are shared among the cores.
 - **Tiles with no defect take a shortcut** (src/shortcut.stet). A few are sampled for gates that are all zeros or all ones, and a shorter kernel assumes those. It checks them in every tile, and one that differs gets the full kernel.
-- **A loop only visits the tiles where something is changing** (src/repetition.stet). That's if each pass asks for a response, and follows at most four links in any one direction.
-- **Little is stored.** `inspect` reads your grid in place, a computed bit takes no space in a tile where it's all zeros, and a Machine leaves out the bits of a frame that are the same all over a window.
+- **A loop only visits the tiles where something is changing** (src/repetition.stet). That's if each pass takes the same steps, asks for one to eight responses with at most 1,024 steps to each, and follows at most four links in any one direction. Other loops visit more tiles, and can take 40 times as long.
+- **Little is stored.** `inspect` reads your grid in place, a computed bit takes no space in a tile where it's all zeros, and a Machine leaves out the bits of a frame that are the same all over a window. However long it has run, a Machine keeps at most 74 bits a cell between runs, not counting the windows' margins and unused parts.
 
 These are the best times from bench/main.stet, which runs `inspect` on one frame again and again.
 
@@ -74,17 +74,20 @@ These are the best times from bench/main.stet, which runs `inspect` on one frame
 | A loop that changes every cell, 601 cycles | 4 ms | 15 ms | 70 ms |
 | Stuck pixels, one cell at a time on one core | 3,000 ms | | |
 
-Two things are slow. `read` and `cells_with` don't keep what they compute, so looking at a bit after every instruction repeats work: stepping through the stuck-pixel routine at 4K takes 11 ms. And a grid that's only a few cells high or wide wastes most of each window.
+Two things are slow.
+- **Many short runs repeat work.** `read` and `cells_with` don't keep what they compute, and a run doesn't know what the next will need. Stepping through the stuck-pixel routine at 4K takes 11 ms. A thousand additions at 4K take 0.5 s as one loop, 2 s as separate runs that each ask for a response, and 4 s with `cells_with` after each.
+- **A grid that's only a few cells high or wide** wastes most of each window. A 4K frame's pixels in one row take about 50 times the time and 40 times the memory.
 
 ## What's proved
 Each stage below is proved by itself, for the functions that a run calls, and for calls that return. That the stages add up to the plain machine's answer (rule 5 in NOTES.md) is only tested.
 
 **Programs and cycles**
 - Every instruction's word decodes back to that instruction, and no other word does.
-- A program is accepted exactly when all of its words decode and no jump leads beyond its end. One that's refused changes nothing.
-- Given the responses that it gets, the controller jumps, counts and halts as the table above says.
+- A program is accepted exactly when all of its words decode and no jump leads beyond its end. One that's refused changes nothing, and one that's accepted goes to the controller whole.
+- Given the responses that it gets, the controller jumps, counts and halts as the table above says. It sends each instruction for the cells once, with the border that's in force.
 - A run never takes more than `max_cycles`, and reports just the cycles that it took. It succeeds exactly if the program has ended, and otherwise fails with `OutOfCycles` once all its cycles are spent.
-- A grid is accepted exactly when it has pixels, and one brightness for each.
+- A grid is accepted exactly when it has pixels, and one brightness for each. It keeps the sides and pixels that it was given.
+- `load` refuses just the grids of another shape, and then changes nothing.
 
 **The machine's rules,** for the gates that each step adds, in a loop or out of one, and on a grid of any size. src/meaning.stet says what a gate means for one cell, and `Registers.apply` has the claims.
 - Every cell gets the formula's value for the bits that it and its neighbors had before the step, or for the border where a link leads off the grid.
@@ -105,11 +108,13 @@ Each stage below is proved by itself, for the functions that a run calls, and fo
 - The region that's worked out for a shortcut's check has exactly the cells on the grid whose links stay in the window, and a check sees exactly the values that its region has.
 
 ## What's only tested
+- **Words:** that each opcode and field is where this page and instruction.stet say.
 - **The compiler:** that a kernel's operations and slots compute the graph's gates, make a window ready before a link reads it, and fetch a margin where it's needed.
-- **Loops:** guessing their steps, that a tile far from any change may sleep, waking the listed tiles, and the responses of those that are asleep.
+- **Loops:** guessing their steps, what's wanted of their first round, that a tile far from any change may sleep, waking the listed tiles, and the responses of those that are asleep.
 - **Shortcuts:** which gates have to be checked, and that each is checked in the right region.
 - **The code between the stages:** turning an instruction into a step and getting it to the array, sharing tiles among threads, and gathering their planes and responses.
 - **Loading and reading:** splitting frames into bits, joining them again, and listing the marked cells.
+- **Memory:** that only unused frames and planes are freed, and that what's kept stays within its bound (src/array.tests).
 
 Random programs, with and without loops and shortcuts, are compared with a plain machine that runs one cell at a time (tests/plain.stet), at sizes around the edges of tiles. So are loops that are nearly as guessed (tests/loops.tests). tests/seams.tests moves a lone defect across seams and corners, from as far as the margin reaches, and src/store.tests tries kernels and shortcuts on random graphs with links. test/large.stet compares larger grids on real threads, and the production lot's routines, and finds planted defects on 8K panels.
 
