@@ -2,13 +2,7 @@
 
 ## Open questions
 SPEC.md doesn't define the machine in detail, so these are choices that the owner may want to change.
-- **Is there an instruction set to match?** None is given, so this package invents one, with 48 memory bits a cell and one cycle for every instruction.
-- **Who chooses the border value?** Here the caller does, for each run, and a program may change it as it goes.
-- **How does an inactive cell become active again?** Here its activity flag is neither memory nor carry, and the instruction that sets the flag reaches every cell.
-- **Can a cell read an inactive neighbor?** Here it can, and sees the memory that the neighbor kept.
 - **Should a formula be refused if its table uses an operand that was left out?** Here that operand is `own(0)`, so `Formula(a | b, own(3))` reads bit 0 without warning.
-- **Do callers in other languages need it?** Here only Stet programs can import it, since nothing is an `export fn`.
-- **Do very thin grids, or thousands of short runs on one Machine, have to be fast?** Here they aren't, and README.md gives the costs.
 
 ## Rules that must always hold
 1. Every cell reads its neighbors before any cell writes.
@@ -22,3 +16,5 @@ SPEC.md doesn't define the machine in detail, so these are choices that the owne
 
 ## Other rules
 - A grid with no pixels is refused, since a frame that was lost mustn't pass as a panel with no defects.
+- The instruction set is this package's own, and doesn't have to match another machine's.
+- Only Stet programs can import the package.
