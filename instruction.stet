@@ -65,11 +65,26 @@ pub type Instruction =
   // Chooses what a link reads where it leads off the grid.
   | set_border(Bool)
 
-// Returns the program words for a list of instructions.
-pub fn assemble(instructions: [Instruction]) -> List<u64> { instructions.map(each => encode(each)) }
+pub type OperandName = a | b
 
-pub fn encode(instruction: Instruction) -> u64 {
-  claim decode(result) == instruction
+// One of an instruction's tables depends on an operand that its formula left out. `at` is the
+// instruction's position, if it was in a list.
+pub data MissingOperand { operand: OperandName, at: Size? = none }
+
+MissingOperand is Shown {
+  fn text(self) -> Text {
+    which = if @at is some(at) { "instruction {at}" } else { "the instruction" }
+    "{which} depends on operand {@operand.name}, which was left out"
+  }
+}
+
+// Returns the program words for a list of instructions.
+pub fn assemble(instructions: [Instruction]) -> List<u64> fails MissingOperand {
+  instructions.map(each => encode(each))
+}
+
+pub fn encode(instruction: Instruction) -> u64 fails MissingOperand {
+  claim succeeds and decode(result) == instruction
 
   match instruction {
     :halt => 0
