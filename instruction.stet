@@ -39,11 +39,14 @@ pub fn south(bit: Bit) -> Operand { Operand { link: :south, bit } }
 pub fn west(bit: Bit) -> Operand { Operand { link: :west, bit } }
 
 // What each cell computes. An operand that the table ignores can be left out.
-pub data Formula { table: Table, a: Operand, b: Operand }
+pub data Formula { table: Table, a: Operand?, b: Operand? }
 
-pub fn Formula.new(table: Table, a: Operand = own(0), b: Operand = own(0)) -> Formula {
+pub fn Formula.new(table: Table, a: Operand? = none, b: Operand? = none) -> Formula {
   Formula { table, a, b }
 }
+
+// A word always has two operands, so this takes the place of one that was left out.
+internal const filler = own(0)
 
 pub type Instruction =
   | halt
@@ -84,7 +87,7 @@ pub fn assemble(instructions: [Instruction]) -> List<u64> fails MissingOperand {
 }
 
 pub fn encode(instruction: Instruction) -> u64 fails MissingOperand {
-  claim succeeds and decode(result) == instruction
+  claim succeeds and decode(result) == filled_in(instruction)
 
   match instruction {
     :halt => 0
@@ -100,6 +103,21 @@ pub fn encode(instruction: Instruction) -> u64 fails MissingOperand {
     :set_border(border) => join(0xa, no_formula, Int(border))
   }
 }
+
+// The same instruction, with `own(0)` for each operand that was left out. Only checks use it.
+fn filled_in(instruction: Instruction) -> Instruction {
+  match instruction {
+    :store(bit, formula) => :store(bit, formula.filled_in())
+    :set_carry(formula) => :set_carry(formula.filled_in())
+    :store_and_carry(bit, formula, table) => :store_and_carry(bit, formula.filled_in(), table)
+    :activate(formula) => :activate(formula.filled_in())
+    :jump_if_any(formula, address) => :jump_if_any(formula.filled_in(), address)
+    :jump_if_none(formula, address) => :jump_if_none(formula.filled_in(), address)
+    :halt | :jump(_) | :set_counter(_) | :repeat(_) | :set_border(_) => instruction
+  }
+}
+
+fn Formula.filled_in(self) -> Formula { Formula(@table, @a else own(0), @b else own(0)) }
 
 // Returns none for a word that isn't exactly some instruction's. Stray bits in an unused field mean
 // that the word is damaged or meant for another machine, so its other fields can't be trusted.
@@ -127,15 +145,15 @@ pub proof fn every_bit_counts(word: u64) {
   claim if decode(word) is some(instruction) { encode(instruction) == word }
 }
 
-const no_formula = Formula(truth.zero)
+const no_formula = Formula(truth.zero, filler, filler)
 
 type Opcode = Int where 0 <= it < 16
 
 fn join(opcode: Opcode, formula: Formula, argument: Address) -> u64 {
   (u64(opcode) << 60)
     | (u64(formula.table) << 52)
-    | (encode_operand(formula.a) << 40)
-    | (encode_operand(formula.b) << 28)
+    | (encode_operand(formula.a else filler) << 40)
+    | (encode_operand(formula.b else filler) << 28)
     | u64(argument)
 }
 

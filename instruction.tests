@@ -27,5 +27,6 @@ test "a word that isn't an instruction is refused" {
 }
 
 test "assembled words decode to their instructions" (instructions: List<Instruction>) {
-  expect assemble(instructions).filter_map(word => decode(word)) == instructions
+  complete = instructions.map(each => filled_in(each))
+  expect assemble(complete).filter_map(word => decode(word)) == complete
 }

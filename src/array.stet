@@ -72,7 +72,7 @@ pub fn borrowing(grid: Grid) -> Array<Grid> {
 pub fn Array.broadcast(edit self, step: Step, live: RegisterSet) -> Bool {
   if @gates.nodes.size >= 2 * max_nodes - 8 { @tidy() }
   if @registers.outreaches(@gates, step) {
-    operands = only(step.formula.a.bit) | only(step.formula.b.bit)
+    operands = only(step.a.bit) | only(step.b.bit)
     _ = @compute(@worth_storing(live | operands), all_zeros)
     @stay_in_bounds()
   }

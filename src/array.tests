@@ -30,7 +30,7 @@ test "the cells that have a bit are listed row by row" {
 }
 
 fn Array.apply(edit self, effect: step.Effect, formula: Formula, border: Bool = false) -> Bool {
-  @broadcast(Step { formula, effect, border }, 0)
+  @broadcast(Step(formula, effect, border), 0)
 }
 
 // These end on each side of a word's worth of cells, of a tile, and of a window.
@@ -124,7 +124,7 @@ test "a response stores the live and unread registers, and the others can still 
     _ = array.apply(:store(8 + i), Formula(table, own(0), own(1)))
   }
 
-  response = Step { formula: Formula(a & b, own(8), own(9)), effect: :respond, border: false }
+  response = Step(Formula(a & b, own(8), own(9)), :respond, border: false)
   expect array.broadcast(response, only(9))
   expect array.registers.values[8..11].map(value => array.gates.is_gate(value))
     == [true, false, false]

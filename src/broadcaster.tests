@@ -2,8 +2,8 @@ import ../instruction { Formula, own, west }
 import ../truth { a }
 import ./grid { Grid }
 
-const move = Step { formula: Formula(a, west(0)), effect: :store(0), border: false }
-const ask = Step { formula: Formula(a, own(0)), effect: :respond, border: false }
+const move = Step(Formula(a, west(0)), :store(0), border: false)
+const ask = Step(Formula(a, own(0)), :respond, border: false)
 
 test "a loop begins when a response is asked for again, and ends when its steps differ" {
   var cells = array.holding(Grid(8, 1, [1, 0, 0, 0, 0, 0, 0, 0])), broadcaster = Broadcaster()

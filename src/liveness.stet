@@ -39,7 +39,7 @@ fn find_accesses(program: [Instruction]) -> List<Access> {
   var all_are_active = true
   program.map(current => {
     step = Step.of(current, false) else return Access {}
-    if step.effect is :activate { all_are_active = step.formula.table == truth.one }
+    if step.effect is :activate { all_are_active = step.table == truth.one }
     overwrites = all_are_active or step.effect is :activate
     Access { reads: step.reads(), overwrites: if overwrites { step.writes() } else { 0 } }
   })

@@ -53,8 +53,8 @@ spec fn operand_at(values: Values, operand: Operand, border: Bool, site: Site) -
 spec fn entry_at(values: Values, table: Table, step: Step, site: Site) -> Bool {
   look_up(
     table,
-    operand_at(values, step.formula.a, step.border, site),
-    operand_at(values, step.formula.b, step.border, site),
+    operand_at(values, step.a, step.border, site),
+    operand_at(values, step.b, step.border, site),
     site.value(values[carry_flag]),
   )
 }
@@ -64,7 +64,7 @@ spec fn entry_at(values: Values, table: Table, step: Step, site: Site) -> Bool {
 spec fn bit_after(before: Values, step: Step, register: Int, site: Site) -> Bool {
   require 0 <= register < register_count
 
-  value = entry_at(before, step.formula.table, step, site)
+  value = entry_at(before, step.table, step, site)
   writes = is_active(before, site)
   match step.effect {
     :store(bit) | :store_and_carry(bit, _) if writes and register == bit => value
@@ -111,15 +111,15 @@ pub fn Registers.set(edit self, register: Int, value: Value) {
 }
 
 pub spec fn Registers.leave_room(self, gates: Graph, step: Step) -> Bool {
-  gates.has_room(@values[step.formula.a.bit].node, step.formula.a.link)
-    and gates.has_room(@values[step.formula.b.bit].node, step.formula.b.link)
+  gates.has_room(@values[step.a.bit].node, step.a.link)
+    and gates.has_room(@values[step.b.bit].node, step.b.link)
 }
 
 // Whether a step would follow more links than a tile's margin has room for.
 pub fn Registers.outreaches(self, gates: Graph, step: Step) -> Bool {
   claim result or @leave_room(gates, step)
 
-  [step.formula.a, step.formula.b].any(operand => {
+  [step.a, step.b].any(operand => {
     gates.reach(@values[operand.bit].node)[Int(operand.link)] >= margin
   })
 }
@@ -154,17 +154,13 @@ pub fn Registers.apply(edit self, edit gates: Graph, step: Step) -> Value {
       site.value(result)
         == (step.effect is :respond
           and is_active(old @values, site)
-          and entry_at(old @values, step.formula.table, step, site))
+          and entry_at(old @values, step.table, step, site))
     }
   }
 
-  readings = [
-    @reading(step, step.formula.a),
-    @reading(step, step.formula.b),
-    @own_reading(step, carry_flag),
-  ]
+  readings = [@reading(step, step.a), @reading(step, step.b), @own_reading(step, carry_flag)]
 
-  value = gates.combine(step.formula.table, readings)
+  value = gates.combine(step.table, readings)
   match step.effect {
     :store(bit) => @write(edit gates, bit, value)
     :set_carry => @write(edit gates, carry_flag, value)

@@ -3,7 +3,7 @@ import ./array
 import ./grid { Cell, Grid }
 import ./step { Effect }
 
-fn step_of(effect: Effect, formula: Formula) -> Step { Step { formula, effect, border: false } }
+fn step_of(effect: Effect, formula: Formula) -> Step { Step(formula, effect, border: false) }
 
 // Bit 0 spreads through the cells that have bit 1.
 const grow = [

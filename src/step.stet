@@ -1,6 +1,6 @@
 // What the controller broadcasts to the cells.
 
-import ../instruction { Bit, Formula, Instruction, memory_bits }
+import ../instruction { Bit, Formula, Instruction, Operand, filler, memory_bits }
 import ../truth { Table }
 import ./graph { depends_on }
 
@@ -14,27 +14,23 @@ pub type RegisterSet = u64
 
 pub fn only(register: Int) -> RegisterSet { RegisterSet(1) << register }
 
-// Every cell works out the formula, and the effect says what becomes of its value.
-pub data Step { formula: Formula, effect: Effect, border: Bool }
+// Every cell works out the table for the operands, and the effect says what becomes of its value.
+pub data Step { table: Table, a: Operand, b: Operand, effect: Effect, border: Bool }
 
 pub type Effect = store(Bit) | set_carry | store_and_carry(Bit, Table) | activate | respond
+
+pub fn Step.new(formula: Formula, effect: Effect, border: Bool) -> Step {
+  Step { table: formula.table, a: formula.a else filler, b: formula.b else filler, effect, border }
+}
 
 // Returns none for an instruction that only the controller carries out.
 pub fn Step.of(instruction: Instruction, border: Bool) -> Step? {
   match instruction {
-    :store(bit, formula) => Step { formula, effect: :store(bit), border }
-    :set_carry(formula) => Step { formula, effect: :set_carry, border }
-    :store_and_carry(bit, formula, table) => Step {
-      formula,
-      effect: :store_and_carry(bit, table),
-      border,
-    }
-    :activate(formula) => Step { formula, effect: :activate, border }
-    :jump_if_any(formula, _) | :jump_if_none(formula, _) => Step {
-      formula,
-      effect: :respond,
-      border,
-    }
+    :store(bit, formula) => Step(formula, :store(bit), border)
+    :set_carry(formula) => Step(formula, :set_carry, border)
+    :store_and_carry(bit, formula, table) => Step(formula, :store_and_carry(bit, table), border)
+    :activate(formula) => Step(formula, :activate, border)
+    :jump_if_any(formula, _) | :jump_if_none(formula, _) => Step(formula, :respond, border)
     :halt | :jump(_) | :set_counter(_) | :repeat(_) | :set_border(_) => none
   }
 }
@@ -43,10 +39,8 @@ pub fn Step.of(instruction: Instruction, border: Bool) -> Step? {
 pub fn Step.reads(self) -> RegisterSet {
   carry_table = if @effect is :store_and_carry(_, table) { table } else { truth.zero }
   var reads: RegisterSet = if @effect is :activate { 0 } else { only(activity_flag) }
-  for position, register in [Int(@formula.a.bit), @formula.b.bit, carry_flag] {
-    if depends_on(@formula.table, position) or depends_on(carry_table, position) {
-      reads |= only(register)
-    }
+  for position, register in [Int(@a.bit), @b.bit, carry_flag] {
+    if depends_on(@table, position) or depends_on(carry_table, position) { reads |= only(register) }
   }
 
   reads

@@ -85,8 +85,9 @@ fn Machine.responders(self, formula: Formula, border: Bool) -> Int {
 
 fn Machine.values(self, formula: Formula, border: Bool) -> List<Bool> {
   List.filled_by(@cells.size, i => {
-    a = @operand(i, formula.a, border)
-    b = @operand(i, formula.b, border)
+    // An operand that was left out reads no memory.
+    a = formula.a is some(given) and @operand(i, given, border)
+    b = formula.b is some(given) and @operand(i, given, border)
     (formula.table >> (Int(a) + 2 * Int(b) + 4 * Int(@cells[i].carry))) & 1 == 1
   })
 }
