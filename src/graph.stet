@@ -6,7 +6,7 @@ part proofs/graph
 
 import ../instruction { Link }
 import ../truth { Table }
-import ./logic { look_up }
+import ./logic { depends_on, look_up, variables }
 import ./meaning { Site, World }
 import ./tiling { margin }
 
@@ -143,9 +143,6 @@ pub inline fn map_three<T: Plain, U: Plain>(items: [T; 3], f: fn(T) -> U) -> [U;
   [f(items[0]), f(items[1]), f(items[2])]
 }
 
-// The tables of the three inputs themselves.
-pub const variables = [truth.a, truth.b, truth.carry]
-
 // Returns the table for a function of three other tables' values.
 pub fn substitute(table: Table, arguments: [Table; 3]) -> Table {
   claim every a: Bool {
@@ -162,13 +159,6 @@ pub fn substitute(table: Table, arguments: [Table; 3]) -> Table {
   } by bits
 
   u8.wrap(logic.apply(table, arguments[0], arguments[1], arguments[2]))
-}
-
-// Whether a table's value ever depends on one of its three inputs.
-pub fn depends_on(table: Table, position: Int) -> Bool {
-  require 0 <= position < 3
-
-  (table ^ (table >> (1 << position))) & ~variables[position] != 0
 }
 
 // Returns a table's value for three readings. Constants, negations and copies need no gate.

@@ -44,3 +44,13 @@ pub inline fn choose(mask: u64, if_set: u64, if_clear: u64) -> u64 {
 
   if_clear ^ (mask & (if_set ^ if_clear))
 }
+
+// The tables of the three inputs themselves.
+pub const variables = [truth.a, truth.b, truth.carry]
+
+// Whether a table's value ever depends on one of its three inputs.
+pub fn depends_on(table: Table, position: Int) -> Bool {
+  require 0 <= position < 3
+
+  (table ^ (table >> (1 << position))) & ~variables[position] != 0
+}

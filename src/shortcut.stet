@@ -8,8 +8,9 @@
 
 import ../truth { Table }
 import ./compiler { Kernel, Observation, compile }
-import ./graph { Gate, Graph, NodeId, Value, all_ones, all_zeros, depends_on, substitute }
+import ./graph { Gate, Graph, NodeId, Value, all_ones, all_zeros, substitute }
 import ./kernel { Seen }
+import ./logic { depends_on, variables }
 
 // The kernel's outputs are right for each tile in which it sees just what's expected.
 pub data Shortcut { compiled: Kernel, expected: List<Seen> }
@@ -102,7 +103,7 @@ pub fn Shortcut.new(
 // Marks the inputs that have to be right for a gate to be. Where one constant decides the matter,
 // as a zero does for an `and`, the other inputs needn't be checked or even computed.
 fn rely_on_inputs(gate: Gate, folded: [Value], edit is_relied_on: [Bool]) {
-  var arguments = graph.variables
+  var arguments = variables
   for position, input in gate.used() {
     value = folded[input.node]
     if value.node == 0 and (input.link is :own or input.border == value.is_negated) {
@@ -113,7 +114,7 @@ fn rely_on_inputs(gate: Gate, folded: [Value], edit is_relied_on: [Bool]) {
   // An input that's let off goes back to being unknown, so that two can't let each other off.
   for position, input in reverse gate.used() {
     var without = arguments
-    without[position] = graph.variables[position]
+    without[position] = variables[position]
     if depends_on(substitute(gate.table, without), position) {
       is_relied_on[input.node] = true
     } else {

@@ -2,7 +2,7 @@
 
 import ../instruction { Bit, Formula, Instruction, Operand, filler, memory_bits }
 import ../truth { Table }
-import ./graph { depends_on }
+import ./logic { depends_on }
 
 // A register is one bit of every cell's state. The memory bits come first.
 pub const carry_flag = memory_bits
