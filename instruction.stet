@@ -14,6 +14,9 @@ pub module
 
 must not panic
 
+part src/proofs/instruction
+
+import ./src/logic { look_up }
 import ./truth { Table }
 
 pub const memory_bits = 48
@@ -83,11 +86,28 @@ MissingOperand is Shown {
 
 // Returns the program words for a list of instructions.
 pub fn assemble(instructions: [Instruction]) -> List<u64> fails MissingOperand {
+  claim succeeds == every each in instructions { not lacks(each, :a) and not lacks(each, :b) }
+  claim if fails MissingOperand { operand, at } {
+    at is some(position) and position < instructions.size and lacks(instructions[position], operand)
+  }
+
+  claim if succeeds {
+    result.size == instructions.size
+      and every at, word in result { decode(word) == filled_in(instructions[at]) }
+  }
+
   instructions.map(each => encode(each))
 }
 
 pub fn encode(instruction: Instruction) -> u64 fails MissingOperand {
-  claim succeeds and decode(result) == filled_in(instruction)
+  claim fails == (lacks(instruction, :a) or lacks(instruction, :b))
+  claim if fails MissingOperand { operand, .. } { lacks(instruction, operand) }
+  claim if succeeds { decode(result) == filled_in(instruction) }
+
+  // No bit that the caller didn't name can change what a cell computes.
+  claim if succeeds {
+    every formula in formulas(instruction) { formula.ignores_unnamed_bits() }
+  }
 
   match instruction {
     :halt => 0
@@ -103,21 +123,6 @@ pub fn encode(instruction: Instruction) -> u64 fails MissingOperand {
     :set_border(border) => join(0xa, no_formula, Int(border))
   }
 }
-
-// The same instruction, with `own(0)` for each operand that was left out. Only checks use it.
-fn filled_in(instruction: Instruction) -> Instruction {
-  match instruction {
-    :store(bit, formula) => :store(bit, formula.filled_in())
-    :set_carry(formula) => :set_carry(formula.filled_in())
-    :store_and_carry(bit, formula, table) => :store_and_carry(bit, formula.filled_in(), table)
-    :activate(formula) => :activate(formula.filled_in())
-    :jump_if_any(formula, address) => :jump_if_any(formula.filled_in(), address)
-    :jump_if_none(formula, address) => :jump_if_none(formula.filled_in(), address)
-    :halt | :jump(_) | :set_counter(_) | :repeat(_) | :set_border(_) => instruction
-  }
-}
-
-fn Formula.filled_in(self) -> Formula { Formula(@table, @a else own(0), @b else own(0)) }
 
 // Returns none for a word that isn't exactly some instruction's. Stray bits in an unused field mean
 // that the word is damaged or meant for another machine, so its other fields can't be trusted.

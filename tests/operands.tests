@@ -1,7 +1,7 @@
 // A formula may leave out an operand, but only one that its instruction doesn't depend on.
 
 import ../instruction { Formula, Instruction, MissingOperand, assemble, decode, encode }
-import ../instruction { east, own, west }
+import ../instruction { Operand, east, own, west }
 import ../pixelarray { Cell, Grid, Report, inspect, mark }
 import ../truth { a, b, carry, one }
 
@@ -52,4 +52,44 @@ test "a refusal says which operand is missing, and from which instruction" {
     == "instruction 1 depends on operand b, which was left out"
   expect "{MissingOperand { operand: :a }}"
     == "the instruction depends on operand a, which was left out"
+}
+
+// Each place where an instruction can have a table.
+fn uses_of(formula: Formula) -> List<Instruction> {
+  [
+    :store(8, formula),
+    :set_carry(formula),
+    :store_and_carry(8, formula, carry),
+    :store_and_carry(8, Formula { ..formula, table: carry }, formula.table),
+    :activate(formula),
+    :jump_if_any(formula, 0),
+    :jump_if_none(formula, 0),
+  ]
+}
+
+test "every instruction accepts just the tables that can be made of what it's given" {
+  (first, second, count) = each<(Operand?, Operand?, Int)>(
+    (own(0), own(0), 256),
+    (own(0), none, 16),
+    (none, own(0), 16),
+    (none, none, 4),
+  )
+
+  place = each(0..uses_of(Formula(one)).size)
+  var accepted = 0
+  for table in 0..256 {
+    _ = encode(uses_of(Formula(u8(table), first, second))[place]) catch _ { continue }
+    accepted += 1
+  }
+
+  expect accepted == count
+}
+
+test "a formula that's made from another is judged by what it has now" {
+  var formula = Formula(a, own(7))
+  formula.table = a & b
+  expect encode(:activate(formula)) fails MissingOperand { operand: :b, .. }
+  expect encode(:activate(Formula(a, formula.b))) fails MissingOperand { operand: :a, .. }
+  expect encode(:activate(Formula { ..formula, b: own(0) })) == 0x4_88_007_000_0000000
+  expect encode(:activate(Formula { table: a & b, a: own(7), b: own(0) })) == 0x4_88_007_000_0000000
 }
