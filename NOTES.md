@@ -1,8 +1,7 @@
 # Notes
 
 ## Open questions
-SPEC.md doesn't define the machine in detail, so these are choices that the owner may want to change.
-- **Should a formula be refused if its table uses an operand that was left out?** Here that operand is `own(0)`, so `Formula(a | b, own(3))` reads bit 0 without warning.
+None.
 
 ## Rules that must always hold
 1. Every cell reads its neighbors before any cell writes.
@@ -13,8 +12,11 @@ SPEC.md doesn't define the machine in detail, so these are choices that the owne
 6. A program that's damaged is refused before it changes anything.
 7. A run never takes more cycles than its caller allowed, and one that's cut short is never reported as finished.
 8. The memory that's used has a bound that doesn't depend on the number of cycles or runs.
+9. No instruction reads a memory bit that its author didn't name, in a way that can change a result.
+10. A program that's saved as words keeps its meaning, and an instruction that names the operands it depends on keeps its word.
 
 ## Other rules
 - A grid with no pixels is refused, since a frame that was lost mustn't pass as a panel with no defects.
+- If several operands are missing, the refusal names just one, from the first instruction that lacks any.
 - The instruction set is this package's own, and doesn't have to match another machine's.
 - Only Stet programs can import the package.

@@ -28,6 +28,10 @@ Each cell has 48 memory bits, a carry and an activity flag. It starts active, wi
 
 A cell computes a *formula*, which is any function of two operands, `a` and `b`, and its own `carry`. An operand is a memory bit of the cell itself or of a neighbor: `own(bit)`, `north(bit)`, `east(bit)`, `south(bit)` or `west(bit)`. North is the row above. All cells read before any cell writes, and a link that leads off the grid reads the border value. An inactive cell keeps its memory and carry and never responds, though its neighbors can still read it.
 
+`Formula(table, a, b)` takes the function as a truth table, and then its operands. You may leave one out, as in `Formula(~a, own(7))` or `Formula(b, b: own(7))`, but **an instruction is refused if it depends on an operand that was left out.** A table depends on an operand if changing that operand alone can change its value, however the table was written, and both tables of `store_and_carry` count. An operand that you give is never refused. One that's left out is `none` in the Formula, and `own(0)` in the word and in what `decode` returns.
+
+The refusal comes when the word is made: `assemble` and `encode` fail with `instruction.MissingOperand`. Unless you catch that, your program ends with a message such as "instruction 1 depends on operand b, which was left out".
+
 | Opcode | Instruction | What it does |
 |-|-|-|
 | 0 | `halt` | Ends the run, as reaching the end of the program does. |
@@ -53,7 +57,7 @@ Every instruction takes one cycle, whatever the grid's size. Loading grids and r
 | `machine.run(words, max_cycles, border)` | Runs a program and returns its cycles. After `OutOfCycles`, the cells are as the last cycle left them, so you can look inside a routine. |
 | `machine.load(grid, start)` | Puts another grid in eight bits of every cell, such as a reference frame or the high bytes of a deeper one. It fails with `WrongSize` if its shape differs. |
 | `machine.read(start)`, `machine.cells_with(bit)` | Return eight bits of each cell as bytes, or the cells in which a bit is set. |
-| `instruction.assemble`, `encode` and `decode` | Convert between instructions and words. |
+| `instruction.assemble`, `encode` and `decode` | Convert between instructions and words. The first two fail with `MissingOperand`, whose `operand` is `:a` or `:b`. From `assemble`, its `at` is the instruction's position, from 0. |
 
 ## Speed
 A production lot (bench/lot.stet) takes about 2.1 ms a frame on four cores with AVX-512, and 3.5 ms with AVX2. It has 200 noisy frames, mostly 4K, and runs 277 words on each for 1,300 cycles on average. Beyond the frames themselves it peaks at about 75 MB, which is for an 8K frame with its reference.
@@ -82,7 +86,8 @@ Two things are slow.
 Each stage below is proved by itself, for the functions that a run calls, and for calls that return. That the stages add up to the plain machine's answer (rule 5 in NOTES.md) is only tested.
 
 **Programs and cycles**
-- Every instruction's word decodes back to that instruction, and no other word does.
+- `encode` and `assemble` refuse exactly the instructions that depend on an operand that was left out. They name such an operand, and `assemble` says which instruction lacks it. In one that's accepted, what's read for an operand that was left out can't change either table's value.
+- Every instruction's word decodes back to that instruction, with `own(0)` for an operand that was left out, and no other word does. Whatever `decode` returns is accepted by `encode`, and gives the same word. `assemble` gives each instruction's word, in order.
 - A program is accepted exactly when all of its words decode and no jump leads beyond its end. One that's refused changes nothing, and one that's accepted goes to the controller whole.
 - Given the responses that it gets, the controller jumps, counts and halts as the table above says. It sends each instruction for the cells once, with the border that's in force.
 - A run never takes more than `max_cycles`, and reports just the cycles that it took. It succeeds exactly if the program has ended, and otherwise fails with `OutOfCycles` once all its cycles are spent.
@@ -108,7 +113,7 @@ Each stage below is proved by itself, for the functions that a run calls, and fo
 - The region that's worked out for a shortcut's check has exactly the cells on the grid whose links stay in the window, and a check sees exactly the values that its region has.
 
 ## What's only tested
-- **Words:** that each opcode and field is where this page and instruction.stet say.
+- **Words:** that each opcode and field is where this page and instruction.stet say, and the wording of a refusal.
 - **The compiler:** that a kernel's operations and slots compute the graph's gates, make a window ready before a link reads it, and fetch a margin where it's needed.
 - **Loops:** guessing their steps, what's wanted of their first round, that a tile far from any change may sleep, waking the listed tiles, and the responses of those that are asleep.
 - **Shortcuts:** which gates have to be checked, and that each is checked in the right region.
@@ -116,6 +121,6 @@ Each stage below is proved by itself, for the functions that a run calls, and fo
 - **Loading and reading:** splitting frames into bits, joining them again, and listing the marked cells.
 - **Memory:** that only unused frames and planes are freed, and that what's kept stays within its bound (src/array.tests).
 
-Random programs, with and without loops and shortcuts, are compared with a plain machine that runs one cell at a time (tests/plain.stet), at sizes around the edges of tiles. So are loops that are nearly as guessed (tests/loops.tests). tests/seams.tests moves a lone defect across seams and corners, from as far as the margin reaches, and src/store.tests tries kernels and shortcuts on random graphs with links. test/large.stet compares larger grids on real threads, and the production lot's routines, and finds planted defects on 8K panels.
+Random programs, with and without loops and shortcuts, are compared with a plain machine that runs one cell at a time (tests/plain.stet), at sizes around the edges of tiles. So are loops that are nearly as guessed (tests/loops.tests). tests/seams.tests moves a lone defect across seams and corners, from as far as the margin reaches, and src/store.tests tries kernels and shortcuts on random graphs with links. test/large.stet compares larger grids on real threads, and the production lot's routines, and finds planted defects on 8K panels. test/lot.sh checks the whole lot's cycles and marks.
 
 Indexes and sizes within the engine are checked at run time.

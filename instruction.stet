@@ -16,7 +16,7 @@ must not panic
 
 part src/proofs/instruction
 
-import ./src/logic { look_up }
+import ./src/logic { depends_on, look_up }
 import ./truth { Table }
 
 pub const memory_bits = 48
@@ -41,7 +41,8 @@ pub fn east(bit: Bit) -> Operand { Operand { link: :east, bit } }
 pub fn south(bit: Bit) -> Operand { Operand { link: :south, bit } }
 pub fn west(bit: Bit) -> Operand { Operand { link: :west, bit } }
 
-// What each cell computes. An operand that the table ignores can be left out.
+// What each cell computes. An operand can be left out if none of its instruction's tables
+// depends on it.
 pub data Formula { table: Table, a: Operand?, b: Operand? }
 
 pub fn Formula.new(table: Table, a: Operand? = none, b: Operand? = none) -> Formula {
@@ -84,7 +85,7 @@ MissingOperand is Shown {
   }
 }
 
-// Returns the program words for a list of instructions.
+// Returns the program words for a list of instructions, unless `encode` refuses one.
 pub fn assemble(instructions: [Instruction]) -> List<u64> fails MissingOperand {
   claim succeeds == every each in instructions { not lacks(each, :a) and not lacks(each, :b) }
   claim if fails MissingOperand { operand, at } {
@@ -96,9 +97,16 @@ pub fn assemble(instructions: [Instruction]) -> List<u64> fails MissingOperand {
       and every at, word in result { decode(word) == filled_in(instructions[at]) }
   }
 
-  instructions.map(each => encode(each))
+  var words = List<u64>()
+  for at, each in instructions {
+    word = encode(each) catch missing { fail MissingOperand { ..missing, at } }
+    words.push(word)
+  }
+
+  words
 }
 
+// Refuses an instruction if either of its tables depends on an operand that was left out.
 pub fn encode(instruction: Instruction) -> u64 fails MissingOperand {
   claim fails == (lacks(instruction, :a) or lacks(instruction, :b))
   claim if fails MissingOperand { operand, .. } { lacks(instruction, operand) }
@@ -113,7 +121,10 @@ pub fn encode(instruction: Instruction) -> u64 fails MissingOperand {
     :halt => 0
     :store(bit, formula) => join(0x1, formula, bit)
     :set_carry(formula) => join(0x2, formula, 0)
-    :store_and_carry(bit, formula, table) => join(0x3, formula, Int(table) * 256 + bit)
+    :store_and_carry(bit, formula, table) => {
+      formula.check_operands_for(table)
+      join(0x3, formula, Int(table) * 256 + bit)
+    }
     :activate(formula) => join(0x4, formula, 0)
     :jump_if_any(formula, address) => join(0x5, formula, address)
     :jump_if_none(formula, address) => join(0x6, formula, address)
@@ -154,12 +165,22 @@ const no_formula = Formula(truth.zero, filler, filler)
 
 type Opcode = Int where 0 <= it < 16
 
-fn join(opcode: Opcode, formula: Formula, argument: Address) -> u64 {
+fn join(opcode: Opcode, formula: Formula, argument: Address) -> u64 fails MissingOperand {
+  formula.check_operands_for(formula.table)
   (u64(opcode) << 60)
     | (u64(formula.table) << 52)
     | (encode_operand(formula.a else filler) << 40)
     | (encode_operand(formula.b else filler) << 28)
     | u64(argument)
+}
+
+// A table that depended on the filler would read bit 0, whose noise gives marks that look real.
+fn Formula.check_operands_for(self, table: Table) fails MissingOperand {
+  claim fails == ((@a is none and matters(table, :a)) or (@b is none and matters(table, :b)))
+  claim if fails MissingOperand { operand, .. } { matters(table, operand) }
+
+  if @a is none and depends_on(table, 0) { fail MissingOperand { operand: :a } }
+  if @b is none and depends_on(table, 1) { fail MissingOperand { operand: :b } }
 }
 
 fn encode_operand(operand: Operand) -> u64 { u64(Int(operand.link) * 256 + operand.bit) }
