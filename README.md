@@ -86,7 +86,7 @@ Two things are slow.
 Each stage below is proved by itself, for the functions that a run calls, and for calls that return. That the stages add up to the plain machine's answer (rule 5 in NOTES.md) is only tested.
 
 **Programs and cycles**
-- `encode` and `assemble` refuse exactly the instructions that depend on an operand that was left out. They name such an operand, and `assemble` says which instruction lacks it. In one that's accepted, what's read for an operand that was left out can't change either table's value.
+- A formula has just the operands that it was given. `encode` and `assemble` refuse exactly the instructions that depend on an operand that was left out. They name such an operand, and `assemble` says which instruction lacks it. In one that's accepted, what's read for an operand that was left out can't change either table's value.
 - Every instruction's word decodes back to that instruction, with `own(0)` for an operand that was left out, and no other word does. Whatever `decode` returns is accepted by `encode`, and gives the same word. `assemble` gives each instruction's word, in order.
 - A program is accepted exactly when all of its words decode and no jump leads beyond its end. One that's refused changes nothing, and one that's accepted goes to the controller whole.
 - Given the responses that it gets, the controller jumps, counts and halts as the table above says. It sends each instruction for the cells once, with the border that's in force.

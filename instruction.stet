@@ -49,6 +49,14 @@ pub fn Formula.new(table: Table, a: Operand? = none, b: Operand? = none) -> Form
   Formula { table, a, b }
 }
 
+// A formula has just the operands that it was given, so `encode` can see which were left out.
+pub proof fn operands_are_as_given(table: Table, first: Operand, second: Operand) {
+  claim Formula(table) == Formula { table, a: none, b: none }
+  claim Formula(table, first) == Formula { table, a: first, b: none }
+  claim Formula(table, b: second) == Formula { table, a: none, b: second }
+  claim Formula(table, first, second) == Formula { table, a: first, b: second }
+}
+
 // A word always has two operands, so this takes the place of one that was left out.
 internal const filler = own(0)
 
