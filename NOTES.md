@@ -14,9 +14,15 @@ None.
 8. The memory that's used has a bound that doesn't depend on the number of cycles or runs.
 9. No instruction reads a memory bit that its author didn't name, in a way that can change a result.
 10. A program that's saved as words keeps its meaning, and an instruction that names the operands it depends on keeps its word.
+11. Every marked cell is counted in exactly one defect, and two share a defect exactly when a chain of joins links them, on a grid of any size.
+12. Asking a machine for a report changes nothing in it, and takes no cycles.
+13. Limiting a report's list changes neither its numbers nor its grade.
+14. The production lot takes at most twice as long with reports as with lists of marks. Grouping any 8K frame, at any gap, takes seconds at most.
 
 ## Other rules
 - A grid with no pixels is refused, since a frame that was lost mustn't pass as a panel with no defects.
+- "A negative limit" is refused both for a report's list and for a kind in a grade. Neither has an upper bound.
+- A box's sides count both of their ends, so one from column 0 to column 15 is 16 pixels long.
 - If several operands are missing, the refusal names just one, from the first instruction that lacks any.
 - The instruction set is this package's own, and doesn't have to match another machine's.
 - Only Stet programs can import the package.
