@@ -1,0 +1,84 @@
+// What a report says about one defect.
+
+import ./grid { Cell }
+
+pub data Defect {
+  // How many cells are marked. Those in its gaps don't count.
+  size: Int,
+  // The first of them, reading row by row.
+  first: Cell,
+  box: Bounds,
+  levels: Levels,
+}
+
+// The least and the greatest column and row. All four are inside the box.
+pub data Bounds { left: Int, top: Int, right: Int, bottom: Int }
+
+pub data Levels { least: u8, greatest: u8, sum: Int }
+
+// A grade lists kinds in this order.
+pub type Kind = point | cluster | line | blob
+
+const max_cluster_size = 15
+const min_line_length = 16
+const max_line_thickness = 4
+
+pub fn Defect.kind(self) -> Kind {
+  length = max(@box.right - @box.left, @box.bottom - @box.top) + 1
+  if @size == 1 {
+    :point
+  } else if @size <= max_cluster_size {
+    :cluster
+  } else if length >= min_line_length and @size <= max_line_thickness * length {
+    :line
+  } else {
+    :blob
+  }
+}
+
+// Returns the defect that has the cells of both. They mustn't have any in common.
+pub fn merged(one: Defect, other: Defect) -> Defect {
+  Defect {
+    size: one.size + other.size,
+    first: if is_earlier(other.first, one.first) { other.first } else { one.first },
+    box: Bounds {
+      left: min(one.box.left, other.box.left),
+      top: min(one.box.top, other.box.top),
+      right: max(one.box.right, other.box.right),
+      bottom: max(one.box.bottom, other.box.bottom),
+    },
+    levels: Levels {
+      least: min(one.levels.least, other.levels.least),
+      greatest: max(one.levels.greatest, other.levels.greatest),
+      sum: one.levels.sum + other.levels.sum,
+    },
+  }
+}
+
+// Returns the defect that's a run of marked cells in one row, which have these levels.
+pub fn of_run(first: Cell, levels: [u8]) -> Defect {
+  require not levels.is_empty()
+
+  var least = u8.max_value(), greatest = u8(0), sum = 0
+  for level in levels {
+    least = min(least, level)
+    greatest = max(greatest, level)
+    sum += level
+  }
+
+  Defect {
+    size: levels.size,
+    first,
+    box: Bounds { left: first.x, top: first.y, right: first.x + levels.size - 1, bottom: first.y },
+    levels: Levels { least, greatest, sum },
+  }
+}
+
+// The order of a report's list.
+pub fn is_listed_before(one: Defect, other: Defect) -> Bool {
+  one.size > other.size or (one.size == other.size and is_earlier(one.first, other.first))
+}
+
+fn is_earlier(one: Cell, other: Cell) -> Bool {
+  one.y < other.y or (one.y == other.y and one.x < other.x)
+}
