@@ -4,10 +4,11 @@
 // tile at a time, when the controller needs a response or the caller needs a result.
 
 import ../instruction { Bit, memory_bits }
-import ./compiler { compile }
+import ./compiler { Kernel, compile }
 import ./frame { Copied, Frame }
 import ./graph { Computed, Graph, Value, all_zeros }
 import ./grid { Cell, Grid }
+import ./plane { Plane }
 import ./registers { Registers }
 import ./repetition { Repetition, Segment }
 import ./step { RegisterSet, Step, only, register_count }
@@ -199,11 +200,20 @@ fn Array.rebuild(edit self, computed: [Computed]) {
   @store.keep_only(@gates)
 }
 
-pub fn Array.read(self, start: ByteStart) -> List<u8> {
-  @store.bytes(compile(@gates, @registers.values[start..start + 8]))
+pub fn Array.read(self, start: ByteStart) -> List<u8> { @store.bytes(@byte_kernel(start)) }
+
+pub fn Array.cells_with(self, bit: Bit) -> List<Cell> { @plane_of(bit).cells(@store.tiling) }
+
+// Passes on each run of cells that have a bit set, row by row, with their bytes from `start`.
+pub fn Array.each_run(self, bit: Bit, start: ByteStart, visit: fn(Cell, [u8])) {
+  @store.each_run(@plane_of(bit), @byte_kernel(start), visit)
 }
 
-pub fn Array.cells_with(self, bit: Bit) -> List<Cell> {
-  (planes, _) = @store.compute(@gates, [@registers.values[bit]], 1)
-  planes[0].cells(@store.tiling)
+fn Array.byte_kernel(self, start: ByteStart) -> Kernel {
+  compile(@gates, @registers.values[start..start + 8])
+}
+
+fn Array.plane_of(self, bit: Bit) -> Plane {
+  var (planes, _) = @store.compute(@gates, [@registers.values[bit]], 1)
+  planes.remove(0)
 }

@@ -29,6 +29,25 @@ test "the cells that have a bit are listed row by row" {
   expect array.cells_with(20).is_empty()
 }
 
+test "runs have the cells that have a bit, each with its own byte, across tiles and bands" {
+  (width, height) = each((1, 1), (130, 3), (58, 122), (2, 370))
+  var brightness = noise(width * height, 1)
+  second = noise(width * height, 2)
+
+  // A tall grid has a band with no such cells.
+  for i in 0..brightness.size {
+    if i / width / 120 == 2 { brightness[i] = 0 }
+  }
+
+  var array = holding(Grid(width, height, brightness)), found = List<(Cell, u8)>()
+  array.load(40, () => Copied(Grid(width, height, second)))
+  array.each_run(7, 40, (first, bytes) => {
+    for i, byte in bytes { found.push((Cell { ..first, x: first.x + i }, byte)) }
+  })
+
+  expect found == array.cells_with(7).map(cell => (cell, second[cell.y * width + cell.x]))
+}
+
 fn Array.apply(edit self, effect: step.Effect, formula: Formula, border: Bool = false) -> Bool {
   @broadcast(Step(formula, effect, border), 0)
 }

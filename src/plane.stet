@@ -248,6 +248,25 @@ simd fn count_cells(tiles: [Stored]) -> Int {
 
 simd fn list_cells(tiles: [Stored], band: Int, edit found: List<Cell>) {
   simd512.enable()
+
+  // Defects come in runs, and a run's cells are written several at a time.
+  each_run(tiles, band, run => {
+    for x in run.first.x..run.first.x + run.size { found.push(Cell { x, y: run.first.y }) }
+  })
+}
+
+// Some cells that are set, side by side in one row of one tile.
+pub data Run { first: Cell, size: Int }
+
+// Returns a band's runs, row by row.
+pub simd fn Plane.runs(self, tiling: Tiling, band: Int) -> List<Run> {
+  simd512.enable()
+  var runs = List<Run>()
+  each_run(@tiles.chunk(band, tiling.across), band, run => runs.push(run))
+  runs
+}
+
+inline fn each_run(tiles: [Stored], band: Int, visit: fn(Run)) {
   var occupied = List<(Int, [u8])>()
   for column, tile in tiles {
     if tile is some(stored) {
@@ -261,12 +280,10 @@ simd fn list_cells(tiles: [Stored], band: Int, edit found: List<Cell>) {
     for (left, bytes) in occupied {
       line = bytes.chunk(row % stripes, columns)
       var rest = masks.bitmask_x64(k => line[k] & weight != 0)
-
-      // Defects come in runs, and a run's cells are written several at a time.
       for _ in 0..(rest & ~(rest >> 1)).count_ones() {
         later = clear_first_run(rest)
-        first = left + masks.first_set_bit(rest)
-        for x in first..first + (rest ^ later).count_ones() { found.push(Cell { x, y: top + row }) }
+        first = Cell { x: left + masks.first_set_bit(rest), y: top + row }
+        visit(Run { first, size: (rest ^ later).count_ones() })
         rest = later
       }
     }

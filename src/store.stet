@@ -4,6 +4,7 @@ import parallel
 import ./compiler { Kernel, compile }
 import ./frame { Frame }
 import ./graph { Graph, Value, all_zeros }
+import ./grid { Cell }
 import ./meaning { Site, World }
 import ./plane { Plane, Stored }
 import ./shortcut { Shortcut }
@@ -310,21 +311,43 @@ pub fn Store.bytes(self, compiled: Kernel) -> List<u8> {
   width = @tiling.width
   var bytes = List.filled(width * @tiling.height, u8(0))
   bytes.parallel_chunks(tile_height * width, (first, edit part) => {
-    var worker = @worker(compiled)
-    var places = [[u8(0); window_bytes]; 8], patch = [u8(0); columns * rows]
-    band = first / (tile_height * width)
-    for column in 0..@tiling.across {
-      worker.compute(band * @tiling.across + column)
-      for place in 0..8 { worker.select(place, edit places[place]) }
-      window.join_bits(places, edit patch)
-      for y in 0..part.size / width {
-        edit line = part.chunk(y, width).chunk_up_to(column, tile_width)
-        line.copy_from(patch[(margin + y) * columns + margin..][..line.size])
-      }
-    }
+    @fill_band(compiled, first / (tile_height * width), _ => true, edit part)
   })
 
   bytes
+}
+
+// Passes on each run of a plane's cells, row by row, with the bytes that `bytes` has for them. Only
+// the tiles that have such cells are computed.
+pub fn Store.each_run(self, marks: Plane, compiled: Kernel, visit: fn(Cell, [u8])) {
+  width = @tiling.width
+  var bytes = List.filled(width * min(tile_height, @tiling.height), u8(0))
+  for band in 0..@tiling.bands {
+    runs = marks.runs(@tiling, band)
+    if runs.is_empty() { continue }
+    @fill_band(compiled, band, tile => marks.tiles[tile] is not none, edit bytes)
+    for run in runs {
+      visit(run.first, bytes[run.first.y % tile_height * width + run.first.x..][..run.size])
+    }
+  }
+}
+
+// Writes a kernel's eight outputs as bytes, row by row, for the tiles of a band that are wanted.
+fn Store.fill_band(self, compiled: Kernel, band: Int, is_wanted: fn(Int) -> Bool, edit out: [u8]) {
+  width = @tiling.width
+  var worker = @worker(compiled)
+  var places = [[u8(0); window_bytes]; 8], patch = [u8(0); columns * rows]
+  for column in 0..@tiling.across {
+    tile = band * @tiling.across + column
+    if not is_wanted(tile) { continue }
+    worker.compute(tile)
+    for place in 0..8 { worker.select(place, edit places[place]) }
+    window.join_bits(places, edit patch)
+    for y in 0..out.size / width {
+      edit line = out.chunk(y, width).chunk_up_to(column, tile_width)
+      line.copy_from(patch[(margin + y) * columns + margin..][..line.size])
+    }
+  }
 }
 
 fn Store.worker(self, compiled: Kernel) -> Worker<F> {
