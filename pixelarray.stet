@@ -8,8 +8,11 @@ pub module
 import ./instruction { Bit }
 import ./src/array { Array }
 import ./src/controller
-import ./src/frame { Copied }
+import ./src/defect
+import ./src/frame { Copied, Frame }
 import ./src/grid as grids
+import ./src/grouper { Grouper }
+import ./src/report as reports
 
 pub type Grid = grids.Grid
 pub type Cell = grids.Cell
@@ -17,6 +20,16 @@ pub type ByteStart = array.ByteStart
 pub type BadGrid = grids.BadGrid
 pub type BadProgram = controller.BadProgram
 pub type OutOfCycles = controller.OutOfCycles
+
+pub type Gap = grouper.Gap
+pub type Limit = reports.Limit
+pub type DefectReport = reports.DefectReport
+pub type Counts = reports.Counts
+pub type Grade = reports.Grade
+pub type Defect = defect.Defect
+pub type Bounds = defect.Bounds
+pub type Levels = defect.Levels
+pub type Kind = defect.Kind
 
 // A program marks a cell by setting this bit of its memory.
 pub const mark: Bit = 47
@@ -95,3 +108,28 @@ pub fn Machine.read(self, start: ByteStart) -> List<u8> { @cells.read(start) }
 
 // Returns the cells in which a memory bit is set, row by row.
 pub fn Machine.cells_with(self, bit: Bit) -> List<Cell> { @cells.cells_with(bit) }
+
+// Reports the defects that are made by the cells in which a memory bit is set. Two such cells are
+// joined if at most `gap` columns and `gap` rows lie between them. A cell's level is the byte in
+// its eight bits from `levels`.
+pub fn Machine.defects(
+  self,
+  bit: Bit,
+  gap: Gap = 0,
+  levels: ByteStart = 0,
+  max_listed: Limit? = none,
+) -> DefectReport {
+  report_on(@cells, bit, gap, levels, max_listed)
+}
+
+fn report_on(
+  cells: Array<any Frame>,
+  bit: Bit,
+  gap: Gap,
+  levels: ByteStart,
+  max_listed: Limit?,
+) -> DefectReport {
+  var groups = Grouper(cells.shape().0, gap, max_listed)
+  cells.each_run(bit, levels, (first, bytes) => groups.add(first, bytes))
+  groups.finish()
+}
