@@ -1,7 +1,7 @@
 // An emulator for a grid of one-bit processors, one for each pixel of a display panel.
 //
-// `inspect` runs one program on one frame. A Machine keeps its cells between programs, and can hold
-// several frames. The module `instruction` says what programs are made of.
+// `inspect` and `find_defects` run one program on one frame. A Machine keeps its cells between
+// programs, and can hold several frames. The module `instruction` says what programs are made of.
 
 pub module
 
@@ -54,6 +54,34 @@ pub fn inspect(words: [u64], grid: Grid, max_cycles: Size, border: Bool = false)
   var cells = array.borrowing(grid)
   cycles = controller.run(controller.decode_program(words), edit cells, max_cycles, border)
   Report { marked: cells.cells_with(mark), cycles }
+}
+
+pub data Inspection { report: DefectReport, cycles: Int }
+
+// Runs a program as `inspect` does, and reports the defects that it marked. The last three
+// parameters are those of `Machine.defects`.
+pub fn find_defects(
+  words: [u64],
+  grid: Grid,
+  max_cycles: Size,
+  border: Bool = false,
+  gap: Gap = 0,
+  levels: ByteStart = 0,
+  max_listed: Limit? = none,
+) -> Inspection fails BadProgram | OutOfCycles {
+  claim if succeeds { result.cycles <= max_cycles }
+  claim (fails BadProgram(_)) == not controller.is_sound(words)
+  claim if succeeds {
+    controller.run returned result.cycles and controller.run never failed
+  }
+
+  claim before controller.run(program, _, limit, chosen) {
+    controller.is_program_of(program, words) and limit == max_cycles and chosen == border
+  }
+
+  var cells = array.borrowing(grid)
+  cycles = controller.run(controller.decode_program(words), edit cells, max_cycles, border)
+  Inspection { report: report_on(cells, mark, gap, levels, max_listed), cycles }
 }
 
 pub type Machine { cells: Array<Copied> }

@@ -1,9 +1,9 @@
 // Defect reports and grades, as a caller gets them.
 
 import random
-import ../instruction { Formula, Instruction, assemble, own }
-import ../pixelarray { Bounds, Cell, Counts, Defect, DefectReport, Grid, Levels }
-import ../pixelarray { Machine, OutOfCycles, mark }
+import ../instruction { Formula, Instruction, assemble, east, own }
+import ../pixelarray { BadProgram, Bounds, Cell, Counts, Defect, DefectReport, Gap, Grid, Kind }
+import ../pixelarray { Inspection, Levels, Limit, Machine, OutOfCycles, find_defects, mark }
 import ../truth { a, zero }
 import ./plain
 import ./plain_defects
@@ -38,6 +38,106 @@ const sample_report = DefectReport {
   ],
   marked: 7,
   counts: Counts { points: 2, clusters: 2 },
+}
+
+fn report_on(grid: Grid, gap: Gap = 0, max_listed: Limit? = none) -> DefectReport {
+  find_defects(assemble([mark_bright]), grid, 1, gap: gap, max_listed: max_listed).report
+}
+
+fn report_of(width: Int, height: Int, marks: [(Int, Int)], gap: Gap = 0) -> DefectReport {
+  var frame = List.filled(width * height, u8(0))
+  for (x, y) in marks { frame[y * width + x] = 255 }
+  report_on(Grid(width, height, frame), gap)
+}
+
+test "one call gives a frame's defects and the cycles, with either border" {
+  expect find_defects(assemble([mark_bright]), Grid(6, 4, sample), 9, each(false, true))
+    == Inspection { report: sample_report, cycles: 1 }
+  expect sample_report.defects.map(defect => defect.kind()) == [:cluster, :cluster, :point, :point]
+  expect report_on(Grid(6, 4, sample), gap: 1) == DefectReport {
+    defects: [defect(7, (1, 0), [0, 0, 5, 3], (130, 255, 1205))],
+    marked: 7,
+    counts: Counts { clusters: 1 },
+  }
+}
+
+test "the program gets the border that the caller chose" {
+  border = each(false, true)
+  words = assemble([:store(mark, Formula(a, east(9)))])
+  expect find_defects(words, Grid(6, 4, sample), 1, border).report.marked == 4 * Int(border)
+}
+
+test "a report is graded by all of its defects, however few are listed" {
+  (max_listed, listed) = each((none, 4), (some(3), 3), (some(0), 0))
+  report = report_on(Grid(6, 4, sample), max_listed: max_listed)
+  expect report == DefectReport { ..sample_report, defects: sample_report.defects[..listed] }
+  expect report.grade(points: 2, clusters: 2, lines: 0, blobs: 0) == :passed
+  expect report.grade() == :passed
+  expect report.grade(points: 1, clusters: 1) == :failed([:point, :cluster])
+}
+
+test "a frame with nothing marked has no defects, and passes" {
+  report = report_of(6, 4, [])
+  expect report == DefectReport { defects: [], marked: 0, counts: Counts {} }
+  expect report.grade(points: 0, clusters: 0, lines: 0, blobs: 0) == :passed
+}
+
+test "a gap is counted across seams, and not around the edges" {
+  marks = [(64, 0), (0, 1)]
+  expect report_of(65, 2, marks, each(0, 62)).counts == Counts { points: 2 }
+  expect report_of(65, 2, marks, 63).counts == Counts { clusters: 1 }
+}
+
+test "two cells are joined through a third, at the widest gap" {
+  marks = [(50, 110), (252, 110), (151, 211)]
+  expect report_of(300, 300, marks, 99).defects
+    == marks.map(((x, y)) => defect(1, (x, y), [x, y, x, y], (255, 255, 255)))
+  expect report_of(300, 300, marks, 100).defects
+    == [defect(3, (50, 110), [50, 110, 252, 211], (255, 255, 765))]
+}
+
+fn patch(width: Int, height: Int) -> List<(Int, Int)> {
+  List.filled_by(width * height, i => (50 + i % width, 1 + i / width))
+}
+
+fn kinds_of(marks: [(Int, Int)], gap: Gap = 0) -> List<Kind> {
+  report_of(70, 18, marks, gap).defects.map(defect => defect.kind())
+}
+
+test "a defect's kind goes by its size and its box's longer side" {
+  expect kinds_of(patch(15, 1)) == [:cluster]
+  for line in [patch(16, 1), patch(4, 16), List.filled_by(16, i => (i, i))] {
+    expect kinds_of(line) == [:line]
+  }
+
+  for blob in [patch(4, 4), patch(15, 2), patch(4, 16) + [(54, 8)]] {
+    expect kinds_of(blob) == [:blob]
+  }
+}
+
+test "a dotted line is one defect if the gap is wide enough, and only its dots are counted" {
+  dots = List.filled_by(20, i => (3 * i, 0))
+  expect report_of(58, 1, dots, 1).counts == Counts { points: 20 }
+  expect kinds_of(dots, 2) == [:line] and report_of(58, 1, dots, 2).defects[0].size == 20
+}
+
+test "levels are as the run left them, from the bits that the caller chose" {
+  words = assemble([mark_bright, :store(7, Formula(zero))])
+  Inspection { report, cycles } = find_defects(words, Grid(6, 4, sample), 9)
+  expect cycles == 2 and report.defects[0].levels == Levels { least: 12, greatest: 42, sum: 86 }
+
+  // The mark is the highest of the last eight bits.
+  expect find_defects(words, Grid(6, 4, sample), 9, levels: 40).report.defects[0].levels
+    == Levels { least: 128, greatest: 128, sum: 384 }
+}
+
+test "a program that's damaged or out of cycles gives no report" {
+  grid = Grid(6, 4, sample)
+  expect find_defects([u64.max_value()], grid, 5) fails BadProgram.not_an_instruction(0)
+  expect find_defects(assemble([mark_bright, :jump(1)]), grid, 5) fails OutOfCycles {
+    max_cycles: 5,
+    next: 1,
+  }
 }
 
 test "a machine reports any bit, with levels from any byte, whether or not its cells are active" {
