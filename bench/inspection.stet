@@ -11,9 +11,11 @@ pub const reference = 8
 // What a panel shows when there's no reference frame to say so.
 pub const gray: u8 = 150
 
-const deviation = 16  // Eight bits.
-const row_sum = 24    // Ten bits.
-const area_sum = 34   // Twelve bits.
+// Where the routines leave each pixel's difference from the reference, in eight bits.
+pub const deviation = 16
+
+const row_sum = 24   // Ten bits.
+const area_sum = 34  // Twelve bits.
 const faint = 46
 
 // Each routine is a whole program, and they're run in order.

@@ -1,13 +1,14 @@
 // Times a production lot, as an ordinary caller would run it.
 //
-//   lot [FRAMES [REPEATS [whole | split]]]
+//   lot [FRAMES [REPEATS [whole | split [GAP]]]]
 //
-// With `split`, each routine is a run of its own. What was found goes to standard output, so that
-// two builds can be compared, and the time goes to the log.
+// With `split`, each routine is a run of its own. With a gap, each frame gets a defect report in
+// place of a list of marks. What was found goes to standard output, so that two builds can be
+// compared, and the time goes to the log.
 
 import parallel
 import ../instruction { assemble }
-import ../pixelarray { Grid, Machine, Report, inspect, mark }
+import ../pixelarray { Gap, Grid, Inspection, Machine, Report, find_defects, inspect, mark }
 import ./frames { Frame }
 import ./inspection
 
@@ -23,6 +24,7 @@ fn main() {
   count = args.get(0)?.to_int() else 200
   repeats = args.get(1)?.to_int() else 5
   is_split = args.get(2) is some(style) and style == "split"
+  gap = args.get(3)?.to_int()
 
   references = sizes.map(((width, height)) => frames.clean(width, height, 0))
   lot = parallel.filled_by(count, number => {
@@ -36,15 +38,19 @@ fn main() {
   start = Clock.monotonic()
   for _ in 0..repeats {
     for number, frame in lot {
-      report = if number % 2 == 0 {
-        run(alone, frame, none)
+      routines = if number % 2 == 0 { alone } else { beside }
+      reference: read Frame? = if number % 2 == 0 { none } else { references[size_of(number)] }
+      if gap is some(chosen) {
+        found = report_defects(routines, frame, reference, chosen)
+        cycles += found.cycles
+        marks += found.report.marked
+        for defect in found.report.defects { checksum = checksum *% 3 +% defect.levels.sum }
       } else {
-        run(beside, frame, references[size_of(number)])
+        report = list_marks(routines, frame, reference)
+        cycles += report.cycles
+        marks += report.marked.size
+        for cell in report.marked { checksum = checksum *% 3 +% (cell.x + 8192 * cell.y) }
       }
-
-      cycles += report.cycles
-      marks += report.marked.size
-      for cell in report.marked { checksum = checksum *% 3 +% (cell.x + 8192 * cell.y) }
     }
   }
 
@@ -63,15 +69,35 @@ fn programs(has_reference: Bool, is_split: Bool) -> List<List<u64>> {
 
 const max_cycles = 100_000
 
-fn run(routines: [List<u64>], frame: Frame, reference: read Frame?) -> Report {
+fn list_marks(routines: [List<u64>], frame: Frame, reference: read Frame?) -> Report {
   grid = Grid(frame.width, frame.height, frame.brightness)
   if reference is none and routines is [words] { return inspect(words, grid, max_cycles) }
 
+  (machine, cycles) = run(routines, grid, reference)
+  Report { marked: machine.cells_with(mark), cycles }
+}
+
+fn report_defects(
+  routines: [List<u64>],
+  frame: Frame,
+  reference: read Frame?,
+  gap: Gap,
+) -> Inspection {
+  grid = Grid(frame.width, frame.height, frame.brightness)
+  if reference is none and routines is [words] {
+    return find_defects(words, grid, max_cycles, gap: gap, levels: inspection.deviation)
+  }
+
+  (machine, cycles) = run(routines, grid, reference)
+  Inspection { report: machine.defects(mark, gap, inspection.deviation), cycles }
+}
+
+fn run(routines: [List<u64>], grid: Grid, reference: read Frame?) -> (Machine, Int) {
   var machine = Machine(grid), cycles = 0
   if reference is some(good) {
     machine.load(Grid(good.width, good.height, good.brightness), inspection.reference)
   }
 
   for words in routines { cycles += machine.run(words, max_cycles) }
-  Report { marked: machine.cells_with(mark), cycles }
+  (machine, cycles)
 }
