@@ -1,0 +1,112 @@
+// Checks defect reports at full size and on real threads, which the other tests don't get.
+
+import parallel
+import random
+import ../bench/frames
+import ../bench/inspection
+import ../instruction { Formula, assemble, own }
+import ../pixelarray { Bounds, Cell, Counts, DefectReport, Gap, Grid, Levels, Limit, Machine }
+import ../pixelarray { find_defects, mark }
+import ../tests/plain_defects
+import ../truth { a }
+
+fn main() {
+  find_planted_defects()
+  report_solid_panel()
+  report_dotted_panel()
+  compare_inspection()
+  _ = parallel.filled_by(120, seed => compare_with_plain(seed))
+}
+
+fn check(is_right: Bool, what: Str) {
+  if not is_right { panic("wrong: {what}") }
+}
+
+fn frame_of(width: Int, height: Int, is_marked: fn(Int, Int) -> Bool) -> List<u8> {
+  List.filled_by(width * height, i => 255 * u8(is_marked(i % width, i / width)))
+}
+
+fn report_on(grid: Grid, gap: Gap = 0, max_listed: Limit? = none) -> DefectReport {
+  words = assemble([:store(mark, Formula(a, own(7)))])
+  find_defects(words, grid, 1, gap: gap, max_listed: max_listed).report
+}
+
+fn find_planted_defects() {
+  frame = frame_of(3840, 2160, (x, y) => {
+    (x - 1000).pow(2) + (y - 1000).pow(2) < 100 * 100
+      or x == 2500
+      or (y == 1800 and x < 2000)
+      or (x, y) is (3839, 2159) | (64, 63)
+  })
+
+  report = report_on(Grid(3840, 2160, frame))
+  check(report.marked == 35_559, "the 4K panel's marks")
+  check(
+    report.defects.map(defect => (defect.kind(), defect.size, defect.first.x, defect.first.y)) == [
+      (:blob, 31_397, 986, 901),
+      (:line, 2160, 2500, 0),
+      (:line, 2000, 0, 1800),
+      (:point, 1, 64, 63),
+      (:point, 1, 3839, 2159),
+    ],
+    "the 4K panel's defects",
+  )
+
+  stain = Bounds { left: 901, top: 901, right: 1099, bottom: 1099 }
+  check(report.defects[0].box == stain, "the stain's box")
+}
+
+fn report_solid_panel() {
+  report = report_on(Grid(7680, 4320, frame_of(7680, 4320, (_, _) => true)))
+  check(report.counts == Counts { blobs: 1 }, "the solid panel's counts")
+  check(report.defects[0].size == 33_177_600, "the solid panel's size")
+  levels = Levels { least: 255, greatest: 255, sum: 8_460_288_000 }
+  check(report.defects[0].levels == levels, "the solid panel's levels")
+}
+
+fn report_dotted_panel() {
+  frame = frame_of(7680, 4320, (x, y) => x % 2 == 0 and y % 2 == 0)
+  dots = report_on(Grid(7680, 4320, frame), max_listed: 3)
+  check(dots.counts == Counts { points: 8_294_400 }, "the dots' counts")
+  firsts = [0, 2, 4].map(x => Cell { x, y: 0 })
+  check(dots.defects.map(defect => defect.first) == firsts, "the dots' list")
+  for gap in [1, 100] {
+    joined = report_on(Grid(7680, 4320, frame), gap)
+    check(joined.counts == Counts { blobs: 1 }, "the counts with a gap of {gap}")
+    check(joined.defects[0].size == 8_294_400, "the size with a gap of {gap}")
+    box = Bounds { left: 0, top: 0, right: 7678, bottom: 4318 }
+    check(joined.defects[0].box == box, "the box with a gap of {gap}")
+  }
+}
+
+// A frame of the production lot, whose levels are still gates when the report is asked for.
+fn compare_inspection() {
+  (width, height) = (3840, 2160)
+  var machine = Machine(Grid(width, height, frames.faulty(width, height, true, 1).brightness))
+  machine.load(Grid(width, height, frames.clean(width, height, 2).brightness), inspection.reference)
+  _ = machine.run(assemble(inspection.whole_program(true)), 100_000)
+  is_marked = machine.read(mark - 7).map(byte => byte >= 128)
+  for gap in [0, 10] {
+    expected = plain_defects.report(width, is_marked, machine.read(inspection.deviation), gap)
+    check(expected.marked > 1000, "the lot's marks")
+    check(machine.defects(mark, gap, inspection.deviation) == expected, "the lot's defects")
+  }
+}
+
+// These grids are thin, or have tiles that meet at corners. Their marks are about as dense as it
+// takes for defects to start running into each other, whatever the gap.
+fn compare_with_plain(seed: Int) {
+  var rng = random.new(seed)
+  (width, height) = [(1, 100_001), (100_001, 2), (701, 500), (225, 961)][seed % 4]
+  gap = [0, 1, 2, 55, 100, rng.below(101)][seed / 4 % 6]
+  one_in = 1 + (gap + 1) * min(gap + 1, min(width, height)) * (1 + rng.below(10)) / 3
+  frame =
+    List.filled_by(width * height, _ => u8(rng.below(128) + 128 * Int(rng.below(one_in) == 0)))
+  expected = plain_defects.report(width, frame.map(level => level >= 128), frame, gap)
+  grid = Grid(width, height, frame)
+  check(report_on(grid, gap) == expected, "the report for seed {seed}")
+
+  most = rng.below(50)
+  shorter = DefectReport { ..expected, defects: expected.defects.first_items(most) }
+  check(Machine(grid).defects(7, gap, max_listed: most) == shorter, "the list for seed {seed}")
+}
