@@ -1,8 +1,9 @@
 // Inspects a made-up panel that shows plain gray, and draws the frame and then what was found.
+// It ends with the panel's defects and its grade.
 
 import random
 import ../instruction { Instruction, assemble }
-import ../pixelarray { Grid, Report, inspect }
+import ../pixelarray { DefectReport, Grid, Report, find_defects, inspect }
 import ./routines
 
 const width = 72
@@ -15,7 +16,8 @@ fn main() {
   routines.find_stains(edit program, core: 70, fringe: 125)
 
   frame = camera_frame()
-  report = inspect(assemble(program), Grid(width, height, frame), max_cycles: 10_000)
+  (words, grid) = (assemble(program), Grid(width, height, frame))
+  report = inspect(words, grid, max_cycles: 10_000)
 
   Console.print("The camera's frame, with more ink where it's darker:")
   draw(frame.map(brightness => "@#*+:. ".bytes[Int(brightness) * 7 / 256]))
@@ -23,6 +25,26 @@ fn main() {
     "\n{program.size} words marked {report.marked.size} cells in {report.cycles} cycles:"
   )
   draw(marks(report))
+  print_defects(find_defects(words, grid, max_cycles: 10_000).report)
+}
+
+fn print_defects(report: DefectReport) {
+  Console.print("\nThey make {report.defects.size} defects:")
+  for defect in report.defects {
+    (first, box, levels) = (defect.first, defect.box, defect.levels)
+    Console.print(
+      "  a {defect.kind().name} of {defect.size} at ({first.x}, {first.y}), "
+        + "box ({box.left}, {box.top}) to ({box.right}, {box.bottom}), "
+        + "levels {levels.least} to {levels.greatest}, sum {levels.sum}"
+    )
+  }
+
+  verdict = match report.grade(points: 5, clusters: 1, lines: 0, blobs: 0) {
+    :passed => "passes"
+    :failed(kinds) => "fails for its {kinds.map(kind => "{kind.name}s").join(", ")}"
+  }
+
+  Console.print("\nWith at most 5 points, 1 cluster, no lines and no blobs, the panel {verdict}.")
 }
 
 // The panel has a stain on its left, a harmless shadow on its right, and four stuck pixels.
