@@ -23,7 +23,23 @@ const max_cluster_size = 15
 const min_line_length = 16
 const max_line_thickness = 4
 
+// The kinds, as README.md defines them.
+pub spec fn Defect.is_a(self, kind: Kind) -> Bool {
+  side = max(@box.right + 1 - @box.left, @box.bottom + 1 - @box.top)
+  is_thin = side >= 16 and @size <= 4 * side
+  match kind {
+    :point => @size == 1
+    :cluster => 2 <= @size <= 15
+    :line => @size > 15 and is_thin
+    :blob => @size > 15 and not is_thin
+  }
+}
+
 pub fn Defect.kind(self) -> Kind {
+  claim every kind: Kind {
+    if @size > 0 { @is_a(kind) == (kind == result) }
+  }
+
   length = max(@box.right - @box.left, @box.bottom - @box.top) + 1
   if @size == 1 {
     :point
@@ -74,8 +90,16 @@ pub fn of_run(first: Cell, levels: [u8]) -> Defect {
   }
 }
 
-// The order of a report's list.
+// The order of a report's list: largest first, and equal ones by their first cells, row by row.
+pub spec fn outranks(one: Defect, other: Defect) -> Bool {
+  if one.size != other.size { return one.size > other.size }
+  if one.first.y != other.first.y { return one.first.y < other.first.y }
+  one.first.x < other.first.x
+}
+
 pub fn is_listed_before(one: Defect, other: Defect) -> Bool {
+  claim result == outranks(one, other)
+
   one.size > other.size or (one.size == other.size and is_earlier(one.first, other.first))
 }
 

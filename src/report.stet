@@ -1,7 +1,7 @@
 // Counts and lists a panel's defects, and grades it by them.
 
 import parallel
-import ./defect { Defect, Kind, is_listed_before }
+import ./defect { Defect, Kind, is_listed_before, outranks }
 
 // The most defects to list, or to allow.
 pub type Limit = Int where it >= 0
@@ -27,6 +27,14 @@ pub fn DefectReport.grade(
   lines: Limit? = none,
   blobs: Limit? = none,
 ) -> Grade {
+  spec named = kinds_in(result)
+  claim named.has(:point) == is_over(@counts.points, points)
+  claim named.has(:cluster) == is_over(@counts.clusters, clusters)
+  claim named.has(:line) == is_over(@counts.lines, lines)
+  claim named.has(:blob) == is_over(@counts.blobs, blobs)
+  claim (result is :passed) == named.is_empty()
+  claim every i in 1..named.size { Int(named[i - 1]) < Int(named[i]) }
+
   var over = List<Kind>()
   if points is some(most) and @counts.points > most { over.push(:point) }
   if clusters is some(most) and @counts.clusters > most { over.push(:cluster) }
@@ -35,12 +43,61 @@ pub fn DefectReport.grade(
   if over.is_empty() { :passed } else { :failed(over) }
 }
 
-// Makes a report from defects that come in any order.
-pub type Tally { max_listed: Limit?, report: DefectReport = DefectReport {} }
+spec fn kinds_in(grade: Grade) -> [Kind] {
+  if grade is :failed(kinds) { kinds } else { [] }
+}
 
-pub fn Tally.new(max_listed: Limit?) -> Tally { Tally { max_listed } }
+spec fn is_over(count: Int, limit: Limit?) -> Bool { limit is some(most) and count > most }
+
+// Whether a report's numbers cover all of these defects.
+pub spec fn DefectReport.counts_all(self, all: [Defect]) -> Bool {
+  @marked == all.sum(defect => defect.size)
+    and @counts.points == all.count(defect => defect.is_a(:point))
+    and @counts.clusters == all.count(defect => defect.is_a(:cluster))
+    and @counts.lines == all.count(defect => defect.is_a(:line))
+    and @counts.blobs == all.count(defect => defect.is_a(:blob))
+}
+
+// Whether its list has the first so many of these defects, in order. `rest` has the others.
+pub spec fn DefectReport.lists_first(
+  self,
+  all: [Defect],
+  max_listed: Limit?,
+  rest: [Defect],
+) -> Bool {
+  @defects.size == (if max_listed is some(most) { min(most, all.size) } else { all.size })
+    and is_permutation(@defects + rest, all)
+    and @defects.sorted(outranks)
+    and every left_out in rest {
+      every listed in @defects { not outranks(left_out, listed) }
+    }
+}
+
+// Makes a report from defects that come in any order.
+pub type Tally {
+  pub readonly max_listed: Limit?,
+  report: DefectReport = DefectReport {},
+  pub readonly added: ProofOnly<List<Defect>> = proof_only([]),
+  pub readonly dropped: ProofOnly<List<Defect>> = proof_only([]),
+}
+  claim @report.counts_all(@added)
+  claim is_permutation(@report.defects + @dropped, @added)
+  // A defect is only dropped if a full list can be made of others that it doesn't outrank.
+  claim every left_out in @dropped {
+    @max_listed is some(most)
+      and @report.defects.count(kept => not outranks(left_out, kept)) >= most
+  }
+
+pub fn Tally.new(max_listed: Limit?) -> Tally {
+  claim result.max_listed == max_listed and result.added.is_empty()
+
+  Tally { max_listed }
+}
 
 pub fn Tally.add(edit self, defect: Defect) {
+  require defect.size > 0
+  claim @added == old @added + [defect] and @max_listed == old @max_listed
+
   @report.marked += defect.size
   match defect.kind() {
     :point => @report.counts.points += 1
@@ -49,17 +106,56 @@ pub fn Tally.add(edit self, defect: Defect) {
     :blob => @report.counts.blobs += 1
   }
 
-  // A ruined panel has millions of defects, so a list that's limited is trimmed as it grows.
   @report.defects.push(defect)
+  @added = proof_only(@added + [defect])
+
+  // A ruined panel has millions of defects, so a list that's limited is trimmed as it grows.
   if @max_listed is some(most) and @report.defects.size / 2 > most { @trim() }
 }
 
+pub spec data Rest { defects: List<Defect> }
+
+pub spec fn DefectReport.is_report_of(self, all: [Defect], max_listed: Limit?) -> Bool {
+  opaque
+
+  @counts_all(all) and any rest: Rest { @lists_first(all, max_listed, rest.defects) }
+}
+
 pub fn Tally.finish(take self) -> DefectReport {
+  claim result.is_report_of(old @added, old @max_listed)
+
   @trim()
+  proof is_report(@report, @added, @max_listed, Rest { defects: @dropped })
   take @report
 }
 
+proof fn is_report(report: DefectReport, all: [Defect], max_listed: Limit?, rest: Rest) {
+  require report.counts_all(all), report.lists_first(all, max_listed, rest.defects)
+  claim report.is_report_of(all, max_listed)
+}
+
 fn Tally.trim(edit self) {
+  claim @added == old @added and @max_listed == old @max_listed
+  claim @report.lists_first(@added, @max_listed, @dropped)
+
   parallel.sort_with(edit @report.defects, is_listed_before)
-  if @max_listed is some(most) and most < @report.defects.size { @report.defects.truncate(most) }
+  prove @report.defects.sorted(outranks)
+  prove every left_out in @dropped {
+    @max_listed is some(most)
+      and most <= @report.defects.size
+      and every k in 0..most { not outranks(left_out, @report.defects[k]) }
+  } by {
+    if @max_listed is some(most) { are_at_the_front(@report.defects, left_out, most) }
+  }
+
+  if @max_listed is some(most) and most < @report.defects.size {
+    @dropped = proof_only(@report.defects[most..] + @dropped)
+    @report.defects.truncate(most)
+  }
+}
+
+// In a sorted list, those that a defect doesn't outrank come first.
+proof fn are_at_the_front(list: [Defect], defect: Defect, count: Int) {
+  require list.sorted(outranks), list.count(kept => not outranks(defect, kept)) >= count
+  claim count <= list.size and every k in 0..count { not outranks(defect, list[k]) }
 }
