@@ -54,7 +54,7 @@ test "the labels don't grow with the marks" {
   for y in 0..400 by 2 {
     for x in 0..10 by 2 {
       grouper.add(Cell { x, y }, [255])
-      expect grouper.parts.size <= 20
+      expect grouper.parts.label_count() <= 20
     }
   }
 
