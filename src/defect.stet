@@ -52,6 +52,23 @@ pub fn Defect.kind(self) -> Kind {
   }
 }
 
+pub spec fn Defect.is_made_of(self, one: Defect, other: Defect) -> Bool {
+  @size == one.size + other.size
+    and @first
+      == (if (other.first.y, other.first.x) < (one.first.y, one.first.x) {
+        other.first
+      } else {
+        one.first
+      })
+    and @box.left == min(one.box.left, other.box.left)
+    and @box.top == min(one.box.top, other.box.top)
+    and @box.right == max(one.box.right, other.box.right)
+    and @box.bottom == max(one.box.bottom, other.box.bottom)
+    and @levels.least == min(one.levels.least, other.levels.least)
+    and @levels.greatest == max(one.levels.greatest, other.levels.greatest)
+    and @levels.sum == one.levels.sum + other.levels.sum
+}
+
 // Returns the defect that has the cells of both. They mustn't have any in common.
 pub fn merged(one: Defect, other: Defect) -> Defect {
   Defect {
@@ -71,11 +88,25 @@ pub fn merged(one: Defect, other: Defect) -> Defect {
   }
 }
 
+pub spec fn Defect.is_run(self, first: Cell, levels: [u8]) -> Bool {
+  @size == levels.size
+    and @first == first
+    and @box.left == first.x
+    and @box.right == first.x + levels.size - 1
+    and @box.top == first.y
+    and @box.bottom == first.y
+    and @levels.sum == levels.sum()
+    and levels.has(@levels.least)
+    and levels.has(@levels.greatest)
+    and every level in levels { @levels.least <= level <= @levels.greatest }
+}
+
 // Returns the defect that's a run of marked cells in one row, which have these levels.
 pub fn of_run(first: Cell, levels: [u8]) -> Defect {
   require not levels.is_empty()
+  claim result.is_run(first, levels)
 
-  var least = u8.max_value(), greatest = u8(0), sum = 0
+  var least = levels[0], greatest = levels[0], sum = 0
   for level in levels {
     least = min(least, level)
     greatest = max(greatest, level)

@@ -1,0 +1,308 @@
+part of grouping
+
+// A defect's measures stay right while it has the same marks, whatever its owner is called.
+pub proof fn still_measures(
+  defect: Defect,
+  earlier: [Mark],
+  before: [Owner],
+  was: Owner,
+  marks: [Mark],
+  owners: [Owner],
+  owner: Owner,
+) {
+  require measures(defect, earlier, before, was)
+  require earlier.is_prefix_of(marks), owners.size == marks.size, before.size == earlier.size
+  require every i in 0..marks.size {
+    (owners[i] == owner) == (i < earlier.size and before[i] == was)
+  }
+
+  claim measures(defect, marks, owners, owner)
+
+  same_totals(earlier, before, was, marks, owners, owner, marks.size)
+}
+
+proof fn same_totals(
+  earlier: [Mark],
+  before: [Owner],
+  was: Owner,
+  marks: [Mark],
+  owners: [Owner],
+  owner: Owner,
+  count: Int,
+) {
+  require earlier.is_prefix_of(marks), owners.size == marks.size, before.size == earlier.size
+  require every i in 0..marks.size {
+    (owners[i] == owner) == (i < earlier.size and before[i] == was)
+  }
+
+  require 0 <= count <= marks.size
+  claim owners[..count].count_of(owner) == before[..min(count, earlier.size)].count_of(was)
+  claim level_sum(marks, owners, owner, count)
+    == level_sum(earlier, before, was, min(count, earlier.size))
+
+  if count > 0 {
+    same_totals(earlier, before, was, marks, owners, owner, count - 1)
+  }
+}
+
+// Whether the marks of two owners have all gone to one of them, and no others have moved.
+pub spec fn is_merge(
+  owners: [Owner],
+  before: [Owner],
+  one: Owner,
+  other: Owner,
+  both: Owner,
+) -> Bool {
+  (both == one or both == other) and owners.size == before.size and every i in 0..owners.size {
+    owners[i] == if before[i] == one or before[i] == other { both } else { before[i] }
+  }
+}
+
+pub proof fn measures_both(
+  whole: Defect,
+  first: Defect,
+  second: Defect,
+  marks: [Mark],
+  owners: [Owner],
+  before: [Owner],
+  one: Owner,
+  other: Owner,
+  both: Owner,
+) {
+  require measures(first, marks, before, one), measures(second, marks, before, other)
+  require one != other, is_merge(owners, before, one, other, both), whole.is_made_of(first, second)
+  require before.size == marks.size
+  claim measures(whole, marks, owners, both)
+
+  added_totals(marks, owners, before, one, other, both, marks.size)
+}
+
+proof fn added_totals(
+  marks: [Mark],
+  owners: [Owner],
+  before: [Owner],
+  one: Owner,
+  other: Owner,
+  both: Owner,
+  count: Int,
+) {
+  require one != other, is_merge(owners, before, one, other, both)
+  require 0 <= count <= marks.size, before.size == marks.size
+  claim owners[..count].count_of(both)
+    == before[..count].count_of(one) + before[..count].count_of(other)
+  claim level_sum(marks, owners, both, count)
+    == level_sum(marks, before, one, count) + level_sum(marks, before, other, count)
+
+  if count > 0 {
+    added_totals(marks, owners, before, one, other, both, count - 1)
+  }
+}
+
+pub proof fn measures_run(
+  defect: Defect,
+  earlier: [Mark],
+  first: Cell,
+  levels: [u8],
+  marks: [Mark],
+  owners: [Owner],
+  owner: Owner,
+) {
+  require levels.size > 0, defect.is_run(first, levels), adds_run(marks, earlier, first, levels)
+  require owners.size == marks.size
+  require every i in 0..marks.size { (owners[i] == owner) == (i >= earlier.size) }
+  claim measures(defect, marks, owners, owner)
+
+  run_totals(earlier, first, levels, marks, owners, owner, marks.size)
+  prove every k, level in levels {
+    marks[earlier.size + k].level == level and owners[earlier.size + k] == owner
+  }
+
+  prove marks[earlier.size].x == first.x and marks[marks.size - 1].x == defect.box.right
+}
+
+proof fn run_totals(
+  earlier: [Mark],
+  first: Cell,
+  levels: [u8],
+  marks: [Mark],
+  owners: [Owner],
+  owner: Owner,
+  count: Int,
+) {
+  require adds_run(marks, earlier, first, levels), owners.size == marks.size
+  require every i in 0..marks.size { (owners[i] == owner) == (i >= earlier.size) }
+  require 0 <= count <= marks.size
+  claim owners[..count].count_of(owner) == max(count - earlier.size, 0)
+  claim level_sum(marks, owners, owner, count) == levels[..max(count - earlier.size, 0)].sum()
+
+  if count > 0 {
+    run_totals(earlier, first, levels, marks, owners, owner, count - 1)
+  }
+}
+
+pub proof fn ends_at_its_bottom(defect: Defect, marks: [Mark], owners: [Owner], owner: Owner) {
+  require measures(defect, marks, owners, owner), owners.size == marks.size
+  claim every i, mark in marks {
+    if owners[i] == owner { mark.y <= defect.box.bottom }
+  }
+
+  claim any mark in marks { mark.y == defect.box.bottom }
+}
+
+proof fn chain_is_link(chain: Chain, marks: [Mark], reach: Int, from: Int, to: Int) {
+  require chain.links(marks, reach, from, to)
+  claim are_linked(marks, reach, from, to)
+}
+
+// Two chains make one, if the end of the first is joined to the start of the second.
+proof fn bridge(marks: [Mark], reach: Int, from: Int, i: Int, j: Int, to: Int) {
+  require 0 <= i < marks.size, 0 <= j < marks.size, are_joined(marks[i], marks[j], reach)
+  require are_linked(marks, reach, from, i), are_linked(marks, reach, j, to)
+  claim are_linked(marks, reach, from, to)
+
+  prove every first: Chain {
+    every second: Chain {
+      if first.links(marks, reach, from, i) and second.links(marks, reach, j, to) {
+        are_linked(marks, reach, from, to)
+      }
+    }
+  } by {
+    chain_is_link(Chain { stops: first.stops + second.stops }, marks, reach, from, to)
+  }
+}
+
+pub proof fn chained_after_merge(
+  marks: [Mark],
+  reach: Int,
+  owners: [Owner],
+  before: [Owner],
+  one: Owner,
+  other: Owner,
+  both: Owner,
+) {
+  require is_chained(marks, reach, before), touch(marks, reach, before, one, other)
+  require is_merge(owners, before, one, other, both)
+  claim is_chained(marks, reach, owners)
+
+  prove every i, first in marks {
+    every j, second in marks {
+      every from in 0..marks.size {
+        every to in 0..marks.size {
+          if before[from] == before[i]
+              and before[j] == before[to]
+              and are_joined(first, second, reach) {
+            are_linked(marks, reach, from, to)
+          }
+        }
+      }
+    }
+  } by {
+    bridge(marks, reach, from, i, j, to)
+  }
+}
+
+proof fn linked_in_run(marks: [Mark], reach: Int, start: Int, from: Int, to: Int) {
+  require 0 <= start <= from < marks.size, start <= to < marks.size, reach >= 1
+  require every i in start + 1..marks.size { are_joined(marks[i - 1], marks[i], reach) }
+  claim are_linked(marks, reach, from, to)
+  decreases max(from - to, to - from)
+
+  chain_is_link(Chain { stops: [to] }, marks, reach, to, to)
+  if from != to {
+    nearer = if from < to { to - 1 } else { to + 1 }
+    linked_in_run(marks, reach, start, from, nearer)
+    bridge(marks, reach, from, nearer, to, to)
+  }
+}
+
+proof fn still_linked(marks: [Mark], earlier: [Mark], reach: Int, from: Int, to: Int) {
+  require earlier.is_prefix_of(marks), are_linked(earlier, reach, from, to)
+  claim are_linked(marks, reach, from, to)
+
+  prove every chain: Chain {
+    if chain.links(earlier, reach, from, to) { are_linked(marks, reach, from, to) }
+  } by {
+    chain_is_link(chain, marks, reach, from, to)
+  }
+}
+
+pub proof fn chained_after_run(
+  marks: [Mark],
+  earlier: [Mark],
+  first: Cell,
+  levels: [u8],
+  reach: Int,
+  owners: [Owner],
+  before: [Owner],
+  owner: Owner,
+) {
+  require is_chained(earlier, reach, before), adds_run(marks, earlier, first, levels), reach >= 1
+  require before.size == earlier.size, owners.size == marks.size, before.is_prefix_of(owners)
+  require every i in 0..marks.size { (owners[i] == owner) == (i >= earlier.size) }
+  claim is_chained(marks, reach, owners)
+
+  prove every i, one in owners {
+    every j, other in owners {
+      if one == other { are_linked(marks, reach, i, j) }
+    }
+  } by {
+    if one == owner {
+      linked_in_run(marks, reach, earlier.size, i, j)
+    } else {
+      still_linked(marks, earlier, reach, i, j)
+    }
+  }
+}
+
+// If joined marks always share an owner, so do the ends of a chain.
+pub proof fn is_right(grouping: Grouping, marks: [Mark], reach: Int) {
+  spec owners = grouping.owners
+
+  require owners.size == marks.size, is_chained(marks, reach, owners)
+  require every owner in owners { owner is :closed(at) and 0 <= at < grouping.defects.size }
+  require every at, defect in grouping.defects { measures(defect, marks, owners, :closed(at)) }
+  require keeps_joins(marks, reach, owners, marks.size)
+
+  claim grouping.is_right_for(marks, reach)
+  claim grouping.defects.sum(defect => defect.size) == marks.size
+
+  prove every i, one in owners {
+    every j, other in owners {
+      every chain: Chain {
+        if chain.links(marks, reach, i, j) { one == other }
+      }
+    }
+  } by {
+    has_one_owner(chain, marks, reach, owners, i, j, chain.stops.size - 1)
+  }
+
+  sizes_add_up(grouping.defects, marks, owners, grouping.defects.size)
+}
+
+proof fn has_one_owner(
+  chain: Chain,
+  marks: [Mark],
+  reach: Int,
+  owners: [Owner],
+  from: Int,
+  to: Int,
+  k: Int,
+) {
+  require owners.size == marks.size, keeps_joins(marks, reach, owners, marks.size)
+  require chain.links(marks, reach, from, to), 0 <= k < chain.stops.size
+  claim owners[chain.stops[k]] == owners[from]
+
+  if k > 0 { has_one_owner(chain, marks, reach, owners, from, to, k - 1) }
+}
+
+proof fn sizes_add_up(defects: [Defect], marks: [Mark], owners: [Owner], count: Int) {
+  require 0 <= count <= defects.size
+  require every at, defect in defects { measures(defect, marks, owners, :closed(at)) }
+  claim defects[..count].sum(defect => defect.size)
+    == owners.count(owner => owner is :closed(at) and 0 <= at < count)
+
+  if count > 0 {
+    sizes_add_up(defects, marks, owners, count - 1)
+    prove defects[count - 1].size == owners.count_of(:closed(count - 1))
+  }
+}
