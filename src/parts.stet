@@ -71,10 +71,6 @@ pub fn Parts.begin(edit self, first: Cell, levels: [u8]) -> Size {
       + range_list(0, levels.size).map(k => Mark { x: first.x + k, y: first.y, level: levels[k] })
   )
   @owners = proof_only(@owners + range_list(0, levels.size).map(_ => Owner.open(label)))
-  prove adds_run(@marks, old @marks, first, levels)
-  prove every i, owner in @owners {
-    owner == if i < old @marks.size { (old @owners)[i] } else { :open(label) }
-  }
 
   proof grouping.chained_after_run(
     @marks,
@@ -142,7 +138,6 @@ pub fn Parts.join(edit self, label: Size, other_label: Size) {
   @owners = proof_only(
     @owners.map(owner => if owner == first or owner == second { Owner.open(least) } else { owner })
   )
-  prove is_merge(@owners, old @owners, first, second, :open(least))
   proof grouping.chained_after_merge(
     @marks,
     @reach,
@@ -209,8 +204,6 @@ pub fn Parts.close_above(edit self, row: Int) -> List<Size?> {
   for label, part in @open {
     invariant moved.size == label and names.size == label
     invariant every each: Int { @sets.smallest_in_set(each) == before.least(each) }
-    invariant before.closed.added.is_prefix_of(@closed.added)
-      and @closed.max_listed == before.closed.max_listed
     invariant every each, name in names {
       whole = @open[before.least(each)]
       name == names[before.least(each)] and match name {

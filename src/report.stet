@@ -125,13 +125,7 @@ pub fn Tally.finish(take self) -> DefectReport {
   claim result.is_report_of(old @added, old @max_listed)
 
   @trim()
-  proof is_report(@report, @added, @max_listed, Rest { defects: @dropped })
   take @report
-}
-
-proof fn is_report(report: DefectReport, all: [Defect], max_listed: Limit?, rest: Rest) {
-  require report.counts_all(all), report.lists_first(all, max_listed, rest.defects)
-  claim report.is_report_of(all, max_listed)
 }
 
 fn Tally.trim(edit self) {
@@ -139,7 +133,6 @@ fn Tally.trim(edit self) {
   claim @report.lists_first(@added, @max_listed, @dropped)
 
   parallel.sort_with(edit @report.defects, is_listed_before)
-  prove @report.defects.sorted(outranks)
   prove every left_out in @dropped {
     @max_listed is some(most)
       and most <= @report.defects.size

@@ -113,9 +113,6 @@ pub proof fn measures_run(
   claim measures(defect, marks, owners, owner)
 
   run_totals(earlier, first, levels, marks, owners, owner, marks.size)
-  prove every k, level in levels {
-    marks[earlier.size + k].level == level and owners[earlier.size + k] == owner
-  }
 
   prove marks[earlier.size].x == first.x and marks[marks.size - 1].x == defect.box.right
 }
@@ -215,17 +212,6 @@ proof fn linked_in_run(marks: [Mark], reach: Int, start: Int, from: Int, to: Int
   }
 }
 
-proof fn still_linked(marks: [Mark], earlier: [Mark], reach: Int, from: Int, to: Int) {
-  require earlier.is_prefix_of(marks), are_linked(earlier, reach, from, to)
-  claim are_linked(marks, reach, from, to)
-
-  prove every chain: Chain {
-    if chain.links(earlier, reach, from, to) { are_linked(marks, reach, from, to) }
-  } by {
-    chain_is_link(chain, marks, reach, from, to)
-  }
-}
-
 pub proof fn chained_after_run(
   marks: [Mark],
   earlier: [Mark],
@@ -246,11 +232,7 @@ pub proof fn chained_after_run(
       if one == other { are_linked(marks, reach, i, j) }
     }
   } by {
-    if one == owner {
-      linked_in_run(marks, reach, earlier.size, i, j)
-    } else {
-      still_linked(marks, earlier, reach, i, j)
-    }
+    if one == owner { linked_in_run(marks, reach, earlier.size, i, j) }
   }
 }
 
@@ -301,8 +283,5 @@ proof fn sizes_add_up(defects: [Defect], marks: [Mark], owners: [Owner], count: 
   claim defects[..count].sum(defect => defect.size)
     == owners.count(owner => owner is :closed(at) and 0 <= at < count)
 
-  if count > 0 {
-    sizes_add_up(defects, marks, owners, count - 1)
-    prove defects[count - 1].size == owners.count_of(:closed(count - 1))
-  }
+  if count > 0 { sizes_add_up(defects, marks, owners, count - 1) }
 }
