@@ -72,42 +72,8 @@ pub fn Parts.begin(edit self, first: Cell, levels: [u8]) -> Size {
   )
   @owners = proof_only(@owners + range_list(0, levels.size).map(_ => Owner.open(label)))
 
-  proof grouping.chained_after_run(
-    @marks,
-    old @marks,
-    first,
-    levels,
-    @reach,
-    @owners,
-    old @owners,
-    :open(label),
-  )
+  proof grouping.chained_after_run(@marks, old @marks, first, levels, @reach, @owners, old @owners)
   proof grouping.measures_run(run, old @marks, first, levels, @marks, @owners, :open(label))
-  prove every other, part in old @open {
-    if (old self).least(other) == other { measures(part, @marks, @owners, :open(other)) }
-  } by {
-    grouping.still_measures(
-      part,
-      old @marks,
-      old @owners,
-      :open(other),
-      @marks,
-      @owners,
-      :open(other),
-    )
-  }
-
-  prove every at, defect in @closed.added { measures(defect, @marks, @owners, :closed(at)) } by {
-    grouping.still_measures(
-      defect,
-      old @marks,
-      old @owners,
-      :closed(at),
-      @marks,
-      @owners,
-      :closed(at),
-    )
-  }
 
   label
 }
@@ -133,42 +99,11 @@ pub fn Parts.join(edit self, label: Size, other_label: Size) {
   prove every each: Int { @sets.smallest_in_set(each) == (old self).least(each) }
   if not @sets.union(one, other) { return }
   least = min(one, other)
-  whole = merged(@open[one], @open[other])
-  @open[least] = whole
-  @owners = proof_only(
-    @owners.map(owner => if owner == first or owner == second { Owner.open(least) } else { owner })
-  )
-  proof grouping.chained_after_merge(
-    @marks,
-    @reach,
-    @owners,
-    old @owners,
-    first,
-    second,
-    :open(least),
-  )
-  proof grouping.measures_both(
-    whole,
-    (old @open)[one],
-    (old @open)[other],
-    @marks,
-    @owners,
-    old @owners,
-    first,
-    second,
-    :open(least),
-  )
-  prove every each, part in old @open {
-    if (old self).least(each) == each and each != one and each != other {
-      measures(part, @marks, @owners, :open(each))
-    }
-  } by {
-    grouping.still_measures(part, @marks, old @owners, :open(each), @marks, @owners, :open(each))
-  }
-
-  prove every at, defect in @closed.added { measures(defect, @marks, @owners, :closed(at)) } by {
-    grouping.still_measures(defect, @marks, old @owners, :closed(at), @marks, @owners, :closed(at))
-  }
+  @open[least] = merged(@open[one], @open[other])
+  spec both = Owner.open(least)
+  @owners =
+    proof_only(@owners.map(each => if each == first or each == second { both } else { each }))
+  proof grouping.chained_after_merge(@marks, @reach, @owners, old @owners, first, second, both)
 }
 
 spec fn renamed(owner: Owner, names: [Owner]) -> Owner {
@@ -200,6 +135,8 @@ pub fn Parts.close_above(edit self, row: Int) -> List<Size?> {
 
   var kept = List<Defect>(), moved = List<Size?>()
   spec before = self
+
+  // What each label's owner is called from now on.
   spec var names = List<Owner>()
   for label, part in @open {
     invariant moved.size == label and names.size == label
@@ -244,33 +181,6 @@ pub fn Parts.close_above(edit self, row: Int) -> List<Size?> {
 
   (@open, @sets) = (kept, UnionFind())
   @owners = proof_only(@owners.map(owner => renamed(owner, names)))
-  prove every label, name in names {
-    measures(before.open[before.least(label)], @marks, @owners, name)
-  } by {
-    grouping.still_measures(
-      before.open[before.least(label)],
-      @marks,
-      before.owners,
-      before.owner_of(label),
-      @marks,
-      @owners,
-      name,
-    )
-  }
-
-  prove every at, defect in before.closed.added {
-    measures(defect, @marks, @owners, :closed(at))
-  } by {
-    grouping.still_measures(
-      defect,
-      @marks,
-      before.owners,
-      :closed(at),
-      @marks,
-      @owners,
-      :closed(at),
-    )
-  }
 
   prove every label, name in names {
     bottom = before.open[before.least(label)].box.bottom

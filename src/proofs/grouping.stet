@@ -10,6 +10,8 @@ pub proof fn still_measures(
   owners: [Owner],
   owner: Owner,
 ) {
+  about measures(defect, earlier, before, was), measures(defect, marks, owners, owner)
+
   require measures(defect, earlier, before, was)
   require earlier.is_prefix_of(marks), owners.size == marks.size, before.size == earlier.size
   require every i in 0..marks.size {
@@ -69,9 +71,14 @@ pub proof fn measures_both(
   other: Owner,
   both: Owner,
 ) {
+  about measures(whole, marks, owners, both),
+    measures(first, marks, before, one),
+    measures(second, marks, before, other)
+
   require measures(first, marks, before, one), measures(second, marks, before, other)
   require one != other, is_merge(owners, before, one, other, both), whole.is_made_of(first, second)
   require before.size == marks.size
+
   claim measures(whole, marks, owners, both)
 
   added_totals(marks, owners, before, one, other, both, marks.size)
@@ -179,6 +186,7 @@ pub proof fn chained_after_merge(
 ) {
   require is_chained(marks, reach, before), touch(marks, reach, before, one, other)
   require is_merge(owners, before, one, other, both)
+
   claim is_chained(marks, reach, owners)
 
   prove every i, first in marks {
@@ -220,11 +228,11 @@ pub proof fn chained_after_run(
   reach: Int,
   owners: [Owner],
   before: [Owner],
-  owner: Owner,
 ) {
   require is_chained(earlier, reach, before), adds_run(marks, earlier, first, levels), reach >= 1
   require before.size == earlier.size, owners.size == marks.size, before.is_prefix_of(owners)
-  require every i in 0..marks.size { (owners[i] == owner) == (i >= earlier.size) }
+  require levels.size > 0
+  require every i in 0..marks.size { (owners[i] == owners[earlier.size]) == (i >= earlier.size) }
   claim is_chained(marks, reach, owners)
 
   prove every i, one in owners {
@@ -232,7 +240,7 @@ pub proof fn chained_after_run(
       if one == other { are_linked(marks, reach, i, j) }
     }
   } by {
-    if one == owner { linked_in_run(marks, reach, earlier.size, i, j) }
+    if i >= earlier.size { linked_in_run(marks, reach, earlier.size, i, j) }
   }
 }
 
