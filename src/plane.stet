@@ -276,13 +276,13 @@ inline fn each_run(tiles: [Stored], band: Int, visit: fn(Run)) {
 
   top = Tile { column: 0, band }.top()
   for row in margin..margin + tile_height {
-    weight = u8(1) << (row / stripes)
+    (y, weight) = (top + row, u8(1) << (row / stripes))
     for (left, bytes) in occupied {
       line = bytes.chunk(row % stripes, columns)
       var rest = masks.bitmask_x64(k => line[k] & weight != 0)
       for _ in 0..(rest & ~(rest >> 1)).count_ones() {
         later = clear_first_run(rest)
-        first = Cell { x: left + masks.first_set_bit(rest), y: top + row }
+        first = Cell { x: left + masks.first_set_bit(rest), y }
         visit(Run { first, size: (rest ^ later).count_ones() })
         rest = later
       }
