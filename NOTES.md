@@ -21,7 +21,7 @@ None.
 
 ## Other rules
 - A grid with no pixels is refused, since a frame that was lost mustn't pass as a panel with no defects.
-- "A negative limit" is refused both for a report's list and for a kind in a grade. Neither has an upper bound.
+- A limit is refused if it's negative, whether it's for a report's list or for a kind in a grade. Neither has an upper bound.
 - A box's sides count both of their ends, so one from column 0 to column 15 is 16 pixels long.
 - If several operands are missing, the refusal names just one, from the first instruction that lacks any.
 - The instruction set is this package's own, and doesn't have to match another machine's.

@@ -1,5 +1,5 @@
 # pixelarray
-An emulator for a grid of one-bit processors, one for each pixel of a display panel, on which you can try routines that find defects. Give it program words and a brightness grid, and it returns the marked cells and the number of cycles. It computes 64 cells in each host word.
+An emulator for a grid of one-bit processors, one for each pixel of a display panel, on which you can try routines that find defects. Give it program words and a brightness grid, and it returns the marked cells, or a report on the defects that they make, and the number of cycles. It computes 64 cells in each host word.
 
 Add it to a Stet project with `stet add DIR factory/pixelarray`, where DIR is this folder. This program marks each lit pixel whose neighbors to the west and east are both dark:
 
@@ -21,7 +21,7 @@ fn main() {
 }
 ```
 
-demo/routines.stet has two fuller routines to start from, for stuck pixels and for stains. To see them at work, run `stet build demo/main.stet -o tmp/demo && tmp/demo`.
+demo/routines.stet has two fuller routines to start from, for stuck pixels and for stains. To see them at work, with their panel's defects and grade, run `stet build demo/main.stet -o tmp/demo && tmp/demo`.
 
 ## The machine
 Each cell has 48 memory bits, a carry and an activity flag. It starts active, with its brightness in bits 0 to 7, lowest bit first, and everything else zero. It's marked if bit 47, which is `mark`, is set when the program ends.
@@ -53,11 +53,59 @@ Every instruction takes one cycle, whatever the grid's size. Loading grids and r
 |-|-|
 | `Grid(width, height, brightness)` | Borrows a byte for each pixel, row by row. It fails with `BadGrid` if the sizes don't agree or there are no pixels. |
 | `inspect(words, grid, max_cycles, border)` | Runs a program on a new machine. It fails with `BadProgram` if any word is damaged or jumps beyond the end, and with `OutOfCycles` if the program needs more than `max_cycles`. The border is false if you leave it out. |
+| `find_defects(words, grid, max_cycles, border, gap, levels, max_listed)` | Runs a program as `inspect` does, and fails as it does. It returns a defect `report` on the marked cells, and the `cycles`. |
 | `Machine(grid)` | Makes a machine whose cells keep their state from one run to the next. |
 | `machine.run(words, max_cycles, border)` | Runs a program and returns its cycles. After `OutOfCycles`, the cells are as the last cycle left them, so you can look inside a routine. |
 | `machine.load(grid, start)` | Puts another grid in eight bits of every cell, such as a reference frame or the high bytes of a deeper one. It fails with `WrongSize` if its shape differs. |
 | `machine.read(start)`, `machine.cells_with(bit)` | Return eight bits of each cell as bytes, or the cells in which a bit is set. |
+| `machine.defects(bit, gap, levels, max_listed)` | Returns a defect report on the cells in which a bit is set. It changes nothing and takes no cycles, and works after `OutOfCycles` too. |
+| `report.grade(points, clusters, lines, blobs)` | Grades a defect report by the most defects allowed of each kind. |
 | `instruction.assemble`, `encode` and `decode` | Convert between instructions and words. The first two fail with `MissingOperand`, whose `operand` is `:a` or `:b`. From `assemble`, its `at` is the instruction's position, from 0. |
+
+## Defect reports
+This program marks the cells of brightness 128 or more, lists the defects that they make, and grades the panel:
+
+```stet
+import factory/pixelarray { Grid, find_defects, mark }
+import factory/pixelarray/instruction { Formula, assemble, own }
+import factory/pixelarray/truth { a }
+
+fn main() {
+  words = assemble([:store(mark, Formula(a, own(7)))])
+  frame: List<u8> = [0, 200, 0, 0, 130, 255, 0, 0, 0, 0]
+  found = find_defects(words, Grid(5, 2, frame), max_cycles: 1000, gap: 1)
+  Console.print("{found.report.marked} cells in {found.cycles} cycle")  // "3 cells in 1 cycle"
+
+  // "cluster of 2 at 1, 0, up to 255" and then "point of 1 at 4, 0, up to 130"
+  for defect in found.report.defects {
+    place = "{defect.first.x}, {defect.first.y}"
+    brightest = defect.levels.greatest
+    Console.print("{defect.kind().name} of {defect.size} at {place}, up to {brightest}")
+  }
+
+  // "too many: cluster"
+  match found.report.grade(points: 2, clusters: 0) {
+    :passed => Console.print("passed")
+    :failed(kinds) => for kind in kinds { Console.print("too many: {kind.name}") }
+  }
+}
+```
+
+A cell is marked if its bit is set, whether or not it's active. Two marked cells are *joined* if their columns differ by at most `gap` + 1, and their rows do too. The gap is from 0 to 100, and 0 if you leave it out. A *defect* is a marked cell and all that are joined to it, directly or through others. Nothing joins around the grid's edges or through the border.
+
+| A defect's | Is |
+|-|-|
+| `size` | The number of its marked cells. |
+| `first` | Its first cell, reading row by row. |
+| `box` | Its least and greatest column and row: `left`, `top`, `right` and `bottom`. |
+| `levels` | The `least`, the `greatest` and the `sum` of its cells' levels. A level is the byte in eight memory bits, as the last run or load left them. They start at the bit that you pass as `levels`, from 0 to 40, or else at bit 0. |
+| `kind()` | `:point` for one cell, and `:cluster` for 2 to 15. Anything larger is a `:line` if its box's longer side is at least 16 pixels and its size is at most four times that side, and otherwise a `:blob`. |
+
+A report's `defects` are listed largest first, and equal ones by their first cells, row by row. `marked` is the number of marked cells, and `counts` has the numbers of `points`, `clusters`, `lines` and `blobs`. With `max_listed`, the list has only its first so many, which may be 0. The numbers still cover every defect, so the grade is the same.
+
+`grade` returns `:passed`, or else `:failed` with each kind that's over its limit, in the order point, cluster, line, blob. A kind that you leave out has no limit.
+
+A gap out of range, a negative limit or a bit outside the memory stops the build if the number is written in the call. Otherwise the call panics before anything runs. To test a number from outside first, use `Gap.of(n)`, `Limit.of(n)`, `ByteStart.of(n)` or `instruction.Bit.of(n)`, which return none if it's out of range.
 
 ## Speed
 A production lot (bench/lot.stet) takes about 2.1 ms a frame on four cores with AVX-512, and 3.5 ms with AVX2. It has 200 noisy frames, mostly 4K, and runs 277 words on each for 1,300 cycles on average. Beyond the frames themselves it peaks at about 75 MB, which is for an 8K frame with its reference.
@@ -78,6 +126,17 @@ These are the best times from bench/main.stet, which runs `inspect` on one frame
 | A loop that changes every cell, 601 cycles | 4 ms | 15 ms | 70 ms |
 | Stuck pixels, one cell at a time on one core | 3,000 ms | | |
 
+**With defect reports, the lot takes about 1.2 times as long** as with lists of marks. Timed side by side, a frame took 2.6 ms with a list, 3.1 ms with a report, and 3.3 ms with a gap of 100 (`lot 200 5 whole GAP`). Levels are only computed in the tiles that have marks, and the cells are grouped in one pass down the grid (src/grouper.stet). These reports are on ruined 8K panels (bench/ruined.stet), and their memory includes the frame's own 33 MB.
+
+| What's marked | Time | Peak memory |
+|-|-:|-:|
+| Every cell | 0.3 s | 46 MB |
+| 8,294,400 points, with 3 listed | 0.4 s | 50 MB |
+| The same, with all of them listed | 0.5 to 1.1 s | 634 MB |
+| Checks, stripes or noise, with a gap of 0, 1 or 100 | 0.3 to 0.9 s | up to 390 MB |
+
+A defect that's listed takes 72 bytes, and twice that while the list is sorted, so set `max_listed` if a panel may be ruined.
+
 Two things are slow.
 - **Many short runs repeat work.** `read` and `cells_with` don't keep what they compute, and a run doesn't know what the next will need. Stepping through the stuck-pixel routine at 4K takes 11 ms. A thousand additions at 4K take 0.5 s as one loop, 2 s as separate runs that each ask for a response, and 4 s with `cells_with` after each.
 - **A grid that's only a few cells high or wide** wastes most of each window. A 4K frame's pixels in one row take about 50 times the time and 40 times the memory.
@@ -93,6 +152,13 @@ Each stage below is proved by itself, for the functions that a run calls, and fo
 - A run never takes more than `max_cycles`, and reports just the cycles that it took. It succeeds exactly if the program has ended, and otherwise fails with `OutOfCycles` once all its cycles are spent.
 - A grid is accepted exactly when it has pixels, and one brightness for each. It keeps the sides and pixels that it was given.
 - `load` refuses just the grids of another shape, and then changes nothing.
+
+**Defect reports,** for the marked cells and levels that are read from the machine, on a grid of any size and at any gap. src/grouping.stet says what's meant, and `Grouper.finish` has the claims. Reading those cells and levels is only tested.
+- Every marked cell is in exactly one defect, and two share a defect exactly when a chain of joins links them.
+- A defect's size, first cell, box and levels are those of just its own cells, and its kind is as the table above says.
+- A report's numbers cover every defect, whatever its list is limited to. The list has just the first so many, in order.
+- A grade names exactly the kinds whose numbers are over their limits, in order, and is a pass exactly if there are none.
+- `find_defects` refuses the same programs as `inspect`, gives the controller the caller's program, border and `max_cycles`, and only reports on a run that ended.
 
 **The machine's rules,** for the gates that each step adds, in a loop or out of one, and on a grid of any size. src/meaning.stet says what a gate means for one cell, and `Registers.apply` has the claims.
 - Every cell gets the formula's value for the bits that it and its neighbors had before the step, or for the border where a link leads off the grid.
@@ -118,9 +184,11 @@ Each stage below is proved by itself, for the functions that a run calls, and fo
 - **Loops:** guessing their steps, what's wanted of their first round, that a tile far from any change may sleep, waking the listed tiles, and the responses of those that are asleep.
 - **Shortcuts:** which gates have to be checked, and that each is checked in the right region.
 - **The code between the stages:** turning an instruction into a step and getting it to the array, sharing tiles among threads, and gathering their planes and responses.
-- **Loading and reading:** splitting frames into bits, joining them again, and listing the marked cells.
+- **Loading and reading:** splitting frames into bits, joining them again, and listing the marked cells. For a report, that's finding the runs of marked cells and their levels, and passing the caller's bit, gap, levels and limit along. That the runs come in order is checked on every call.
 - **Memory:** that only unused frames and planes are freed, and that what's kept stays within its bound (src/array.tests).
 
-Random programs, with and without loops and shortcuts, are compared with a plain machine that runs one cell at a time (tests/plain.stet), at sizes around the edges of tiles. So are loops that are nearly as guessed (tests/loops.tests). tests/seams.tests moves a lone defect across seams and corners, from as far as the margin reaches, and src/store.tests tries kernels and shortcuts on random graphs with links. test/large.stet compares larger grids on real threads, and the production lot's routines, and finds planted defects on 8K panels. test/lot.sh checks the whole lot's cycles and marks.
+Random programs, with and without loops and shortcuts, are compared with a plain machine that runs one cell at a time (tests/plain.stet), at sizes around the edges of tiles. So are loops that are nearly as guessed (tests/loops.tests). tests/seams.tests moves a lone defect across seams and corners, from as far as the margin reaches, and src/store.tests tries kernels and shortcuts on random graphs with links. test/large.stet compares larger grids on real threads, and the production lot's routines, and finds planted defects on 8K panels. test/lot.sh checks the whole lot's cycles and marks, with lists and with reports.
+
+Reports are compared with a plain version that floods from one cell after another (tests/plain_defects.stet), on random marks and after random programs. test/large_reports.stet does that at gaps up to 100 and on a frame of the lot, and checks 4K and 8K panels. test/refusals.sh tries arguments that are out of range. A report can't change a machine, since the compiler only lets it read one. The times and the memory above were measured by hand.
 
 Indexes and sizes within the engine are checked at run time.
