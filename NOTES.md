@@ -16,8 +16,10 @@ None.
 10. A program that's saved as words keeps its meaning, and an instruction that names the operands it depends on keeps its word.
 11. Every marked cell is counted in exactly one defect, and two share a defect exactly when a chain of joins links them, on a grid of any size.
 12. Asking a machine for a report changes nothing in it, and takes no cycles.
-13. Limiting a report's list changes neither its numbers nor its grade.
+13. Limiting a report's list, to so many or to an area, changes neither its numbers nor its grade.
 14. The production lot takes at most twice as long with reports as with lists of marks. Grouping any 8K frame, at any gap, takes seconds at most.
+15. An area lists a defect exactly if one of the defect's marked cells is in it, and lists it whole. One that covers the frame gives the same report as no area.
+16. A report on a small area takes about the time and memory of one that's limited to 3 defects, or less.
 
 ## Other rules
 - A grid with no pixels is refused, since a frame that was lost mustn't pass as a panel with no defects.
