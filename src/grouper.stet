@@ -142,7 +142,7 @@ pub fn Grouper.finish(take self) -> DefectReport {
   spec given = old @parts
   claim any right: Grouping {
     right.is_right_for(given.marks, given.reach)
-      and result.is_report_of(right.defects, given.closed.max_listed)
+      and result.is_report_of(right.findings, given.closed.max_listed)
   }
 
   // No marked cell is lost, or counted twice.
@@ -150,7 +150,7 @@ pub fn Grouper.finish(take self) -> DefectReport {
 
   var parts = take @parts
   if @previous is some(last) { _ = parts.close_above(last.y + 1) }
-  spec found = Grouping { defects: parts.closed.added, owners: parts.owners }
+  spec found = Grouping { findings: parts.closed.added, owners: parts.owners }
   proof grouping.is_right(found, parts.marks, parts.reach)
   parts.report()
 }

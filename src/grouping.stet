@@ -5,6 +5,7 @@ part proofs/grouping
 
 import ./defect { Defect }
 import ./grid { Cell }
+import ./report { Finding }
 
 pub spec data Mark { x: Int, y: Int, level: Int }
 
@@ -107,7 +108,7 @@ pub spec fn touch(marks: [Mark], reach: Int, owners: [Owner], one: Owner, other:
   }
 }
 
-pub spec data Grouping { defects: List<Defect>, owners: List<Owner> }
+pub spec data Grouping { findings: List<Finding>, owners: List<Owner> }
 
 // Each mark is in one of the defects, each defect measures just its own marks, and two marks share
 // one exactly when a chain of joins links them.
@@ -115,8 +116,8 @@ pub spec fn Grouping.is_right_for(self, marks: [Mark], reach: Int) -> Bool {
   opaque
 
   @owners.size == marks.size
-    and (every owner in @owners { owner is :closed(at) and 0 <= at < @defects.size })
-    and (every at, defect in @defects { measures(defect, marks, @owners, :closed(at)) })
+    and (every owner in @owners { owner is :closed(at) and 0 <= at < @findings.size })
+    and (every at, found in @findings { measures(found.defect, marks, @owners, :closed(at)) })
     and every i, one in @owners {
       every j, other in @owners { (one == other) == are_linked(marks, reach, i, j) }
     }

@@ -5,12 +5,12 @@ import graph { UnionFind }
 import ./defect { Defect, merged }
 import ./grid { Cell }
 import ./grouping { Mark, Owner, adds_run, is_chained, is_merge, measures, touch }
-import ./report { DefectReport, Limit, Tally }
+import ./report { DefectReport, Finding, Limit, Tally }
 
 pub type Parts {
   // A label is a position in this list. The labels of one defect make a set, and the least of them
   // has the whole defect.
-  open: List<Defect> = [],
+  open: List<Finding> = [],
   sets: UnionFind = UnionFind(),
   pub readonly closed: Tally,
   // Every cell that has been added, and the defect that each is in.
@@ -31,9 +31,9 @@ pub type Parts {
     }
   }
   claim every label, part in @open {
-    if @least(label) == label { measures(part, @marks, @owners, :open(label)) }
+    if @least(label) == label { measures(part.defect, @marks, @owners, :open(label)) }
   }
-  claim every at, defect in @closed.added { measures(defect, @marks, @owners, :closed(at)) }
+  claim every at, whole in @closed.added { measures(whole.defect, @marks, @owners, :closed(at)) }
 
 spec fn Parts.least(self, label: Int) -> Int { @sets.smallest_in_set(label) }
 
@@ -65,7 +65,7 @@ pub fn Parts.begin(edit self, first: Cell, levels: [u8]) -> Size {
 
   label = @open.size
   run = defect.of_run(first, levels)
-  @open.push(run)
+  @open.push(Finding { defect: run, is_wanted: true })
   @marks = proof_only(
     @marks
       + range_list(0, levels.size).map(k => Mark { x: first.x + k, y: first.y, level: levels[k] })
@@ -99,7 +99,7 @@ pub fn Parts.join(edit self, label: Size, other_label: Size) {
   prove every each: Int { @sets.smallest_in_set(each) == (old self).least(each) }
   if not @sets.union(one, other) { return }
   least = min(one, other)
-  @open[least] = merged(@open[one], @open[other])
+  @open[least] = Finding { defect: merged(@open[one].defect, @open[other].defect), is_wanted: true }
   spec both = Owner.open(least)
   @owners =
     proof_only(@owners.map(each => if each == first or each == second { both } else { each }))
@@ -133,7 +133,7 @@ pub fn Parts.close_above(edit self, row: Int) -> List<Size?> {
 
   claim if @marks.all(mark => mark.y < row) { @label_count() == 0 }
 
-  var kept = List<Defect>(), moved = List<Size?>()
+  var kept = List<Finding>(), moved = List<Size?>()
   spec before = self
 
   // What each label's owner is called from now on.
@@ -147,11 +147,11 @@ pub fn Parts.close_above(edit self, row: Int) -> List<Size?> {
         :open(at) => moved[each] == at
           and 0 <= at < kept.size
           and kept[at] == whole
-          and whole.box.bottom >= row
+          and whole.defect.box.bottom >= row
         :closed(at) => moved[each] is none
           and before.closed.added.size <= at < @closed.added.size
           and @closed.added[at] == whole
-          and whole.box.bottom < row
+          and whole.defect.box.bottom < row
       }
     }
 
@@ -168,7 +168,7 @@ pub fn Parts.close_above(edit self, row: Int) -> List<Size?> {
     if least != label {
       spec names = names + [names[least]]
       moved.push(moved[least])
-    } else if part.box.bottom < row {
+    } else if part.defect.box.bottom < row {
       spec names = names + [Owner.closed(@closed.added.size)]
       moved.push(none)
       @closed.add(part)
@@ -183,12 +183,12 @@ pub fn Parts.close_above(edit self, row: Int) -> List<Size?> {
   @owners = proof_only(@owners.map(owner => renamed(owner, names)))
 
   prove every label, name in names {
-    bottom = before.open[before.least(label)].box.bottom
+    bottom = before.open[before.least(label)].defect.box.bottom
     (any mark in @marks { mark.y == bottom }) and every i, mark in @marks {
       if @owners[i] == name { mark.y <= bottom }
     }
   } by {
-    grouping.ends_at_its_bottom(before.open[before.least(label)], @marks, @owners, name)
+    grouping.ends_at_its_bottom(before.open[before.least(label)].defect, @marks, @owners, name)
   }
 
   moved

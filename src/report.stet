@@ -73,15 +73,24 @@ pub spec fn DefectReport.lists_first(
     }
 }
 
+// Every defect counts toward a report's numbers, but it's only listed if it's wanted.
+pub data Finding { defect: Defect, is_wanted: Bool }
+
+pub spec fn defects_of(findings: [Finding]) -> [Defect] { findings.map(each => each.defect) }
+
+pub spec fn wanted_of(findings: [Finding]) -> [Defect] {
+  defects_of(findings.filter(each => each.is_wanted))
+}
+
 // Makes a report from defects that come in any order.
 pub type Tally {
   pub readonly max_listed: Limit?,
   report: DefectReport = DefectReport {},
-  pub readonly added: ProofOnly<List<Defect>> = proof_only([]),
+  pub readonly added: ProofOnly<List<Finding>> = proof_only([]),
   pub readonly dropped: ProofOnly<List<Defect>> = proof_only([]),
 }
-  claim @report.counts_all(@added)
-  claim is_permutation(@report.defects + @dropped, @added)
+  claim @report.counts_all(defects_of(@added))
+  claim is_permutation(@report.defects + @dropped, wanted_of(@added))
   // A defect is only dropped if a full list can be made of others that it doesn't outrank.
   claim every left_out in @dropped {
     @max_listed is some(most)
@@ -94,10 +103,11 @@ pub fn Tally.new(max_listed: Limit?) -> Tally {
   Tally { max_listed }
 }
 
-pub fn Tally.add(edit self, defect: Defect) {
-  require defect.size > 0
-  claim @added == old @added + [defect] and @max_listed == old @max_listed
+pub fn Tally.add(edit self, finding: Finding) {
+  require finding.defect.size > 0
+  claim @added == old @added + [finding] and @max_listed == old @max_listed
 
+  defect = finding.defect
   @report.marked += defect.size
   match defect.kind() {
     :point => @report.counts.points += 1
@@ -106,8 +116,9 @@ pub fn Tally.add(edit self, defect: Defect) {
     :blob => @report.counts.blobs += 1
   }
 
+  @added = proof_only(@added + [finding])
+  if not finding.is_wanted { return }
   @report.defects.push(defect)
-  @added = proof_only(@added + [defect])
 
   // A ruined panel has millions of defects, so a list that's limited is trimmed as it grows.
   if @max_listed is some(most) and @report.defects.size / 2 > most { @trim() }
@@ -115,10 +126,11 @@ pub fn Tally.add(edit self, defect: Defect) {
 
 pub spec data Rest { defects: List<Defect> }
 
-pub spec fn DefectReport.is_report_of(self, all: [Defect], max_listed: Limit?) -> Bool {
+internal spec fn DefectReport.is_report_of(self, all: [Finding], max_listed: Limit?) -> Bool {
   opaque
 
-  @counts_all(all) and any rest: Rest { @lists_first(all, max_listed, rest.defects) }
+  @counts_all(defects_of(all))
+    and any rest: Rest { @lists_first(wanted_of(all), max_listed, rest.defects) }
 }
 
 pub fn Tally.finish(take self) -> DefectReport {
@@ -130,7 +142,7 @@ pub fn Tally.finish(take self) -> DefectReport {
 
 fn Tally.trim(edit self) {
   claim @added == old @added and @max_listed == old @max_listed
-  claim @report.lists_first(@added, @max_listed, @dropped)
+  claim @report.lists_first(wanted_of(@added), @max_listed, @dropped)
 
   parallel.sort_with(edit @report.defects, is_listed_before)
   prove every left_out in @dropped {

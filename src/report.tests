@@ -9,7 +9,7 @@ fn runs_of(sizes: [Int]) -> List<Defect> {
 
 fn report_of(defects: [Defect], max_listed: Limit?) -> DefectReport {
   var tally = Tally(max_listed)
-  for defect in defects { tally.add(defect) }
+  for defect in defects { tally.add(Finding { defect, is_wanted: true }) }
   tally.finish()
 }
 
@@ -33,6 +33,16 @@ test "a limit cuts the list short, and changes nothing else" (sizes: List<RunSiz
   }
 
   expect report_of(defects, Int.max_value()) == whole
+}
+
+test "a defect that isn't wanted is counted, and takes no place in the list" {
+  defects = runs_of([16, 2, 1, 1])
+  (max_listed, listed) = each((none, 2), (some(1), 1), (some(0), 0))
+  var tally = Tally(max_listed)
+  for i, defect in defects { tally.add(Finding { defect, is_wanted: i % 2 == 1 }) }
+  expect tally.report.defects.size <= 2
+  expect tally.finish()
+    == DefectReport { ..report_of(defects, none), defects: [defects[1], defects[3]][..listed] }
 }
 
 test "a grade names each kind that's over its own limit, in order" {

@@ -249,12 +249,15 @@ pub proof fn is_right(grouping: Grouping, marks: [Mark], reach: Int) {
   spec owners = grouping.owners
 
   require owners.size == marks.size, is_chained(marks, reach, owners)
-  require every owner in owners { owner is :closed(at) and 0 <= at < grouping.defects.size }
-  require every at, defect in grouping.defects { measures(defect, marks, owners, :closed(at)) }
+  require every owner in owners { owner is :closed(at) and 0 <= at < grouping.findings.size }
+  require every at, found in grouping.findings {
+    measures(found.defect, marks, owners, :closed(at))
+  }
+
   require keeps_joins(marks, reach, owners, marks.size)
 
   claim grouping.is_right_for(marks, reach)
-  claim grouping.defects.sum(defect => defect.size) == marks.size
+  claim report.defects_of(grouping.findings).sum(defect => defect.size) == marks.size
 
   prove every i, one in owners {
     every j, other in owners {
@@ -266,7 +269,7 @@ pub proof fn is_right(grouping: Grouping, marks: [Mark], reach: Int) {
     has_one_owner(chain, marks, reach, owners, i, j, chain.stops.size - 1)
   }
 
-  sizes_add_up(grouping.defects, marks, owners, grouping.defects.size)
+  sizes_add_up(report.defects_of(grouping.findings), marks, owners, grouping.findings.size)
 }
 
 proof fn has_one_owner(
