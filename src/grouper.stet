@@ -4,6 +4,7 @@
 // enough, since any higher one that a new cell can reach is already joined to it. A defect is
 // closed once it's out of reach, so the memory that's used goes by the width and not by the marks.
 
+import ./area { Area }
 import ./grid { Cell }
 import ./grouping { Grouping, adds_run, keeps_joins }
 import ./parts { Parts }
@@ -55,14 +56,14 @@ spec fn lead_to_marks(columns: [Lowest?], parts: Parts, count: Int, top: Int) ->
   }
 }
 
-pub fn Grouper.new(width: Size, gap: Gap, max_listed: Limit?) -> Grouper {
-  claim result.parts.marks.is_empty()
+pub fn Grouper.new(width: Size, gap: Gap, max_listed: Limit?, area: Area? = none) -> Grouper {
+  claim result.parts.marks.is_empty() and result.parts.area == area
   claim result.parts.reach == gap + 1 and result.parts.closed.max_listed == max_listed
 
   Grouper {
     reach: gap + 1,
     columns: List.filled(width, none),
-    parts: Parts(proof_only(gap + 1), max_listed),
+    parts: Parts(proof_only(gap + 1), max_listed, area),
   }
 }
 

@@ -2,6 +2,7 @@
 // own, and parts are joined until their defect is closed and goes to the report.
 
 import graph { UnionFind }
+import ./area { Area, overlaps }
 import ./defect { Defect, merged }
 import ./grid { Cell }
 import ./grouping { Mark, Owner, adds_run, is_chained, is_merge, measures, touch }
@@ -13,6 +14,8 @@ pub type Parts {
   open: List<Finding> = [],
   sets: UnionFind = UnionFind(),
   pub readonly closed: Tally,
+  // If there is one, a defect is only wanted if it has a cell there.
+  pub readonly area: Area?,
   // Every cell that has been added, and the defect that each is in.
   pub readonly marks: ProofOnly<List<Mark>> = proof_only([]),
   pub readonly owners: ProofOnly<List<Owner>> = proof_only([]),
@@ -42,15 +45,15 @@ pub spec fn Parts.owner_of(self, label: Int) -> Owner { :open(@least(label)) }
 
 // Whether two are for the same gap and the same report.
 pub spec fn Parts.has_settings_of(self, other: Parts) -> Bool {
-  @reach == other.reach and @closed.max_listed == other.closed.max_listed
+  @reach == other.reach and @area == other.area and @closed.max_listed == other.closed.max_listed
 }
 
-pub fn Parts.new(reach: ProofOnly<Int>, max_listed: Limit?) -> Parts {
+pub fn Parts.new(reach: ProofOnly<Int>, max_listed: Limit?, area: Area?) -> Parts {
   proved require reach >= 1
   claim result.marks.is_empty() and result.label_count() == 0
-  claim result.reach == reach and result.closed.max_listed == max_listed
+  claim result.reach == reach and result.closed.max_listed == max_listed and result.area == area
 
-  Parts { closed: Tally(max_listed), reach }
+  Parts { closed: Tally(max_listed), area, reach }
 }
 
 pub fn Parts.label_count(self) -> Size { @open.size }
@@ -65,7 +68,10 @@ pub fn Parts.begin(edit self, first: Cell, levels: [u8]) -> Size {
 
   label = @open.size
   run = defect.of_run(first, levels)
-  @open.push(Finding { defect: run, is_wanted: true })
+
+  // A run fills its box, which a whole defect needn't, so the area has to be tested now.
+  is_wanted = if @area is some(area) { overlaps(area, run.box) } else { true }
+  @open.push(Finding { defect: run, is_wanted })
   @marks = proof_only(
     @marks
       + range_list(0, levels.size).map(k => Mark { x: first.x + k, y: first.y, level: levels[k] })
@@ -99,7 +105,11 @@ pub fn Parts.join(edit self, label: Size, other_label: Size) {
   prove every each: Int { @sets.smallest_in_set(each) == (old self).least(each) }
   if not @sets.union(one, other) { return }
   least = min(one, other)
-  @open[least] = Finding { defect: merged(@open[one].defect, @open[other].defect), is_wanted: true }
+  @open[least] = Finding {
+    defect: merged(@open[one].defect, @open[other].defect),
+    is_wanted: @open[one].is_wanted or @open[other].is_wanted,
+  }
+
   spec both = Owner.open(least)
   @owners =
     proof_only(@owners.map(each => if each == first or each == second { both } else { each }))

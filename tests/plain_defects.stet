@@ -6,9 +6,15 @@ import ../src/grid { Cell }
 import ../src/report { Counts, DefectReport }
 
 // `is_marked` and `levels` have an item for each cell, row by row.
-pub fn report(width: Int, is_marked: [Bool], levels: [u8], gap: Int) -> DefectReport {
+pub fn report(
+  width: Int,
+  is_marked: [Bool],
+  levels: [u8],
+  gap: Int,
+  area: Bounds? = none,
+) -> DefectReport {
   height = is_marked.size / width
-  var is_left = copy is_marked, defects = List<Defect>()
+  var is_left = copy is_marked, defects = List<Defect>(), listed = List<Defect>()
   for start in 0..is_marked.size {
     if not is_left[start] { continue }
     is_left[start] = false
@@ -24,12 +30,23 @@ pub fn report(width: Int, is_marked: [Bool], levels: [u8], gap: Int) -> DefectRe
       }
     }
 
-    defects.push(measure(cells, cells.map(cell => Int(levels[cell.y * width + cell.x]))))
+    defect = measure(cells, cells.map(cell => Int(levels[cell.y * width + cell.x])))
+    defects.push(defect)
+    if cells.any(cell => is_in(cell, area)) { listed.push(defect) }
   }
 
   // They were found in the order of their first cells, and the sort is stable.
-  defects.sort_by(defect => -defect.size)
-  DefectReport { defects, marked: is_marked.count(each => each), counts: count_kinds(defects) }
+  listed.sort_by(defect => -defect.size)
+  DefectReport {
+    defects: listed,
+    marked: is_marked.count(each => each),
+    counts: count_kinds(defects),
+  }
+}
+
+fn is_in(cell: Cell, area: Bounds?) -> Bool {
+  Bounds { left, top, right, bottom } = area else return true
+  left <= cell.x <= right and top <= cell.y <= bottom
 }
 
 fn measure(cells: [Cell], levels: [Int]) -> Defect {

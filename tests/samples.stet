@@ -2,6 +2,7 @@
 
 import random { Rng }
 import ../instruction { Bit, Formula, Instruction, Link, Operand, own }
+import ../src/defect { Bounds }
 import ../truth { a, b, carry, majority, one, zero }
 
 // Bit 0 is set in just a few cells, so that a response or an active cell can be a lone one.
@@ -150,4 +151,18 @@ fn any_bit(edit rng: Rng) -> Bit {
 fn any_operand(edit rng: Rng) -> Operand {
   link = if rng.below(3) == 0 { Link.own } else { Link.all[rng.below(5)] }
   Operand { link, bit: any_bit(edit rng) }
+}
+
+// An area that may be a single cell, cover the grid, reach beyond it on any side or lie off it.
+pub fn area(edit rng: Rng, width: Int, height: Int) -> Bounds {
+  (left, right) = span(edit rng, width)
+  (top, bottom) = span(edit rng, height)
+  Bounds { left, top, right, bottom }
+}
+
+fn span(edit rng: Rng, size: Int) -> (Int, Int) {
+  end = rng.below(size + 4) - 2
+  choices = [end, end + 1, rng.below(size), rng.below(size), Int.min_value(), Int.max_value()]
+  other_end = choices[rng.below(choices.size)]
+  (min(end, other_end), max(end, other_end))
 }
