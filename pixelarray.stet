@@ -6,6 +6,7 @@
 pub module
 
 import ./instruction { Bit }
+import ./src/area as areas
 import ./src/array { Array }
 import ./src/controller
 import ./src/defect
@@ -23,6 +24,7 @@ pub type OutOfCycles = controller.OutOfCycles
 
 pub type Gap = grouper.Gap
 pub type Limit = reports.Limit
+pub type Area = areas.Area
 pub type DefectReport = reports.DefectReport
 pub type Counts = reports.Counts
 pub type Grade = reports.Grade
@@ -58,7 +60,7 @@ pub fn inspect(words: [u64], grid: Grid, max_cycles: Size, border: Bool = false)
 
 pub data Inspection { report: DefectReport, cycles: Int }
 
-// Runs a program as `inspect` does, and reports the defects that it marked. The last three
+// Runs a program as `inspect` does, and reports the defects that it marked. The last four
 // parameters are those of `Machine.defects`.
 pub fn find_defects(
   words: [u64],
@@ -68,6 +70,7 @@ pub fn find_defects(
   gap: Gap = 0,
   levels: ByteStart = 0,
   max_listed: Limit? = none,
+  area: Area? = none,
 ) -> Inspection fails BadProgram | OutOfCycles {
   claim if succeeds { result.cycles <= max_cycles }
   claim (fails BadProgram(_)) == not controller.is_sound(words)
@@ -81,7 +84,7 @@ pub fn find_defects(
 
   var cells = array.borrowing(grid)
   cycles = controller.run(controller.decode_program(words), edit cells, max_cycles, border)
-  Inspection { report: report_on(cells, mark, gap, levels, max_listed), cycles }
+  Inspection { report: report_on(cells, mark, gap, levels, max_listed, area), cycles }
 }
 
 pub type Machine { cells: Array<Copied> }
@@ -139,15 +142,17 @@ pub fn Machine.cells_with(self, bit: Bit) -> List<Cell> { @cells.cells_with(bit)
 
 // Reports the defects that are made by the cells in which a memory bit is set. Two such cells are
 // joined if at most `gap` columns and `gap` rows lie between them. A cell's level is the byte in
-// its eight bits from `levels`.
+// its eight bits from `levels`. With an area, the list has just the defects that have a marked cell
+// there. Neither that nor `max_listed` changes the report's numbers.
 pub fn Machine.defects(
   self,
   bit: Bit,
   gap: Gap = 0,
   levels: ByteStart = 0,
   max_listed: Limit? = none,
+  area: Area? = none,
 ) -> DefectReport {
-  report_on(@cells, bit, gap, levels, max_listed)
+  report_on(@cells, bit, gap, levels, max_listed, area)
 }
 
 fn report_on(
@@ -156,8 +161,9 @@ fn report_on(
   gap: Gap,
   levels: ByteStart,
   max_listed: Limit?,
+  area: Area?,
 ) -> DefectReport {
-  var groups = Grouper(cells.shape().0, gap, max_listed)
+  var groups = Grouper(cells.shape().0, gap, max_listed, area)
   cells.each_run(bit, levels, (first, bytes) => groups.add(first, bytes))
   groups.finish()
 }

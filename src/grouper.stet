@@ -56,7 +56,7 @@ spec fn lead_to_marks(columns: [Lowest?], parts: Parts, count: Int, top: Int) ->
   }
 }
 
-pub fn Grouper.new(width: Size, gap: Gap, max_listed: Limit?, area: Area? = none) -> Grouper {
+pub fn Grouper.new(width: Size, gap: Gap, max_listed: Limit?, area: Area?) -> Grouper {
   claim result.parts.marks.is_empty() and result.parts.area == area
   claim result.parts.reach == gap + 1 and result.parts.closed.max_listed == max_listed
 

@@ -74,7 +74,7 @@ test "random marks are grouped as they are by flooding" (seed: u32) {
 }
 
 test "the labels don't grow with the marks" {
-  var grouper = Grouper(10, 0, 3)
+  var grouper = Grouper(10, 0, 3, none)
   for y in 0..400 by 2 {
     for x in 0..10 by 2 {
       grouper.add(Cell { x, y }, [255])

@@ -2,8 +2,8 @@
 
 import random
 import ../instruction { Formula, Instruction, assemble, east, own }
-import ../pixelarray { BadProgram, Bounds, Cell, Counts, Defect, DefectReport, Gap, Grid, Kind }
-import ../pixelarray { Inspection, Levels, Limit, Machine, OutOfCycles, find_defects, mark }
+import ../pixelarray { Area, BadProgram, Bounds, Cell, Counts, Defect, DefectReport, Gap, Grid }
+import ../pixelarray { Inspection, Kind, Levels, Limit, Machine, OutOfCycles, find_defects, mark }
 import ../truth { a, zero }
 import ./plain
 import ./plain_defects
@@ -40,14 +40,32 @@ const sample_report = DefectReport {
   counts: Counts { points: 2, clusters: 2 },
 }
 
-fn report_on(grid: Grid, gap: Gap = 0, max_listed: Limit? = none) -> DefectReport {
-  find_defects(assemble([mark_bright]), grid, 1, gap: gap, max_listed: max_listed).report
+fn report_on(
+  grid: Grid,
+  gap: Gap = 0,
+  max_listed: Limit? = none,
+  area: Area? = none,
+) -> DefectReport {
+  find_defects(
+    assemble([mark_bright]),
+    grid,
+    1,
+    gap: gap,
+    max_listed: max_listed,
+    area: area,
+  ).report
 }
 
-fn report_of(width: Int, height: Int, marks: [(Int, Int)], gap: Gap = 0) -> DefectReport {
+fn report_of(
+  width: Int,
+  height: Int,
+  marks: [(Int, Int)],
+  gap: Gap = 0,
+  area: Area? = none,
+) -> DefectReport {
   var frame = List.filled(width * height, u8(0))
   for (x, y) in marks { frame[y * width + x] = 255 }
-  report_on(Grid(width, height, frame), gap)
+  report_on(Grid(width, height, frame), gap, area: area)
 }
 
 test "one call gives a frame's defects and the cycles, with either border" {
@@ -157,6 +175,85 @@ test "a machine whose run was cut short can still be asked" {
   expect machine.defects(mark) == sample_report
 }
 
+fn bounds(left: Int, top: Int, right: Int, bottom: Int) -> Bounds {
+  Bounds { left, top, right, bottom }
+}
+
+// The sample's report, with just these of its defects listed.
+fn sample_listing(positions: [Int]) -> DefectReport {
+  DefectReport { ..sample_report, defects: positions.map(at => sample_report.defects[at]) }
+}
+
+test "an area limits the list to the defects in it, and all four of its sides are inside" {
+  grid = Grid(6, 4, sample)
+  expect find_defects(assemble([mark_bright]), grid, 9, area: bounds(3, 0, 5, 3))
+    == Inspection { report: sample_listing([0, 2]), cycles: 1 }
+  expect report_on(grid, area: bounds(5, 0, 5, 0)) == sample_listing([2])
+  expect report_on(grid, area: bounds(2, 0, 4, 1)) == sample_listing([])
+}
+
+test "a limit takes the first so many of those in the area" {
+  (grid, area) = (Grid(6, 4, sample), bounds(0, 0, 2, 3))
+  expect report_on(grid, area: area) == sample_listing([1, 3])
+  expect report_on(grid, max_listed: 1, area: area) == sample_listing([1])
+  expect report_on(grid, max_listed: 0, area: area) == sample_listing([])
+}
+
+test "an area may reach beyond the frame, or lie off it" {
+  grid = Grid(6, 4, sample)
+  (least, greatest) = (Int.min_value(), Int.max_value())
+  expect report_on(grid, area: bounds(-10, -10, 2, 100)) == sample_listing([1, 3])
+  for off in [
+    bounds(6, 0, 9, 3),
+    bounds(0, 4, 5, greatest),
+    bounds(least, 0, -1, 3),
+    bounds(0, -9, 5, -1),
+  ] {
+    expect report_on(grid, area: off) == sample_listing([])
+  }
+
+  for whole in [bounds(0, 0, 5, 3), bounds(least, least, greatest, greatest)] {
+    expect report_on(grid, area: whole) == report_on(grid)
+  }
+}
+
+test "an area that's back to front isn't one" {
+  expect Area.of(each(bounds(3, 0, 2, 3), bounds(0, 2, 5, 1))) is none
+  expect Area.of(bounds(3, 2, 3, 2)) is not none
+}
+
+test "a defect that's partly in an area is listed whole, and one that's only around it isn't" {
+  grid = Grid(6, 4, sample)
+  expect report_on(grid, area: bounds(4, 3, 4, 3)) == sample_listing([0])
+  expect report_on(grid, area: each(bounds(0, 0, 0, 0), bounds(4, 2, 4, 2))) == sample_listing([])
+}
+
+test "a panel isn't passed because its defects are outside the area" {
+  report = report_on(Grid(6, 4, sample), area: bounds(2, 0, 4, 1))
+  expect report.defects.is_empty()
+  expect report.grade(points: 1, clusters: 1) == :failed([:point, :cluster])
+}
+
+test "a machine lists an area, with levels from any byte" {
+  var machine = Machine(Grid(6, 4, sample))
+  machine.load(Grid(6, 4, List.filled_by(24, i => u8(i + 1))), 8)
+  expect machine.defects(7, levels: 8, area: bounds(3, 0, 5, 3)).defects
+    == [defect(3, (3, 2), [3, 2, 4, 3], (16, 23, 61)), defect(1, (5, 0), [5, 0, 5, 0], (6, 6, 6))]
+
+  expect machine.defects(7, max_listed: 1, area: bounds(0, 0, 2, 3)) == sample_listing([1])
+}
+
+test "an area works with a gap, and cells in it may be joined through cells outside it" {
+  dots = List.filled_by(20, i => (3 * i, 5))
+  (marks, area) = (dots + [(90, 5)], bounds(0, 0, 69, 9))
+  line = defect(20, (0, 5), [0, 5, 57, 5], (255, 255, 5100))
+  expect report_of(100, 10, marks, 2, area).defects == [line] and line.kind() == :line
+  expect report_of(100, 10, marks, 1, area).defects
+    == dots.map(((x, y)) => defect(1, (x, y), [x, y, x, y], (255, 255, 255)))
+  expect report_of(3, 2, [(0, 0), (2, 0), (1, 1)], 0, bounds(0, 0, 2, 0)).defects
+    == [defect(3, (0, 0), [0, 0, 2, 1], (255, 255, 765))]
+}
+
 // The wide grids have seams between tiles, and the narrow ones have seams between bands. The
 // machine is asked between runs, so a report that changed anything would show in the next.
 test "after random programs, reports are those of the plain machine" (seed: u32) {
@@ -175,5 +272,9 @@ test "after random programs, reports are those of the plain machine" (seed: u32)
     is_marked = model.cells.map(cell => cell.memory[bit])
     expect machine.defects(bit, gap, levels)
       == plain_defects.report(width, is_marked, model.read(levels), gap)
+
+    area = samples.area(edit rng, width, height)
+    expect machine.defects(bit, gap, levels, area: area)
+      == plain_defects.report(width, is_marked, model.read(levels), gap, area)
   }
 }
