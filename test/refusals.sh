@@ -1,12 +1,13 @@
 #!/bin/sh
-# Checks that a gap, a limit or a bit that's out of range is refused. A number that's written in the
-# call stops the build, and any other ends the program before its words are even looked at.
+# Checks that a gap, a limit or a bit that's out of range is refused, and so is an area that's back
+# to front. A number that's written in the call stops the build, and any other ends the program
+# before its words are even looked at.
 set -eu
 mkdir -p tmp
 
 write_program() {
   cat > tmp/misuse.stet <<END
-import ../pixelarray { Grid, Machine, find_defects }
+import ../pixelarray { Bounds, Grid, Machine, find_defects }
 
 fn main() {
   args = Env.args()
@@ -20,7 +21,7 @@ END
 
 refused_when_built() {
   write_program "_ = $1"
-  stet check tmp/misuse.stet 2>&1 | grep -q 'literal-range' || { echo "$1 was built"; exit 1; }
+  stet check tmp/misuse.stet 2>&1 | grep -q "${2:-literal-range}" || { echo "$1 was built"; exit 1; }
 }
 
 refused_when_built 'find_defects(damaged, grid, 9, gap: 101)'
@@ -30,11 +31,19 @@ refused_when_built 'find_defects(damaged, grid, 9, levels: 41)'
 refused_when_built 'Machine(grid).defects(48)'
 refused_when_built 'Machine(grid).defects(7).grade(lines: -1)'
 
-write_program 'match args[0] {
+for area in 'left: 3, top: 0, right: 2, bottom: 3' 'left: 0, top: 2, right: 5, bottom: 1'; do
+  refused_when_built "find_defects(damaged, grid, 9, area: Bounds { $area })" 'clause of .Area'
+  refused_when_built "Machine(grid).defects(7, area: Bounds { $area })" 'clause of .Area'
+done
+
+write_program 'box = Bounds { left: 0, top: 0, right: 2, bottom: 1 }
+  match args[0] {
     "gap" => _ = find_defects(damaged, grid, 9, gap: number)
     "max_listed" => _ = find_defects(damaged, grid, 9, max_listed: number)
     "levels" => _ = find_defects(damaged, grid, 9, levels: number)
     "bit" => _ = Machine(grid).defects(number)
+    "left" => _ = find_defects(damaged, grid, 9, area: Bounds { ..box, left: number })
+    "top" => _ = Machine(grid).defects(7, area: Bounds { ..box, top: number })
     else => _ = Machine(grid).defects(7).grade(lines: number)
   }'
 stet build tmp/misuse.stet --dev -o tmp/misuse
@@ -51,5 +60,8 @@ refused_when_run levels 41 ByteStart
 refused_when_run bit 48 Bit
 refused_when_run bit -1 Bit
 refused_when_run lines -1 Limit
+refused_when_run left 3 Area
+refused_when_run top 2 Area
+tmp/misuse top 1
 tmp/misuse bit 47
 tmp/misuse lines 0
