@@ -5,9 +5,10 @@ import random
 import ../bench/frames
 import ../bench/inspection
 import ../instruction { Formula, assemble, own }
-import ../pixelarray { Bounds, Cell, Counts, DefectReport, Gap, Grid, Levels, Limit, Machine }
-import ../pixelarray { find_defects, mark }
+import ../pixelarray { Area, Bounds, Cell, Counts, DefectReport, Gap, Grid, Levels, Limit }
+import ../pixelarray { Machine, find_defects, mark }
 import ../tests/plain_defects
+import ../tests/samples
 import ../truth { a }
 
 fn main() {
@@ -26,9 +27,14 @@ fn frame_of(width: Int, height: Int, is_marked: fn(Int, Int) -> Bool) -> List<u8
   List.filled_by(width * height, i => 255 * u8(is_marked(i % width, i / width)))
 }
 
-fn report_on(grid: Grid, gap: Gap = 0, max_listed: Limit? = none) -> DefectReport {
+fn report_on(
+  grid: Grid,
+  gap: Gap = 0,
+  max_listed: Limit? = none,
+  area: Area? = none,
+) -> DefectReport {
   words = assemble([:store(mark, Formula(a, own(7)))])
-  find_defects(words, grid, 1, gap: gap, max_listed: max_listed).report
+  find_defects(words, grid, 1, gap: gap, max_listed: max_listed, area: area).report
 }
 
 fn find_planted_defects() {
@@ -39,7 +45,8 @@ fn find_planted_defects() {
       or (x, y) is (3839, 2159) | (64, 63)
   })
 
-  report = report_on(Grid(3840, 2160, frame))
+  grid = Grid(3840, 2160, frame)
+  report = report_on(grid)
   check(report.marked == 35_559, "the 4K panel's marks")
   check(
     report.defects.map(defect => (defect.kind(), defect.size, defect.first.x, defect.first.y)) == [
@@ -54,6 +61,12 @@ fn find_planted_defects() {
 
   stain = Bounds { left: 901, top: 901, right: 1099, bottom: 1099 }
   check(report.defects[0].box == stain, "the stain's box")
+
+  upper_left = report_on(grid, area: Bounds { left: 0, top: 0, right: 1919, bottom: 1199 })
+  stain_and_point = [report.defects[0], report.defects[3]]
+  check(upper_left == DefectReport { ..report, defects: stain_and_point }, "the upper left")
+  right = report_on(grid, 0, 1, Bounds { left: 2501, top: 0, right: 3839, bottom: 2159 })
+  check(right == DefectReport { ..report, defects: [report.defects[4]] }, "the right")
 }
 
 fn report_solid_panel() {
@@ -70,6 +83,16 @@ fn report_dotted_panel() {
   check(dots.counts == Counts { points: 8_294_400 }, "the dots' counts")
   firsts = [0, 2, 4].map(x => Cell { x, y: 0 })
   check(dots.defects.map(defect => defect.first) == firsts, "the dots' list")
+
+  area = Bounds { left: 7000, top: 4000, right: 7003, bottom: 4002 }
+  few = report_on(Grid(7680, 4320, frame), area: area)
+  check(few.counts == dots.counts and few.marked == dots.marked, "the dots' numbers with an area")
+  check(
+    few.defects.map(defect => (defect.size, defect.first.x, defect.first.y))
+      == [(1, 7000, 4000), (1, 7002, 4000), (1, 7000, 4002), (1, 7002, 4002)],
+    "the dots in an area",
+  )
+
   for gap in [1, 100] {
     joined = report_on(Grid(7680, 4320, frame), gap)
     check(joined.counts == Counts { blobs: 1 }, "the counts with a gap of {gap}")
@@ -102,11 +125,18 @@ fn compare_with_plain(seed: Int) {
   one_in = 1 + (gap + 1) * min(gap + 1, min(width, height)) * (1 + rng.below(10)) / 3
   frame =
     List.filled_by(width * height, _ => u8(rng.below(128) + 128 * Int(rng.below(one_in) == 0)))
-  expected = plain_defects.report(width, frame.map(level => level >= 128), frame, gap)
+  is_marked = frame.map(level => level >= 128)
+  expected = plain_defects.report(width, is_marked, frame, gap)
   grid = Grid(width, height, frame)
   check(report_on(grid, gap) == expected, "the report for seed {seed}")
 
   most = rng.below(50)
   shorter = DefectReport { ..expected, defects: expected.defects.first_items(most) }
   check(Machine(grid).defects(7, gap, max_listed: most) == shorter, "the list for seed {seed}")
+
+  area = samples.area(edit rng, width, height)
+  in_area = plain_defects.report(width, is_marked, frame, gap, area)
+  check(report_on(grid, gap, area: area) == in_area, "the area for seed {seed}")
+  first_in_area = DefectReport { ..expected, defects: in_area.defects.first_items(most) }
+  check(Machine(grid).defects(7, gap, 0, most, area) == first_in_area, "both for seed {seed}")
 }
