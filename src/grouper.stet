@@ -6,7 +6,7 @@
 
 import ./area { Area }
 import ./grid { Cell }
-import ./grouping { Grouping, adds_run, keeps_joins }
+import ./grouping { Grouping, adds_run, is_inside, keeps_joins }
 import ./parts { Parts }
 import ./report { DefectReport, Limit }
 
@@ -142,16 +142,31 @@ fn Grouper.close_out_of_reach(edit self) {
 pub fn Grouper.finish(take self) -> DefectReport {
   spec given = old @parts
   claim any right: Grouping {
-    right.is_right_for(given.marks, given.reach)
+    right.is_right_for(given.marks, given.reach, given.area)
       and result.is_report_of(right.findings, given.closed.max_listed)
   }
 
-  // No marked cell is lost, or counted twice.
+  // An area that has every marked cell leaves out no defect, and nor does having no area.
+  claim if given.marks.all(mark => is_inside(mark, given.area)) {
+    any right: Grouping {
+      right.is_right_for(given.marks, given.reach, none)
+        and right.findings.all(found => found.is_wanted)
+        and result.is_report_of(right.findings, given.closed.max_listed)
+    }
+  }
+
+  // No marked cell is lost, or counted twice, wherever the area is.
   claim result.marked == given.marks.size
+
+  // An area with a marked cell in it never looks clean, and one with none always does.
+  claim if given.closed.max_listed != 0 {
+    result.defects.is_empty() == not any mark in given.marks { is_inside(mark, given.area) }
+  }
 
   var parts = take @parts
   if @previous is some(last) { _ = parts.close_above(last.y + 1) }
   spec found = Grouping { findings: parts.closed.added, owners: parts.owners }
-  proof grouping.is_right(found, parts.marks, parts.reach)
+  proof grouping.is_right(found, parts.marks, parts.reach, parts.area)
+  proof grouping.wanted_if_inside(found, parts.marks, parts.reach, parts.area)
   parts.report()
 }

@@ -3,6 +3,7 @@
 
 part proofs/grouping
 
+import ./area { Area }
 import ./defect { Defect }
 import ./grid { Cell }
 import ./report { Finding }
@@ -79,6 +80,23 @@ spec fn level_sum(marks: [Mark], owners: [Owner], owner: Owner, count: Int) -> I
     + if owners[count - 1] == owner { marks[count - 1].level } else { 0 }
 }
 
+// With no area, every mark is inside.
+pub spec fn is_inside(mark: Mark, area: Area?) -> Bool {
+  if area is some(box) {
+    box.left <= mark.x <= box.right and box.top <= mark.y <= box.bottom
+  } else {
+    true
+  }
+}
+
+// Whether any of the marks that have one owner is inside the area.
+pub spec fn enters(area: Area?, marks: [Mark], owners: [Owner], owner: Owner) -> Bool {
+  opaque
+
+  owners.size == marks.size
+    and any i, mark in marks { owners[i] == owner and is_inside(mark, area) }
+}
+
 // Whether two marks only share an owner if a chain of joins links them.
 pub spec fn is_chained(marks: [Mark], reach: Int, owners: [Owner]) -> Bool {
   opaque
@@ -111,13 +129,16 @@ pub spec fn touch(marks: [Mark], reach: Int, owners: [Owner], one: Owner, other:
 pub spec data Grouping { findings: List<Finding>, owners: List<Owner> }
 
 // Each mark is in one of the defects, each defect measures just its own marks, and two marks share
-// one exactly when a chain of joins links them.
-pub spec fn Grouping.is_right_for(self, marks: [Mark], reach: Int) -> Bool {
+// one exactly when a chain of joins links them. Those that have a mark in the area are wanted.
+pub spec fn Grouping.is_right_for(self, marks: [Mark], reach: Int, area: Area?) -> Bool {
   opaque
 
   @owners.size == marks.size
     and (every owner in @owners { owner is :closed(at) and 0 <= at < @findings.size })
     and (every at, found in @findings { measures(found.defect, marks, @owners, :closed(at)) })
+    and (every at, found in @findings {
+      found.is_wanted == enters(area, marks, @owners, :closed(at))
+    })
     and every i, one in @owners {
       every j, other in @owners { (one == other) == are_linked(marks, reach, i, j) }
     }

@@ -5,7 +5,7 @@ import graph { UnionFind }
 import ./area { Area, overlaps }
 import ./defect { Defect, merged }
 import ./grid { Cell }
-import ./grouping { Mark, Owner, adds_run, is_chained, is_merge, measures, touch }
+import ./grouping { Mark, Owner, adds_run, enters, is_chained, is_merge, measures, touch }
 import ./report { DefectReport, Finding, Limit, Tally }
 
 pub type Parts {
@@ -37,6 +37,15 @@ pub type Parts {
     if @least(label) == label { measures(part.defect, @marks, @owners, :open(label)) }
   }
   claim every at, whole in @closed.added { measures(whole.defect, @marks, @owners, :closed(at)) }
+  // A defect is wanted exactly if one of its own cells is in the area.
+  claim every label, part in @open {
+    if @least(label) == label {
+      part.is_wanted == enters(@area, @marks, @owners, :open(label))
+    }
+  }
+  claim every at, whole in @closed.added {
+    whole.is_wanted == enters(@area, @marks, @owners, :closed(at))
+  }
 
 spec fn Parts.least(self, label: Int) -> Int { @sets.smallest_in_set(label) }
 
@@ -80,6 +89,7 @@ pub fn Parts.begin(edit self, first: Cell, levels: [u8]) -> Size {
 
   proof grouping.chained_after_run(@marks, old @marks, first, levels, @reach, @owners, old @owners)
   proof grouping.measures_run(run, old @marks, first, levels, @marks, @owners, :open(label))
+  proof grouping.run_enters(@area, old @marks, first, levels, @marks, @owners, :open(label))
 
   label
 }
@@ -114,6 +124,7 @@ pub fn Parts.join(edit self, label: Size, other_label: Size) {
   @owners =
     proof_only(@owners.map(each => if each == first or each == second { both } else { each }))
   proof grouping.chained_after_merge(@marks, @reach, @owners, old @owners, first, second, both)
+  proof grouping.either_enters(@area, @marks, @owners, old @owners, first, second, both)
 }
 
 spec fn renamed(owner: Owner, names: [Owner]) -> Owner {
@@ -207,6 +218,9 @@ pub fn Parts.close_above(edit self, row: Int) -> List<Size?> {
 // Reports the defects that have been closed.
 pub fn Parts.report(take self) -> DefectReport {
   claim result.is_report_of(old @closed.added, old @closed.max_listed)
+  claim if old @closed.max_listed != 0 {
+    result.defects.is_empty() == not (old @closed.added).any(found => found.is_wanted)
+  }
 
   (take @closed).finish()
 }

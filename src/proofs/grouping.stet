@@ -144,6 +144,63 @@ proof fn run_totals(
   }
 }
 
+// Whether a defect enters the area only depends on its marks, whatever its owner is called.
+pub proof fn still_enters(
+  area: Area?,
+  earlier: [Mark],
+  before: [Owner],
+  was: Owner,
+  marks: [Mark],
+  owners: [Owner],
+  owner: Owner,
+) {
+  about enters(area, earlier, before, was), enters(area, marks, owners, owner)
+
+  require earlier.is_prefix_of(marks), owners.size == marks.size, before.size == earlier.size
+  require every i in 0..marks.size {
+    (owners[i] == owner) == (i < earlier.size and before[i] == was)
+  }
+
+  claim enters(area, marks, owners, owner) == enters(area, earlier, before, was)
+}
+
+pub proof fn either_enters(
+  area: Area?,
+  marks: [Mark],
+  owners: [Owner],
+  before: [Owner],
+  one: Owner,
+  other: Owner,
+  both: Owner,
+) {
+  require is_merge(owners, before, one, other, both), before.size == marks.size
+  claim enters(area, marks, owners, both)
+    == (enters(area, marks, before, one) or enters(area, marks, before, other))
+}
+
+pub proof fn run_enters(
+  area: Area?,
+  earlier: [Mark],
+  first: Cell,
+  levels: [u8],
+  marks: [Mark],
+  owners: [Owner],
+  owner: Owner,
+) {
+  require levels.size > 0, adds_run(marks, earlier, first, levels), owners.size == marks.size
+  require every i in 0..marks.size { (owners[i] == owner) == (i >= earlier.size) }
+  claim enters(area, marks, owners, owner)
+    == if area is some(box) {
+      box.top <= first.y <= box.bottom and first.x <= box.right and box.left < first.x + levels.size
+    } else {
+      true
+    }
+
+  // If any of the run's cells is inside, then the first that isn't left of the area is.
+  skipped = if area is some(box) { max(box.left - first.x, 0) } else { 0 }
+  prove if skipped < levels.size { marks[earlier.size + skipped].x == first.x + skipped }
+}
+
 pub proof fn ends_at_its_bottom(defect: Defect, marks: [Mark], owners: [Owner], owner: Owner) {
   require measures(defect, marks, owners, owner), owners.size == marks.size
   claim every i, mark in marks {
@@ -245,7 +302,7 @@ pub proof fn chained_after_run(
 }
 
 // If joined marks always share an owner, so do the ends of a chain.
-pub proof fn is_right(grouping: Grouping, marks: [Mark], reach: Int) {
+pub proof fn is_right(grouping: Grouping, marks: [Mark], reach: Int, area: Area?) {
   spec owners = grouping.owners
 
   require owners.size == marks.size, is_chained(marks, reach, owners)
@@ -254,9 +311,13 @@ pub proof fn is_right(grouping: Grouping, marks: [Mark], reach: Int) {
     measures(found.defect, marks, owners, :closed(at))
   }
 
+  require every at, found in grouping.findings {
+    found.is_wanted == enters(area, marks, owners, :closed(at))
+  }
+
   require keeps_joins(marks, reach, owners, marks.size)
 
-  claim grouping.is_right_for(marks, reach)
+  claim grouping.is_right_for(marks, reach, area)
   claim report.defects_of(grouping.findings).sum(defect => defect.size) == marks.size
 
   prove every i, one in owners {
@@ -270,6 +331,25 @@ pub proof fn is_right(grouping: Grouping, marks: [Mark], reach: Int) {
   }
 
   sizes_add_up(report.defects_of(grouping.findings), marks, owners, grouping.findings.size)
+}
+
+// Every mark is in a defect, and every defect has a mark.
+pub proof fn wanted_if_inside(grouping: Grouping, marks: [Mark], reach: Int, area: Area?) {
+  require grouping.is_right_for(marks, reach, area)
+  claim grouping.findings.any(found => found.is_wanted) == marks.any(mark => is_inside(mark, area))
+  claim if marks.all(mark => is_inside(mark, area)) {
+    grouping.findings.all(found => found.is_wanted) and grouping.is_right_for(marks, reach, none)
+  }
+
+  prove every at in 0..grouping.findings.size { enters(none, marks, grouping.owners, :closed(at)) }
+  prove every i, mark in marks {
+    if is_inside(mark, area) {
+      grouping.owners[i] is :closed(at)
+        and 0 <= at < grouping.findings.size
+        and enters(area, marks, grouping.owners, :closed(at))
+        and grouping.findings[at].is_wanted
+    }
+  }
 }
 
 proof fn has_one_owner(
