@@ -53,12 +53,12 @@ Every instruction takes one cycle, whatever the grid's size. Loading grids and r
 |-|-|
 | `Grid(width, height, brightness)` | Borrows a byte for each pixel, row by row. It fails with `BadGrid` if the sizes don't agree or there are no pixels. |
 | `inspect(words, grid, max_cycles, border)` | Runs a program on a new machine. It fails with `BadProgram` if any word is damaged or jumps beyond the end, and with `OutOfCycles` if the program needs more than `max_cycles`. The border is false if you leave it out. |
-| `find_defects(words, grid, max_cycles, border, gap, levels, max_listed)` | Runs a program as `inspect` does, and fails as it does. It returns a defect `report` on the marked cells, and the `cycles`. |
+| `find_defects(words, grid, max_cycles, border, gap, levels, max_listed, area)` | Runs a program as `inspect` does, and fails as it does. It returns a defect `report` on the marked cells, and the `cycles`. |
 | `Machine(grid)` | Makes a machine whose cells keep their state from one run to the next. |
 | `machine.run(words, max_cycles, border)` | Runs a program and returns its cycles. After `OutOfCycles`, the cells are as the last cycle left them, so you can look inside a routine. |
 | `machine.load(grid, start)` | Puts another grid in eight bits of every cell, such as a reference frame or the high bytes of a deeper one. It fails with `WrongSize` if its shape differs. |
 | `machine.read(start)`, `machine.cells_with(bit)` | Return eight bits of each cell as bytes, or the cells in which a bit is set. |
-| `machine.defects(bit, gap, levels, max_listed)` | Returns a defect report on the cells in which a bit is set. It changes nothing and takes no cycles, and works after `OutOfCycles` too. |
+| `machine.defects(bit, gap, levels, max_listed, area)` | Returns a defect report on the cells in which a bit is set. It changes nothing and takes no cycles, and works after `OutOfCycles` too. |
 | `report.grade(points, clusters, lines, blobs)` | Grades a defect report by the most defects allowed of each kind. |
 | `instruction.assemble`, `encode` and `decode` | Convert between instructions and words. The first two fail with `MissingOperand`, whose `operand` is `:a` or `:b`. From `assemble`, its `at` is the instruction's position, from 0. |
 
@@ -103,9 +103,11 @@ A cell is marked if its bit is set, whether or not it's active. Two marked cells
 
 A report's `defects` are listed largest first, and equal ones by their first cells, row by row. `marked` is the number of marked cells, and `counts` has the numbers of `points`, `clusters`, `lines` and `blobs`. With `max_listed`, the list has only its first so many, which may be 0. The numbers still cover every defect, so the grade is the same.
 
+To look at one place, pass an `area`, as in `area: Bounds { left: 3, top: 0, right: 5, bottom: 3 }`, with `Bounds` imported from the package. All four sides are inside it, and it may reach beyond the frame or lie wholly off it. The list then has just the defects that have a marked cell there, or the first `max_listed` of those. Each is listed whole, even if most of it is outside, and its coordinates still count from the frame's corner. **`marked`, `counts` and the grade still cover the whole panel.**
+
 `grade` returns `:passed`, or else `:failed` with each kind that's over its limit, in the order point, cluster, line, blob. A kind that you leave out has no limit.
 
-A gap out of range, a negative limit or a bit outside the memory stops the build if the number is written in the call. Otherwise the call panics before anything runs. To test a number from outside first, use `Gap.of(n)`, `Limit.of(n)`, `ByteStart.of(n)` or `instruction.Bit.of(n)`, which return none if it's out of range.
+A gap out of range, a negative limit, a bit outside the memory or an area whose least column or row is beyond its greatest stops the build if the numbers are written in the call. Otherwise the call panics before anything runs. To test a number from outside first, use `Gap.of(n)`, `Limit.of(n)`, `ByteStart.of(n)`, `instruction.Bit.of(n)` or `Area.of(bounds)`, which return none if it's out of range.
 
 ## Speed
 A production lot (bench/lot.stet) takes about 2.1 ms a frame on four cores with AVX-512, and 3.5 ms with AVX2. It has 200 noisy frames, mostly 4K, and runs 277 words on each for 1,300 cycles on average. Beyond the frames themselves it peaks at about 75 MB, which is for an 8K frame with its reference.
@@ -132,10 +134,11 @@ These are the best times from bench/main.stet, which runs `inspect` on one frame
 |-|-:|-:|
 | Every cell | 0.3 s | 46 MB |
 | 8,294,400 points, with 3 listed | 0.4 s | 50 MB |
+| The same, with a small area listed | 0.4 s | 50 MB |
 | The same, with all of them listed | 0.5 to 1.1 s | 634 MB |
 | Checks, stripes or noise, with a gap of 0, 1 or 100 | 0.3 to 0.9 s | up to 390 MB |
 
-A defect that's listed takes 72 bytes, and twice that while the list is sorted, so set `max_listed` if a panel may be ruined.
+A defect that's listed takes 72 bytes, and twice that while the list is sorted, so set `max_listed` or a small `area` if a panel may be ruined. The whole frame is still grouped, so an area only saves the cost of the list.
 
 Two things are slow.
 - **Many short runs repeat work.** `read` and `cells_with` don't keep what they compute, and a run doesn't know what the next will need. Stepping through the stuck-pixel routine at 4K takes 11 ms. A thousand additions at 4K take 0.5 s as one loop, 2 s as separate runs that each ask for a response, and 4 s with `cells_with` after each.
@@ -156,7 +159,8 @@ Each stage below is proved by itself, for the functions that a run calls, and fo
 **Defect reports,** for the marked cells and levels that are read from the machine, on a grid of any size and at any gap. src/grouping.stet says what's meant, and `Grouper.finish` has the claims. Reading those cells and levels is only tested.
 - Every marked cell is in exactly one defect, and two share a defect exactly when a chain of joins links them.
 - A defect's size, first cell, box and levels are those of just its own cells, and its kind is as the table above says.
-- A report's numbers cover every defect, whatever its list is limited to. The list has just the first so many, in order.
+- A report's numbers cover every defect, whatever number or area its list is limited to.
+- The list has just the first so many, in order, of the defects that have a marked cell in the area. With no area, or one that has every marked cell, that's of all the defects.
 - A grade names exactly the kinds whose numbers are over their limits, in order, and is a pass exactly if there are none.
 - `find_defects` refuses the same programs as `inspect`, gives the controller the caller's program, border and `max_cycles`, and only reports on a run that ended.
 
@@ -184,11 +188,11 @@ Each stage below is proved by itself, for the functions that a run calls, and fo
 - **Loops:** guessing their steps, what's wanted of their first round, that a tile far from any change may sleep, waking the listed tiles, and the responses of those that are asleep.
 - **Shortcuts:** which gates have to be checked, and that each is checked in the right region.
 - **The code between the stages:** turning an instruction into a step and getting it to the array, sharing tiles among threads, and gathering their planes and responses.
-- **Loading and reading:** splitting frames into bits, joining them again, and listing the marked cells. For a report, that's finding the runs of marked cells and their levels, and passing the caller's bit, gap, levels and limit along. That the runs come in order is checked on every call.
+- **Loading and reading:** splitting frames into bits, joining them again, and listing the marked cells. For a report, that's finding the runs of marked cells and their levels, and passing the caller's bit, gap, levels, limit and area along. That the runs come in order is checked on every call.
 - **Memory:** that only unused frames and planes are freed, and that what's kept stays within its bound (src/array.tests).
 
 Random programs, with and without loops and shortcuts, are compared with a plain machine that runs one cell at a time (tests/plain.stet), at sizes around the edges of tiles. So are loops that are nearly as guessed (tests/loops.tests). tests/seams.tests moves a lone defect across seams and corners, from as far as the margin reaches, and src/store.tests tries kernels and shortcuts on random graphs with links. test/large.stet compares larger grids on real threads, and the production lot's routines, and finds planted defects on 8K panels. test/lot.sh checks the whole lot's cycles and marks, with lists and with reports.
 
-Reports are compared with a plain version that floods from one cell after another (tests/plain_defects.stet), on random marks and after random programs. test/large_reports.stet does that at gaps up to 100 and on a frame of the lot, and checks 4K and 8K panels. test/refusals.sh tries arguments that are out of range. A report can't change a machine, since the compiler only lets it read one. The times and the memory above were measured by hand.
+Reports are compared with a plain version that floods from one cell after another (tests/plain_defects.stet), on random marks and after random programs, with and without an area. test/large_reports.stet does that at gaps up to 100 and on a frame of the lot, and checks 4K and 8K panels. test/refusals.sh tries arguments that are out of range, and areas that are back to front. A report can't change a machine, since the compiler only lets it read one. The times and the memory above were measured by hand.
 
 Indexes and sizes within the engine are checked at run time.
