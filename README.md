@@ -145,42 +145,42 @@ Two things are slow.
 - **A grid that's only a few cells high or wide** wastes most of each window. A 4K frame's pixels in one row take about 50 times the time and 40 times the memory.
 
 ## What's proved
-Each stage below is proved by itself, for the functions that a run calls, and for calls that return. That the stages add up to the plain machine's answer (rule 5 in NOTES.md) is only tested.
+**That a whole run gives the right marks and cycle count is only tested** (rule 5 in NOTES.md). Each stage below is proved by itself, and the code that joins the stages isn't. Nor is it proved that a call never panics, or how long it takes.
 
 **Programs and cycles**
 - A formula has just the operands that it was given. `encode` and `assemble` refuse exactly the instructions that depend on an operand that was left out. They name such an operand, and `assemble` says which instruction lacks it. In one that's accepted, what's read for an operand that was left out can't change either table's value.
 - Every instruction's word decodes back to that instruction, with `own(0)` for an operand that was left out, and no other word does. Whatever `decode` returns is accepted by `encode`, and gives the same word. `assemble` gives each instruction's word, in order.
-- A program is accepted exactly when all of its words decode and no jump leads beyond its end. One that's refused changes nothing, and one that's accepted goes to the controller whole.
-- Given the responses that it gets, the controller jumps, counts and halts as the table above says. It sends each instruction for the cells once, with the border that's in force.
+- A program is accepted exactly when all of its words decode and no jump leads beyond its end. One that's refused changes nothing, and one that's accepted goes to the controller whole. So some damage isn't noticed: a zeroed word is a `halt`, and a program that was cut short may still be accepted.
+- Given the cells' responses, the controller jumps, counts, halts and sets the border as the table above says. It sends one step to the cells for each instruction that's for them. That the step has the instruction's formula and border is only tested.
 - A run never takes more than `max_cycles`, and reports just the cycles that it took. It succeeds exactly if the program has ended, and otherwise fails with `OutOfCycles` once all its cycles are spent.
 - A grid is accepted exactly when it has pixels, and one brightness for each. It keeps the sides and pixels that it was given.
 - `load` refuses just the grids of another shape, and then changes nothing.
 
-**Defect reports,** for the marked cells and levels that are read from the machine, on a grid of any size and at any gap. src/grouping.stet says what's meant, and `Grouper.finish` has the claims. Reading those cells and levels is only tested.
+**Defect reports,** on a grid of any size and at any gap. These hold for what the grouping is given. That it's given the machine's marked cells and levels, and your gap, limit and area, is only tested. src/grouping.stet says what's meant, and `Grouper.finish` has the claims.
 - Every marked cell is in exactly one defect, and two share a defect exactly when a chain of joins links them.
 - A defect's size, first cell, box and levels are those of just its own cells, and its kind is as the table above says.
 - A report's numbers cover every defect, whatever number or area its list is limited to.
-- The list has just the first so many, in order, of the defects that have a marked cell in the area. With no area, or one that has every marked cell, that's of all the defects.
+- The list has just the defects that have a marked cell in the area, in order, or the first `max_listed` of them. Having no area leaves none out, and nor does an area that has every marked cell.
 - A grade names exactly the kinds whose numbers are over their limits, in order, and is a pass exactly if there are none.
 - `find_defects` refuses the same programs as `inspect`, gives the controller the caller's program, border and `max_cycles`, and only reports on a run that ended.
 
-**The machine's rules,** for the gates that each step adds, in a loop or out of one, and on a grid of any size. src/meaning.stet says what a gate means for one cell, and `Registers.apply` has the claims.
-- Every cell gets the formula's value for the bits that it and its neighbors had before the step, or for the border where a link leads off the grid.
+**The machine's rules,** on a grid of any size. Each step is first turned into logic gates, and it's those that are proved to follow these rules. Computing the gates is only proved in part, as the next two lists say. src/meaning.stet says what a gate means for one cell, and `Registers.apply` has the claims.
+- A cell computes its formula from the bits that it and its neighbors had before the step, and reads the border where a link leads off the grid. The value goes just where the table of instructions says.
 - An inactive cell keeps its memory and its carry.
 - A cell responds exactly if it's active and the formula is true.
-- Dropping unused gates changes no value. Nor does replacing gates with planes, if those hold what the gates stood for.
+- Dropping unused gates changes no value. Nor does replacing gates with their stored results, if those were computed rightly.
 
-**Computing a tile**
-- No gate ever has more links behind it, in any direction, than a tile's margin allows, and its bit only depends on what's stored that near.
-- Each of a kernel's operations gives every cell of a window its own entry of the right table, unless it's told to write partly over one of its inputs.
+**Computing a tile.** The grid is cut into *tiles*. Each is computed in a *window*, which adds a *margin* of four cells on every side, by a list of operations called a *kernel*. A *plane* is one stored bit for every cell.
+- A gate only depends on stored cells that are within a margin's distance, so a window has all that its tile needs.
+- Each operation that computes a truth table gives every cell of the window the right value, unless it's told to write partly over one of its inputs.
 - Once a window has been made ready for links, all four read the neighbor, or the border if that's off the grid. The kernel is told exactly which cells are off the grid, at any width. A link that leaves the window reads something arbitrary.
 - A stored plane's window has the right cells from all eight neighboring tiles, if its margin is asked for and the stored tiles have blank margins, as each has when it's made.
 - Every cell belongs to exactly one tile. A tile is noted as responding exactly when the kernel's output is true of one of its own cells, and only those cells are stored.
 
 **Skipping work**
-- A tile is only left out of a computation, or a loop's first round, if all that's wanted is false in all of its cells.
-- The sides that are reported for a tile's changed cells lead to every tile that has one of them in its window, and the list that's made from those sides has all such tiles.
-- The region that's worked out for a shortcut's check has exactly the cells on the grid whose links stay in the window, and a check sees exactly the values that its region has.
+- The list of tiles to compute, outside a loop or as one starts, only leaves out those in which every result is all zeros.
+- When a tile's cells change in a loop, the search for nearby tiles finds every one that has such a cell in its window. Waking those, and letting the others sleep, is only tested.
+- A shortcut's check sees exactly the values that its region has. The region is just the window's cells that are on the grid and whose links stay in the window. Choosing the checks is only tested.
 
 ## What's only tested
 - **Words:** that each opcode and field is where this page and instruction.stet say, and the wording of a refusal.
