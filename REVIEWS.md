@@ -38,3 +38,47 @@ These look deliberate, but each can let a bad panel pass with no warning. The pa
 - From a new project: README.md's two examples, areas at the ends of Int's range, off the frame and back to front, the largest limit, and 32 reports from tasks at once. I ran the demo too.
 - Ruined 8K panels, with limits from none to 4,000,000 and with small areas. None took over 1.1 s, and the memory was as README.md says. A small area cost no more than a limit of 3.
 - Thin grids, which README.md calls slow. A 4K frame's pixels in one row, every other one marked, took 1.5 s and about 740 MB.
+
+## 2027-01-07, a second review, at a6e34c1
+I found no wrong mark, cycle count or report. I found one more bug in speed. The code hasn't changed since the review above, so its bug and its questions are still open.
+
+### Bug: a loop with an early exit is hundreds of times slower on a panel that gives the exit nothing to find
+This routine spreads the marks as above, but stops early if they reach a cell whose two lowest bits are set. It has 15 words, with GROW and `c` as above.
+
+| Word | Instruction |
+|-|-|
+| 0 | `:store(mark, Formula(a, own(7)))` |
+| 1 | `:store_and_carry(20, Formula(a & b, own(0), own(1)), one)` |
+| 2 | `:activate(Formula(a, own(6)))` |
+| 3 | `:jump_if_none(c, 15)` |
+| 4 to 12 | GROW, three times |
+| 13 | `:jump_if_any(Formula(a & b, own(mark), own(20)), 15)` |
+| 14 | `:jump(3)` |
+
+I called `inspect` on the two frames above, in the same way, and on the line without its specks. Then I did so again with the cell (10, 4310) changed from 0 to 3. That cell is inactive and the marks never reach it, so the marks and the cycles are the same.
+
+| Frame | Marks | Cycles | As it is | With that cell at 3 |
+|-|-:|-:|-:|-:|
+| A line alone | 7,680 | 30,724 | **4.1 s** | 0.017 s |
+| A line and specks | 10,991 | 30,724 | **5.6 s** | 0.023 s |
+| A winding track | 280,764 | 1,123,060 | **182 s** | 0.38 s |
+
+The last two columns should be about the same. Each pass takes the same steps, asks for two responses and follows three links in each direction, so README.md says that the loop "only visits the tiles where something is changing". It took 240 to 480 times as long.
+
+Unlike Nested, it has no inner loop, and whether it's slow depends on the panel, so try it separately after that bug is fixed. It's slow with four GROWs too, but not with two.
+
+It only reached minutes on the track, but it shows on the production lot's frames too. I put words 3 to 14 in place of the lot's own loop, with the exit testing a bit that had been cleared. Six 8K frames from `frames.faulty`, each with a line, took 0.6 to 1.8 s each, against 5 to 10 ms with two GROWs.
+
+### For the owner to decide
+These look deliberate too, but each can let a bad panel pass with no warning.
+
+4. **Should README.md say what the demo's routines miss?** It offers them "to start from, for stuck pixels and for stains". I ran the demo's program on a 1920 by 1080 panel at 195. It finds one pixel at 255. It marks nothing for two such pixels side by side, a whole row of them or a patch of 200 by 200, and the panel passes with every limit at 0. That's as the routine's comment says, since it only marks a pixel that stands out from all four neighbors. The lot's routines miss the pair and the row too, on a panel at 150.
+5. **Should a decoded instruction be safe to edit?** I encoded and decoded `:store(mark, Formula(~a, west(7)))`, changed its table to `~(a | b)`, and put it in README.md's first example. It's accepted, and reads bit 0, which nobody named. On the 4 by 2 frame 10, 251, 12, 9, 240, 245, 11, 231, it marks (0, 1) and misses (1, 0) and (3, 1). That's the mistake that `MissingOperand` was added to stop. Its ticket let `decode` return `own(0)`, but rule 9 in NOTES.md makes no exception.
+
+### What I tried
+- Long lives for a machine, where the first review had six runs each: about 640 random sessions of 20 to 150 runs, against a new model of my own. The programs were made of sums, comparisons, growth and nested loops, with up to a few thousand words. Between runs I loaded frames, and copied the machine and went back to the copy. Cycles, the word at which a run was cut short, all 48 bits and the numbers of marks agreed, in builds with and without AVX-512 and with every guard kept. So did a few sessions in JavaScript and in Wasm. I couldn't build for ARM here.
+- Twelve routines that an engineer might write, such as a distance map, hole filling, thinning, numbering the columns and finding each level in turn. All agreed with the model on a phone's frame. At 8K, numbering the columns took 7.6 s for 130,545 cycles, and the rest took under a second each.
+- From a new project: frames of 70,001 by 70,003 and 16,384 by 300,000, which have more than 2^32 pixels, with known defects in their corners. Both were right, in under 4 s. Calls from a canceled task were right, and so were calls after others had been stopped for their time or memory. A bad limit, area or `max_cycles` that was worked out at run time was refused.
+- 300,000 loads and runs on one machine peaked at 20 MB, against 18 MB for 30,000.
+- 8K frames of combs, rings and diagonals, with gaps up to 100 and limits from 0 up. No report took over a second.
+- Two assembled programs joined end to end. The second one's jumps aren't moved, and in my tries a run that took one ended in `OutOfCycles`.
