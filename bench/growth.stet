@@ -1,0 +1,53 @@
+// Loops that spread the marks from the cells with bit 7 through those with bit 6, and 8K frames on
+// which they take thousands of passes while little changes.
+
+import ../instruction { Formula, Instruction, east, north, own, south, west }
+import ../pixelarray { mark }
+import ../truth { a, b, carry, one }
+
+const seed = Instruction.store(mark, Formula(a, own(7)))
+const confine = Instruction.activate(Formula(a, own(6)))
+
+// It follows one link each way, and leaves the carry set in the cells that it has just marked.
+pub const grow: List<Instruction> = [
+  :set_carry(Formula(a | b, north(mark), south(mark))),
+  :set_carry(Formula(a | b | carry, east(mark), west(mark))),
+  :store_and_carry(mark, Formula(a | carry, own(mark)), carry & ~a),
+]
+
+// It stops early if the marks reach a cell whose two lowest bits are set.
+pub fn early(grows: Size) -> List<Instruction> {
+  end = 6 + grows * grow.size
+  find_goal = Instruction.store_and_carry(20, Formula(a & b, own(0), own(1)), one)
+  [seed, find_goal, confine, :jump_if_none(Formula(carry), end)]
+    + List.filled(grows, grow).flatten()
+    + [:jump_if_any(Formula(a & b, own(mark), own(20)), end), :jump(3)]
+}
+
+pub const width = 7680
+pub const height = 4320
+
+// A line along the top, and a mark that can't spread in most of the other tiles.
+pub fn specks() -> List<u8> {
+  var frame = List.filled(width * height, u8(0))
+  frame[..width].fill(64)
+  for y in 50..height by 100 {
+    for x in 50..width by 100 { frame[y * width + x] = 192 }
+  }
+
+  frame[0] = 192
+  frame
+}
+
+// One line that winds through every tile.
+pub fn track() -> List<u8> {
+  var frame = List.filled(width * height, u8(0))
+  for y in 0..height {
+    edit row = frame.chunk(y, width)
+    if y % 120 == 0 { row.fill(64) }
+    row[if y / 120 % 2 == 0 { width - 1 } else { 0 }] = 64
+  }
+
+  frame[0] = 192
+  frame
+}

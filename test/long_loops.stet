@@ -1,0 +1,47 @@
+// Checks the marks, cycles and times of loops that take thousands of passes on 8K frames.
+
+import ../bench/growth { height, width }
+import ../instruction { Instruction, assemble }
+import ../pixelarray { Grid, inspect }
+
+fn main() {
+  (specks, track) = (growth.specks(), growth.track())
+  check_early("Early on Specks", growth.early(3), specks, 10_991, 30_724)
+  check_early("Early with four on Specks", growth.early(4), specks, 10_991, 28_804)
+  check_early("Early on the Track", growth.early(3), track, 280_764, 1_123_060)
+}
+
+// The second frame has a cell for the exit to find, though the marks never reach it.
+fn check_early(name: Str, program: [Instruction], frame: [u8], marks: Int, cycles: Int) {
+  var with_goal = copy frame
+  with_goal[4310 * width + 10] = 3
+  check_alike(
+    name,
+    () => (time(program, frame, marks, cycles), time(program, with_goal, marks, cycles)),
+  )
+}
+
+// Neither of two runs may take over three times as long as the other. Other scripts share the
+// cores, so each run is judged by its best time in several tries.
+fn check_alike<E>(name: Str, time_both: fn() -> (Duration, Duration) fails E) fails E {
+  var first = 24h, second = 24h, are_alike = false
+  began = Clock.monotonic()
+  while not are_alike and Clock.monotonic() - began < 40s {
+    times = time_both()
+    (first, second) = (min(first, times.0), min(second, times.1))
+    are_alike = first <= second * 3 and second <= first * 3
+  }
+
+  Console.print("{name}: {first.ms()} ms and {second.ms()} ms")
+  if not are_alike { panic("one run took over three times as long as the other") }
+}
+
+fn time(program: [Instruction], frame: [u8], marks: Int, cycles: Int) -> Duration {
+  start = Clock.monotonic()
+  report = inspect(assemble(program), Grid(width, height, frame), 10_000_000)
+  if (report.marked.size, report.cycles) != (marks, cycles) {
+    panic("{report.marked.size} marks in {report.cycles} cycles, and not {marks} in {cycles}")
+  }
+
+  Clock.monotonic() - start
+}
