@@ -25,6 +25,8 @@ pub type Array<F: Frame> {
   // Those that were written and haven't been read since. They're probably results that the caller
   // or a later run will want.
   unread: RegisterSet = 0,
+  // At most how many tiles its runs have computed, so that tests can tell what a loop costs.
+  pub readonly visits: Int = 0,
 }
   claim @registers.add_up(@gates)
 
@@ -109,6 +111,7 @@ pub fn Array.begin_loop(edit self, take segments: List<Segment>) -> Repetition? 
 }
 
 pub fn Array.continue_loop(edit self, edit repetition: Repetition) -> Bool {
+  @visits += repetition.next_visits()
   repetition.respond(edit @store)
 }
 
@@ -174,6 +177,7 @@ fn Array.compute(edit self, values: [Value], tested: Value) -> Bool {
 
   outputs = if tested == all_zeros { copy distinct } else { distinct + [tested] }
   (planes, is_true) = @store.compute(@gates, outputs, distinct.size)
+  @visits += @store.tiling.count()
   var computed = List<Computed>()
   for i, plane in take planes {
     invariant computed.size == i and every k, each in computed { each.value == distinct[k] }

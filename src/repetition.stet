@@ -149,6 +149,11 @@ fn Body.later_kernel(self, passes: Int) -> Kernel {
   (@unroll(@registers, passes) else panic("this many passes were found to fit")).compile()
 }
 
+// How many tiles the next segment will compute.
+pub fn Repetition.next_visits(self) -> Int {
+  if @round is none { @awake.size } else { 0 }
+}
+
 // Carries out the next segment, and returns whether any cell responded to it.
 pub fn Repetition.respond(edit self, edit store: Store<any Frame>) -> Bool {
   if @round is none { @round = @compute_round(store) }

@@ -1,0 +1,111 @@
+// Once it's under way, a loop that meets README.md's conditions spends nothing on the still parts
+// of a panel. These tests draw such loops, and count the tiles that they visit.
+
+import random { Rng }
+import ../bench/growth { grow }
+import ../instruction { Formula, Instruction, Link, Operand, own }
+import ../pixelarray { mark }
+import ../src/array
+import ../src/controller
+import ../src/grid { Grid }
+import ../src/tiling { tile_width }
+import ../truth { a, b, carry, one }
+import ./plain
+import ./samples
+
+test "a loop that's under way visits no more tiles on a panel with more still parts" (seed: u32) {
+  var rng = random.new(seed)
+  (drawn, still) = (any_loop(edit rng), still_part(edit rng))
+  narrow = later_visits(drawn, line(7 * tile_width) + still + still)
+  expect 0 < narrow == later_visits(drawn, line(7 * tile_width) + still + still + still)
+}
+
+test "such a loop does just what it does on the plain machine, wherever it's cut short" (
+  seed: u32,
+) {
+  var rng = random.new(seed)
+  (drawn, pixels) = (any_loop(edit rng), line(70) + still_part(edit rng)[..10])
+  var cells = array.holding(Grid(pixels.size, 1, pixels))
+  var model = plain.Machine(pixels.size, 1, pixels)
+  max_cycles = rng.below(drawn.cycles_for(20))
+  for program in [drawn.program, samples.expose_flags] {
+    cycles = some(controller.run(program, edit cells, max_cycles, false)) catch _ { none }
+    expect cycles == model.run(program, max_cycles, false)
+    for start in 0..48 by 8 { expect cells.read(start) == model.read(start) }
+  }
+}
+
+// A program whose loop goes on until its cycles run out, and the most that a pass takes.
+type Loop { program: List<Instruction>, pass_cycles: Int }
+
+fn Loop.cycles_for(self, passes: Int) -> Size { @program.size + passes * @pass_cycles }
+
+// The tiles that are visited after the loop's first few dozen passes, in as many again.
+fn later_visits(drawn: Loop, pixels: [u8]) -> Int {
+  visits = [24, 48].map(passes => {
+    var cells = array.borrowing(Grid(pixels.size, 1, pixels))
+    expect controller.run(drawn.program, edit cells, drawn.cycles_for(passes), false) fails _
+    cells.visits
+  })
+
+  visits[1] - visits[0]
+}
+
+// The marks spread along it from its first cell.
+fn line(length: Size) -> List<u8> {
+  List.filled_by(length, x => if x == 0 { 192 } else { 64 })
+}
+
+// No mark spreads here. It may have marks, active cells, cells for an exit to find, or none.
+fn still_part(edit rng: Rng) -> List<u8> {
+  palettes: List<List<u8>> = [[0], [64], [192], [0, 192], [0, 3], [0, 3, 128, 192]]
+  palette = palettes[rng.below(palettes.size)]
+  List.filled_by(2 * tile_width, x => if x < 6 { 0 } else { palette[rng.below(palette.size)] })
+}
+
+// Every program has a halt at this address.
+const exit = 1
+
+fn any_loop(edit rng: Rng) -> Loop {
+  var program = any_start(edit rng)
+  top = program.size
+  program.append(any_steps(edit rng, grows: 1 + rng.below(4), responses: 1 + rng.below(8)))
+  program.push(:jump(top))
+  Loop { pass_cycles: program.size - top, program }
+}
+
+// What comes before a loop may leave links that haven't been computed yet, both in bits that the
+// loop writes and in bits that it only reads.
+fn any_start(edit rng: Rng) -> List<Instruction> {
+  var program: List<Instruction> = [
+    :jump(exit + 1),
+    :halt,
+    :store(mark, Formula(a, own(7))),
+    :store(20, Formula(a & b, own(0), own(1))),
+  ]
+
+  if rng.below(2) == 0 { program.push(exits[0]) }
+  neighbor = Operand { link: Link.all[1 + rng.below(4)], bit: 5 }
+  for _ in 0..rng.below(5) { program.push(:store(5, Formula(a, neighbor))) }
+  program.push(:activate(Formula(a & ~b, own(6), own(5))))
+  for _ in 0..rng.below(5) { program.extend(grow) }
+  program
+}
+
+// None of these is ever taken. Some have an answer that's known without computing anything.
+const exits: List<Instruction> = [
+  :jump_if_any(Formula(a & b, own(mark), own(20)), exit),
+  :jump_if_any(Formula(a, own(30)), exit),
+  :jump_if_none(Formula(a, own(mark)), exit),
+  :jump_if_none(Formula(one), exit),
+]
+
+// They come in any order, with a few other steps among them.
+fn any_steps(edit rng: Rng, grows: Size, responses: Size) -> List<Instruction> {
+  var pieces = List.filled(grows, grow)
+  kinds = 1 + rng.below(exits.size)
+  for _ in 0..responses { pieces.push([exits[rng.below(kinds)]]) }
+  for _ in 0..rng.below(3) { pieces.push([:store(22, Formula(carry))]) }
+  rng.shuffle(edit pieces)
+  pieces.flatten()
+}
