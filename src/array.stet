@@ -106,8 +106,33 @@ fn Array.worth_storing(self, live: RegisterSet) -> List<Value> {
 
 // Starts to run a loop, if it's one that can be run in rounds. Until `end_loop`, the array mustn't
 // be used in any other way.
-pub fn Array.begin_loop(edit self, take segments: List<Segment>) -> Repetition? {
-  Repetition.begin(edit @store, @gates, @registers, segments)
+pub fn Array.begin_loop(edit self, segments: [Segment]) -> Repetition? {
+  var reads: RegisterSet = 0, writes: RegisterSet = 0
+  for step in segments.flatten() {
+    (reads, writes) = (reads | step.reads(), writes | step.writes())
+  }
+
+  // Otherwise every round would compute these again, and their links would use up its margin.
+  @store_registers(reads & ~writes)
+  var start = Repetition.begin(edit @store, @gates, @registers, segments)
+  if start is :needs_room {
+    @store_registers(reads)
+    start = Repetition.begin(edit @store, @gates, @registers, segments)
+  }
+
+  :begun(repetition) = take start else return none
+  repetition
+}
+
+fn Array.store_registers(edit self, wanted: RegisterSet) {
+  var has_gates = false
+  for register, value in @registers.values {
+    if wanted & only(register) != 0 and @gates.is_gate(value) { has_gates = true }
+  }
+
+  if not has_gates { return }
+  _ = @compute(@worth_storing(wanted), all_zeros)
+  @stay_in_bounds()
 }
 
 pub fn Array.continue_loop(edit self, edit repetition: Repetition) -> Bool {

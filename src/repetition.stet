@@ -61,13 +61,19 @@ type Body {
 }
   claim @registers.add_up(@gates)
 
-// Returns none if a single pass follows too many links for a tile's margin.
+pub type Start =
+  | begun(Repetition)
+  // A single pass follows too many links for a tile's margin.
+  | too_many_links
+  // A pass would fit, but for the links in the gates that its variables start from.
+  | needs_room
+
 pub fn Repetition.begin(
   edit store: Store<any Frame>,
   gates: Graph,
   registers: Registers,
-  take segments: List<Segment>,
-) -> Repetition? {
+  segments: [Segment],
+) -> Start {
   require 1 <= segments.size <= max_segments
   proved require registers.add_up(gates)
 
@@ -79,13 +85,13 @@ pub fn Repetition.begin(
     body.registers.set(register, body.gates.add(:plane(plane)))
   }
 
-  one_pass = (try body.unroll(body.registers, 1)).compile()
+  one_pass = (body.unroll(body.registers, 1) else return :too_many_links).compile()
   body.watched = body.variables
     .filter(variable => one_pass.planes.any(fetch => fetch.plane == variable.plane))
     .map(variable => variable.register)
 
-  first = try body.unroll(registers, 1)
-  Repetition {
+  first = body.unroll(registers, 1) else return :needs_room
+  :begun(Repetition {
     compiled: first.compile(),
     full_passes: body.most_passes(),
     body,
@@ -93,7 +99,7 @@ pub fn Repetition.begin(
     last_responses: List.filled(store.tiling.count(), 0),
     sleeping_responders: List.filled(segments.size, 0),
     segments,
-  }
+  })
 }
 
 // The outputs are the variables, then each response, and then the cells that the last pass changed.
