@@ -7,6 +7,7 @@ import ../truth { a, b, carry, one }
 
 const seed = Instruction.store(mark, Formula(a, own(7)))
 const confine = Instruction.activate(Formula(a, own(6)))
+const note = Instruction.store(20, Formula(carry))
 
 // It follows one link each way, and leaves the carry set in the cells that it has just marked.
 pub const grow: List<Instruction> = [
@@ -22,6 +23,20 @@ pub fn early(grows: Size) -> List<Instruction> {
   [seed, find_goal, confine, :jump_if_none(Formula(carry), end)]
     + List.filled(grows, grow).flatten()
     + [:jump_if_any(Formula(a & b, own(mark), own(20)), end), :jump(3)]
+}
+
+// These two give the cells the same steps.
+pub const flat: List<Instruction> = [seed, confine]
+  + List.filled(3, grow + [:jump_if_none(Formula(carry), 16)]).flatten()
+  + [note, :jump(2)]
+
+pub const nested: List<Instruction> = [seed, confine, :set_counter(3)]
+  + grow
+  + [:jump_if_none(Formula(carry), 10), :repeat(3), note, :jump(2)]
+
+// It asks for one response in each pass. With over four grows, it follows too many links to be fast.
+pub fn strides(grows: Size) -> List<Instruction> {
+  [seed, confine] + List.filled(grows, grow).flatten() + [:jump_if_any(Formula(carry), 2)]
 }
 
 pub const width = 7680

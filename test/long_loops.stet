@@ -9,6 +9,24 @@ fn main() {
   check_early("Early on Specks", growth.early(3), specks, 10_991, 30_724)
   check_early("Early with four on Specks", growth.early(4), specks, 10_991, 28_804)
   check_early("Early on the Track", growth.early(3), track, 280_764, 1_123_060)
+
+  check_alike(
+    "Flat and Nested on Specks",
+    () => (time(growth.flat, specks, 10_991, 35_840), time(growth.nested, specks, 10_991, 46_079)),
+  )
+
+  check_alike(
+    "Flat and Nested on the Track",
+    () => (
+      time(growth.flat, track, 280_764, 1_310_232),
+      time(growth.nested, track, 280_764, 1_684_583),
+    ),
+  )
+
+  // README.md gives these times, and doesn't promise that Five is fast.
+  four = time(growth.strides(4), specks, 10_991, 24_962)
+  five = time(growth.strides(5), specks, 10_991, 24_578)
+  Console.print("Four and Five on Specks: {four.ms()} ms and {five.ms()} ms")
 }
 
 // The second frame has a cell for the exit to find, though the marks never reach it.
