@@ -34,7 +34,8 @@ pub const nested: List<Instruction> = [seed, confine, :set_counter(3)]
   + grow
   + [:jump_if_none(Formula(carry), 10), :repeat(3), note, :jump(2)]
 
-// It asks for one response in each pass. With over four grows, it follows too many links to be fast.
+// It asks for one response in each pass. With over four grows, it follows too many links to be
+// fast.
 pub fn strides(grows: Size) -> List<Instruction> {
   [seed, confine] + List.filled(grows, grow).flatten() + [:jump_if_any(Formula(carry), 2)]
 }

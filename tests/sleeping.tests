@@ -66,12 +66,78 @@ fn still_part(edit rng: Rng) -> List<u8> {
 // Every program has a halt at this address.
 const exit = 1
 
+// Every pass takes the same steps, but the program may have several copies of it, each with its
+// jumps written in another way.
 fn any_loop(edit rng: Rng) -> Loop {
   var program = any_start(edit rng)
-  top = program.size
-  program.append(any_steps(edit rng, grows: 1 + rng.below(4), responses: 1 + rng.below(8)))
+  (top, pass) = (program.size, any_pass(edit rng))
+  for _ in 0..[1, 1, 2, 9][rng.below(4)] { pass.write(edit rng, edit program) }
   program.push(:jump(top))
-  Loop { pass_cycles: program.size - top, program }
+
+  pass_cycles = pass.head.size + pass.count * (pass.inner.size + 1) + pass.tail.size + 2
+  if rng.below(4) != 0 { return Loop { program, pass_cycles } }
+  Loop { program: scrambled(edit rng, program), pass_cycles: 2 * pass_cycles }
+}
+
+// The inner steps are taken `count` times.
+type Pass {
+  head: List<Instruction>,
+  inner: List<Instruction>,
+  count: Size,
+  tail: List<Instruction>,
+}
+
+// It has one to four grows, and one to eight responses.
+fn any_pass(edit rng: Rng) -> Pass {
+  count = 1 + rng.below([4, 8][rng.below(2)])
+  (grows, responses) = (rng.below(4 / count + 1), 1 + rng.below(8 / count))
+  var inner = any_steps(edit rng, grows, responses)
+
+  // A whole pass leaves this bit as it was, so it changes no part of the panel.
+  if count % 2 == 0 and rng.below(2) == 0 { inner.push(:store(23, Formula(~a, own(23)))) }
+  if grows > 0 and rng.below(3) == 0 { return Pass { head: [], inner, count, tail: [] } }
+
+  more_grows = max(rng.below(5 - count * grows), Int(grows == 0))
+  outer = any_steps(edit rng, more_grows, rng.below(9 - count * responses))
+  if rng.below(2) == 0 {
+    Pass { head: outer, inner, count, tail: [] }
+  } else {
+    Pass { head: [], inner, count, tail: outer }
+  }
+}
+
+// Some of the inner passes are written out, and the rest are counted.
+fn Pass.write(self, edit rng: Rng, edit program: List<Instruction>) {
+  counted = if rng.below(2) == 0 { @count } else { rng.below(@count + 1) }
+  program.extend(@head)
+  for _ in counted..@count { program.extend(@inner) }
+  if counted > 0 {
+    again = program.size + 1
+    program.append([Instruction.set_counter(counted)] + @inner + [:repeat(again)])
+  }
+
+  program.extend(@tail)
+}
+
+// Puts the words in any order, each with a jump to the one that followed it.
+fn scrambled(edit rng: Rng, program: [Instruction]) -> List<Instruction> {
+  var places = List.filled_by(program.size, at => 1 + 2 * at)
+  rng.shuffle(edit places)
+  places.push(1 + 2 * program.size)
+  var words = List.filled(1 + 2 * program.size, Instruction.jump(places[0]))
+  for at, word in program {
+    words[places[at]] = match word {
+      :jump(to) => :jump(places[to])
+      :repeat(to) => :repeat(places[to])
+      :jump_if_any(formula, to) => :jump_if_any(formula, places[to])
+      :jump_if_none(formula, to) => :jump_if_none(formula, places[to])
+      else => word
+    }
+
+    words[places[at] + 1] = :jump(places[at + 1])
+  }
+
+  words
 }
 
 // What comes before a loop may leave links that haven't been computed yet, both in bits that the
