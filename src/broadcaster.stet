@@ -5,20 +5,17 @@
 
 import ./array { Array }
 import ./frame { Frame }
-import ./repetition { Repetition, Segment, max_segments }
+import ./history { History }
+import ./repetition { Repetition }
 import ./step { RegisterSet, Step }
 
 pub type Broadcaster {
   // The steps since the last response, and what's live at each.
   pending: List<Step> = [],
   live: List<RegisterSet> = [],
-  // The last few segments, oldest first.
-  history: List<Sent> = [],
+  history: History = History(),
   repetition: Repetition? = none,
 }
-
-// `at` is the address of the word that asked for the response.
-type Sent { at: Int, segment: Segment }
 
 // This only bounds the memory that a loop without responses takes.
 const max_pending = 1024
@@ -41,21 +38,21 @@ pub fn Broadcaster.send(
 }
 
 fn Broadcaster.respond(edit self, at: Int, edit cells: Array<any Frame>) -> Bool {
-  if @repetition is none and @history.find_last_where(sent => sent.at == at) is some(last) {
-    var segments = @history[last + 1..].map(sent => sent.segment)
-    segments.insert(0, @pending)
-    @repetition = cells.begin_loop(segments)
-    @history.clear()
+  @history.add(at, @pending)
+  if @repetition is none {
+    for pass in @history.guesses() {
+      @repetition = cells.begin_loop(pass)
+      if @repetition is not none { break }
+    }
   }
 
   if edit @repetition is some(repetition) and repetition.segments[repetition.position] == @pending {
     @pending.clear()
     @live.clear()
+    @history.note_loop()
     return cells.continue_loop(edit repetition)
   }
 
-  if @history.size == max_segments { @history.remove(0) }
-  @history.push(Sent { at, segment: @pending })
   @catch_up(edit cells)
 }
 
