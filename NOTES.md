@@ -20,7 +20,7 @@ None.
 14. The production lot takes at most twice as long with reports as with lists of marks. Grouping any 8K frame, at any gap, takes seconds at most.
 15. An area lists a defect exactly if one of the defect's marked cells is in it, and lists it whole. One that covers the frame gives the same report as no area.
 16. A report on a small area takes about the time and memory of one that's limited to 3 defects, or less.
-17. A loop that meets README.md's conditions only visits the tiles where something is changing, once it's under way, whatever the still parts of the panel show.
+17. A loop that meets README.md's conditions only visits the tiles where something is changing, once it's under way, however its jumps are written and whatever the still parts of the panel show.
 
 ## Other rules
 - A grid with no pixels is refused, since a frame that was lost mustn't pass as a panel with no defects.

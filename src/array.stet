@@ -140,6 +140,11 @@ pub fn Array.continue_loop(edit self, edit repetition: Repetition) -> Bool {
   repetition.respond(edit @store)
 }
 
+// Returns a pass with the same steps as the loop's, if it's found that more tiles would sleep.
+pub fn Array.quieter_pass(self, edit repetition: Repetition) -> List<Segment>? {
+  repetition.quieter_pass(@store)
+}
+
 // Brings the array up to date with all the segments that the loop was given.
 pub fn Array.end_loop(edit self, take repetition: Repetition, live: RegisterSet) {
   last_steps = repetition.segments[..repetition.position].flatten()

@@ -50,7 +50,13 @@ fn Broadcaster.respond(edit self, at: Int, edit cells: Array<any Frame>) -> Bool
     @pending.clear()
     @live.clear()
     @history.note_loop()
-    return cells.continue_loop(edit repetition)
+    responded = cells.continue_loop(edit repetition)
+    if cells.quieter_pass(edit repetition) is some(pass) {
+      _ = @catch_up(edit cells)
+      @repetition = cells.begin_loop(pass)
+    }
+
+    return responded
   }
 
   @catch_up(edit cells)

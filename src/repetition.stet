@@ -45,7 +45,14 @@ pub type Repetition {
   // For each segment, how many of the tiles that aren't awake respond to it.
   sleeping_responders: List<Int>,
   round: Round? = none,
+  // The tiles that its rounds have visited, and how many that has to be for `quieter_pass` to look.
+  visits: Int = 0,
+  visits_to_look: Int,
 }
+
+// A quieter pass is first looked for when the rounds have cost as much as visiting the whole grid
+// this many times, and then less and less often, so that looking adds little to a busy loop.
+const grids_to_look = 4
 
 // `responses` has a bit for each segment of each pass. `sent` counts the controller's whole passes.
 type Round { findings: List<Findings>, responses: u64, sent: Int = 0 }
@@ -98,6 +105,7 @@ pub fn Repetition.begin(
     awake: store.busy_tiles(first.gates, first.outputs),
     last_responses: List.filled(store.tiling.count(), 0),
     sleeping_responders: List.filled(segments.size, 0),
+    visits_to_look: grids_to_look * store.tiling.count(),
     segments,
   })
 }
@@ -193,6 +201,7 @@ fn Repetition.compute_round(self, store: Store<any Frame>) -> Round {
 fn Repetition.end_round(edit self, edit store: Store<any Frame>) {
   var round = @round.take() else panic("a round has to be computed before it ends")
   @store_variables(edit store, edit round.findings)
+  @visits += @awake.size
 
   // Every tile that was visited goes to sleep, and then those that are near a change wake up.
   var woken = List<Int>(), next = 0
@@ -224,6 +233,33 @@ fn Repetition.count_responses(edit self, tile: Int, change: Int) {
 
 fn Repetition.store_variables(self, edit store: Store<any Frame>, edit findings: [Findings]) {
   store.put(@body.variables.map(variable => variable.plane), @awake, edit findings)
+}
+
+// The steps alone can't tell one pass from two that are alike. But if each of the two flips a bit,
+// only their pair lets the tiles sleep. So now and then, this tries every pass that would give the
+// same steps, and returns one if it changes less than half as many tiles.
+pub fn Repetition.quieter_pass(edit self, store: Store<any Frame>) -> List<Segment>? {
+  if @visits < @visits_to_look { return none }
+  @visits_to_look = 4 * @visits
+
+  var best: List<Segment>? = none, to_beat = (try @tiles_changed_by(@segments, store)).ceil_div(2)
+  for size in 1..=max_segments {
+    shift = size % @segments.size
+    if size == @segments.size or @segments[shift..] + @segments[..shift] != @segments { continue }
+    pass = List.filled_by(size, i => copy @segments[i % @segments.size])
+    changed = @tiles_changed_by(pass, store) else break
+    if changed < to_beat { (best, to_beat) = (pass, changed) }
+  }
+
+  best
+}
+
+// Returns none if the pass follows too many links.
+fn Repetition.tiles_changed_by(self, pass: [Segment], store: Store<any Frame>) -> Int? {
+  body = Body { ..@body, steps: pass.flatten() }
+  unrolled = try body.unroll(body.registers, 1)
+  findings = store.run(compile(unrolled.gates, unrolled.outputs.last_items(1)), @awake, 0)
+  findings.sum(part => part.tested.count(tested => tested != 0))
 }
 
 // Stores the whole passes that the controller has sent. Returns the variables, or none of them if

@@ -15,7 +15,17 @@ import ./samples
 
 test "a loop that's under way visits no more tiles on a panel with more still parts" (seed: u32) {
   var rng = random.new(seed)
-  (drawn, still) = (any_loop(edit rng), still_part(edit rng))
+  drawn = any_loop(edit rng)
+  expect_sleep(drawn, still_part(edit rng))
+}
+
+test "a loop's tiles sleep though every cell counts its inner passes" {
+  flip = Instruction.store(23, Formula(~a, own(23)))
+  pass = grow + [flip, :jump_if_any(Formula(a, own(23)), plain_start.size)]
+  expect_sleep(loop_of(pass), [u8(0)] + List.filled(2 * tile_width, u8(each(0, 64))))
+}
+
+fn expect_sleep(drawn: Loop, still: [u8]) {
   narrow = later_visits(drawn, line(7 * tile_width) + still + still)
   expect 0 < narrow == later_visits(drawn, line(7 * tile_width) + still + still + still)
 }
@@ -65,6 +75,17 @@ fn still_part(edit rng: Rng) -> List<u8> {
 
 // Every program has a halt at this address.
 const exit = 1
+
+const plain_start: List<Instruction> = [
+  :jump(exit + 1),
+  :halt,
+  :store(mark, Formula(a, own(7))),
+  :activate(Formula(a, own(6))),
+]
+
+fn loop_of(pass: [Instruction]) -> Loop {
+  Loop { program: plain_start + pass + [:jump(plain_start.size)], pass_cycles: pass.size + 1 }
+}
 
 // Every pass takes the same steps, but the program may have several copies of it, each with its
 // jumps written in another way.
