@@ -3,7 +3,7 @@
 
 import random { Rng }
 import ../bench/growth { grow }
-import ../instruction { Formula, Instruction, Link, Operand, own }
+import ../instruction { Formula, Instruction, Link, Operand, north, own, west }
 import ../pixelarray { mark }
 import ../src/array
 import ../src/controller
@@ -23,6 +23,16 @@ test "a loop's tiles sleep though every cell counts its inner passes" {
   flip = Instruction.store(23, Formula(~a, own(23)))
   pass = grow + [flip, :jump_if_any(Formula(a, own(23)), plain_start.size)]
   expect_sleep(loop_of(pass), [u8(0)] + List.filled(2 * tile_width, u8(each(0, 64))))
+}
+
+test "a loop's tiles sleep with 1,024 steps before its response" {
+  notes = List.filled(1024 - grow.size, Instruction.store(22, Formula(carry)))
+  expect_sleep(loop_of(grow + notes + [exits[2]]), List.filled(tile_width, u8(0)))
+}
+
+test "a link that a formula doesn't depend on isn't one of a pass's four" {
+  ask = Instruction.jump_if_none(Formula(carry, north(mark), west(mark)), exit)
+  expect_sleep(loop_of(List.filled(4, grow).flatten() + [ask]), List.filled(tile_width, u8(0)))
 }
 
 fn expect_sleep(drawn: Loop, still: [u8]) {
