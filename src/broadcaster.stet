@@ -33,7 +33,7 @@ pub fn Broadcaster.send(
   @pending.push(step)
   @live.push(live)
   if step.effect is :respond { return @respond(at, edit cells) }
-  if @pending.size >= max_pending { _ = @catch_up(edit cells) }
+  if @pending.size > max_pending { _ = @catch_up(edit cells) }
   false
 }
 

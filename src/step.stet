@@ -19,8 +19,20 @@ pub data Step { table: Table, a: Operand, b: Operand, effect: Effect, border: Bo
 
 pub type Effect = store(Bit) | set_carry | store_and_carry(Bit, Table) | activate | respond
 
+// An operand that makes no difference is dropped, so that its link takes up no room in a margin.
 pub fn Step.new(formula: Formula, effect: Effect, border: Bool) -> Step {
-  Step { table: formula.table, a: formula.a else filler, b: formula.b else filler, effect, border }
+  var step = Step { table: formula.table, a: filler, b: filler, effect, border }
+  if step.uses_input(0) { step.a = formula.a else filler }
+  if step.uses_input(1) { step.b = formula.b else filler }
+  step
+}
+
+// Whether either of its tables depends on one of their three inputs.
+fn Step.uses_input(self, position: Int) -> Bool {
+  require 0 <= position < 3
+
+  depends_on(@table, position)
+    or (@effect is :store_and_carry(_, table) and depends_on(table, position))
 }
 
 // Returns none for an instruction that only the controller carries out.
@@ -37,10 +49,9 @@ pub fn Step.of(instruction: Instruction, border: Bool) -> Step? {
 
 // The registers on which what the step does depends.
 pub fn Step.reads(self) -> RegisterSet {
-  carry_table = if @effect is :store_and_carry(_, table) { table } else { truth.zero }
   var reads: RegisterSet = if @effect is :activate { 0 } else { only(activity_flag) }
   for position, register in [Int(@a.bit), @b.bit, carry_flag] {
-    if depends_on(@table, position) or depends_on(carry_table, position) { reads |= only(register) }
+    if @uses_input(position) { reads |= only(register) }
   }
 
   reads
