@@ -9,13 +9,16 @@ import ./routines
 const width = 72
 const height = 14
 
-fn main() {
+fn whole_program() -> List<Instruction> {
   var program = List<Instruction>()
   routines.find_stuck_pixels(edit program, :bright, margin: 40)
   routines.find_stuck_pixels(edit program, :dark, margin: 40)
   routines.find_stains(edit program, core: 70, fringe: 125)
+  program
+}
 
-  frame = camera_frame()
+fn main() {
+  (program, frame) = (whole_program(), camera_frame())
   (words, grid) = (assemble(program), Grid(width, height, frame))
   report = inspect(words, grid, max_cycles: 10_000)
 

@@ -1,4 +1,5 @@
 import system { FakeLog, FakeStdout }
+import ../pixelarray { Bounds, Kind }
 
 test "the demo marks the stain and the stuck pixels, and not the shadow" {
   var stdout = FakeStdout.new()
@@ -21,4 +22,32 @@ test "the demo prints its panel's defects and grade" {
   )
 
   expect stdout.out.contains("the panel fails for its blobs.")
+}
+
+// The kind and size of each defect on a gray panel that has one patch at another level.
+fn defects_with(patch: Bounds, level: u8) -> List<(Kind, Int)> {
+  var frame = List.filled(1920 * 1080, u8(195))
+  for y in patch.top..=patch.bottom {
+    frame.chunk(y, 1920)[patch.left..patch.right + 1].fill(level)
+  }
+
+  report = find_defects(assemble(whole_program()), Grid(1920, 1080, frame), 10_000).report
+  report.defects.map(defect => (defect.kind(), Int(defect.size)))
+}
+
+const pair = Bounds { left: 100, top: 500, right: 101, bottom: 500 }
+
+test "the demo's program finds two bright pixels side by side" {
+  expect defects_with(pair, each(236, 255)) == [(:cluster, 2)]
+}
+
+test "it misses a pair that's neither above its level nor dark enough for a stain's core" {
+  expect defects_with(pair, each(90, 235)).is_empty()
+}
+
+test "it finds a bright row and a bright patch" {
+  expect defects_with(Bounds { left: 0, top: 500, right: 1919, bottom: 500 }, 255)
+    == [(:line, 1920)]
+  expect defects_with(Bounds { left: 100, top: 400, right: 299, bottom: 599 }, 255)
+    == [(:blob, 40_000)]
 }
