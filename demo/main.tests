@@ -1,5 +1,5 @@
 import system { FakeLog, FakeStdout }
-import ../pixelarray { Bounds, Kind }
+import ../pixelarray { Bounds, Cell, Kind }
 
 test "the demo marks the stain and the stuck pixels, and not the shadow" {
   var stdout = FakeStdout.new()
@@ -50,4 +50,14 @@ test "it finds a bright row and a bright patch" {
     == [(:line, 1920)]
   expect defects_with(Bounds { left: 100, top: 400, right: 299, bottom: 599 }, 255)
     == [(:blob, 40_000)]
+}
+
+test "every pixel brighter than 235 is marked, whatever is around it" (seed: u32, levels: [u8; 3]) {
+  var rng = random.new(seed)
+  (across, down) = (1 + rng.below(70), 1 + rng.below(6))
+  frame = List.filled_by(across * down, _ => levels[rng.below(levels.size)])
+  marked = Set.of(inspect(assemble(whole_program()), Grid(across, down, frame), 10_000).marked)
+  for i, level in frame {
+    if level > 235 { expect marked.has(Cell { x: i % across, y: i / across }) }
+  }
 }
