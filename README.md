@@ -21,7 +21,15 @@ fn main() {
 }
 ```
 
-demo/routines.stet has two fuller routines to start from, for stuck pixels and for stains. To see them at work, with their panel's defects and grade, run `stet build demo/main.stet -o tmp/demo && tmp/demo`.
+demo/routines.stet has three fuller routines to start from, and you choose the numbers that each takes. To see them at work, with their panel's defects and grade, run `stet build demo/main.stet -o tmp/demo && tmp/demo`.
+
+| Routine | What it marks | What it misses |
+|-|-|-|
+| `find_stuck_pixels` | A pixel that's brighter, or darker, than all four of its neighbors by more than `margin` (40 in the demo). | Neighbors that are stuck at about the same level, such as a pair, a row or a patch. |
+| `find_bright_pixels` | Every pixel that's brighter than `level` (235). | Anything at or below that level. |
+| `find_stains` | A connected patch that's darker than `fringe` (125), if one of its pixels is darker than `core` (70). | A dim patch of any size that has no such pixel. |
+
+**Together they still miss neighboring pixels that are stuck at one level from 70 to 235.** On a gray panel the demo's program marks nothing for two neighboring pixels at 90, or for a whole row at 90 or 235, and that panel passes.
 
 ## The machine
 Each cell has 48 memory bits, a carry and an activity flag. It starts active, with its brightness in bits 0 to 7, lowest bit first, and everything else zero. It's marked if bit 47, which is `mark`, is set when the program ends.

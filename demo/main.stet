@@ -13,6 +13,7 @@ fn whole_program() -> List<Instruction> {
   var program = List<Instruction>()
   routines.find_stuck_pixels(edit program, :bright, margin: 40)
   routines.find_stuck_pixels(edit program, :dark, margin: 40)
+  routines.find_bright_pixels(edit program, level: 235)
   routines.find_stains(edit program, core: 70, fringe: 125)
   program
 }

@@ -5,7 +5,7 @@ test "the demo marks the stain and the stuck pixels, and not the shadow" {
   var stdout = FakeStdout.new()
   code = with Console = edit stdout, Log = FakeLog.new() { main() }
   expect code == 0
-  expect stdout.out.contains("133 words marked 89 cells in 149 cycles")
+  expect stdout.out.contains("144 words marked 89 cells in 160 cycles")
   expect stdout.out.contains(
     "|.............XXXXXXXXXXXX...............................................|"
   )
@@ -36,18 +36,18 @@ fn defects_with(patch: Bounds, level: u8) -> List<(Kind, Int)> {
 }
 
 const pair = Bounds { left: 100, top: 500, right: 101, bottom: 500 }
+const whole_row = Bounds { ..pair, left: 0, right: 1919 }
 
 test "the demo's program finds two bright pixels side by side" {
   expect defects_with(pair, each(236, 255)) == [(:cluster, 2)]
 }
 
-test "it misses a pair that's neither above its level nor dark enough for a stain's core" {
-  expect defects_with(pair, each(90, 235)).is_empty()
+test "it misses a pair or a row that's neither above its level nor dark enough for a stain's core" {
+  expect defects_with(each(pair, whole_row), each(70, 90, 235)).is_empty()
 }
 
 test "it finds a bright row and a bright patch" {
-  expect defects_with(Bounds { left: 0, top: 500, right: 1919, bottom: 500 }, 255)
-    == [(:line, 1920)]
+  expect defects_with(whole_row, 255) == [(:line, 1920)]
   expect defects_with(Bounds { left: 100, top: 400, right: 299, bottom: 599 }, 255)
     == [(:blob, 40_000)]
 }

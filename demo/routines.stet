@@ -1,5 +1,5 @@
-// Two defect-finding routines, to copy and change. Each appends its instructions to a program, and
-// marks what it finds. Both expect the brightness in bits 0 to 7.
+// Three defect-finding routines, to copy and change. Each appends its instructions to a program,
+// and marks what it finds. All expect the brightness in bits 0 to 7.
 
 import ../instruction { Formula, Instruction, Link, Operand, east, north, own, south, west }
 import ../pixelarray { mark }
@@ -40,6 +40,18 @@ pub fn find_stuck_pixels(edit program: List<Instruction>, kind: Stuck, margin: u
   }
 
   program.push(:store(mark, Formula(one)))
+}
+
+// Marks each pixel that's brighter than `level`, whatever its neighbors show.
+pub fn find_bright_pixels(edit program: List<Instruction>, level: u8) {
+  program.extend([:activate(Formula(one)), :set_carry(Formula(zero))])
+
+  // carry = pixel > level
+  for place in 0..8 {
+    program.push(:set_carry(Formula(majority(a, ~digit(level, place), carry), own(place))))
+  }
+
+  program.push(:store(mark, Formula(a | carry, own(mark))))
 }
 
 // Marks each connected patch of pixels that are darker than `fringe`, if one of them is also darker

@@ -33,6 +33,19 @@ test "stuck pixels are those that stand out from all of their neighbors" (
   )
 }
 
+test "bright pixels are those above the level, and earlier marks stay" {
+  chosen = each(0..256)
+  frame = List.filled_by(width * height, i => u8.wrap(i))
+  var program: List<Instruction> = [
+    :activate(Formula(a & b, own(0), own(3))),
+    :store(mark, Formula(one)),
+  ]
+  find_bright_pixels(edit program, u8(chosen))
+  report = inspect(assemble(program), Grid(width, height, frame), 100)
+  expect report.marked
+    == all_cells.filter(cell => level(frame, cell) > chosen or level(frame, cell) & 9 == 9)
+}
+
 test "stains are what a flood from their cores reaches" (seed: u32, core: u8, fringe: u8) {
   frame = noise(seed)
   var stained = Set<Cell>(), waiting = all_cells.filter(cell => level(frame, cell) < core)
