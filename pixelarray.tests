@@ -8,8 +8,20 @@ test "a program marks cells, and takes a cycle for each instruction" {
     == Report { marked: [Cell { x: 1, y: 0 }, Cell { x: 0, y: 1 }, Cell { x: 2, y: 1 }], cycles: 2 }
 }
 
-test "an empty program marks nothing, in no cycles" {
-  expect inspect([], Grid(1, 1, [255]), 0) == Report { marked: [], cycles: 0 }
+test "a program with no words is refused wherever it's run, and changes nothing" {
+  max_cycles = each(0, 1000)
+  grid = Grid(2, 1, [255, 255])
+  expect inspect([], grid, max_cycles) fails BadProgram(_)
+  expect find_defects([], grid, max_cycles) fails BadProgram(_)
+
+  var machine = Machine(grid)
+  _ = machine.run(assemble([:store(mark, Formula(a, west(7)))]), 1)
+  expect machine.run([], max_cycles) fails BadProgram(_)
+  expect machine.read(0) == [255, 255] and machine.cells_with(mark) == [Cell { x: 1, y: 0 }]
+}
+
+test "a program that only halts marks nothing, in one cycle" {
+  expect inspect(assemble([:halt]), Grid(1, 1, [255]), 1) == Report { marked: [], cycles: 1 }
 }
 
 test "the caller chooses the border, and the program can change it" {
