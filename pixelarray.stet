@@ -45,6 +45,7 @@ pub fn inspect(words: [u64], grid: Grid, max_cycles: Size, border: Bool = false)
     fails BadProgram | OutOfCycles {
   claim if succeeds { result.cycles <= max_cycles }
   claim (fails BadProgram(_)) == not controller.is_sound(words)
+  claim if words.is_empty() { fails BadProgram(_) }
   claim if succeeds {
     controller.run returned result.cycles and controller.run never failed
   }
@@ -74,6 +75,7 @@ pub fn find_defects(
 ) -> Inspection fails BadProgram | OutOfCycles {
   claim if succeeds { result.cycles <= max_cycles }
   claim (fails BadProgram(_)) == not controller.is_sound(words)
+  claim if words.is_empty() { fails BadProgram(_) }
   claim if succeeds {
     controller.run returned result.cycles and controller.run never failed
   }
@@ -121,6 +123,7 @@ pub fn Machine.run(edit self, words: [u64], max_cycles: Size, border: Bool = fal
     fails BadProgram | OutOfCycles {
   claim if succeeds { result <= max_cycles }
   claim (fails BadProgram(_)) == not controller.is_sound(words)
+  claim if words.is_empty() { fails BadProgram(_) }
   claim if succeeds {
     controller.run returned result and controller.run never failed
   }
