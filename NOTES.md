@@ -9,10 +9,10 @@ None.
 3. The controller sees a response exactly when an active cell responds. An inactive cell never counts.
 4. A cell on an edge reads the chosen border value, whatever the grid's width. Nothing outside the grid responds or is marked.
 5. Computing 64 cells in a word gives the same marks and cycle count as computing one cell at a time.
-6. A program that's damaged is refused before it changes anything.
+6. A program is refused before it changes anything if it has no words, a word that isn't an instruction, or a jump beyond its end. Other damage can't be seen, so every other program is accepted.
 7. A run never takes more cycles than its caller allowed, and one that's cut short is never reported as finished.
 8. The memory that's used has a bound that doesn't depend on the number of cycles or runs.
-9. No instruction reads a memory bit that its author didn't name, in a way that can change a result.
+9. No instruction reads a memory bit that its author didn't name, in a way that can change a result. A decoded instruction counts as naming both of its operands, also after it's been edited.
 10. A program that's saved as words keeps its meaning, and an instruction that names the operands it depends on keeps its word.
 11. Every marked cell is counted in exactly one defect, and two share a defect exactly when a chain of joins links them, on a grid of any size.
 12. Asking a machine for a report changes nothing in it, and takes no cycles.

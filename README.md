@@ -36,7 +36,7 @@ Each cell has 48 memory bits, a carry and an activity flag. It starts active, wi
 
 A cell computes a *formula*, which is any function of two operands, `a` and `b`, and its own `carry`. An operand is a memory bit of the cell itself or of a neighbor: `own(bit)`, `north(bit)`, `east(bit)`, `south(bit)` or `west(bit)`. North is the row above. All cells read before any cell writes, and a link that leads off the grid reads the border value. An inactive cell keeps its memory and carry and never responds, though its neighbors can still read it.
 
-`Formula(table, a, b)` takes the function as a truth table, and then its operands. You may leave one out, as in `Formula(~a, own(7))` or `Formula(b, b: own(7))`, but **an instruction is refused if it depends on an operand that was left out.** A table depends on an operand if changing that operand alone can change its value, however the table was written, and both tables of `store_and_carry` count. An operand that you give is never refused. One that's left out is `none` in the Formula, and `own(0)` in the word and in what `decode` returns.
+`Formula(table, a, b)` takes the function as a truth table, and then its operands. You may leave one out, as in `Formula(~a, own(7))` or `Formula(b, b: own(7))`, but **an instruction is refused if it depends on an operand that was left out.** A table depends on an operand if changing that operand alone can change its value, however the table was written, and both tables of `store_and_carry` count. An operand that you give is never refused. One that's left out is `none` in the Formula, and `own(0)` in the word and in what `decode` returns. So a decoded instruction names both of its operands, even if you then edit its table.
 
 The refusal comes when the word is made: `assemble` and `encode` fail with `instruction.MissingOperand`. Unless you catch that, your program ends with a message such as "instruction 1 depends on operand b, which was left out".
 
@@ -60,11 +60,11 @@ Every instruction takes one cycle, whatever the grid's size. Loading grids and r
 | Call | What it does |
 |-|-|
 | `Grid(width, height, brightness)` | Borrows a byte for each pixel, row by row. It fails with `BadGrid` if the sizes don't agree or there are no pixels. |
-| `inspect(words, grid, max_cycles, border)` | Runs a program on a new machine. It fails with `BadProgram` if any word is damaged or jumps beyond the end, and with `OutOfCycles` if the program needs more than `max_cycles`. The border is false if you leave it out. |
+| `inspect(words, grid, max_cycles, border)` | Runs a program on a new machine. It fails with `BadProgram` if the program is empty, or any word isn't an instruction or jumps beyond the end, and with `OutOfCycles` if the program needs more than `max_cycles`. The border is false if you leave it out. |
 | `find_defects(words, grid, max_cycles, border, gap, levels, max_listed, area)` | Runs a program as `inspect` does, and fails as it does. It returns a defect `report` on the marked cells, and the `cycles`. |
 | `Machine(grid)` | Makes a machine whose cells keep their state from one run to the next. |
-| `machine.run(words, max_cycles, border)` | Runs a program and returns its cycles. After `OutOfCycles`, the cells are as the last cycle left them, so you can look inside a routine. |
-| `machine.load(grid, start)` | Puts another grid in eight bits of every cell, such as a reference frame or the high bytes of a deeper one. It fails with `WrongSize` if its shape differs. |
+| `machine.run(words, max_cycles, border)` | Runs a program and returns its cycles, or fails as `inspect` does. After `OutOfCycles`, the cells are as the last cycle left them, so you can look inside a routine. |
+| `machine.load(grid, start)` | Puts another grid in eight bits of every cell, such as a reference frame or the high bytes of a deeper one. It fails with `WrongSize` if its shape differs. Nothing else changes, not even the marks, carry or activity, so **each new panel needs a new machine.** |
 | `machine.read(start)`, `machine.cells_with(bit)` | Return eight bits of each cell as bytes, or the cells in which a bit is set. |
 | `machine.defects(bit, gap, levels, max_listed, area)` | Returns a defect report on the cells in which a bit is set. It changes nothing and takes no cycles, and works after `OutOfCycles` too. |
 | `report.grade(points, clusters, lines, blobs)` | Grades a defect report by the most defects allowed of each kind. |
@@ -158,7 +158,7 @@ Two things are slow.
 **Programs and cycles**
 - A formula has just the operands that it was given. `encode` and `assemble` refuse exactly the instructions that depend on an operand that was left out. They name such an operand, and `assemble` says which instruction lacks it. In one that's accepted, what's read for an operand that was left out can't change either table's value.
 - Every instruction's word decodes back to that instruction, with `own(0)` for an operand that was left out, and no other word does. Whatever `decode` returns is accepted by `encode`, and gives the same word. `assemble` gives each instruction's word, in order.
-- A program is accepted exactly when all of its words decode and no jump leads beyond its end. One that's refused changes nothing, and one that's accepted goes to the controller whole. So some damage isn't noticed: a zeroed word is a `halt`, and a program that was cut short may still be accepted.
+- A program is accepted exactly when it has words, all of them decode and no jump leads beyond its end. One that's refused changes nothing, and one that's accepted goes to the controller whole. So some damage isn't noticed: a zeroed word is a `halt`, and a program that was cut short may still be accepted.
 - Given the cells' responses, the controller jumps, counts, halts and sets the border as the table above says. It sends one step to the cells for each instruction that's for them. That the step has the instruction's formula and border is only tested.
 - A run never takes more than `max_cycles`, and reports just the cycles that it took. It succeeds exactly if the program has ended, and otherwise fails with `OutOfCycles` once all its cycles are spent.
 - A grid is accepted exactly when it has pixels, and one brightness for each. It keeps the sides and pixels that it was given.

@@ -99,6 +99,7 @@ test "a program may use all of its cycles, and no more" {
 test "each failure says what went wrong" {
   expect "{BadProgram.not_an_instruction(2)}" == "word 2 of the program isn't an instruction"
   expect "{BadProgram.jump_out_of_range(0)}" == "word 0 of the program jumps beyond its end"
+  expect "{BadProgram.empty}" == "the program is empty"
   late = OutOfCycles { max_cycles: 9, next: 4 }
   expect "{late}" == "the program was still running after max_cycles (9), at word 4"
   misfit = WrongSize { machine: (3, 2), grid: (2, 3) }

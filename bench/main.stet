@@ -60,7 +60,7 @@ fn main() {
     frame = stained_frame(width, height)
     grid = Grid(width, height, frame)
     Console.print("{width} by {height}")
-    time("load", () => Machine(grid).run([], 0))
+    time("load", () => Machine(grid).run(assemble([:halt]), 1))
     time("read back", () => if Machine(grid).read(0) == frame {
       0
     } else {

@@ -7,14 +7,15 @@ import ./frame { Frame }
 import ./liveness { live_registers }
 import ./step { RegisterSet, Step }
 
-// Each case has the position of the first word that's wrong.
-pub type BadProgram = not_an_instruction(Size) | jump_out_of_range(Size)
+// A number is the position of the first word that's wrong.
+pub type BadProgram = not_an_instruction(Size) | jump_out_of_range(Size) | empty
 
 BadProgram is Shown {
   fn text(self) -> Text {
     match self {
       :not_an_instruction(at) => "word {at} of the program isn't an instruction"
       :jump_out_of_range(at) => "word {at} of the program jumps beyond its end"
+      :empty => "the program is empty"
     }
   }
 }
@@ -28,9 +29,11 @@ OutOfCycles is Shown {
   }
 }
 
-// Every word is an instruction, and no jump leads beyond the address that ends the program.
+// There are words, each is an instruction, and no jump leads beyond the address that ends the
+// program.
 pub spec fn is_sound(words: [u64]) -> Bool {
-  every word in words { decode(word) is some(each) and target(each) <= words.size }
+  words.size > 0
+    and every word in words { decode(word) is some(each) and target(each) <= words.size }
 }
 
 spec fn target(decoded: Instruction) -> Int {
@@ -49,6 +52,9 @@ pub spec fn is_program_of(program: [Instruction], words: [u64]) -> Bool {
 pub fn decode_program(words: [u64]) -> List<Instruction> fails BadProgram {
   claim succeeds == is_sound(words)
   claim if succeeds { is_program_of(result, words) }
+
+  // A program that was lost would mark nothing, and so pass any panel.
+  if words.is_empty() { fail :empty }
 
   var program = List<Instruction>()
   for at, word in words {
