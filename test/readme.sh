@@ -23,3 +23,18 @@ fails_for() {
 
 fails_for 1920 1080 blob
 fails_for 20 1 line
+
+# It allows only points, so any other defect fails the panel, whatever its shape.
+for width in 2 3 4 5 15 16 17 130; do
+  for height in 1 2 4 5 15 16 130; do
+    size=$((width * height))
+    side=$((width > height ? width : height))
+    if [ $size -le 15 ]; then
+      fails_for $width $height cluster
+    elif [ $side -ge 16 ] && [ $size -le $((4 * side)) ]; then
+      fails_for $width $height line
+    else
+      fails_for $width $height blob
+    fi
+  done
+done
