@@ -91,8 +91,8 @@ fn main() {
     Console.print("{defect.kind().name} of {defect.size} at {place}, up to {brightest}")
   }
 
-  // "too many: cluster"
-  match found.report.grade(points: 2, clusters: 0) {
+  // "too many: cluster". A kind that's left out has no limit, so give all four.
+  match found.report.grade(points: 2, clusters: 0, lines: 0, blobs: 0) {
     :passed => Console.print("passed")
     :failed(kinds) => for kind in kinds { Console.print("too many: {kind.name}") }
   }
