@@ -123,7 +123,7 @@ A production lot (bench/lot.stet) takes about 2.1 ms a frame on four cores with 
 - **Instructions are compiled, and not run one by one.** They build a graph of gates (src/graph.stet), which is only computed when the controller needs a response or you ask for a result. Gates that nothing reads are never computed, though their cycles are counted.
 - **A whole routine runs on one tile at a time,** in a window of 64 by 128 cells that stays in a core's fastest cache (src/kernel.stet). The tiles are shared among the cores.
 - **Tiles with no defect take a shortcut** (src/shortcut.stet). A few are sampled for gates that are all zeros or all ones, and a shorter kernel assumes those. It checks them in every tile, and one that differs gets the full kernel.
-- **A loop only visits the tiles where something is changing** (src/repetition.stet). That's if each pass takes the same steps, asks for one to eight responses with at most 1,024 steps to each, and follows at most four links in any one direction. Other loops visit more tiles, and can take 40 times as long.
+- **A loop only visits the tiles where something is changing** (src/repetition.stet). That's if each pass takes the same steps, asks for one to eight responses with at most 1,024 steps to each, and follows at most four links in any one direction. It doesn't matter how its jumps are written, or what the still parts of the panel show, and a pass may have a counted loop inside it. The whole frame is only visited while the loop gets under way, usually a few times. **Other loops can take 500 times as long or more,** as is explained below.
 - **Little is stored.** `inspect` reads your grid in place, a computed bit takes no space in a tile where it's all zeros, and a Machine leaves out the bits of a frame that are the same all over a window. However long it has run, a Machine keeps at most 74 bits a cell between runs, not counting the windows' margins and unused parts.
 
 These are the best times from bench/main.stet, which runs `inspect` on one frame again and again.
@@ -148,9 +148,23 @@ These are the best times from bench/main.stet, which runs `inspect` on one frame
 
 A defect that's listed takes 72 bytes, and twice that while the list is sorted, so set `max_listed` or a small `area` if a panel may be ruined. The whole frame is still grouped, so an area only saves the cost of the list.
 
-Two things are slow.
+Three things are slow.
+- **A loop that doesn't meet the conditions above** may visit the whole frame for each response, and again for every four links. Each visit takes 1 to 2 ms at 8K, so the cost is the frame's size times the number of passes, however little is changing. The table below shows what that comes to.
+  - Follow at most four links each way in a pass, and take more passes. Count those of an inner loop each time around, and those of a jump's formula.
+  - Ask for at most eight responses in a pass. A longer inner loop is a loop of its own, which has to get under way again whenever the outer one takes other steps.
+  - Give a loop that only counts a response, such as `jump_if_none(Formula(one), end)`. That took 7,680 passes on the specks below from 3 s to 0.01 s.
+  - Choose between steps with `activate`, and not with a jump inside the loop.
 - **Many short runs repeat work.** `read` and `cells_with` don't keep what they compute, and a run doesn't know what the next will need. Stepping through the stuck-pixel routine at 4K takes 11 ms. A thousand additions at 4K take 0.5 s as one loop, 2 s as separate runs that each ask for a response, and 4 s with `cells_with` after each.
 - **A grid that's only a few cells high or wide** wastes most of each window. A 4K frame's pixels in one row take about 50 times the time and 40 times the memory.
+
+These loops (bench/growth.stet) grow the marks along a line on an 8K frame. Each *grow* follows one link in each direction.
+
+| A pass has | 7,680 pixels, among 3,311 specks | A track of 280,764 pixels |
+|-|-:|-:|
+| Three grows and an early exit | 0.015 s | 0.25 s |
+| Three grows with a response to each, written out or counted | 0.015 to 0.025 s | 0.3 to 0.5 s |
+| Four grows and a response | 0.01 s | 0.35 s |
+| Five grows and a response | **4 to 6 s** | **130 to 160 s** |
 
 ## What's proved
 **That a whole run gives the right marks and cycle count is only tested** (rule 5 in NOTES.md). Each stage below is proved by itself, and the code that joins the stages isn't. Nor is it proved that a call never panics, or how long it takes.
@@ -193,14 +207,14 @@ Two things are slow.
 ## What's only tested
 - **Words:** that each opcode and field is where this page and instruction.stet say, and the wording of a refusal.
 - **The compiler:** that a kernel's operations and slots compute the graph's gates, make a window ready before a link reads it, and fetch a margin where it's needed.
-- **Loops:** guessing their steps, what's wanted of their first round, that a tile far from any change may sleep, waking the listed tiles, and the responses of those that are asleep.
+- **Loops:** guessing their steps, which of them are fast, what's wanted of their first round, that a tile far from any change may sleep, waking the listed tiles, and the responses of those that are asleep.
 - **Shortcuts:** which gates have to be checked, and that each is checked in the right region.
 - **The code between the stages:** turning an instruction into a step and getting it to the array, sharing tiles among threads, and gathering their planes and responses.
 - **Loading and reading:** splitting frames into bits, joining them again, and listing the marked cells. For a report, that's finding the runs of marked cells and their levels, and passing the caller's bit, gap, levels, limit and area along. That the runs come in order is checked on every call.
 - **Memory:** that only unused frames and planes are freed, and that what's kept stays within its bound (src/array.tests).
 
-Random programs, with and without loops and shortcuts, are compared with a plain machine that runs one cell at a time (tests/plain.stet), at sizes around the edges of tiles. So are loops that are nearly as guessed (tests/loops.tests). tests/seams.tests moves a lone defect across seams and corners, from as far as the margin reaches, and src/store.tests tries kernels and shortcuts on random graphs with links. test/large.stet compares larger grids on real threads, and the production lot's routines, and finds planted defects on 8K panels. test/lot.sh checks the whole lot's cycles and marks, with lists and with reports.
+Random programs, with and without loops and shortcuts, are compared with a plain machine that runs one cell at a time (tests/plain.stet), at sizes around the edges of tiles. So are loops that are nearly as guessed (tests/loops.tests). tests/sleeping.tests draws loops that meet the conditions for a fast one, and counts the tiles that they visit. test/long_loops.stet compares the times of some at 8K. tests/seams.tests moves a lone defect across seams and corners, from as far as the margin reaches, and src/store.tests tries kernels and shortcuts on random graphs with links. test/large.stet compares larger grids on real threads, and the production lot's routines, and finds planted defects on 8K panels. test/lot.sh checks the whole lot's cycles and marks, with lists and with reports.
 
-Reports are compared with a plain version that floods from one cell after another (tests/plain_defects.stet), on random marks and after random programs, with and without an area. test/large_reports.stet does that at gaps up to 100 and on a frame of the lot, and checks 4K and 8K panels. test/refusals.sh tries arguments that are out of range, and areas that are back to front. A report can't change a machine, since the compiler only lets it read one. The times and the memory above were measured by hand.
+Reports are compared with a plain version that floods from one cell after another (tests/plain_defects.stet), on random marks and after random programs, with and without an area. test/large_reports.stet does that at gaps up to 100 and on a frame of the lot, and checks 4K and 8K panels. test/refusals.sh tries arguments that are out of range, and areas that are back to front. test/readme.sh runs this page's example of a report. A report can't change a machine, since the compiler only lets it read one. The times and the memory above were measured by hand.
 
 Indexes and sizes within the engine are checked at run time.
