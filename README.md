@@ -213,7 +213,7 @@ These loops (bench/growth.stet) grow the marks along a line on an 8K frame. Each
 - **Loading and reading:** splitting frames into bits, joining them again, and listing the marked cells. For a report, that's finding the runs of marked cells and their levels, and passing the caller's bit, gap, levels, limit and area along. That the runs come in order is checked on every call.
 - **Memory:** that only unused frames and planes are freed, and that what's kept stays within its bound (src/array.tests).
 
-Random programs, with and without loops and shortcuts, are compared with a plain machine that runs one cell at a time (tests/plain.stet), at sizes around the edges of tiles. So are loops that are nearly as guessed (tests/loops.tests). tests/sleeping.tests draws loops that meet the conditions for a fast one, and counts the tiles that they visit. test/long_loops.stet compares the times of some at 8K. tests/seams.tests moves a lone defect across seams and corners, from as far as the margin reaches, and src/store.tests tries kernels and shortcuts on random graphs with links. test/large.stet compares larger grids on real threads, and the production lot's routines, and finds planted defects on 8K panels. test/lot.sh checks the whole lot's cycles and marks, with lists and with reports.
+Random programs, with and without loops and shortcuts, are compared with a plain machine that runs one cell at a time (tests/plain.stet), at sizes around the edges of tiles. So are loops that are nearly as guessed (tests/loops.tests). tests/sleeping.tests draws loops that meet the conditions for a fast one, and counts the tiles that they visit. test/long_loops.sh compares the times of some at 8K. tests/seams.tests moves a lone defect across seams and corners, from as far as the margin reaches, and src/store.tests tries kernels and shortcuts on random graphs with links. test/large.stet compares larger grids on real threads, and the production lot's routines, and finds planted defects on 8K panels. test/lot.sh checks the whole lot's cycles and marks, with lists and with reports.
 
 Reports are compared with a plain version that floods from one cell after another (tests/plain_defects.stet), on random marks and after random programs, with and without an area. test/large_reports.stet does that at gaps up to 100 and on a frame of the lot, and checks 4K and 8K panels. test/refusals.sh tries arguments that are out of range, and areas that are back to front. test/readme.sh runs this page's example of a report. A report can't change a machine, since the compiler only lets it read one. The times and the memory above were measured by hand.
 

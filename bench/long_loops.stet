@@ -1,8 +1,8 @@
 // Checks the marks, cycles and times of loops that take thousands of passes on 8K frames.
 
-import ../bench/growth { height, width }
 import ../instruction { Instruction, assemble }
 import ../pixelarray { Grid, inspect }
+import ./growth { height, width }
 
 fn main() {
   (specks, track) = (growth.specks(), growth.track())
