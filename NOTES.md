@@ -1,8 +1,5 @@
 # Notes
 
-## Open questions
-None.
-
 ## Rules that must always hold
 1. Every cell reads its neighbors before any cell writes.
 2. An inactive cell keeps its memory and its carry.
@@ -13,19 +10,14 @@ None.
 7. A run never takes more cycles than its caller allowed, and one that's cut short is never reported as finished.
 8. The memory that's used has a bound that doesn't depend on the number of cycles or runs.
 9. No instruction reads a memory bit that its author didn't name, in a way that can change a result. A decoded instruction counts as naming both of its operands, also after it's been edited.
-10. A program that's saved as words keeps its meaning, and an instruction that names the operands it depends on keeps its word.
+10. An instruction's word never changes, and a program that's saved as words keeps its meaning.
 11. Every marked cell is counted in exactly one defect, and two share a defect exactly when a chain of joins links them, on a grid of any size.
 12. Asking a machine for a report changes nothing in it, and takes no cycles.
-13. Limiting a report's list, to so many or to an area, changes neither its numbers nor its grade.
-14. The production lot takes at most twice as long with reports as with lists of marks. Grouping any 8K frame, at any gap, takes seconds at most.
-15. An area lists a defect exactly if one of the defect's marked cells is in it, and lists it whole. One that covers the frame gives the same report as no area.
-16. A report on a small area takes about the time and memory of one that's limited to 3 defects, or less.
-17. A loop that meets README.md's conditions only visits the tiles where something is changing, once it's under way, however its jumps are written and whatever the still parts of the panel show.
+13. Limiting a report's list, to so many or to an area, changes neither its numbers nor its grade. An area lists a defect exactly if one of the defect's marked cells is in it, and lists it whole, so one that covers the frame gives the same report as no area.
+14. Reports are cheap. The production lot takes at most twice as long with them as with lists of marks, and grouping any 8K frame, at any gap, takes seconds at most. A report on a small area takes about the time and memory of one that's limited to 3 defects, or less.
+15. A loop that meets README.md's conditions only visits the tiles where something is changing, once it's under way, however its jumps are written and whatever the still parts of the panel show.
 
 ## Other rules
-- A grid with no pixels is refused, since a frame that was lost mustn't pass as a panel with no defects.
-- A limit is refused if it's negative, whether it's for a report's list or for a kind in a grade. Neither has an upper bound.
+- A limit has no upper bound, whether it's for a report's list or for a kind in a grade.
 - A box's sides count both of their ends, so one from column 0 to column 15 is 16 pixels long.
 - If several operands are missing, the refusal names just one, from the first instruction that lacks any.
-- The instruction set is this package's own, and doesn't have to match another machine's.
-- Only Stet programs can import the package.
