@@ -128,3 +128,56 @@ test "inspect reads the caller's grid in place, and a machine keeps its own copy
   _ = machine.run(words, 1)
   expect report.marked.size == 84 and machine.cells_with(mark) == report.marked
 }
+
+test "the counter and the border don't outlast a run" {
+  var machine = Machine(Grid(5, 1, [0; 5]))
+  _ = machine.run(assemble([:set_counter(5), :set_border(true)]), 100)
+  words = assemble([:store(mark, Formula(a, west(mark))), :repeat(0)])
+  expect machine.run(words, 100) == 2
+  expect machine.cells_with(mark).is_empty()
+  expect machine.run(words, 100, border: true) == 2
+  expect machine.cells_with(mark) == [Cell { x: 0, y: 0 }]
+}
+
+test "a load keeps the marks, carry and activity" {
+  var machine = Machine(Grid(3, 1, [129, 128, 1]))
+  before = assemble([
+    :set_carry(Formula(a, own(0))),
+    :activate(Formula(a, own(7))),
+    :store(mark, Formula(one)),
+  ])
+
+  _ = machine.run(before, 100)
+  machine.load(Grid(3, 1, [0, 0, 0]), 0)
+  _ = machine.run(assemble([:store(0, Formula(one)), :store(1, Formula(carry))]), 100)
+  expect machine.read(0) == [3, 1, 0]
+  expect machine.cells_with(mark) == [Cell { x: 0, y: 0 }, Cell { x: 1, y: 0 }]
+}
+
+test "a load may overlap another, or the mark" {
+  var machine = Machine(Grid(2, 1, [0xab, 0xcd]))
+  machine.load(Grid(2, 1, [0x12, 0x34]), 4)
+  expect machine.read(0) == [0x2b, 0x4d] and machine.read(8) == [1, 3]
+  machine.load(Grid(2, 1, [127, 128]), 40)
+  expect machine.cells_with(mark) == [Cell { x: 1, y: 0 }]
+}
+
+test "a refusal names the first wrong word, before any cycle is counted" {
+  (too_far, damaged) = (instruction.encode(:jump(3)), u64.max_value())
+  (words, message) = each<(List<u64>, Text)>(
+    ([too_far, damaged], "word 0 of the program jumps beyond its end"),
+    ([damaged, too_far], "word 0 of the program isn't an instruction"),
+    (assemble([:halt]), "the program was still running after max_cycles (0), at word 0"),
+  )
+
+  said = { "{inspect(words, Grid(1, 1, [0]), 0)}" } catch failure { "{failure}" }
+  expect said == message
+}
+
+test "damage that can't be seen is accepted" {
+  grid = Grid(2, 1, [255, 0])
+  words = assemble([:activate(Formula(a, own(7))), :store(mark, Formula(one))])
+  expect inspect(words, grid, 100) == Report { marked: [Cell { x: 0, y: 0 }], cycles: 2 }
+  expect inspect([0, words[1]], grid, 100) == Report { marked: [], cycles: 1 }
+  expect inspect(words[..1], grid, 100) == Report { marked: [], cycles: 1 }
+}

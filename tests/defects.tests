@@ -2,8 +2,9 @@
 
 import random
 import ../instruction { Formula, Instruction, assemble, east, own }
-import ../pixelarray { Area, BadProgram, Bounds, Cell, Counts, Defect, DefectReport, Gap, Grid }
-import ../pixelarray { Inspection, Kind, Levels, Limit, Machine, OutOfCycles, find_defects, mark }
+import ../pixelarray { Area, BadProgram, Bounds, Cell, Counts, Defect, DefectReport, Gap, Grade }
+import ../pixelarray { Grid, Inspection, Kind, Levels, Limit, Machine, OutOfCycles }
+import ../pixelarray { find_defects, mark }
 import ../truth { a, zero }
 import ./plain
 import ./plain_defects
@@ -131,6 +132,15 @@ test "a defect's kind goes by its size and its box's longer side" {
   for blob in [patch(4, 4), patch(15, 2), patch(4, 16) + [(54, 8)]] {
     expect kinds_of(blob) == [:blob]
   }
+}
+
+test "an outline's kind goes by its size and its box" {
+  (side, kind, size, grade) =
+    each((16, Kind.line, 60, Grade.passed), (15, Kind.blob, 56, Grade.failed([:blob])))
+  cells = List.filled_by(side * side, i => (i % side, i / side))
+  report = report_of(side, side, cells.filter(((x, y)) => min(x, y) == 0 or max(x, y) == side - 1))
+  expect report.defects is [outline] and outline.kind() == kind and outline.size == size
+  expect report.grade(blobs: 0) == grade
 }
 
 test "a dotted line is one defect if the gap is wide enough, and only its dots are counted" {

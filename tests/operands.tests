@@ -93,3 +93,15 @@ test "a formula that's made from another is judged by what it has now" {
   expect encode(:activate(Formula { ..formula, b: own(0) })) == 0x4_88_007_000_0000000
   expect encode(:activate(Formula { table: a & b, a: own(7), b: own(0) })) == 0x4_88_007_000_0000000
 }
+
+test "the first instruction that lacks an operand is the one that's named" {
+  program: List<Instruction> = [:halt, :activate(Formula(b, own(1))), :activate(Formula(a))]
+  said = { "{assemble(program)}" } catch missing { "{missing}" }
+  expect said == "instruction 1 depends on operand b, which was left out"
+}
+
+test "a decoded instruction names both operands, even once it's edited" {
+  decoded = decode(encode(:store(mark, Formula(~a, west(7)))))
+  some(:store(bit, formula)) = decoded else panic("it was a store")
+  expect encode(:store(bit, Formula { ..formula, table: ~(a | b) })) == 0x111407000000002f
+}
