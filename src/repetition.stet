@@ -163,6 +163,9 @@ fn Body.later_kernel(self, passes: Int) -> Kernel {
   (@unroll(@registers, passes) else panic("this many passes were found to fit")).compile()
 }
 
+// Whether these are the steps of the loop's next segment.
+pub fn Repetition.expects(self, steps: [Step]) -> Bool { @segments[@position] == steps }
+
 // How many tiles the next segment will compute.
 pub fn Repetition.next_visits(self) -> Int {
   if @round is none { @awake.size } else { 0 }
