@@ -76,29 +76,40 @@ pub fn Array.broadcast(edit self, step: Step, live: RegisterSet) -> Bool {
   if @gates.nodes.size >= 2 * max_nodes - 8 { @tidy() }
   if @registers.outreaches(@gates, step) {
     operands = only(step.a.bit) | only(step.b.bit)
-    _ = @compute(@worth_storing(live | operands), all_zeros)
-    @stay_in_bounds()
+    _ = @store_and_test(live | operands, all_zeros)
   }
 
   responders = @registers.apply(edit @gates, step)
   @unread = (@unread & ~step.reads()) | step.writes()
   if responders.node == 0 { return responders != all_zeros }
-  responded = @compute(@worth_storing(live), responders)
-  @stay_in_bounds()
-  responded
+  @store_and_test(live, responders)
 }
 
-// What's about to be computed probably shares gates with these values, so it's cheaper to store
-// them now than to compute them later.
-fn Array.worth_storing(self, live: RegisterSet) -> List<Value> {
+// Stores the wanted registers, and returns whether `tested` is true of any cell.
+fn Array.store_and_test(edit self, wanted: RegisterSet, tested: Value) -> Bool {
+  claim every register, value in @registers.values {
+    if has_bit(wanted, register) { @gates.is_stored(value) }
+  }
+
+  // The unread registers probably share gates with these values, so it's cheaper to store them now
+  // than to compute them later.
+  is_true = @compute(@gates_in(wanted | @unread), tested)
+
+  // A register that's still made of gates keeps the old planes, beside the new ones.
+  @stay_in_bounds()
+  is_true
+}
+
+// Returns the wanted registers' values that have yet to be computed.
+fn Array.gates_in(self, wanted: RegisterSet) -> List<Value> {
   claim every value in result { value.node != 0 }
   claim every register, value in @registers.values {
-    if has_bit(live, register) { @gates.is_stored(value) or result.has(value) }
+    if has_bit(wanted, register) { @gates.is_stored(value) or result.has(value) }
   }
 
   var values = List<Value>()
   for register, value in @registers.values {
-    if (live | @unread) & only(register) != 0 and @gates.is_gate(value) { values.push(value) }
+    if wanted & only(register) != 0 and @gates.is_gate(value) { values.push(value) }
   }
 
   values
@@ -112,27 +123,20 @@ pub fn Array.begin_loop(edit self, segments: [Segment]) -> Repetition? {
     (reads, writes) = (reads | step.reads(), writes | step.writes())
   }
 
-  // Otherwise every round would compute these again, and their links would use up its margin.
-  @store_registers(reads & ~writes)
-  var start = Repetition.begin(edit @store, @gates, @registers, segments)
-  if start is :needs_room {
-    @store_registers(reads)
-    start = Repetition.begin(edit @store, @gates, @registers, segments)
+  // What the loop only reads is always stored first, or every round would compute it again. What it
+  // also writes can usually stay as gates for the first round to compute, which saves visiting the
+  // grid. But the links in those gates count against that round's margin. If they leave no room for
+  // a pass, the second try stores those registers too, since a stored bit has no links behind it.
+  for wanted in [reads & ~writes, reads] {
+    if not @gates_in(wanted).is_empty() { _ = @store_and_test(wanted, all_zeros) }
+    match Repetition.begin(edit @store, @gates, @registers, segments) {
+      :begun(repetition) => return repetition
+      :too_many_links => return none
+      :needs_room => continue
+    }
   }
 
-  :begun(repetition) = take start else return none
-  repetition
-}
-
-fn Array.store_registers(edit self, wanted: RegisterSet) {
-  var has_gates = false
-  for register, value in @registers.values {
-    if wanted & only(register) != 0 and @gates.is_gate(value) { has_gates = true }
-  }
-
-  if not has_gates { return }
-  _ = @compute(@worth_storing(wanted), all_zeros)
-  @stay_in_bounds()
+  none
 }
 
 pub fn Array.continue_loop(edit self, edit repetition: Repetition) -> Bool {
@@ -164,8 +168,7 @@ fn Array.tidy(edit self) {
   @stay_in_bounds()
 }
 
-// Has to follow whatever stores new planes, since a register that's still made of gates keeps the
-// old ones. The graph must have just been rebuilt.
+// Computes every register if too much is held over. The graph must have just been rebuilt.
 fn Array.stay_in_bounds(edit self) {
   claim every register, value in old @registers.values {
     if (old @gates).is_stored(value) { @gates.is_stored(@registers.values[register]) }
