@@ -25,7 +25,8 @@ pub type Array<F: Frame> {
   // Those that were written and haven't been read since. They're probably results that the caller
   // or a later run will want.
   unread: RegisterSet = 0,
-  // At most how many tiles its runs have computed, so that tests can tell what a loop costs.
+  // How many tiles its runs have visited, so that tests can tell what a loop costs. Each loop adds
+  // its own count as it ends, and whatever else is computed counts as visiting every tile.
   pub readonly visits: Int = 0,
 }
   claim @registers.add_up(@gates)
@@ -140,7 +141,6 @@ pub fn Array.begin_loop(edit self, segments: [Segment]) -> Repetition? {
 }
 
 pub fn Array.continue_loop(edit self, edit repetition: Repetition) -> Bool {
-  @visits += repetition.next_visits()
   repetition.respond(edit @store)
 }
 
@@ -151,6 +151,7 @@ pub fn Array.quieter_pass(self, edit repetition: Repetition) -> List<Segment>? {
 
 // Brings the array up to date with all the segments that the loop was given.
 pub fn Array.end_loop(edit self, take repetition: Repetition, live: RegisterSet) {
+  @visits += repetition.visits
   last_steps = repetition.segments[..repetition.position].flatten()
   for variable in repetition.finish(edit @store) {
     @registers.set(variable.register, @gates.add(:plane(variable.plane)))

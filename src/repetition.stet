@@ -45,8 +45,8 @@ pub type Repetition {
   // For each segment, how many of the tiles that aren't awake respond to it.
   sleeping_responders: List<Int>,
   round: Round? = none,
-  // The tiles that its rounds have visited, and how many that has to be for `quieter_pass` to look.
-  visits: Int = 0,
+  // How many tiles its rounds have visited, and how many that has to be for `quieter_pass` to look.
+  pub readonly visits: Int = 0,
   visits_to_look: Int,
 }
 
@@ -166,11 +166,6 @@ fn Body.later_kernel(self, passes: Int) -> Kernel {
 // Whether these are the steps of the loop's next segment.
 pub fn Repetition.expects(self, steps: [Step]) -> Bool { @segments[@position] == steps }
 
-// How many tiles the next segment will compute.
-pub fn Repetition.next_visits(self) -> Int {
-  if @round is none { @awake.size } else { 0 }
-}
-
 // Carries out the next segment, and returns whether any cell responded to it.
 pub fn Repetition.respond(edit self, edit store: Store<any Frame>) -> Bool {
   if @round is none { @round = @compute_round(store) }
@@ -186,7 +181,8 @@ pub fn Repetition.respond(edit self, edit store: Store<any Frame>) -> Bool {
   responded
 }
 
-fn Repetition.compute_round(self, store: Store<any Frame>) -> Round {
+fn Repetition.compute_round(edit self, store: Store<any Frame>) -> Round {
+  @visits += @awake.size
   findings = store.run(@compiled, @awake, @body.variables.size, locate_last: true)
   var responses = u64(0)
   for part in findings {
@@ -204,7 +200,6 @@ fn Repetition.compute_round(self, store: Store<any Frame>) -> Round {
 fn Repetition.end_round(edit self, edit store: Store<any Frame>) {
   var round = @round.take() else panic("a round has to be computed before it ends")
   @store_variables(edit store, edit round.findings)
-  @visits += @awake.size
 
   // Every tile that was visited goes to sleep, and then those that are near a change wake up.
   var woken = List<Int>(), next = 0
@@ -242,7 +237,8 @@ fn Repetition.store_variables(self, edit store: Store<any Frame>, edit findings:
 // only their pair lets the tiles sleep. So now and then, this tries every pass that would give the
 // same steps, and returns one if it changes less than half as many tiles.
 pub fn Repetition.quieter_pass(edit self, store: Store<any Frame>) -> List<Segment>? {
-  if @visits < @visits_to_look { return none }
+  // It only looks between rounds, when the planes have all that the controller has sent.
+  if @round is not none or @visits < @visits_to_look { return none }
   @visits_to_look = 4 * @visits
 
   var best: List<Segment>? = none, to_beat = (try @tiles_changed_by(@segments, store)).ceil_div(2)
