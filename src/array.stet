@@ -209,8 +209,8 @@ fn Array.compute(edit self, values: [Value], tested: Value) -> Bool {
     if not distinct.any(earlier => earlier.node == value.node) { distinct.push(value) }
   }
 
-  outputs = if tested == all_zeros { copy distinct } else { distinct + [tested] }
-  (planes, is_true) = @store.compute(@gates, outputs, distinct.size)
+  tests: List<Value> = if tested == all_zeros { [] } else { [tested] }
+  (planes, is_true) = @store.compute(@gates, distinct, tests)
   @visits += @store.tiling.count()
   var computed = List<Computed>()
   for i, plane in take planes {
@@ -252,6 +252,6 @@ fn Array.byte_kernel(self, start: ByteStart) -> Kernel {
 }
 
 fn Array.plane_of(self, bit: Bit) -> Plane {
-  var (planes, _) = @store.compute(@gates, [@registers.values[bit]], 1)
+  var (planes, _) = @store.compute(@gates, [@registers.values[bit]])
   planes.remove(0)
 }

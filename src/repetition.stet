@@ -9,12 +9,12 @@
 // through all of it.
 
 import ../truth { a, b, carry }
-import ./compiler { Kernel, compile }
 import ./frame { Frame }
 import ./graph { Graph, Value, all_zeros }
+import ./job { Job, Results }
 import ./registers { Registers }
 import ./step { Step, only, register_count }
-import ./store { Findings, Store }
+import ./store { Store }
 import ./tiling { margin }
 
 // Steps of which the last, and no other, asks for a response.
@@ -32,8 +32,8 @@ pub type Repetition {
   // How many of them the controller has sent in this pass.
   pub readonly position: Int = 0,
   body: Body,
-  // The kernel for the next round, and its number of passes.
-  compiled: Kernel,
+  // The job for the next round, and its number of passes.
+  job: Job,
   passes: Int = 1,
   // The passes in every round but the first, which has one, since it may visit the whole grid.
   full_passes: Int,
@@ -55,7 +55,7 @@ pub type Repetition {
 const grids_to_look = 4
 
 // `responses` has a bit for each segment of each pass. `sent` counts the controller's whole passes.
-type Round { findings: List<Findings>, responses: u64, sent: Int = 0 }
+type Round { results: List<Results>, responses: u64, sent: Int = 0 }
 
 // The loop as gates. `registers` is the state after any pass, with each variable in its plane.
 type Body {
@@ -92,17 +92,18 @@ pub fn Repetition.begin(
     body.registers.set(register, body.gates.add(:plane(plane)))
   }
 
-  one_pass = (body.unroll(body.registers, 1) else return :too_many_links).compile()
+  one_pass = (body.unroll(body.registers, 1) else return :too_many_links).round_job()
   body.watched = body.variables
-    .filter(variable => one_pass.planes.any(fetch => fetch.plane == variable.plane))
+    .filter(variable => one_pass.compiled.planes.any(fetch => fetch.plane == variable.plane))
     .map(variable => variable.register)
 
   first = body.unroll(registers, 1) else return :needs_room
+  job = first.round_job()
   :begun(Repetition {
-    compiled: first.compile(),
     full_passes: body.most_passes(),
     body,
-    awake: store.busy_tiles(first.gates, first.outputs),
+    awake: store.busy_tiles(first.gates, job.outputs),
+    job,
     last_responses: List.filled(store.tiling.count(), 0),
     sleeping_responders: List.filled(segments.size, 0),
     visits_to_look: grids_to_look * store.tiling.count(),
@@ -110,10 +111,13 @@ pub fn Repetition.begin(
   })
 }
 
-// The outputs are the variables, then each response, and then the cells that the last pass changed.
-type Unrolled { gates: Graph, outputs: List<Value> }
+// Some passes as gates: the variables that they leave, the cells that respond to each of their
+// segments, and the cells that the last pass changed.
+type Unrolled { gates: Graph, variables: List<Value>, responses: List<Value>, changed: Value }
 
-fn Unrolled.compile(self) -> Kernel { compile(@gates, @outputs) }
+fn Unrolled.round_job(self) -> Job {
+  Job(@gates, kept: @variables, tested: @responses, located: @changed)
+}
 
 fn Body.unroll(self, start: Registers, passes: Int) -> Unrolled? {
   proved require start.add_up(@gates)
@@ -131,7 +135,7 @@ fn Body.unroll(self, start: Registers, passes: Int) -> Unrolled? {
   }
 
   variables = @variables.map(variable => registers.values[variable.register])
-  Unrolled { gates, outputs: variables + responses + [changed] }
+  Unrolled { gates, variables, responses, changed }
 }
 
 // Returns false if the pass doesn't fit in the margin.
@@ -159,8 +163,9 @@ fn Body.most_passes(self) -> Int {
   passes
 }
 
-fn Body.later_kernel(self, passes: Int) -> Kernel {
-  (@unroll(@registers, passes) else panic("this many passes were found to fit")).compile()
+// Passes that start from the variables' planes, as all but the first do.
+fn Body.later_passes(self, passes: Int) -> Unrolled {
+  @unroll(@registers, passes) else panic("this many passes were found to fit")
 }
 
 // Whether these are the steps of the loop's next segment.
@@ -183,9 +188,9 @@ pub fn Repetition.respond(edit self, edit store: Store<any Frame>) -> Bool {
 
 fn Repetition.compute_round(edit self, store: Store<any Frame>) -> Round {
   @visits += @awake.size
-  findings = store.run(@compiled, @awake, @body.variables.size, locate_last: true)
+  results = store.run(@job, @awake)
   var responses = u64(0)
-  for part in findings {
+  for part in results {
     for tested in part.tested { responses |= tested }
   }
 
@@ -194,16 +199,16 @@ fn Repetition.compute_round(edit self, store: Store<any Frame>) -> Round {
     for pass in 0..@passes { responses |= u64(1) << (pass * @segments.size + segment) }
   }
 
-  Round { findings, responses }
+  Round { results, responses }
 }
 
 fn Repetition.end_round(edit self, edit store: Store<any Frame>) {
   var round = @round.take() else panic("a round has to be computed before it ends")
-  @store_variables(edit store, edit round.findings)
+  @store_variables(edit store, edit round.results)
 
   // Every tile that was visited goes to sleep, and then those that are near a change wake up.
   var woken = List<Int>(), next = 0
-  for part in round.findings {
+  for part in round.results {
     for i, tested in part.tested {
       tile = @awake[next]
       next += 1
@@ -218,7 +223,8 @@ fn Repetition.end_round(edit self, edit store: Store<any Frame>) {
   for tile in woken { @count_responses(tile, -1) }
   @awake = woken
   if not @has_stored {
-    (@compiled, @passes, @has_stored) = (@body.later_kernel(@full_passes), @full_passes, true)
+    @job = @body.later_passes(@full_passes).round_job()
+    (@passes, @has_stored) = (@full_passes, true)
   }
 }
 
@@ -229,8 +235,8 @@ fn Repetition.count_responses(edit self, tile: Int, change: Int) {
   }
 }
 
-fn Repetition.store_variables(self, edit store: Store<any Frame>, edit findings: [Findings]) {
-  store.put(@body.variables.map(variable => variable.plane), @awake, edit findings)
+fn Repetition.store_variables(self, edit store: Store<any Frame>, edit results: [Results]) {
+  store.put(@body.variables.map(variable => variable.plane), @awake, edit results)
 }
 
 // The steps alone can't tell one pass from two that are alike. But if each of the two flips a bit,
@@ -257,16 +263,17 @@ pub fn Repetition.quieter_pass(edit self, store: Store<any Frame>) -> List<Segme
 fn Repetition.tiles_changed_by(self, pass: [Segment], store: Store<any Frame>) -> Int? {
   body = Body { ..@body, steps: pass.flatten() }
   unrolled = try body.unroll(body.registers, 1)
-  findings = store.run(compile(unrolled.gates, unrolled.outputs.last_items(1)), @awake, 0)
-  findings.sum(part => part.tested.count(tested => tested != 0))
+  results = store.run(Job(unrolled.gates, tested: [unrolled.changed]), @awake)
+  results.sum(part => part.tested.count(tested => tested != 0))
 }
 
 // Stores the whole passes that the controller has sent. Returns the variables, or none of them if
 // there wasn't a whole pass.
 pub fn Repetition.finish(take self, edit store: Store<any Frame>) -> List<Variable> {
   if @round is some(round) and round.sent > 0 {
-    var findings = store.run(@body.later_kernel(round.sent), @awake, @body.variables.size)
-    @store_variables(edit store, edit findings)
+    sent = @body.later_passes(round.sent)
+    var results = store.run(Job(sent.gates, kept: sent.variables), @awake)
+    @store_variables(edit store, edit results)
   }
 
   if @has_stored { take @body.variables } else { [] }

@@ -5,8 +5,9 @@ import ./compiler { Kernel, compile }
 import ./frame { Frame }
 import ./graph { Graph, Value, all_zeros }
 import ./grid { Cell }
+import ./job { Job, Results, move_kept }
 import ./meaning { Site, World }
-import ./plane { Plane, Stored }
+import ./plane { Plane }
 import ./shortcut { Shortcut }
 import ./tiling { Sides, Tiling, margin, tile_height, tile_width }
 import ./window { columns, rows, window_bytes }
@@ -60,16 +61,6 @@ pub fn Store.keep_only(edit self, graph: Graph) {
   @planes.retain((id, _) => ids.has(id))
 }
 
-// What a kernel made of some tiles. Its first outputs are kept, and the others are only tested.
-pub data Findings {
-  // Each tile's kept outputs, one tile after another.
-  kept: List<Stored> = [],
-  // For each tile, a bit for each tested output, which is set if that's true of any of its cells.
-  tested: List<u64> = [],
-  // If it was asked for, where the last output is true in each tile, or none if it's nowhere.
-  located: List<Sides?> = [],
-}
-
 // A thread takes about an eighth of the tiles at a time, within these bounds on their operations.
 // Each share pays for its own slots, and a large one can leave the other threads waiting.
 const min_share = 400
@@ -78,20 +69,18 @@ const max_share = 12_000
 // What it costs to fetch or keep a window, in operations.
 const transfer_cost = 4
 
-// Runs a kernel on each of the tiles. The findings are in their order, in several parts.
-pub fn Store.run(
-  self,
-  compiled: Kernel,
-  tiles: [Int],
-  kept_outputs: Int,
-  locate_last: Bool = false,
-  short_way: Shortcut? = none,
-) -> List<Findings> {
-  work = work_per_tile(short_way?.compiled else compiled)
+// Runs a job on each of the tiles. The results are in their order, in several parts.
+pub fn Store.run(self, job: Job, tiles: [Int]) -> List<Results> {
+  work = work_per_tile(job.short_way?.compiled else job.compiled)
   share = 1 + (tiles.size * work / 8).clamp(min_share, max_share) / work
   parallel.filled_by(tiles.size.ceil_div(share), number => {
-    var worker = @worker(compiled), findings = Findings {}
-    var short_worker = if short_way is some(short) { some(@worker(short.compiled)) } else { none }
+    var worker = @worker(job.compiled), results = Results {}
+    var short_worker = if job.short_way is some(short) {
+      some(@worker(short.compiled))
+    } else {
+      none
+    }
+
     mine = tiles.chunk_up_to(number, share)
     var prefetched = 0
     for i, tile in mine {
@@ -100,19 +89,19 @@ pub fn Store.run(
         worker.prefetch(tile, prefetched - i)
       }
 
-      if edit short_worker is some(first_try) and short_way is some(short) {
+      if edit short_worker is some(first_try) and job.short_way is some(short) {
         first_try.compute(tile)
         if first_try.seen == short.expected {
-          findings.add(first_try, kept_outputs, locate_last)
+          results.add(job, first_try)
           continue
         }
       }
 
       worker.compute(tile)
-      findings.add(worker, kept_outputs, locate_last)
+      results.add(job, worker)
     }
 
-    findings
+    results
   })
 }
 
@@ -131,58 +120,30 @@ fn work_per_tile(compiled: Kernel) -> Int {
   1 + compiled.operations.size + transfer_cost * transfers
 }
 
-fn Findings.add(edit self, worker: Worker<any Frame>, kept_outputs: Int, locate_last: Bool) {
-  spec last = worker.output_count() - Int(locate_last)
-  require kept_outputs >= 0
+// Computes values in every tile. Returns a plane for each of the kept ones, and whether any of the
+// tested ones is true of any cell.
+pub fn Store.compute(
+  self,
+  gates: Graph,
+  kept: [Value],
+  tested: [Value] = [],
+) -> (List<Plane>, Bool) {
+  claim result.0.size == kept.size
 
-  // A tile is noted as responding exactly if an output is true of one of its own cells.
-  claim @tested.size == old @tested.size + 1 and (old @tested).is_prefix_of(@tested)
-  claim every bit in 0..64 {
-    has_bit(@tested[old @tested.size], bit)
-      == (kept_outputs + bit < last and worker.is_true_anywhere(kept_outputs + bit))
+  var job = Job(gates, kept, tested)
+  tiles = @busy_tiles(gates, job.outputs)
+  if tiles.size == @tiling.count() {
+    job.short_way = @find_shortcut(gates, job.outputs, job.compiled)
   }
 
-  outputs = worker.output_count()
-  var tested = u64(0)
-  for output in 0..outputs {
-    invariant every bit in 0..64 {
-      has_bit(tested, bit)
-        == (kept_outputs + bit < min(output, last) and worker.is_true_anywhere(kept_outputs + bit))
-    }
-
-    if output < kept_outputs {
-      @kept.push(worker.keep(output))
-    } else if locate_last and output == outputs - 1 {
-      @located.push(worker.locate(output))
-    } else if worker.has_any(output) {
-      tested |= u64(1) << (output - kept_outputs)
-    }
-  }
-
-  @tested.push(tested)
-}
-
-// Computes values in every tile. Returns planes for the first `kept` of them, and whether any of
-// the others is true of any cell.
-pub fn Store.compute(self, gates: Graph, values: [Value], kept: Int) -> (List<Plane>, Bool) {
-  claim result.0.size == kept
-
-  compiled = compile(gates, values)
-  tiles = @busy_tiles(gates, values)
-  short_way = if tiles.size == @tiling.count() {
-    @find_shortcut(gates, values, compiled)
-  } else {
-    none
-  }
-
-  var findings = @run(compiled, tiles, kept, short_way: short_way)
-  planes = List.filled_by(kept, output => {
+  var results = @run(job, tiles)
+  planes = List.filled_by(kept.size, number => {
     var plane = Plane.blank(@tiling)
-    move_output(edit findings, output, tiles, edit plane)
+    move_kept(edit results, number, tiles, edit plane)
     plane
   })
 
-  (planes, findings.any(part => part.tested.any(tested => tested != 0)))
+  (planes, results.any(part => part.tested.any(bits => bits != 0)))
 }
 
 // Whether a world has this store's grid, and nothing set where one of its planes has no tile.
@@ -286,23 +247,12 @@ fn Store.find_shortcut(self, gates: Graph, values: [Value], full: Kernel) -> Sho
   }
 }
 
-// Moves the outputs that `run` kept for some tiles into planes, one for each output. A plane whose
-// id is new starts blank.
-pub fn Store.put(edit self, planes: [Int], tiles: [Int], edit findings: [Findings]) {
-  for output, id in planes {
+// Moves the values that `run` kept for some tiles into planes, one for each value. A plane whose id
+// is new starts blank.
+pub fn Store.put(edit self, planes: [Int], tiles: [Int], edit results: [Results]) {
+  for number, id in planes {
     if not @planes.has(id) { @planes[id] = Plane.blank(@tiling) }
-    move_output(edit findings, output, tiles, edit @planes[id])
-  }
-}
-
-fn move_output(edit findings: [Findings], output: Int, tiles: [Int], edit plane: Plane) {
-  var next = 0
-  for edit part in findings {
-    outputs = part.kept.size / part.tested.size
-    for i in 0..part.tested.size {
-      plane.tiles[tiles[next]] = part.kept[i * outputs + output].take()
-      next += 1
-    }
+    move_kept(edit results, number, tiles, edit @planes[id])
   }
 }
 

@@ -29,9 +29,10 @@ test "a tile is only kept, or passes a test, if one of its own cells is set" {
   pixels[56] = 1
   lit = gates.add(:frame(store.add_frame(Copied(Grid(120, 1, pixels))), 0))
   before = gates.combine(a, [Reading { value: lit, link: :east }; 3])
-  [findings] = store.run(compile(gates, [lit, before, lit]), [2, 1, 0], 1) else panic("one share")
-  expect findings.kept.map(stored => stored is not none) == [false, true, false]
-  expect findings.tested == [0b00, 0b10, 0b01]
+  job = Job(gates, kept: [lit], tested: [before, lit])
+  [results] = store.run(job, [2, 1, 0]) else panic("one share")
+  expect results.kept.map(stored => stored is not none) == [false, true, false]
+  expect results.tested == [0b00, 0b10, 0b01]
 }
 
 test "what the graph doesn't have is dropped" {
@@ -81,7 +82,7 @@ test "values that come from a sparse plane are only computed near its cells" {
   pixels[4 * 56] = 0b11
   frame = store.add_frame(Copied(Grid(500, 1, pixels)))
   lowest_bit = gates.add(:frame(frame, 0))
-  (planes, _) = store.compute(gates, [lowest_bit], 1)
+  (planes, _) = store.compute(gates, [lowest_bit])
   speck = Reading { value: gates.add(:plane(store.add_plane(planes[0]))) }
   lit = Reading { value: gates.add(:frame(frame, 1)) }
   every_tile = List.filled_by(9, number => number)
@@ -183,8 +184,10 @@ test "a shortcut that passes its checks is right, wherever in the margin a flaw 
   var sampler = flawless.worker(surveyor)
   sampler.compute(middle)
   found = Shortcut(gates, values, surveyed, sampler.seen)
-  full = compile(gates, values)
   expect not found.expected.is_empty()
+  full = Job(gates, kept: values)
+  var shortened = copy full
+  shortened.short_way = found
   for depth in 0..2 * margin {
     for (column, row) in [
       (depth, 60),
@@ -196,8 +199,8 @@ test "a shortcut that passes its checks is right, wherever in the margin a flaw 
       pixels[at] ^= if rng.below(2) == 0 { 1 } else { 4 }
       flawed = with_planes(tiling, pixels)
       pixels[at] = (pixels[at] & 0b1010) / 2 * 3
-      [short] = flawed.run(full, [middle], 2, short_way: found) else panic("one share")
-      [long] = flawed.run(full, [middle], 2) else panic("one share")
+      [short] = flawed.run(shortened, [middle]) else panic("one share")
+      [long] = flawed.run(full, [middle]) else panic("one share")
       expect short.kept == long.kept
     }
   }
@@ -218,7 +221,7 @@ fn with_planes(tiling: Tiling, pixels: [u8]) -> Store<Copied> {
   })
 
   bits = List.filled_by(4, place => gates.add(:frame(frame, u8(place))))
-  (planes, _) = source.compute(gates, bits, 4)
+  (planes, _) = source.compute(gates, bits)
   for plane in take planes { _ = store.add_plane(plane) }
   store
 }

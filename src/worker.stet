@@ -141,8 +141,6 @@ fn unspoiled(on_grid: Rectangle, reach: Reach) -> Rectangle {
   }
 }
 
-pub fn Worker.output_count(self) -> Int { @compiled.outputs.size }
-
 // Whether a place in the window has one of the tile's own cells, of which an output is true.
 spec fn Worker.is_true(self, number: Int, column: Int, row: Int) -> Bool {
   @compiled.outputs.get(number) is some(output)
