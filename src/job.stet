@@ -42,6 +42,12 @@ pub fn Job.new(
   }
 }
 
+// Computes a tile on the shortcut's worker, and returns whether its outputs are right there.
+pub fn Job.try_shortcut(self, edit worker: Worker<any Frame>, tile: Int) -> Bool {
+  worker.compute(tile)
+  @short_way is some(way) and worker.seen == way.expected
+}
+
 // What a job made of some tiles.
 pub data Results {
   // The cells of each kept value, one tile after another.

@@ -61,63 +61,47 @@ pub fn Store.keep_only(edit self, graph: Graph) {
   @planes.retain((id, _) => ids.has(id))
 }
 
+// Runs a job on each of the tiles. The results are in their order, with a part for each share.
+pub fn Store.run(self, job: Job, tiles: [Int]) -> List<Results> {
+  share = tiles_per_share(job, tiles.size)
+  parallel.filled_by(tiles.size.ceil_div(share), number => {
+    @run_share(job, tiles.chunk_up_to(number, share))
+  })
+}
+
 // A thread takes about an eighth of the tiles at a time, within these bounds on their operations.
 // Each share pays for its own slots, and a large one can leave the other threads waiting.
 const min_share = 400
 const max_share = 12_000
 
+fn tiles_per_share(job: Job, tile_count: Size) -> Int {
+  work = work_per_tile(job.short_way?.compiled else job.compiled)
+  1 + (tile_count * work / 8).clamp(min_share, max_share) / work
+}
+
 // What it costs to fetch or keep a window, in operations.
 const transfer_cost = 4
-
-// Runs a job on each of the tiles. The results are in their order, in several parts.
-pub fn Store.run(self, job: Job, tiles: [Int]) -> List<Results> {
-  work = work_per_tile(job.short_way?.compiled else job.compiled)
-  share = 1 + (tiles.size * work / 8).clamp(min_share, max_share) / work
-  parallel.filled_by(tiles.size.ceil_div(share), number => {
-    var worker = @worker(job.compiled), results = Results {}
-    var short_worker = if job.short_way is some(short) {
-      some(@worker(short.compiled))
-    } else {
-      none
-    }
-
-    mine = tiles.chunk_up_to(number, share)
-    var prefetched = 0
-    for i, tile in mine {
-      if i == prefetched {
-        prefetched += @adjacent(mine[i..])
-        worker.prefetch(tile, prefetched - i)
-      }
-
-      if edit short_worker is some(first_try) and job.short_way is some(short) {
-        first_try.compute(tile)
-        if first_try.seen == short.expected {
-          results.add(job, first_try)
-          continue
-        }
-      }
-
-      worker.compute(tile)
-      results.add(job, worker)
-    }
-
-    results
-  })
-}
-
-const max_prefetched = 24
-
-// How many of the first few tiles follow one another in a band.
-fn Store.adjacent(self, tiles: [Int]) -> Int {
-  limit = min(min(tiles.size, max_prefetched), @tiling.across - tiles[0] % @tiling.across)
-  var count = 1
-  while count < limit and tiles[count] == tiles[0] + count { count += 1 }
-  count
-}
 
 fn work_per_tile(compiled: Kernel) -> Int {
   transfers = 8 * compiled.frames.size + compiled.planes.size + compiled.outputs.size
   1 + compiled.operations.size + transfer_cost * transfers
+}
+
+fn Store.run_share(self, job: Job, tiles: [Int]) -> Results {
+  var full = @worker(job.compiled)
+  var short = if job.short_way is some(way) { some(@worker(way.compiled)) } else { none }
+  var results = Results {}, prefetched = 0
+  for i, tile in tiles {
+    if i == prefetched { prefetched += full.prefetch(tiles[i..]) }
+    if edit short is some(worker) and job.try_shortcut(edit worker, tile) {
+      results.add(job, worker)
+    } else {
+      full.compute(tile)
+      results.add(job, full)
+    }
+  }
+
+  results
 }
 
 // Computes values in every tile. Returns a plane for each of the kept ones, and whether any of the

@@ -60,9 +60,17 @@ pub fn Worker.new(
   }
 }
 
-// Says that these tiles, which follow one another in a band, are about to be computed.
-pub fn Worker.prefetch(self, first: Int, count: Int) {
-  for frame in @frames { frame.prefetch(@tiling.tile(first), count) }
+const max_prefetched = 24
+
+// Starts to bring the first few of some tiles into the cache, for as long as they follow one
+// another in a band. Returns how many that was.
+pub fn Worker.prefetch(self, tiles: [Int]) -> Int {
+  first = @tiling.tile(tiles[0])
+  limit = min(min(tiles.size, max_prefetched), @tiling.across - first.column)
+  var count = 1
+  while count < limit and tiles[count] == tiles[0] + count { count += 1 }
+  for frame in @frames { frame.prefetch(first, count) }
+  count
 }
 
 // Whether `has_any`, `locate`, `select` and `keep` now look at just this tile's own cells.
