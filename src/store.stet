@@ -116,9 +116,7 @@ pub fn Store.compute(
 
   var job = Job(gates, kept, tested)
   tiles = @busy_tiles(gates, job.outputs)
-  if tiles.size == @tiling.count() {
-    job.short_way = @find_shortcut(gates, job.outputs, job.compiled)
-  }
+  if tiles.size == @tiling.count() { job.short_way = @find_shortcut(gates, job) }
 
   var results = @run(job, tiles)
   planes = List.filled_by(kept.size, number => {
@@ -205,30 +203,46 @@ pub fn Store.busy_tiles(self, gates: Graph, values: [Value]) -> List<Int> {
 
 const sample_count = 12
 
-// Returns none unless a shortcut is likely to repay the time that it takes to find and to try.
-fn Store.find_shortcut(self, gates: Graph, values: [Value], full: Kernel) -> Shortcut? {
-  count = @tiling.count()
-  if not @always_shortcuts and (count < 16 * sample_count or full.operations.size < 40) {
-    return none
-  }
+// The next three limits are rough, and only affect speed.
+//
+// A sample costs several times what a tile does, since it observes every gate. So no more than one
+// tile in 16 is sampled, or looking for a shortcut could cost more than it saves.
+const min_tiles_to_sample = 16 * sample_count
 
+// Fetching a frame and keeping a result or two costs about this many operations, with a shortcut or
+// without. So a kernel that has fewer has little to save.
+const min_operations_to_sample = 40
+
+// A tile that fails a shortcut's checks pays for both kernels. One that saves over a quarter of the
+// work still pays if a quarter of the tiles fail.
+fn saves_enough(short: Kernel, full: Kernel) -> Bool {
+  4 * work_per_tile(short) < 3 * work_per_tile(full)
+}
+
+// Returns none unless a shortcut is likely to repay the time that it takes to find and to try.
+fn Store.find_shortcut(self, gates: Graph, job: Job) -> Shortcut? {
+  if @always_shortcuts { return @sample_shortcut(gates, job.outputs) }
+  if @tiling.count() < min_tiles_to_sample { return none }
+  if job.compiled.operations.size < min_operations_to_sample { return none }
+  found = @sample_shortcut(gates, job.outputs)
+  if saves_enough(found.compiled, job.compiled) { found } else { none }
+}
+
+// Makes a shortcut from what's usually seen in a few of the tiles.
+fn Store.sample_shortcut(self, gates: Graph, values: [Value]) -> Shortcut {
+  count = min(sample_count, @tiling.count())
   surveyed = shortcut.survey(gates, values)
   surveyor = compile(gates, [], surveyed)
-  samples = parallel.filled_by(min(sample_count, count), number => {
+  samples = parallel.filled_by(count, number => {
     // They're spread down the grid, and scattered across it.
-    band = (2 * number + 1) * @tiling.bands / (2 * min(sample_count, count))
+    band = (2 * number + 1) * @tiling.bands / (2 * count)
     column = (2 * (5 * number % sample_count) + 1) * @tiling.across / (2 * sample_count)
     var worker = @worker(surveyor)
     worker.compute(band * @tiling.across + column)
     copy worker.seen
   })
 
-  found = Shortcut(gates, values, surveyed, shortcut.usually_seen(samples))
-  if @always_shortcuts or 4 * work_per_tile(found.compiled) < 3 * work_per_tile(full) {
-    found
-  } else {
-    none
-  }
+  Shortcut(gates, values, surveyed, shortcut.usually_seen(samples))
 }
 
 // Moves the values that `run` kept for some tiles into planes, one for each value. A plane whose id
