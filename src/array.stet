@@ -10,7 +10,7 @@ import ./graph { Computed, Graph, Value, all_zeros }
 import ./grid { Cell, Grid }
 import ./plane { Plane }
 import ./registers { Registers }
-import ./repetition { Repetition, Segment }
+import ./repetition { Repetition, Segment, reads_and_writes }
 import ./step { RegisterSet, Step, only, register_count }
 import ./store { Store }
 import ./tiling { Tiling }
@@ -119,10 +119,7 @@ fn Array.gates_in(self, wanted: RegisterSet) -> List<Value> {
 // Starts to run a loop, if it's one that can be run in rounds. Until `end_loop`, the array mustn't
 // be used in any other way.
 pub fn Array.begin_loop(edit self, segments: [Segment]) -> Repetition? {
-  var reads: RegisterSet = 0, writes: RegisterSet = 0
-  for step in segments.flatten() {
-    (reads, writes) = (reads | step.reads(), writes | step.writes())
-  }
+  (reads, writes) = reads_and_writes(segments)
 
   // What the loop only reads is always stored first, or every round would compute it again. What it
   // also writes can usually stay as gates for the first round to compute, which saves visiting the
@@ -209,8 +206,12 @@ fn Array.compute(edit self, values: [Value], tested: Value) -> Bool {
     if not distinct.any(earlier => earlier.node == value.node) { distinct.push(value) }
   }
 
-  tests: List<Value> = if tested == all_zeros { [] } else { [tested] }
-  (planes, is_true) = @store.compute(@gates, distinct, tests)
+  (planes, is_true) = if tested == all_zeros {
+    @store.compute(@gates, kept: distinct)
+  } else {
+    @store.compute(@gates, kept: distinct, tested: [tested])
+  }
+
   @visits += @store.tiling.count()
   var computed = List<Computed>()
   for i, plane in take planes {

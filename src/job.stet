@@ -28,10 +28,7 @@ pub fn Job.new(
   tested: [Value] = [],
   located: Value? = none,
 ) -> Job {
-  var outputs = List<Value>()
-  outputs.reserve(kept.size + tested.size + 1)
-  outputs.extend(kept)
-  outputs.extend(tested)
+  var outputs = kept + tested
   if located is some(value) { outputs.push(value) }
   Job {
     compiled: compile(gates, outputs),

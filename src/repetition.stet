@@ -13,7 +13,7 @@ import ./frame { Frame }
 import ./graph { Graph, Value, all_zeros }
 import ./job { Job, Results }
 import ./registers { Registers }
-import ./step { Step, only, register_count }
+import ./step { RegisterSet, Step, only, register_count }
 import ./store { Store }
 import ./tiling { margin }
 
@@ -22,6 +22,18 @@ pub type Segment = List<Step>
 
 // The most that a pass may have, so that a tile's responses in one round fit in a word.
 pub const max_segments = 8
+
+// Returns the registers that a pass reads, and those that it writes.
+pub fn reads_and_writes(pass: [Segment]) -> (RegisterSet, RegisterSet) {
+  var reads: RegisterSet = 0, writes: RegisterSet = 0
+  for segment in pass {
+    for step in segment {
+      (reads, writes) = (reads | step.reads(), writes | step.writes())
+    }
+  }
+
+  (reads, writes)
+}
 
 // A register that the loop writes, and the plane that it's kept in once a round has been stored.
 pub data Variable { register: Int, plane: Int }
@@ -84,9 +96,10 @@ pub fn Repetition.begin(
   require 1 <= segments.size <= max_segments
   proved require registers.add_up(gates)
 
+  (_, writes) = reads_and_writes(segments)
   var body = Body { steps: segments.flatten(), variables: [], watched: [], gates, registers }
   for register in 0..register_count {
-    if not body.steps.any(step => step.writes() & only(register) != 0) { continue }
+    if writes & only(register) == 0 { continue }
     plane = store.new_id()
     body.variables.push(Variable { register, plane })
     body.registers.set(register, body.gates.add(:plane(plane)))
