@@ -3,10 +3,10 @@
 import random { Rng }
 import ./inspection { gray }
 
-pub data Frame { width: Int, height: Int, brightness: List<u8> }
+pub data Picture { width: Int, height: Int, brightness: List<u8> }
 
 // A good panel, which is a little darker toward its bottom. Each pixel has noise of up to 7 levels.
-pub fn clean(width: Int, height: Int, seed: Int) -> Frame {
+pub fn clean(width: Int, height: Int, seed: Int) -> Picture {
   var rng = random.new(seed)
   noise = List.filled_by(width + 65_536, _ => u8(rng.below(8) + rng.below(8)))
   var brightness = List.filled(width * height, u8(0))
@@ -16,11 +16,11 @@ pub fn clean(width: Int, height: Int, seed: Int) -> Frame {
     for x, edit pixel in brightness.chunk(y, width) { pixel = level + row_noise[x] }
   }
 
-  Frame { width, height, brightness }
+  Picture { width, height, brightness }
 }
 
 // A panel with a few dozen stuck pixels, a stain or two, and perhaps a faint line.
-pub fn faulty(width: Int, height: Int, has_line: Bool, seed: Int) -> Frame {
+pub fn faulty(width: Int, height: Int, has_line: Bool, seed: Int) -> Picture {
   var frame = clean(width, height, seed), rng = random.new(-seed)
   for _ in 0..1 + rng.below(2) { frame.add_stain(edit rng) }
   if has_line { frame.add_line(edit rng) }
@@ -32,7 +32,7 @@ pub fn faulty(width: Int, height: Int, has_line: Bool, seed: Int) -> Frame {
 }
 
 // It's about 200 pixels across, and only strong near its middle.
-fn Frame.add_stain(edit self, edit rng: Rng) {
+fn Picture.add_stain(edit self, edit rng: Rng) {
   (middle_x, middle_y, radius) = (rng.below(@width), rng.below(@height), 90 + rng.below(21))
   for y in max(middle_y - radius, 0)..min(middle_y + radius, @height) {
     for x in max(middle_x - radius, 0)..min(middle_x + radius, @width) {
@@ -45,7 +45,7 @@ fn Frame.add_stain(edit self, edit rng: Rng) {
 }
 
 // It runs along a whole row or column, and has one stuck pixel to grow from.
-fn Frame.add_line(edit self, edit rng: Rng) {
+fn Picture.add_line(edit self, edit rng: Rng) {
   (first, stride, length) = if rng.below(2) == 0 {
     (rng.below(@height) * @width, 1, @width)
   } else {

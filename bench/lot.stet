@@ -9,7 +9,7 @@
 import parallel
 import ../instruction { assemble }
 import ../pixelarray { Gap, Grid, Inspection, Machine, Report, find_defects, inspect, mark }
-import ./frames { Frame }
+import ./frames { Picture }
 import ./inspection
 
 const sizes = [(3840, 2160), (1170, 2532), (7680, 4320)]
@@ -39,7 +39,7 @@ fn main() {
   for _ in 0..repeats {
     for number, frame in lot {
       routines = if number % 2 == 0 { alone } else { beside }
-      reference: read Frame? = if number % 2 == 0 { none } else { references[size_of(number)] }
+      reference: read Picture? = if number % 2 == 0 { none } else { references[size_of(number)] }
       if gap is some(chosen) {
         found = report_defects(routines, frame, reference, chosen)
         cycles += found.cycles
@@ -69,7 +69,7 @@ fn programs(has_reference: Bool, is_split: Bool) -> List<List<u64>> {
 
 const max_cycles = 100_000
 
-fn list_marks(routines: [List<u64>], frame: Frame, reference: read Frame?) -> Report {
+fn list_marks(routines: [List<u64>], frame: Picture, reference: read Picture?) -> Report {
   grid = Grid(frame.width, frame.height, frame.brightness)
   if reference is none and routines is [words] { return inspect(words, grid, max_cycles) }
 
@@ -79,8 +79,8 @@ fn list_marks(routines: [List<u64>], frame: Frame, reference: read Frame?) -> Re
 
 fn report_defects(
   routines: [List<u64>],
-  frame: Frame,
-  reference: read Frame?,
+  frame: Picture,
+  reference: read Picture?,
   gap: Gap,
 ) -> Inspection {
   grid = Grid(frame.width, frame.height, frame.brightness)
@@ -92,7 +92,7 @@ fn report_defects(
   Inspection { report: machine.defects(mark, gap, inspection.deviation), cycles }
 }
 
-fn run(routines: [List<u64>], grid: Grid, reference: read Frame?) -> (Machine, Int) {
+fn run(routines: [List<u64>], grid: Grid, reference: read Picture?) -> (Machine, Int) {
   var machine = Machine(grid), cycles = 0
   if reference is some(good) {
     machine.load(Grid(good.width, good.height, good.brightness), inspection.reference)
