@@ -28,7 +28,7 @@ test "a link reads the neighbor, or the border where that's off the grid" {
   (link, dx, dy) =
     each((Link.north, 0, -1), (Link.east, 1, 0), (Link.south, 0, 1), (Link.west, -1, 0))
   border = each(false, true)
-  on_grid = Rectangle { left: 4, top: 4, right: 41, bottom: 99 }.mask()
+  on_grid = Rectangle { left: 4, top: 4, past_right: 41, past_bottom: 99 }.mask()
   var slots = List.filled_by(2 * slot_bytes, i => u8(i * i / 7 % 256)), seen = List<Seen>()
   before = copy window_in(slots, 0)
   run(

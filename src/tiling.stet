@@ -85,8 +85,8 @@ pub fn Tiling.on_grid(self, tile: Tile) -> Rectangle {
   Rectangle {
     left: max(-tile.left(), 0),
     top: max(-tile.top(), 0),
-    right: min(@width - tile.left(), columns),
-    bottom: min(@height - tile.top(), rows),
+    past_right: min(@width - tile.left(), columns),
+    past_bottom: min(@height - tile.top(), rows),
   }
 }
 
@@ -107,8 +107,8 @@ pub fn Tiling.own_cells(self, tile: Tile) -> Rectangle {
   Rectangle {
     left: margin,
     top: margin,
-    right: min(@width - tile.left(), columns - margin),
-    bottom: min(@height - tile.top(), rows - margin),
+    past_right: min(@width - tile.left(), columns - margin),
+    past_bottom: min(@height - tile.top(), rows - margin),
   }
 }
 
@@ -138,16 +138,16 @@ pub spec fn is_shared(column: Int, row: Int, east: Int, south: Int) -> Bool {
 const whole_tile = Rectangle {
   left: margin,
   top: margin,
-  right: columns - margin,
-  bottom: rows - margin,
+  past_right: columns - margin,
+  past_bottom: rows - margin,
 }
 
 // The cells of a tile that are in a neighbor's margin, to the north, east, south and west.
 const rims: [Window; 4] = [
-  Rectangle { ..whole_tile, bottom: 2 * margin }.mask(),
+  Rectangle { ..whole_tile, past_bottom: 2 * margin }.mask(),
   Rectangle { ..whole_tile, left: columns - 2 * margin }.mask(),
   Rectangle { ..whole_tile, top: rows - 2 * margin }.mask(),
-  Rectangle { ..whole_tile, right: 2 * margin }.mask(),
+  Rectangle { ..whole_tile, past_right: 2 * margin }.mask(),
 ]
 
 // Returns the sides on which a neighbor can see any of a tile's cells that are set.

@@ -92,11 +92,11 @@ pub fn has_cell(window: [u8], column: Int, row: Int) -> Bool {
   (window[row % stripes * columns + column] >> (row / stripes)) & 1 == 1
 }
 
-// Some of a window's cells. The right column and the bottom row are just outside it.
-pub data Rectangle { left: Int, top: Int, right: Int, bottom: Int }
+// Some of a window's cells. Like a range, it stops just short of `past_right` and `past_bottom`.
+pub data Rectangle { left: Int, top: Int, past_right: Int, past_bottom: Int }
 
 pub spec fn Rectangle.has(self, column: Int, row: Int) -> Bool {
-  @left <= column < @right and @top <= row < @bottom
+  @left <= column < @past_right and @top <= row < @past_bottom
 }
 
 // Whether a window's cells are set in a rectangle, and nowhere else.
@@ -113,16 +113,16 @@ pub simd fn Rectangle.mask(self) -> Window {
   claim is_mask_of(result, self)
 
   simd512.enable()
-  (left, right) = (u8(@left), u8(@right))
+  (left, past_right) = (u8(@left), u8(@past_right))
   var window = [u8(0); window_bytes]
   for number in 0..stripes {
     invariant every at in 0..number * columns { window[at] == @byte_at(at) }
 
-    in_rows = rows_above(@bottom, number) & ~rows_above(@top, number)
+    in_rows = rows_above(@past_bottom, number) & ~rows_above(@top, number)
     for k in 0..columns {
       invariant every at in 0..number * columns + k { window[at] == @byte_at(at) }
 
-      window[number * columns + k] = if left <= u8(k) < right { in_rows } else { 0 }
+      window[number * columns + k] = if left <= u8(k) < past_right { in_rows } else { 0 }
     }
   }
 

@@ -22,7 +22,7 @@ test "a patch is split into its bits and joined again, even where it hangs over 
 }
 
 test "a rectangle's mask has its cells, and no others" {
-  mask = Rectangle { left: 4, top: 15, right: 9, bottom: 113 }.mask()
+  mask = Rectangle { left: 4, top: 15, past_right: 9, past_bottom: 113 }.mask()
   for row in 0..rows {
     for column in 0..columns {
       expect has_cell(mask, column, row) == (4 <= column < 9 and 15 <= row < 113)
@@ -31,10 +31,10 @@ test "a rectangle's mask has its cells, and no others" {
 }
 
 test "only the cells of a mask are tested or selected" {
-  square = Rectangle { left: 0, top: 0, right: 20, bottom: 20 }.mask()
-  inner = Rectangle { left: 19, top: 19, right: 20, bottom: 20 }.mask()
-  across = Rectangle { left: 19, top: 19, right: 21, bottom: 20 }.mask()
-  outer = Rectangle { left: 20, top: 19, right: 21, bottom: 20 }.mask()
+  square = Rectangle { left: 0, top: 0, past_right: 20, past_bottom: 20 }.mask()
+  inner = Rectangle { left: 19, top: 19, past_right: 20, past_bottom: 20 }.mask()
+  across = Rectangle { left: 19, top: 19, past_right: 21, past_bottom: 20 }.mask()
+  outer = Rectangle { left: 20, top: 19, past_right: 21, past_bottom: 20 }.mask()
   expect has_any(square, true, inner) and not has_any(square, false, inner)
   expect has_any(square, false, outer) and not has_any(square, true, outer)
   value = each(false, true)

@@ -30,7 +30,7 @@ pub type Worker<F: Frame> {
 
 // Most tiles have the same masks as the one before.
 type Mask {
-  rectangle: Rectangle = Rectangle { left: 0, top: 0, right: 0, bottom: 0 },
+  rectangle: Rectangle = Rectangle { left: 0, top: 0, past_right: 0, past_bottom: 0 },
   cells: Window = [0; window_bytes],
 }
   claim is_mask_of(@cells, @rectangle)
@@ -41,7 +41,7 @@ fn Mask.set(edit self, rectangle: Rectangle) {
   if rectangle != @rectangle { (@rectangle, @cells) = (rectangle, rectangle.mask()) }
 }
 
-const whole_window = Rectangle { left: 0, top: 0, right: columns, bottom: rows }
+const whole_window = Rectangle { left: 0, top: 0, past_right: columns, past_bottom: rows }
 
 // `frames` and `planes` are the ones that the kernel lists.
 pub fn Worker.new(
@@ -144,8 +144,8 @@ fn unspoiled(on_grid: Rectangle, reach: Reach) -> Rectangle {
   Rectangle {
     left: max(on_grid.left, Int(reach[Int(Link.west)])),
     top: max(on_grid.top, Int(reach[Int(Link.north)])),
-    right: min(on_grid.right, columns - reach[Int(Link.east)]),
-    bottom: min(on_grid.bottom, rows - reach[Int(Link.south)]),
+    past_right: min(on_grid.past_right, columns - reach[Int(Link.east)]),
+    past_bottom: min(on_grid.past_bottom, rows - reach[Int(Link.south)]),
   }
 }
 

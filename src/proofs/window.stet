@@ -39,10 +39,15 @@ pub proof fn shows_in_bytes(window: [u8], value: Bool, mask: [u8]) {
 
 // A byte of the rectangle's mask.
 spec fn Rectangle.byte_at(self, at: Int) -> u8 {
-  if at < 0 or at >= window_bytes or @top < 0 or @top > rows or @bottom < 0 or @bottom > rows {
+  if at < 0
+      or at >= window_bytes
+      or @top < 0
+      or @top > rows
+      or @past_bottom < 0
+      or @past_bottom > rows {
     return 0
   }
 
-  in_rows = rows_above(@bottom, at / columns) & ~rows_above(@top, at / columns)
-  if @left <= at % columns < @right { in_rows } else { 0 }
+  in_rows = rows_above(@past_bottom, at / columns) & ~rows_above(@top, at / columns)
+  if @left <= at % columns < @past_right { in_rows } else { 0 }
 }
