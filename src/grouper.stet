@@ -1,8 +1,9 @@
 // Groups marked cells into defects, in one pass down the grid.
 //
 // The cells come in runs, and each column remembers only its lowest marked cell so far. That's
-// enough, since any higher one that a new cell can reach is already joined to it. A defect is
-// closed once it's out of reach, so the memory that's used goes by the width and not by the marks.
+// enough, since any higher one within a new cell's radius is already joined to it. A defect is
+// closed once no later cell can join it, so the memory that's used goes by the width and not by the
+// marks.
 
 import ./area { Area }
 import ./grid { Cell }
@@ -14,20 +15,20 @@ import ./report { DefectReport, Limit }
 pub type Gap = Int where 0 <= it <= 100
 
 pub type Grouper {
-  // How far apart the columns of two joined cells may be, and their rows.
-  reach: Int,
+  // How far apart the columns of two joined cells may be, and their rows. It's the gap plus one.
+  radius: Int,
   columns: List<Lowest?>,
   // The last cell of the last run.
   previous: Cell? = none,
   pub readonly parts: Parts,
 }
-  claim @parts.reach == @reach
-  claim keeps_joins(@parts.marks, @reach, @parts.owners, @parts.marks.size)
+  claim @parts.radius == @radius
+  claim keeps_joins(@parts.marks, @radius, @parts.owners, @parts.marks.size)
   claim are_marks(@columns, @parts)
   claim if @previous is some(last) {
     (@columns.get(last.x) is some(some(lowest)) and lowest.row == last.y)
       and (every mark in @parts.marks { mark.y <= last.y })
-      and lead_to_marks(@columns, @parts, @parts.marks.size, last.y - @reach)
+      and lead_to_marks(@columns, @parts, @parts.marks.size, last.y - @radius)
   } else {
     @parts.marks.is_empty() and @parts.label_count() == 0
   }
@@ -58,10 +59,10 @@ spec fn lead_to_marks(columns: [Lowest?], parts: Parts, count: Int, top: Int) ->
 
 pub fn Grouper.new(width: Size, gap: Gap, max_listed: Limit?, area: Area?) -> Grouper {
   claim result.parts.marks.is_empty() and result.parts.area == area
-  claim result.parts.reach == gap + 1 and result.parts.closed.max_listed == max_listed
+  claim result.parts.radius == gap + 1 and result.parts.closed.max_listed == max_listed
 
   Grouper {
-    reach: gap + 1,
+    radius: gap + 1,
     columns: List.filled(width, none),
     parts: Parts(proof_only(gap + 1), max_listed, area),
   }
@@ -78,39 +79,39 @@ pub fn Grouper.add(edit self, first: Cell, levels: [u8]) {
     and @parts.has_settings_of(old @parts)
 
   // No more defects are open than there are columns, so the new labels pay for this.
-  if @parts.label_count() >= 2 * @columns.size { @close_out_of_reach() }
+  if @parts.label_count() >= 2 * @columns.size { @close_finished() }
 
   last = Cell { ..first, x: first.x + levels.size - 1 }
   spec start = @parts.marks.size
   label = @parts.begin(first, levels)
   spec begun = @parts
-  prove keeps_joins(@parts.marks, @reach, @parts.owners, start) and are_marks(@columns, @parts)
-  prove lead_to_marks(@columns, @parts, start, first.y - @reach)
-  var from = max(first.x - @reach, 0)
+  prove keeps_joins(@parts.marks, @radius, @parts.owners, start) and are_marks(@columns, @parts)
+  prove lead_to_marks(@columns, @parts, start, first.y - @radius)
+  var from = max(first.x - @radius, 0)
 
   // A run that's joined to the one before it needn't look where that one did. So no column is
   // looked at more than three times for a row, however wide the gap is.
-  if @previous is some(before) and before.y == first.y and first.x - before.x <= @reach {
+  if @previous is some(before) and before.y == first.y and first.x - before.x <= @radius {
     prove @parts.marks[start].x == first.x and @parts.marks[start].y == first.y
     join_column(edit @parts, label, @columns[before.x], first.y)
-    from = before.x + @reach + 1
+    from = before.x + @radius + 1
   }
 
-  for x in from..min(last.x + @reach + 1, @columns.size) {
+  for x in from..min(last.x + @radius + 1, @columns.size) {
     invariant @parts.marks == begun.marks
       and @parts.has_settings_of(begun)
       and @parts.label_count() == label + 1
-    invariant keeps_joins(@parts.marks, @reach, @parts.owners, start)
-    invariant lead_to_marks(@columns, @parts, start, first.y - @reach)
+    invariant keeps_joins(@parts.marks, @radius, @parts.owners, start)
+    invariant lead_to_marks(@columns, @parts, start, first.y - @radius)
     invariant every i, mark in @parts.marks {
-      if i >= start or (mark.y >= first.y - @reach and first.x - @reach <= mark.x < x) {
+      if i >= start or (mark.y >= first.y - @radius and first.x - @radius <= mark.x < x) {
         @parts.owners[i] == @parts.owner_of(label)
       }
     }
 
     spec nearest = start + min(max(x, first.x), last.x) - first.x
-    prove -@reach <= @parts.marks[nearest].x - x <= @reach and @parts.marks[nearest].y == first.y
-    join_column(edit @parts, label, @columns[x], first.y - @reach)
+    prove -@radius <= @parts.marks[nearest].x - x <= @radius and @parts.marks[nearest].y == first.y
+    join_column(edit @parts, label, @columns[x], first.y - @radius)
   }
 
   for x in first.x..last.x + 1 { @columns[x] = Lowest { row: first.y, label } }
@@ -126,12 +127,12 @@ inline fn join_column(edit parts: Parts, label: Size, column: Lowest?, top: Int)
   if column is some(lowest) and lowest.row >= top { parts.join(label, lowest.label) }
 }
 
-fn Grouper.close_out_of_reach(edit self) {
+fn Grouper.close_finished(edit self) {
   claim @parts.marks == old @parts.marks and @parts.has_settings_of(old @parts)
   claim @previous == old @previous and @columns.size == old @columns.size
 
   last = @previous else return
-  moved = @parts.close_above(last.y - @reach)
+  moved = @parts.close_above(last.y - @radius)
   for edit column in @columns {
     if column is some(lowest) {
       column = moved[lowest.label].map(label => Lowest { ..lowest, label })
@@ -142,14 +143,14 @@ fn Grouper.close_out_of_reach(edit self) {
 pub fn Grouper.finish(take self) -> DefectReport {
   spec given = old @parts
   claim any right: Grouping {
-    right.is_right_for(given.marks, given.reach, given.area)
+    right.is_right_for(given.marks, given.radius, given.area)
       and result.is_report_of(right.findings, given.closed.max_listed)
   }
 
   // An area that has every marked cell leaves out no defect, and nor does having no area.
   claim if given.marks.all(mark => is_inside(mark, given.area)) {
     any right: Grouping {
-      right.is_right_for(given.marks, given.reach, none)
+      right.is_right_for(given.marks, given.radius, none)
         and right.findings.all(found => found.is_wanted)
         and result.is_report_of(right.findings, given.closed.max_listed)
     }
@@ -166,7 +167,7 @@ pub fn Grouper.finish(take self) -> DefectReport {
   var parts = take @parts
   if @previous is some(last) { _ = parts.close_above(last.y + 1) }
   spec found = Grouping { findings: parts.closed.added, owners: parts.owners }
-  proof grouping.is_right(found, parts.marks, parts.reach, parts.area)
-  proof grouping.wanted_if_inside(found, parts.marks, parts.reach, parts.area)
+  proof grouping.is_right(found, parts.marks, parts.radius, parts.area)
+  proof grouping.wanted_if_inside(found, parts.marks, parts.radius, parts.area)
   parts.report()
 }

@@ -36,7 +36,7 @@ test "arms that only meet lower down are one defect" {
   expect sizes_in(["X.X.X.X", "X.X.X.X", "X..X..X", "X.....X", ".XXXXX."], 0) == [13, 5]
 }
 
-test "a cell joins what's within its own reach, and not what's within a defect's box" {
+test "a cell joins what's within its own radius, and not what's within a defect's box" {
   corner = ["XXXXX", "X....", "X....", "X..X.", "X...."]
   expect sizes_in(corner, 1) == [9, 1]
   expect sizes_in(corner, 2) == [10]

@@ -20,25 +20,25 @@ pub spec fn adds_run(marks: [Mark], earlier: [Mark], first: Cell, levels: [u8]) 
     }
 }
 
-// `reach` is one more than the gap.
-pub spec fn are_joined(one: Mark, other: Mark, reach: Int) -> Bool {
-  -reach <= one.x - other.x <= reach and -reach <= one.y - other.y <= reach
+// `radius` is one more than the gap.
+pub spec fn are_joined(one: Mark, other: Mark, radius: Int) -> Bool {
+  -radius <= one.x - other.x <= radius and -radius <= one.y - other.y <= radius
 }
 
 // Positions in a list of marks.
 pub spec data Chain { stops: List<Int> }
 
-pub spec fn Chain.links(self, marks: [Mark], reach: Int, from: Int, to: Int) -> Bool {
+pub spec fn Chain.links(self, marks: [Mark], radius: Int, from: Int, to: Int) -> Bool {
   @stops.first() == from
     and @stops.last() == to
     and (every stop in @stops { 0 <= stop < marks.size })
-    and every k in 1..@stops.size { are_joined(marks[@stops[k - 1]], marks[@stops[k]], reach) }
+    and every k in 1..@stops.size { are_joined(marks[@stops[k - 1]], marks[@stops[k]], radius) }
 }
 
-pub spec fn are_linked(marks: [Mark], reach: Int, from: Int, to: Int) -> Bool {
+pub spec fn are_linked(marks: [Mark], radius: Int, from: Int, to: Int) -> Bool {
   opaque
 
-  any chain: Chain { chain.links(marks, reach, from, to) }
+  any chain: Chain { chain.links(marks, radius, from, to) }
 }
 
 // The defect that a mark is in. An open one goes by its label, and a closed one by its position.
@@ -98,30 +98,30 @@ pub spec fn enters(area: Area?, marks: [Mark], owners: [Owner], owner: Owner) ->
 }
 
 // Whether two marks only share an owner if a chain of joins links them.
-pub spec fn is_chained(marks: [Mark], reach: Int, owners: [Owner]) -> Bool {
+pub spec fn is_chained(marks: [Mark], radius: Int, owners: [Owner]) -> Bool {
   opaque
 
   every i, one in owners {
     every j, other in owners {
-      if one == other { are_linked(marks, reach, i, j) }
+      if one == other { are_linked(marks, radius, i, j) }
     }
   }
 }
 
 // Whether any two of the first so many marks share an owner if they're joined.
-pub spec fn keeps_joins(marks: [Mark], reach: Int, owners: [Owner], count: Int) -> Bool {
+pub spec fn keeps_joins(marks: [Mark], radius: Int, owners: [Owner], count: Int) -> Bool {
   owners.size == marks.size and every i, one in marks {
     every j, other in marks {
-      if i < count and j < count and are_joined(one, other, reach) { owners[i] == owners[j] }
+      if i < count and j < count and are_joined(one, other, radius) { owners[i] == owners[j] }
     }
   }
 }
 
 // Whether a mark of one owner is joined to a mark of another.
-pub spec fn touch(marks: [Mark], reach: Int, owners: [Owner], one: Owner, other: Owner) -> Bool {
+pub spec fn touch(marks: [Mark], radius: Int, owners: [Owner], one: Owner, other: Owner) -> Bool {
   owners.size == marks.size and any i, first in marks {
     any j, second in marks {
-      owners[i] == one and owners[j] == other and are_joined(first, second, reach)
+      owners[i] == one and owners[j] == other and are_joined(first, second, radius)
     }
   }
 }
@@ -130,7 +130,7 @@ pub spec data Grouping { findings: List<Finding>, owners: List<Owner> }
 
 // Each mark is in one of the defects, each defect measures just its own marks, and two marks share
 // one exactly when a chain of joins links them. Those that have a mark in the area are wanted.
-pub spec fn Grouping.is_right_for(self, marks: [Mark], reach: Int, area: Area?) -> Bool {
+pub spec fn Grouping.is_right_for(self, marks: [Mark], radius: Int, area: Area?) -> Bool {
   opaque
 
   @owners.size == marks.size
@@ -140,6 +140,6 @@ pub spec fn Grouping.is_right_for(self, marks: [Mark], reach: Int, area: Area?) 
       found.is_wanted == enters(area, marks, @owners, :closed(at))
     })
     and every i, one in @owners {
-      every j, other in @owners { (one == other) == are_linked(marks, reach, i, j) }
+      every j, other in @owners { (one == other) == are_linked(marks, radius, i, j) }
     }
 }

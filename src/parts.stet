@@ -19,10 +19,10 @@ pub type Parts {
   // Every cell that has been added, and the defect that each is in.
   pub readonly marks: ProofOnly<List<Mark>> = proof_only([]),
   pub readonly owners: ProofOnly<List<Owner>> = proof_only([]),
-  pub readonly reach: ProofOnly<Int>,
+  pub readonly radius: ProofOnly<Int>,
 }
-  claim @owners.size == @marks.size and @reach >= 1
-  claim is_chained(@marks, @reach, @owners)
+  claim @owners.size == @marks.size and @radius >= 1
+  claim is_chained(@marks, @radius, @owners)
   claim every label: Int {
     if label >= @open.size { @least(label) == label }
   }
@@ -54,15 +54,15 @@ pub spec fn Parts.owner_of(self, label: Int) -> Owner { :open(@least(label)) }
 
 // Whether two are for the same gap and the same report.
 pub spec fn Parts.has_settings_of(self, other: Parts) -> Bool {
-  @reach == other.reach and @area == other.area and @closed.max_listed == other.closed.max_listed
+  @radius == other.radius and @area == other.area and @closed.max_listed == other.closed.max_listed
 }
 
-pub fn Parts.new(reach: ProofOnly<Int>, max_listed: Limit?, area: Area?) -> Parts {
-  proved require reach >= 1
+pub fn Parts.new(radius: ProofOnly<Int>, max_listed: Limit?, area: Area?) -> Parts {
+  proved require radius >= 1
   claim result.marks.is_empty() and result.label_count() == 0
-  claim result.reach == reach and result.closed.max_listed == max_listed and result.area == area
+  claim result.radius == radius and result.closed.max_listed == max_listed and result.area == area
 
-  Parts { closed: Tally(max_listed), area, reach }
+  Parts { closed: Tally(max_listed), area, radius }
 }
 
 pub fn Parts.label_count(self) -> Size { @open.size }
@@ -87,7 +87,7 @@ pub fn Parts.begin(edit self, first: Cell, levels: [u8]) -> Size {
   )
   @owners = proof_only(@owners + range_list(0, levels.size).map(_ => Owner.open(label)))
 
-  proof grouping.chained_after_run(@marks, old @marks, first, levels, @reach, @owners, old @owners)
+  proof grouping.chained_after_run(@marks, old @marks, first, levels, @radius, @owners, old @owners)
   proof grouping.measures_run(run, old @marks, first, levels, @marks, @owners, :open(label))
   proof grouping.run_enters(@area, old @marks, first, levels, @marks, @owners, :open(label))
 
@@ -99,7 +99,7 @@ pub fn Parts.join(edit self, label: Size, other_label: Size) {
   spec first = (old self).owner_of(label)
   spec second = (old self).owner_of(other_label)
   proved require label < @label_count(), other_label < @label_count()
-  proved require touch(@marks, @reach, @owners, @owner_of(label), @owner_of(other_label))
+  proved require touch(@marks, @radius, @owners, @owner_of(label), @owner_of(other_label))
   claim is_merge(@owners, old @owners, first, second, @owner_of(label))
   claim every each in 0..@label_count() {
     was = (old self).owner_of(each)
@@ -123,7 +123,7 @@ pub fn Parts.join(edit self, label: Size, other_label: Size) {
   spec both = Owner.open(least)
   @owners =
     proof_only(@owners.map(each => if each == first or each == second { both } else { each }))
-  proof grouping.chained_after_merge(@marks, @reach, @owners, old @owners, first, second, both)
+  proof grouping.chained_after_merge(@marks, @radius, @owners, old @owners, first, second, both)
   proof grouping.either_enters(@area, @marks, @owners, old @owners, first, second, both)
 }
 

@@ -210,41 +210,41 @@ pub proof fn ends_at_its_bottom(defect: Defect, marks: [Mark], owners: [Owner], 
   claim any mark in marks { mark.y == defect.box.bottom }
 }
 
-proof fn chain_is_link(chain: Chain, marks: [Mark], reach: Int, from: Int, to: Int) {
-  require chain.links(marks, reach, from, to)
-  claim are_linked(marks, reach, from, to)
+proof fn chain_is_link(chain: Chain, marks: [Mark], radius: Int, from: Int, to: Int) {
+  require chain.links(marks, radius, from, to)
+  claim are_linked(marks, radius, from, to)
 }
 
 // Two chains make one, if the end of the first is joined to the start of the second.
-proof fn bridge(marks: [Mark], reach: Int, from: Int, i: Int, j: Int, to: Int) {
-  require 0 <= i < marks.size, 0 <= j < marks.size, are_joined(marks[i], marks[j], reach)
-  require are_linked(marks, reach, from, i), are_linked(marks, reach, j, to)
-  claim are_linked(marks, reach, from, to)
+proof fn bridge(marks: [Mark], radius: Int, from: Int, i: Int, j: Int, to: Int) {
+  require 0 <= i < marks.size, 0 <= j < marks.size, are_joined(marks[i], marks[j], radius)
+  require are_linked(marks, radius, from, i), are_linked(marks, radius, j, to)
+  claim are_linked(marks, radius, from, to)
 
   prove every first: Chain {
     every second: Chain {
-      if first.links(marks, reach, from, i) and second.links(marks, reach, j, to) {
-        are_linked(marks, reach, from, to)
+      if first.links(marks, radius, from, i) and second.links(marks, radius, j, to) {
+        are_linked(marks, radius, from, to)
       }
     }
   } by {
-    chain_is_link(Chain { stops: first.stops + second.stops }, marks, reach, from, to)
+    chain_is_link(Chain { stops: first.stops + second.stops }, marks, radius, from, to)
   }
 }
 
 pub proof fn chained_after_merge(
   marks: [Mark],
-  reach: Int,
+  radius: Int,
   owners: [Owner],
   before: [Owner],
   one: Owner,
   other: Owner,
   both: Owner,
 ) {
-  require is_chained(marks, reach, before), touch(marks, reach, before, one, other)
+  require is_chained(marks, radius, before), touch(marks, radius, before, one, other)
   require is_merge(owners, before, one, other, both)
 
-  claim is_chained(marks, reach, owners)
+  claim is_chained(marks, radius, owners)
 
   prove every i, first in marks {
     every j, second in marks {
@@ -252,28 +252,28 @@ pub proof fn chained_after_merge(
         every to in 0..marks.size {
           if before[from] == before[i]
               and before[j] == before[to]
-              and are_joined(first, second, reach) {
-            are_linked(marks, reach, from, to)
+              and are_joined(first, second, radius) {
+            are_linked(marks, radius, from, to)
           }
         }
       }
     }
   } by {
-    bridge(marks, reach, from, i, j, to)
+    bridge(marks, radius, from, i, j, to)
   }
 }
 
-proof fn linked_in_run(marks: [Mark], reach: Int, start: Int, from: Int, to: Int) {
-  require 0 <= start <= from < marks.size, start <= to < marks.size, reach >= 1
-  require every i in start + 1..marks.size { are_joined(marks[i - 1], marks[i], reach) }
-  claim are_linked(marks, reach, from, to)
+proof fn linked_in_run(marks: [Mark], radius: Int, start: Int, from: Int, to: Int) {
+  require 0 <= start <= from < marks.size, start <= to < marks.size, radius >= 1
+  require every i in start + 1..marks.size { are_joined(marks[i - 1], marks[i], radius) }
+  claim are_linked(marks, radius, from, to)
   decreases max(from - to, to - from)
 
-  chain_is_link(Chain { stops: [to] }, marks, reach, to, to)
+  chain_is_link(Chain { stops: [to] }, marks, radius, to, to)
   if from != to {
     nearer = if from < to { to - 1 } else { to + 1 }
-    linked_in_run(marks, reach, start, from, nearer)
-    bridge(marks, reach, from, nearer, to, to)
+    linked_in_run(marks, radius, start, from, nearer)
+    bridge(marks, radius, from, nearer, to, to)
   }
 }
 
@@ -282,30 +282,30 @@ pub proof fn chained_after_run(
   earlier: [Mark],
   first: Cell,
   levels: [u8],
-  reach: Int,
+  radius: Int,
   owners: [Owner],
   before: [Owner],
 ) {
-  require is_chained(earlier, reach, before), adds_run(marks, earlier, first, levels), reach >= 1
+  require is_chained(earlier, radius, before), adds_run(marks, earlier, first, levels), radius >= 1
   require before.size == earlier.size, owners.size == marks.size, before.is_prefix_of(owners)
   require levels.size > 0
   require every i in 0..marks.size { (owners[i] == owners[earlier.size]) == (i >= earlier.size) }
-  claim is_chained(marks, reach, owners)
+  claim is_chained(marks, radius, owners)
 
   prove every i, one in owners {
     every j, other in owners {
-      if one == other { are_linked(marks, reach, i, j) }
+      if one == other { are_linked(marks, radius, i, j) }
     }
   } by {
-    if i >= earlier.size { linked_in_run(marks, reach, earlier.size, i, j) }
+    if i >= earlier.size { linked_in_run(marks, radius, earlier.size, i, j) }
   }
 }
 
 // If joined marks always share an owner, so do the ends of a chain.
-pub proof fn is_right(grouping: Grouping, marks: [Mark], reach: Int, area: Area?) {
+pub proof fn is_right(grouping: Grouping, marks: [Mark], radius: Int, area: Area?) {
   spec owners = grouping.owners
 
-  require owners.size == marks.size, is_chained(marks, reach, owners)
+  require owners.size == marks.size, is_chained(marks, radius, owners)
   require every owner in owners { owner is :closed(at) and 0 <= at < grouping.findings.size }
   require every at, found in grouping.findings {
     measures(found.defect, marks, owners, :closed(at))
@@ -315,30 +315,30 @@ pub proof fn is_right(grouping: Grouping, marks: [Mark], reach: Int, area: Area?
     found.is_wanted == enters(area, marks, owners, :closed(at))
   }
 
-  require keeps_joins(marks, reach, owners, marks.size)
+  require keeps_joins(marks, radius, owners, marks.size)
 
-  claim grouping.is_right_for(marks, reach, area)
+  claim grouping.is_right_for(marks, radius, area)
   claim report.defects_of(grouping.findings).sum(defect => defect.size) == marks.size
 
   prove every i, one in owners {
     every j, other in owners {
       every chain: Chain {
-        if chain.links(marks, reach, i, j) { one == other }
+        if chain.links(marks, radius, i, j) { one == other }
       }
     }
   } by {
-    has_one_owner(chain, marks, reach, owners, i, j, chain.stops.size - 1)
+    has_one_owner(chain, marks, radius, owners, i, j, chain.stops.size - 1)
   }
 
   sizes_add_up(report.defects_of(grouping.findings), marks, owners, grouping.findings.size)
 }
 
 // Every mark is in a defect, and every defect has a mark.
-pub proof fn wanted_if_inside(grouping: Grouping, marks: [Mark], reach: Int, area: Area?) {
-  require grouping.is_right_for(marks, reach, area)
+pub proof fn wanted_if_inside(grouping: Grouping, marks: [Mark], radius: Int, area: Area?) {
+  require grouping.is_right_for(marks, radius, area)
   claim grouping.findings.any(found => found.is_wanted) == marks.any(mark => is_inside(mark, area))
   claim if marks.all(mark => is_inside(mark, area)) {
-    grouping.findings.all(found => found.is_wanted) and grouping.is_right_for(marks, reach, none)
+    grouping.findings.all(found => found.is_wanted) and grouping.is_right_for(marks, radius, none)
   }
 
   prove every at in 0..grouping.findings.size { enters(none, marks, grouping.owners, :closed(at)) }
@@ -355,17 +355,17 @@ pub proof fn wanted_if_inside(grouping: Grouping, marks: [Mark], reach: Int, are
 proof fn has_one_owner(
   chain: Chain,
   marks: [Mark],
-  reach: Int,
+  radius: Int,
   owners: [Owner],
   from: Int,
   to: Int,
   k: Int,
 ) {
-  require owners.size == marks.size, keeps_joins(marks, reach, owners, marks.size)
-  require chain.links(marks, reach, from, to), 0 <= k < chain.stops.size
+  require owners.size == marks.size, keeps_joins(marks, radius, owners, marks.size)
+  require chain.links(marks, radius, from, to), 0 <= k < chain.stops.size
   claim owners[chain.stops[k]] == owners[from]
 
-  if k > 0 { has_one_owner(chain, marks, reach, owners, from, to, k - 1) }
+  if k > 0 { has_one_owner(chain, marks, radius, owners, from, to, k - 1) }
 }
 
 proof fn sizes_add_up(defects: [Defect], marks: [Mark], owners: [Owner], count: Int) {
