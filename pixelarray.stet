@@ -89,7 +89,8 @@ pub fn find_defects(
   Inspection { report: report_on(cells, mark, gap, levels, max_listed, area), cycles }
 }
 
-pub type Machine { cells: Array<Copied> }
+// The package's own tests look at the cells, which an importer can't.
+pub type Machine { internal cells: Array<Copied> }
 
 // Makes a cell for each pixel, with its brightness in bits 0 to 7, lowest bit first. The rest of
 // its memory and its carry are zero, and it's active.

@@ -1,7 +1,7 @@
 import random
 import ../instruction { Formula, Instruction, Link, Operand, north, own, west }
-import ../tests/plain
 import ../tests/samples
+import ../tests/twins { Twins }
 import ../truth { a, b, carry, one, zero }
 import ./controller
 
@@ -178,16 +178,16 @@ fn Array.bits_in_graph(self) -> Int {
 
 test "however long loops run, what's stored is bounded, and the graph has all of it" (seed: u32) {
   var rng = random.new(seed)
-  pixels = noise(6 * 6, seed)
-  var array = holding(Grid(6, 6, pixels)), model = plain.Machine(6, 6, pixels)
+  var both = Twins(6, 6, noise(6 * 6, seed))
   for _ in 0..3 {
     (program, max_cycles) = (samples.endless_loop(edit rng), rng.below(500))
-    expect controller.run(program, edit array, max_cycles, false) fails _
-    expect model.run(program, max_cycles, false) is none
-    for start in 0..48 by 8 { expect array.read(start) == model.read(start) }
+    expect both.run(program, max_cycles) is none
+    array = both.machine.cells
     expect array.store.bits() == array.bits_in_graph()
     expect array.store.bits() <= register_count + max_hidden_bits
   }
+
+  expect both.compare_flags() succeeds
 }
 
 // Bit 8 seems to be overwritten on each pass, but inactive cells keep it, so its gates lead back

@@ -6,11 +6,9 @@ import ../bench/frames
 import ../bench/inspection
 import ../demo/routines
 import ../instruction { Instruction, assemble }
-import ../pixelarray { Cell, Grid, Machine, inspect, mark }
-import ../src/array
-import ../src/controller
-import ../tests/plain
+import ../pixelarray { Cell, Grid, inspect, mark }
 import ../tests/samples
+import ../tests/twins { Twins }
 
 fn main() {
   // An 8K panel, one that's a pixel narrower, and the two thinnest shapes.
@@ -18,8 +16,14 @@ fn main() {
     find_planted_defects(width, height)
   }
 
-  for seed in 0..8 { compare_with_plain(seed) }
-  _ = parallel.filled_by(200, seed => compare_across_tiles(seed))
+  for seed in 0..8 {
+    compare_across_threads(seed) catch failure { panic("across threads, seed {seed}: {failure}") }
+  }
+
+  _ = parallel.filled_by(200, seed => {
+    compare_across_tiles(seed) catch failure { panic("across tiles, seed {seed}: {failure}") }
+  })
+
   for has_reference in [false, true] { compare_inspection(has_reference) }
 }
 
@@ -53,79 +57,44 @@ fn find_planted_defects(width: Int, height: Int) {
 }
 
 // Each of these grids has enough bands for several threads to work on it at the same time.
-fn compare_with_plain(seed: Int) {
+fn compare_across_threads(seed: Int) {
   var rng = random.new(seed)
   (width, height) = [(1, 20_000), (65, 5000), (640, 900), (1283, 450)][seed % 4]
-  frame = samples.frame(edit rng, width * height)
-  var machine = Machine(Grid(width, height, frame)), model = plain.Machine(width, height, frame)
-  for program in [samples.program(edit rng, 40), samples.expose_flags] {
-    border = rng.below(2) == 1
-    cycles = some(machine.run(assemble(program), 60, border)) catch _ { none }
-    if cycles != model.run(program, 60, border) { panic("the cycles differ for seed {seed}") }
-    for start in 0..48 by 8 {
-      if machine.read(start) != model.read(start) { panic("the memory differs for seed {seed}") }
-    }
-  }
+  var both = Twins(width, height, samples.frame(edit rng, width * height))
+  program = samples.program(edit rng, 40)
+  _ = both.run(program, 60, border: rng.below(2) == 1)
+  both.compare_flags()
 }
 
 // These grids have tiles that meet at corners, and the programs loop and take shortcuts.
 fn compare_across_tiles(seed: Int) {
   var rng = random.new(seed)
   (width, height) = (57 + rng.below(130), 121 + rng.below(130))
-  frame = samples.panel(edit rng, width, height)
-  var cells = array.holding(Grid(width, height, frame)), model = plain.Machine(width, height, frame)
-  if seed % 4 != 0 { cells.always_take_shortcuts() }
-  for program in [
-    samples.looping_program(edit rng),
-    samples.program(edit rng, 20),
-    samples.expose_flags,
-  ] {
+  var both = Twins(width, height, samples.panel(edit rng, width, height))
+  if seed % 4 != 0 { both.machine.cells.always_take_shortcuts() }
+  for program in [samples.looping_program(edit rng), samples.program(edit rng, 20)] {
     (border, max_cycles) = (rng.below(2) == 1, 10 + rng.below(80))
-    cycles = some(controller.run(program, edit cells, max_cycles, border)) catch _ { none }
-    if cycles != model.run(program, max_cycles, border) {
-      panic("the cycles differ for seed {seed}")
-    }
-
-    for bit in 0..6 {
-      if cells.cells_with(bit) != model_cells(model, bit) { panic("a bit differs for seed {seed}") }
-    }
+    _ = both.run(program, max_cycles, border)
   }
 
-  for start in 0..48 by 8 {
-    if cells.read(start) != model.read(start) { panic("the memory differs for seed {seed}") }
-  }
+  both.compare_flags()
 }
 
 // The production lot's routines, on a frame that has enough tiles to take a shortcut by itself.
 fn compare_inspection(has_reference: Bool) {
   (width, height) = (10_800, 30)
   frame = frames.faulty(width, height, has_line: false, seed: 1).brightness
-  good = frames.clean(width, height, 2).brightness
   program = inspection.whole_program(has_reference)
-  var machine = Machine(Grid(width, height, frame)), model = plain.Machine(width, height, frame)
-  machine.load(Grid(width, height, good), inspection.reference)
-  model.load(good, inspection.reference)
-  if machine.run(assemble(program), 9999) != model.run(program, 9999, false) {
-    panic("the lot's cycles differ")
-  }
+  var both = Twins(width, height, frame)
+  both.load(frames.clean(width, height, 2).brightness, inspection.reference)
+  if both.run(program, 9999) is none { panic("the lot's program ran out of cycles") }
 
-  marked = model_cells(model, mark)
-  if marked.size < 1000 or machine.cells_with(mark) != marked { panic("the lot's marks differ") }
-  for start in 0..48 by 8 {
-    if machine.read(start) != model.read(start) { panic("the lot's memory differs") }
-  }
-
+  marked = both.machine.cells_with(mark)
+  if marked.size < 1000 { panic("the lot's program marked too little") }
   if not has_reference
       and inspect(assemble(program), Grid(width, height, frame), 9999).marked != marked {
     panic("inspect's marks differ")
   }
-}
 
-fn model_cells(model: plain.Machine, bit: Int) -> List<Cell> {
-  var cells = List<Cell>()
-  for i, cell in model.cells {
-    if cell.memory[bit] { cells.push(Cell { x: i % model.width, y: i / model.width }) }
-  }
-
-  cells
+  both.compare_flags()
 }

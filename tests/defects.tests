@@ -6,9 +6,9 @@ import ../pixelarray { Area, BadProgram, Bounds, Cell, Counts, Defect, DefectRep
 import ../pixelarray { Grid, Inspection, Kind, Levels, Limit, Machine, OutOfCycles }
 import ../pixelarray { find_defects, mark }
 import ../truth { a, zero }
-import ./plain
 import ./plain_defects
 import ./samples
+import ./twins { Twins }
 
 const mark_bright = Instruction.store(mark, Formula(a, own(7)))
 
@@ -270,21 +270,20 @@ test "after random programs, reports are those of the plain machine" (seed: u32)
   var rng = random.new(seed)
   width = [1, 3, 9, 56, 57, 64, 65, 113][rng.below(8)]
   height = 1 + rng.below(if width < 10 { 260 } else { 8 })
-  brightness = samples.frame(edit rng, width * height)
-  var machine = Machine(Grid(width, height, brightness))
-  var model = plain.Machine(width, height, brightness)
+  var both = Twins(width, height, samples.frame(edit rng, width * height))
   for program in [samples.looping_program(edit rng), samples.program(edit rng, 20)] {
     (border, max_cycles) = (rng.below(2) == 1, 3 + rng.below(40))
-    cycles = some(machine.run(assemble(program), max_cycles, border)) catch _ { none }
-    expect cycles == model.run(program, max_cycles, border)
+    expect both.run(program, max_cycles, border) succeeds
 
     (bit, gap, levels) = (rng.below(6), [0, 0, 1, 4][rng.below(4)], [0, 1, 40][rng.below(3)])
-    is_marked = model.cells.map(cell => cell.memory[bit])
-    expect machine.defects(bit, gap, levels)
-      == plain_defects.report(width, is_marked, model.read(levels), gap)
+    is_marked = both.model.cells.map(cell => cell.memory[bit])
+    expect both.machine.defects(bit, gap, levels)
+      == plain_defects.report(width, is_marked, both.model.read(levels), gap)
 
     area = samples.area(edit rng, width, height)
-    expect machine.defects(bit, gap, levels, area: area)
-      == plain_defects.report(width, is_marked, model.read(levels), gap, area)
+    expect both.machine.defects(bit, gap, levels, area: area)
+      == plain_defects.report(width, is_marked, both.model.read(levels), gap, area)
   }
+
+  expect both.compare_flags() succeeds
 }

@@ -6,18 +6,13 @@ import ../src/array
 import ../src/controller
 import ../src/grid { Grid }
 import ../truth { a, b, carry, one, zero }
-import ./plain
-import ./samples
+import ./twins { Twins }
 
 // Runs a program on one row of cells, and on the plain machine.
 fn compare(pixels: [u8], program: [Instruction], max_cycles: Size) {
-  var cells = array.holding(Grid(pixels.size, 1, pixels))
-  var model = plain.Machine(pixels.size, 1, pixels)
-  for part in [program, samples.expose_flags[..]] {
-    cycles = some(controller.run(part, edit cells, max_cycles, false)) catch _ { none }
-    expect cycles == model.run(part, max_cycles, false)
-    for start in 0..24 by 8 { expect cells.read(start) == model.read(start) }
-  }
+  var both = Twins(pixels.size, 1, pixels)
+  expect both.run(program, max_cycles) succeeds
+  expect both.compare_flags() succeeds
 }
 
 // One cell is set, some way before a seam.

@@ -117,13 +117,6 @@ pub fn endless_loop(edit rng: Rng) -> List<Instruction> {
   steps + [:jump(0)]
 }
 
-// Brings each cell's activity and carry into its memory, where a test can see them.
-pub const expose_flags: List<Instruction> = [
-  :store(20, Formula(~a, own(20))),
-  :activate(Formula(one)),
-  :store(21, Formula(carry)),
-]
-
 const usual_tables = [
   zero,
   one,

@@ -10,8 +10,7 @@ import ../src/controller
 import ../src/grid { Grid }
 import ../src/tiling { tile_width }
 import ../truth { a, b, carry, one }
-import ./plain
-import ./samples
+import ./twins { Twins }
 
 test "a loop that's under way visits no more tiles on a panel with more still parts" (seed: u32) {
   var rng = random.new(seed)
@@ -45,14 +44,9 @@ test "such a loop does just what it does on the plain machine, wherever it's cut
 ) {
   var rng = random.new(seed)
   (drawn, pixels) = (any_loop(edit rng), line(70) + still_part(edit rng)[..10])
-  var cells = array.holding(Grid(pixels.size, 1, pixels))
-  var model = plain.Machine(pixels.size, 1, pixels)
-  max_cycles = rng.below(drawn.cycles_for(20))
-  for program in [drawn.program, samples.expose_flags] {
-    cycles = some(controller.run(program, edit cells, max_cycles, false)) catch _ { none }
-    expect cycles == model.run(program, max_cycles, false)
-    for start in 0..48 by 8 { expect cells.read(start) == model.read(start) }
-  }
+  var both = Twins(pixels.size, 1, pixels)
+  expect both.run(drawn.program, rng.below(drawn.cycles_for(20))) succeeds
+  expect both.compare_flags() succeeds
 }
 
 // A program whose loop goes on until its cycles run out, and the most that a pass takes.
