@@ -1,15 +1,10 @@
-import random
 import ../instruction { assemble }
 import ../pixelarray { Cell, Grid, inspect }
+import ../tests/samples { noise }
 
 const width = 66
 const height = 5
 const all_cells = List.filled_by(width * height, i => Cell { x: i % width, y: i / width })
-
-fn noise(seed: u32) -> List<u8> {
-  var rng = random.new(seed)
-  List.filled_by(width * height, _ => u8(rng.below(256)))
-}
 
 fn neighbors(cell: Cell) -> List<Cell> {
   [(0, -1), (1, 0), (0, 1), (-1, 0)]
@@ -24,7 +19,7 @@ test "stuck pixels are those that stand out from all of their neighbors" (
   kind: Stuck,
   margin: u8,
 ) {
-  frame = noise(seed)
+  frame = noise(width * height, seed)
   var program = List<Instruction>()
   find_stuck_pixels(edit program, kind, margin)
   sign = if kind is :bright { 1 } else { -1 }
@@ -47,7 +42,7 @@ test "bright pixels are those above the level, and earlier marks stay" {
 }
 
 test "stains are what a flood from their cores reaches" (seed: u32, core: u8, fringe: u8) {
-  frame = noise(seed)
+  frame = noise(width * height, seed)
   var stained = Set<Cell>(), waiting = all_cells.filter(cell => level(frame, cell) < core)
   while waiting.pop() is some(cell) {
     if level(frame, cell) >= fringe or stained.has(cell) { continue }

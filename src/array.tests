@@ -1,14 +1,9 @@
 import random
 import ../instruction { Formula, Instruction, Link, Operand, north, own, west }
-import ../tests/samples
+import ../tests/samples { noise }
 import ../tests/twins { Twins }
 import ../truth { a, b, carry, one, zero }
 import ./controller
-
-fn noise(size: Size, seed: Int) -> List<u8> {
-  var rng = random.new(seed)
-  List.filled_by(size, _ => u8(rng.below(256)))
-}
 
 test "bytes read back as they were loaded, at any size" {
   (width, height) = each((1, 5), (56, 5), (63, 5), (64, 5), (65, 5), (130, 5), (3, 121))

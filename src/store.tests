@@ -1,5 +1,6 @@
 import random
 import ../instruction { Link }
+import ../tests/samples { noise }
 import ../truth { a }
 import ./compiler { compile }
 import ./frame { Copied }
@@ -7,15 +8,10 @@ import ./grid { Grid }
 import ./graph { Reading, Value }
 import ./kernel
 
-fn noise(size: Size) -> List<u8> {
-  var rng = random.new(1)
-  List.filled_by(size, _ => u8(rng.below(256)))
-}
-
 test "a frame's bytes read back, at any size" {
   (width, height) =
     each((1, 1), (56, 2), (57, 3), (130, 1), (2, 120), (3, 250), (60, 124), (110, 130))
-  pixels = noise(width * height)
+  pixels = noise(width * height, 1)
   var store = Store<Copied>.new(Tiling(width, height)), gates = Graph()
   id = store.add_frame(Copied(Grid(width, height, pixels)))
   bits = List.filled_by(8, place => gates.add(:frame(id, u8(place))))

@@ -4,12 +4,11 @@ import parallel
 import random
 import ../bench/frames
 import ../bench/inspection
-import ../instruction { Formula, assemble, own }
-import ../pixelarray { Area, Bounds, Cell, Counts, DefectReport, Gap, Grid, Levels, Limit }
-import ../pixelarray { Machine, find_defects, mark }
+import ../instruction { assemble }
+import ../pixelarray { Bounds, Cell, Counts, DefectReport, Grid, Levels, Machine, mark }
+import ../tests/bright { report_bright }
 import ../tests/plain_defects
 import ../tests/samples
-import ../truth { a }
 
 fn main() {
   find_planted_defects()
@@ -27,16 +26,6 @@ fn frame_of(width: Int, height: Int, is_marked: fn(Int, Int) -> Bool) -> List<u8
   List.filled_by(width * height, i => 255 * u8(is_marked(i % width, i / width)))
 }
 
-fn report_on(
-  grid: Grid,
-  gap: Gap = 0,
-  max_listed: Limit? = none,
-  area: Area? = none,
-) -> DefectReport {
-  words = assemble([:store(mark, Formula(a, own(7)))])
-  find_defects(words, grid, 1, gap: gap, max_listed: max_listed, area: area).report
-}
-
 fn find_planted_defects() {
   frame = frame_of(3840, 2160, (x, y) => {
     (x - 1000).pow(2) + (y - 1000).pow(2) < 100 * 100
@@ -46,7 +35,7 @@ fn find_planted_defects() {
   })
 
   grid = Grid(3840, 2160, frame)
-  report = report_on(grid)
+  report = report_bright(grid)
   check(report.marked == 35_559, "the 4K panel's marks")
   check(
     report.defects.map(defect => (defect.kind(), defect.size, defect.first.x, defect.first.y)) == [
@@ -62,15 +51,15 @@ fn find_planted_defects() {
   stain = Bounds { left: 901, top: 901, right: 1099, bottom: 1099 }
   check(report.defects[0].box == stain, "the stain's box")
 
-  upper_left = report_on(grid, area: Bounds { left: 0, top: 0, right: 1919, bottom: 1199 })
+  upper_left = report_bright(grid, area: Bounds { left: 0, top: 0, right: 1919, bottom: 1199 })
   stain_and_point = [report.defects[0], report.defects[3]]
   check(upper_left == DefectReport { ..report, defects: stain_and_point }, "the upper left")
-  right = report_on(grid, 0, 1, Bounds { left: 2501, top: 0, right: 3839, bottom: 2159 })
+  right = report_bright(grid, 0, 1, Bounds { left: 2501, top: 0, right: 3839, bottom: 2159 })
   check(right == DefectReport { ..report, defects: [report.defects[4]] }, "the right")
 }
 
 fn report_solid_panel() {
-  report = report_on(Grid(7680, 4320, frame_of(7680, 4320, (_, _) => true)))
+  report = report_bright(Grid(7680, 4320, frame_of(7680, 4320, (_, _) => true)))
   check(report.counts == Counts { blobs: 1 }, "the solid panel's counts")
   check(report.defects[0].size == 33_177_600, "the solid panel's size")
   levels = Levels { least: 255, greatest: 255, sum: 8_460_288_000 }
@@ -79,13 +68,13 @@ fn report_solid_panel() {
 
 fn report_dotted_panel() {
   frame = frame_of(7680, 4320, (x, y) => x % 2 == 0 and y % 2 == 0)
-  dots = report_on(Grid(7680, 4320, frame), max_listed: 3)
+  dots = report_bright(Grid(7680, 4320, frame), max_listed: 3)
   check(dots.counts == Counts { points: 8_294_400 }, "the dots' counts")
   firsts = [0, 2, 4].map(x => Cell { x, y: 0 })
   check(dots.defects.map(defect => defect.first) == firsts, "the dots' list")
 
   area = Bounds { left: 7000, top: 4000, right: 7003, bottom: 4002 }
-  few = report_on(Grid(7680, 4320, frame), area: area)
+  few = report_bright(Grid(7680, 4320, frame), area: area)
   check(few.counts == dots.counts and few.marked == dots.marked, "the dots' numbers with an area")
   check(
     few.defects.map(defect => (defect.size, defect.first.x, defect.first.y))
@@ -94,7 +83,7 @@ fn report_dotted_panel() {
   )
 
   for gap in [1, 100] {
-    joined = report_on(Grid(7680, 4320, frame), gap)
+    joined = report_bright(Grid(7680, 4320, frame), gap)
     check(joined.counts == Counts { blobs: 1 }, "the counts with a gap of {gap}")
     check(joined.defects[0].size == 8_294_400, "the size with a gap of {gap}")
     box = Bounds { left: 0, top: 0, right: 7678, bottom: 4318 }
@@ -128,7 +117,7 @@ fn compare_with_plain(seed: Int) {
   is_marked = frame.map(level => level >= 128)
   expected = plain_defects.report(width, is_marked, frame, gap)
   grid = Grid(width, height, frame)
-  check(report_on(grid, gap) == expected, "the report for seed {seed}")
+  check(report_bright(grid, gap) == expected, "the report for seed {seed}")
 
   most = rng.below(50)
   shorter = DefectReport { ..expected, defects: expected.defects.first_items(most) }
@@ -136,7 +125,7 @@ fn compare_with_plain(seed: Int) {
 
   area = samples.area(edit rng, width, height)
   in_area = plain_defects.report(width, is_marked, frame, gap, area)
-  check(report_on(grid, gap, area: area) == in_area, "the area for seed {seed}")
+  check(report_bright(grid, gap, area: area) == in_area, "the area for seed {seed}")
   first_in_area = DefectReport { ..expected, defects: in_area.defects.first_items(most) }
   check(Machine(grid).defects(7, gap, 0, most, area) == first_in_area, "both for seed {seed}")
 }

@@ -1,16 +1,14 @@
 // Defect reports and grades, as a caller gets them.
 
 import random
-import ../instruction { Formula, Instruction, assemble, east, own }
+import ../instruction { Formula, assemble, east }
 import ../pixelarray { Area, BadProgram, Bounds, Cell, Counts, Defect, DefectReport, Gap, Grade }
-import ../pixelarray { Grid, Inspection, Kind, Levels, Limit, Machine, OutOfCycles }
-import ../pixelarray { find_defects, mark }
+import ../pixelarray { Grid, Inspection, Kind, Levels, Machine, OutOfCycles, find_defects, mark }
 import ../truth { a, zero }
+import ./bright { mark_bright, report_bright }
 import ./plain_defects
 import ./samples
 import ./twins { Twins }
-
-const mark_bright = Instruction.store(mark, Formula(a, own(7)))
 
 const sample_rows: [[u8; 6]; 4] = [
   [0, 200, 0, 0, 0, 130],
@@ -41,22 +39,6 @@ const sample_report = DefectReport {
   counts: Counts { points: 2, clusters: 2 },
 }
 
-fn report_on(
-  grid: Grid,
-  gap: Gap = 0,
-  max_listed: Limit? = none,
-  area: Area? = none,
-) -> DefectReport {
-  find_defects(
-    assemble([mark_bright]),
-    grid,
-    1,
-    gap: gap,
-    max_listed: max_listed,
-    area: area,
-  ).report
-}
-
 fn report_of(
   width: Int,
   height: Int,
@@ -66,14 +48,14 @@ fn report_of(
 ) -> DefectReport {
   var frame = List.filled(width * height, u8(0))
   for (x, y) in marks { frame[y * width + x] = 255 }
-  report_on(Grid(width, height, frame), gap, area: area)
+  report_bright(Grid(width, height, frame), gap, area: area)
 }
 
 test "one call gives a frame's defects and the cycles, with either border" {
   expect find_defects(assemble([mark_bright]), Grid(6, 4, sample), 9, each(false, true))
     == Inspection { report: sample_report, cycles: 1 }
   expect sample_report.defects.map(defect => defect.kind()) == [:cluster, :cluster, :point, :point]
-  expect report_on(Grid(6, 4, sample), gap: 1) == DefectReport {
+  expect report_bright(Grid(6, 4, sample), gap: 1) == DefectReport {
     defects: [defect(7, (1, 0), [0, 0, 5, 3], (130, 255, 1205))],
     marked: 7,
     counts: Counts { clusters: 1 },
@@ -88,7 +70,7 @@ test "the program gets the border that the caller chose" {
 
 test "a report is graded by all of its defects, however few are listed" {
   (max_listed, listed) = each((none, 4), (some(3), 3), (some(0), 0))
-  report = report_on(Grid(6, 4, sample), max_listed: max_listed)
+  report = report_bright(Grid(6, 4, sample), max_listed: max_listed)
   expect report == DefectReport { ..sample_report, defects: sample_report.defects[..listed] }
   expect report.grade(points: 2, clusters: 2, lines: 0, blobs: 0) == :passed
   expect report.grade() == :passed
@@ -198,32 +180,32 @@ test "an area limits the list to the defects in it, and all four of its sides ar
   grid = Grid(6, 4, sample)
   expect find_defects(assemble([mark_bright]), grid, 9, area: bounds(3, 0, 5, 3))
     == Inspection { report: sample_listing([0, 2]), cycles: 1 }
-  expect report_on(grid, area: bounds(5, 0, 5, 0)) == sample_listing([2])
-  expect report_on(grid, area: bounds(2, 0, 4, 1)) == sample_listing([])
+  expect report_bright(grid, area: bounds(5, 0, 5, 0)) == sample_listing([2])
+  expect report_bright(grid, area: bounds(2, 0, 4, 1)) == sample_listing([])
 }
 
 test "a limit takes the first so many of those in the area" {
   (grid, area) = (Grid(6, 4, sample), bounds(0, 0, 2, 3))
-  expect report_on(grid, area: area) == sample_listing([1, 3])
-  expect report_on(grid, max_listed: 1, area: area) == sample_listing([1])
-  expect report_on(grid, max_listed: 0, area: area) == sample_listing([])
+  expect report_bright(grid, area: area) == sample_listing([1, 3])
+  expect report_bright(grid, max_listed: 1, area: area) == sample_listing([1])
+  expect report_bright(grid, max_listed: 0, area: area) == sample_listing([])
 }
 
 test "an area may reach beyond the frame, or lie off it" {
   grid = Grid(6, 4, sample)
   (least, greatest) = (Int.min_value(), Int.max_value())
-  expect report_on(grid, area: bounds(-10, -10, 2, 100)) == sample_listing([1, 3])
+  expect report_bright(grid, area: bounds(-10, -10, 2, 100)) == sample_listing([1, 3])
   for off in [
     bounds(6, 0, 9, 3),
     bounds(0, 4, 5, greatest),
     bounds(least, 0, -1, 3),
     bounds(0, -9, 5, -1),
   ] {
-    expect report_on(grid, area: off) == sample_listing([])
+    expect report_bright(grid, area: off) == sample_listing([])
   }
 
   for whole in [bounds(0, 0, 5, 3), bounds(least, least, greatest, greatest)] {
-    expect report_on(grid, area: whole) == report_on(grid)
+    expect report_bright(grid, area: whole) == report_bright(grid)
   }
 }
 
@@ -234,12 +216,13 @@ test "an area that's back to front isn't one" {
 
 test "a defect that's partly in an area is listed whole, and one that's only around it isn't" {
   grid = Grid(6, 4, sample)
-  expect report_on(grid, area: bounds(4, 3, 4, 3)) == sample_listing([0])
-  expect report_on(grid, area: each(bounds(0, 0, 0, 0), bounds(4, 2, 4, 2))) == sample_listing([])
+  expect report_bright(grid, area: bounds(4, 3, 4, 3)) == sample_listing([0])
+  expect report_bright(grid, area: each(bounds(0, 0, 0, 0), bounds(4, 2, 4, 2)))
+    == sample_listing([])
 }
 
 test "a panel isn't passed because its defects are outside the area" {
-  report = report_on(Grid(6, 4, sample), area: bounds(2, 0, 4, 1))
+  report = report_bright(Grid(6, 4, sample), area: bounds(2, 0, 4, 1))
   expect report.defects.is_empty()
   expect report.grade(points: 1, clusters: 1) == :failed([:point, :cluster])
 }

@@ -5,6 +5,12 @@ import ../instruction { Bit, Formula, Instruction, Link, Operand, own }
 import ../src/defect { Bounds }
 import ../truth { a, b, carry, majority, one, zero }
 
+// Every byte is as likely as any other.
+pub fn noise(size: Size, seed: Int) -> List<u8> {
+  var rng = random.new(seed)
+  List.filled_by(size, _ => u8(rng.below(256)))
+}
+
 // Bit 0 is set in just a few cells, so that a response or an active cell can be a lone one.
 pub fn frame(edit rng: Rng, size: Size) -> List<u8> {
   var bytes = List.filled_by(size, _ => u8(2 * rng.below(128)))
