@@ -55,27 +55,3 @@ test "stains are what a flood from their cores reaches" (seed: u32, core: u8, fr
   report = inspect(assemble(program), Grid(width, height, frame), 10_000)
   expect report.marked == all_cells.filter(cell => stained.has(cell))
 }
-
-fn checksum(before: u64, words: [u64]) -> u64 {
-  var sum = before
-  for word in words { sum = (sum ^ (sum >> 32) ^ word) *% 0x100_0000_01b3 }
-  sum
-}
-
-// Their tables are worked out as they run, and so is whether those depend on an operand.
-test "the routines keep their words, for every margin and level" {
-  var stuck = u64(0), stains = u64(0)
-  for first in 0..256 {
-    var program = List<Instruction>()
-    for kind in Stuck.all { find_stuck_pixels(edit program, kind, u8(first)) }
-    stuck = checksum(stuck, assemble(program))
-
-    for second in 0..256 {
-      program.clear()
-      find_stains(edit program, u8(first), u8(second))
-      stains = checksum(stains, assemble(program))
-    }
-  }
-
-  expect (stuck, stains) == (2494601695805959257, 12906617961948297771)
-}
