@@ -1,7 +1,8 @@
 // Loops that spread the marks from the cells with bit 7 through those with bit 6, and 8K frames on
 // which they take thousands of passes while little changes.
 
-import ../instruction { Formula, Instruction, east, north, own, south, west }
+import ../demo/routines
+import ../instruction { Formula, Instruction, own }
 import ../pixelarray { mark }
 import ../truth { a, b, carry, one }
 
@@ -9,35 +10,30 @@ const seed = Instruction.store(mark, Formula(a, own(7)))
 const confine = Instruction.activate(Formula(a, own(6)))
 const note = Instruction.store(20, Formula(carry))
 
-// It follows one link each way, and leaves the carry set in the cells that it has just marked.
-pub const grow: List<Instruction> = [
-  :set_carry(Formula(a | b, north(mark), south(mark))),
-  :set_carry(Formula(a | b | carry, east(mark), west(mark))),
-  :store_and_carry(mark, Formula(a | carry, own(mark)), carry & ~a),
-]
+pub const grow_marks = routines.grow_once(mark)
 
 // It stops early if the marks reach a cell whose two lowest bits are set.
 pub fn early(grows: Size) -> List<Instruction> {
-  end = 6 + grows * grow.size
+  end = 6 + grows * grow_marks.size
   find_goal = Instruction.store_and_carry(20, Formula(a & b, own(0), own(1)), one)
   [seed, find_goal, confine, :jump_if_none(Formula(carry), end)]
-    + List.filled(grows, grow).flatten()
+    + List.filled(grows, grow_marks).flatten()
     + [:jump_if_any(Formula(a & b, own(mark), own(20)), end), :jump(3)]
 }
 
 // These two give the cells the same steps.
 pub const flat: List<Instruction> = [seed, confine]
-  + List.filled(3, grow + [:jump_if_none(Formula(carry), 16)]).flatten()
+  + List.filled(3, grow_marks + [:jump_if_none(Formula(carry), 16)]).flatten()
   + [note, :jump(2)]
 
 pub const nested: List<Instruction> = [seed, confine, :set_counter(3)]
-  + grow
+  + grow_marks
   + [:jump_if_none(Formula(carry), 10), :repeat(3), note, :jump(2)]
 
 // It asks for one response in each pass. With over four grows, it follows too many links to be
 // fast.
 pub fn strides(grows: Size) -> List<Instruction> {
-  [seed, confine] + List.filled(grows, grow).flatten() + [:jump_if_any(Formula(carry), 2)]
+  [seed, confine] + List.filled(grows, grow_marks).flatten() + [:jump_if_any(Formula(carry), 2)]
 }
 
 pub const width = 7680

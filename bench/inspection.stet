@@ -1,6 +1,8 @@
 // The routines that a production lot is run through. They leave the defects marked.
+//
+// They're here to be timed, and not copied: they can miss a bright pair of pixels, or a bright row.
 
-import ../demo/routines { digit, find_stuck_pixels }
+import ../demo/routines { Stuck, digit, find_stuck_pixels, set_carry_if, spread }
 import ../instruction { Formula, Instruction, Link, Operand, east, north, own, south, west }
 import ../pixelarray { mark }
 import ../truth { Table, a, b, carry, majority, one, zero }
@@ -18,11 +20,14 @@ const row_sum = 24   // Ten bits.
 const area_sum = 34  // Twelve bits.
 const faint = 46
 
-// Each routine is a whole program, and they're run in order.
+// They're run in this order.
+type Routine = subtract | add_up_neighborhood | find_stuck_pixels | classify | spread_marks
+
+// Each routine as a whole program of its own.
 pub fn each_routine(has_reference: Bool) -> List<List<Instruction>> {
-  List.filled_by(routine_count, number => {
+  Routine.all.map(routine => {
     var program = List<Instruction>()
-    add_routine(edit program, number, has_reference)
+    add_routine(edit program, routine, has_reference)
     program
   })
 }
@@ -30,19 +35,17 @@ pub fn each_routine(has_reference: Bool) -> List<List<Instruction>> {
 // The same routines as one program.
 pub fn whole_program(has_reference: Bool) -> List<Instruction> {
   var program = List<Instruction>()
-  for number in 0..routine_count { add_routine(edit program, number, has_reference) }
+  for routine in Routine.all { add_routine(edit program, routine, has_reference) }
   program
 }
 
-const routine_count = 5
-
-fn add_routine(edit program: List<Instruction>, number: Int, has_reference: Bool) {
-  match number {
-    0 => subtract(edit program, has_reference)
-    1 => add_up_neighborhood(edit program)
-    2 => for kind in routines.Stuck.all { find_stuck_pixels(edit program, kind, 40) }
-    3 => classify(edit program)
-    else => grow(edit program)
+fn add_routine(edit program: List<Instruction>, routine: Routine, has_reference: Bool) {
+  match routine {
+    :subtract => subtract(edit program, has_reference)
+    :add_up_neighborhood => add_up_neighborhood(edit program)
+    :find_stuck_pixels => for kind in Stuck.all { find_stuck_pixels(edit program, kind, 40) }
+    :classify => classify(edit program)
+    :spread_marks => spread_marks(edit program)
   }
 }
 
@@ -97,9 +100,9 @@ fn higher(operand: Operand, places: Int) -> Operand {
 // neighborhood deviates a lot, and no less than those of its four neighbors.
 fn classify(edit program: List<Instruction>) {
   program.extend([:set_border(false), :activate(Formula(one))])
-  set_carry_if_above(edit program, deviation, 8, 10)
+  set_carry_if(edit program, :above, 10, start: deviation)
   program.push(:store(faint, Formula(carry)))
-  set_carry_if_above(edit program, area_sum, 12, 90)
+  set_carry_if(edit program, :above, 90, start: area_sum, bits: 12)
   program.push(:store(faint, Formula(a | carry, own(faint))))
 
   is_peak = row_sum
@@ -113,26 +116,12 @@ fn classify(edit program: List<Instruction>) {
     program.push(:store(is_peak, Formula(a & carry, own(is_peak))))
   }
 
-  set_carry_if_above(edit program, area_sum, 12, 400)
+  set_carry_if(edit program, :above, 400, start: area_sum, bits: 12)
   program.push(:store(mark, Formula(a | (b & carry), own(mark), own(is_peak))))
 }
 
-fn set_carry_if_above(edit program: List<Instruction>, start: Int, bits: Int, level: Int) {
-  program.push(:set_carry(Formula(zero)))
-  for place in 0..bits {
-    limit = digit(level, place)
-    program.push(:set_carry(Formula(majority(a, ~limit, carry), own(start + place))))
-  }
-}
-
-// The marks spread through the faint cells, until none responds that it has just been marked.
-fn grow(edit program: List<Instruction>) {
+// The marks spread through the faint cells.
+fn spread_marks(edit program: List<Instruction>) {
   program.extend([:set_border(false), :activate(Formula(a, own(faint)))])
-  again = program.size
-  program.extend([
-    :set_carry(Formula(a | b, north(mark), south(mark))),
-    :set_carry(Formula(a | b | carry, east(mark), west(mark))),
-    :store_and_carry(mark, Formula(a | carry, own(mark)), carry & ~a),
-    :jump_if_any(Formula(carry), again),
-  ])
+  spread(edit program, mark)
 }

@@ -1,7 +1,7 @@
 // Three defect-finding routines, to copy and change. Each appends its instructions to a program,
 // and marks what it finds. All expect the brightness in bits 0 to 7.
 
-import ../instruction { Formula, Instruction, Link, Operand, east, north, own, south, west }
+import ../instruction { Bit, Formula, Instruction, Link, Operand, east, north, own, south, west }
 import ../pixelarray { mark }
 import ../truth { Table, a, b, carry, majority, one, zero }
 
@@ -44,13 +44,8 @@ pub fn find_stuck_pixels(edit program: List<Instruction>, kind: Stuck, margin: u
 
 // Marks each pixel that's brighter than `level`, whatever its neighbors show.
 pub fn find_bright_pixels(edit program: List<Instruction>, level: u8) {
-  program.extend([:activate(Formula(one)), :set_carry(Formula(zero))])
-
-  // carry = pixel > level
-  for place in 0..8 {
-    program.push(:set_carry(Formula(majority(a, ~digit(level, place), carry), own(place))))
-  }
-
+  program.push(:activate(Formula(one)))
+  set_carry_if(edit program, :above, level)
   program.push(:store(mark, Formula(a | carry, own(mark))))
 }
 
@@ -58,26 +53,50 @@ pub fn find_bright_pixels(edit program: List<Instruction>, level: u8) {
 // than `core`. A faint shadow with no core is left alone.
 pub fn find_stains(edit program: List<Instruction>, core: u8, fringe: u8) {
   program.extend([:set_border(false), :activate(Formula(one))])
-  set_carry_if_darker(edit program, min(core, fringe))
+  set_carry_if(edit program, :below, min(core, fringe))
   program.push(:store(in_stain, Formula(carry)))
-  set_carry_if_darker(edit program, fringe)
+  set_carry_if(edit program, :below, fringe)
   program.push(:activate(Formula(carry)))
-
-  // The stains grow by a pixel on each pass, until no cell responds that it has just joined one.
-  grow = program.size
-  program.extend([
-    :set_carry(Formula(a | b, north(in_stain), south(in_stain))),
-    :set_carry(Formula(a | b | carry, east(in_stain), west(in_stain))),
-    :store_and_carry(in_stain, Formula(a | carry, own(in_stain)), carry & ~a),
-    :jump_if_any(Formula(carry), grow),
-    :store(mark, Formula(a | b, own(mark), own(in_stain))),
-  ])
+  spread(edit program, in_stain)
+  program.push(:store(mark, Formula(a | b, own(mark), own(in_stain))))
 }
 
-fn set_carry_if_darker(edit program: List<Instruction>, level: u8) {
+// Spreads a bit through the active cells, until none responds that it has just gained it.
+pub fn spread(edit program: List<Instruction>, bit: Bit) {
+  again = program.size
+  program.append(grow_once(bit))
+  program.push(:jump_if_any(Formula(carry), again))
+}
+
+// Sets a bit in each active cell that has a neighbor with it, and leaves the carry set in those
+// that have just gained it. It follows one link each way.
+pub fn grow_once(bit: Bit) -> List<Instruction> {
+  [
+    :set_carry(Formula(a | b, north(bit), south(bit))),
+    :set_carry(Formula(a | b | carry, east(bit), west(bit))),
+    :store_and_carry(bit, Formula(a | carry, own(bit)), carry & ~a),
+  ]
+}
+
+pub type Comparison = above | below
+
+// Sets each active cell's carry to whether a number in its memory is above a level, or below it.
+// The number is the brightness, unless you say where another starts and how many bits it has.
+pub fn set_carry_if(
+  edit program: List<Instruction>,
+  comparison: Comparison,
+  level: Int,
+  start: Bit = 0,
+  bits: Size = 8,
+) {
   program.push(:set_carry(Formula(zero)))
-  for place in 0..8 {
-    program.push(:set_carry(Formula(majority(digit(level, place), ~a, carry), own(place))))
+  for place in 0..bits {
+    table = match comparison {
+      :above => majority(a, ~digit(level, place), carry)
+      :below => majority(~a, digit(level, place), carry)
+    }
+
+    program.push(:set_carry(Formula(table, own(start + place))))
   }
 }
 

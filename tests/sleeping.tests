@@ -2,7 +2,7 @@
 // of a panel. These tests draw such loops, and count the tiles that they visit.
 
 import random { Rng }
-import ../bench/growth { grow }
+import ../bench/growth { grow_marks }
 import ../instruction { Formula, Instruction, Link, Operand, north, own, west }
 import ../pixelarray { mark }
 import ../src/array
@@ -20,18 +20,21 @@ test "a loop that's under way visits no more tiles on a panel with more still pa
 
 test "a loop's tiles sleep though every cell counts its inner passes" {
   flip = Instruction.store(23, Formula(~a, own(23)))
-  pass = grow + [flip, :jump_if_any(Formula(a, own(23)), plain_start.size)]
+  pass = grow_marks + [flip, :jump_if_any(Formula(a, own(23)), plain_start.size)]
   expect_sleep(loop_of(pass), [u8(0)] + List.filled(2 * tile_width, u8(each(0, 64))))
 }
 
 test "a loop's tiles sleep with 1,024 steps before its response" {
-  notes = List.filled(1024 - grow.size, Instruction.store(22, Formula(carry)))
-  expect_sleep(loop_of(grow + notes + [exits[2]]), List.filled(tile_width, u8(0)))
+  notes = List.filled(1024 - grow_marks.size, Instruction.store(22, Formula(carry)))
+  expect_sleep(loop_of(grow_marks + notes + [exits[2]]), List.filled(tile_width, u8(0)))
 }
 
 test "a link that a formula doesn't depend on isn't one of a pass's four" {
   ask = Instruction.jump_if_none(Formula(carry, north(mark), west(mark)), exit)
-  expect_sleep(loop_of(List.filled(4, grow).flatten() + [ask]), List.filled(tile_width, u8(0)))
+  expect_sleep(
+    loop_of(List.filled(4, grow_marks).flatten() + [ask]),
+    List.filled(tile_width, u8(0)),
+  )
 }
 
 fn expect_sleep(drawn: Loop, still: [u8]) {
@@ -179,7 +182,7 @@ fn any_start(edit rng: Rng) -> List<Instruction> {
   neighbor = Operand { link: Link.all[1 + rng.below(4)], bit: 5 }
   for _ in 0..rng.below(5) { program.push(:store(5, Formula(a, neighbor))) }
   program.push(:activate(Formula(a & ~b, own(6), own(5))))
-  for _ in 0..rng.below(5) { program.extend(grow) }
+  for _ in 0..rng.below(5) { program.extend(grow_marks) }
   program
 }
 
@@ -193,7 +196,7 @@ const exits: List<Instruction> = [
 
 // They come in any order, with a few other steps among them.
 fn any_steps(edit rng: Rng, grows: Size, responses: Size) -> List<Instruction> {
-  var pieces = List.filled(grows, grow)
+  var pieces = List.filled(grows, grow_marks)
   kinds = 1 + rng.below(exits.size)
   for _ in 0..responses { pieces.push([exits[rng.below(kinds)]]) }
   for _ in 0..rng.below(3) { pieces.push([:store(22, Formula(carry))]) }
