@@ -7,84 +7,113 @@ import ../pixelarray { Grid, Machine, inspect, mark }
 import ../tests/plain
 import ../truth { a, b, carry, majority }
 
+const sizes = [
+  (8, 8),
+  (320, 240),
+  (1920, 1080),
+  (3840, 2160),
+  (7680, 4320),
+  (1, 100_000),
+  (100_000, 1),
+]
+
+const max_cycles = 100_000
+
 fn main() {
-  var stuck = List<Instruction>(), stains = List<Instruction>()
-  routines.find_stuck_pixels(edit stuck, :bright, 40)
-  routines.find_stuck_pixels(edit stuck, :dark, 40)
-  routines.find_stains(edit stains, 70, 125)
-
-  // In these two, every cell is busy. Each instruction of `ripple` needs the last one's whole
-  // result. Both end with a response, since work that nothing reads is never done.
-  add = List.filled_by(
-    8,
-    i => Instruction.store_and_carry(
-      8 + i,
-      Formula(a ^ b ^ carry, own(i), own(8 + i)),
-      majority(a, b, carry),
-    ),
-  )
-
-  sums = [Instruction.set_counter(50)] + add + [:repeat(1), :jump_if_any(Formula(a, own(15)), 11)]
-  ripple: List<Instruction> = [
-    :set_counter(200),
-    :store(0, Formula(a ^ b, north(0), south(0))),
-    :repeat(1),
-    :jump_if_any(Formula(a, own(0)), 4),
-  ]
-
-  // These two ask for a response on every pass. In `storm` every tile keeps changing, and a pass of
-  // `leaps` follows too many links to be run in rounds.
-  storm = [ripple[0], ripple[1], :jump_if_none(Formula(a, own(0)), 4), :repeat(1)]
-  leaps = [Instruction.set_counter(40)]
-    + List.filled(5, ripple[1])
-    + [:jump_if_none(Formula(a, own(0)), 8), :repeat(1)]
-
-  programs = [
-    ("stuck", assemble(stuck)),
-    ("stains", assemble(stains)),
-    ("sums", assemble(sums)),
-    ("ripple", assemble(ripple)),
-    ("storm", assemble(storm)),
-    ("leaps", assemble(leaps)),
-  ]
-
-  for (width, height) in [
-    (8, 8),
-    (320, 240),
-    (1920, 1080),
-    (3840, 2160),
-    (7680, 4320),
-    (1, 100_000),
-    (100_000, 1),
-  ] {
+  for (width, height) in sizes {
     frame = stained_frame(width, height)
     grid = Grid(width, height, frame)
     Console.print("{width} by {height}")
-    time("load", () => Machine(grid).run(assemble([:halt]), 1))
-    time("read back", () => if Machine(grid).read(0) == frame {
-      0
-    } else {
-      panic("the frame changed")
-    })
-
-    for (name, words) in programs { time(name, () => inspect(words, grid, 100_000).cycles) }
-    time("stepping", () => {
-      var machine = Machine(grid), cycles = 0
-      for word in assemble(stuck) {
-        cycles += machine.run([word], 1)
-        _ = machine.cells_with(mark)
-      }
-
-      cycles
-    })
-
-    if width * height <= 1920 * 1080 {
-      time("plain stuck", () => {
-        var model = plain.Machine(width, height, frame)
-        model.run(stuck, 100_000, false) else panic("the routine has no loops")
-      })
-    }
+    time_loading(grid)
+    time_inspection("stuck", stuck(), grid)
+    time_inspection("stains", stains(), grid)
+    time_inspection("sums", sums(), grid)
+    time_inspection("ripple", ripple(), grid)
+    time_inspection("storm", storm(), grid)
+    time_inspection("leaps", leaps(), grid)
+    time_stepping(grid)
+    if width * height <= 1920 * 1080 { time_plain_machine(grid) }
   }
+}
+
+fn stuck() -> List<Instruction> {
+  var program = List<Instruction>()
+  routines.find_stuck_pixels(edit program, :bright, 40)
+  routines.find_stuck_pixels(edit program, :dark, 40)
+  program
+}
+
+fn stains() -> List<Instruction> {
+  var program = List<Instruction>()
+  routines.find_stains(edit program, 70, 125)
+  program
+}
+
+// Every cell adds its brightness to a total, 50 times. Like `ripple`, it ends with a response,
+// since work that nothing reads is never done.
+fn sums() -> List<Instruction> {
+  add = List.filled_by(8, place => {
+    sum = Formula(a ^ b ^ carry, own(place), own(8 + place))
+    Instruction.store_and_carry(8 + place, sum, majority(a, b, carry))
+  })
+
+  [Instruction.set_counter(50)] + add + [:repeat(1), :jump_if_any(Formula(a, own(15)), 11)]
+}
+
+// It keeps every cell changing, and each one needs the last one's whole result.
+const stir = Instruction.store(0, Formula(a ^ b, north(0), south(0)))
+const has_lowest_bit = Formula(a, own(0))
+
+// A loop that only counts its passes.
+fn ripple() -> List<Instruction> {
+  [:set_counter(200), stir, :repeat(1), :jump_if_any(has_lowest_bit, 4)]
+}
+
+// It asks for a response on every pass, so it's run in rounds, but no tile ever sleeps.
+fn storm() -> List<Instruction> {
+  [:set_counter(200), stir, :jump_if_none(has_lowest_bit, 4), :repeat(1)]
+}
+
+// It asks for a response on every pass too, but follows too many links to be run in rounds.
+fn leaps() -> List<Instruction> {
+  [Instruction.set_counter(40)]
+    + List.filled(5, stir)
+    + [:jump_if_none(has_lowest_bit, 8), :repeat(1)]
+}
+
+fn time_loading(grid: Grid) {
+  time("load", () => Machine(grid).run(assemble([:halt]), 1))
+  time("read back", () => {
+    if Machine(grid).read(0) != grid.brightness { panic("the frame changed") }
+    0
+  })
+}
+
+fn time_inspection(name: Str, program: [Instruction], grid: Grid) {
+  words = assemble(program)
+  time(name, () => inspect(words, grid, max_cycles).cycles)
+}
+
+// Runs one word at a time, and lists the marks after each.
+fn time_stepping(grid: Grid) {
+  program = stuck()
+  time("stepping", () => {
+    var machine = Machine(grid), cycles = 0
+    for word in assemble(program) {
+      cycles += machine.run([word], 1)
+      _ = machine.cells_with(mark)
+    }
+
+    cycles
+  })
+}
+
+fn time_plain_machine(grid: Grid) {
+  program = stuck()
+  time("plain stuck", () => {
+    var model = plain.Machine(grid.width, grid.height, grid.brightness)
+    model.run(program, max_cycles, false) else panic("the routine has no loops")
+  })
 }
 
 // A noisy gray frame, with one stain whose radius is a twentieth of the height.
