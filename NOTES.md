@@ -20,4 +20,6 @@
 ## Other rules
 - A limit has no upper bound, whether it's for a report's list or for a kind in a grade.
 - A box's sides count both of their ends, so one from column 0 to column 15 is 16 pixels long.
+- If several words of a program are wrong, the refusal names the first, and comes before any cycle is counted.
+- A load may overlap an earlier one, or the mark.
 - If several operands are missing, the refusal names just one, from the first instruction that lacks any.

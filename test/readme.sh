@@ -3,7 +3,7 @@
 set -eu
 mkdir -p tmp
 
-sed -n '/^## Defect reports/,/^```$/p' README.md | sed '1,/^```stet/d; $d; s|factory/pixelarray/|../|
+sed -n '/^## From a frame to a grade/,/^```$/p' README.md | sed '1,/^```stet/d; $d; s|factory/pixelarray/|../|
   s|factory/|../|' > tmp/example.stet
 test "$(stet run tmp/example.stet)" = "3 cells in 1 cycle
 cluster of 2 at 1, 0, up to 255
