@@ -226,7 +226,7 @@ Each stage below is proved by itself, and the code that joins the stages isn't.
 - **Kernels:** that their operations compute the graph's gates, make a window ready before a link reads it, and fetch a margin where it's needed.
 - **Loops:** guessing their steps, which are fast, their first round, which tiles sleep and wake, and the responses of those that are asleep.
 - **Shortcuts:** which gates have to be checked, and in which region.
-- **The code between the stages:** that a step has its instruction's formula and border and reaches the cells, which of a kernel's outputs is which, sharing tiles among threads, and gathering their results.
+- **The code between the stages:** that a step has its instruction's formula and border and reaches the cells, sharing tiles among threads, and gathering their results.
 - **Loading and reading:** splitting frames into bits, joining them again, listing the marked cells, and giving the grouping those cells, their levels and your arguments. That it gets the cells in order is checked on every call.
 - **Memory:** that only unused frames and planes are freed, and that what's kept stays within its bound.
 

@@ -28,6 +28,12 @@ pub fn Job.new(
   tested: [Value] = [],
   located: Value? = none,
 ) -> Job {
+  // Each value is the output that `Results.add` takes it for, and none is left out.
+  claim result.kept_count == kept.size and result.tested_count == tested.size
+  claim result.has_located == (located is not none)
+  claim (kept + tested).is_prefix_of(result.outputs)
+  claim result.outputs.get(kept.size + tested.size) == located
+
   var outputs = kept + tested
   if located is some(value) { outputs.push(value) }
   Job {
